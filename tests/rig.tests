@@ -1,0 +1,32 @@
+// A voter and a clock, for tests that go a round at a time.
+import sensorvote { Policy, Quantity, Reading, Reason, Verdict, Voter }
+
+const names: List<Text> = ["a", "b", "c", "d", "e"]
+
+// A reading is fresh only in its own round.
+pub const usual = Policy { quorum: 2, max_age: 500ms }
+
+pub data Rig { voter: Voter, now: Moment }
+
+pub fn Rig.new(sensors: Size, policy: Policy = usual) -> Rig {
+  Rig { voter: Voter.new(names[..sensors], policy), now: Moment.epoch() }
+}
+
+// Records a reading that is taken now, and is good to within 1.
+pub fn Rig.read(edit self, name: Str, value: Quantity) {
+  @voter.record(name, Reading { at: @now, value, tolerance: 1 }, @now)
+}
+
+// Waits a second, records a value for each sensor that has one, and votes.
+pub fn Rig.round(edit self, values: [Quantity?]) -> Verdict {
+  @now += 1s
+  for at, value in values {
+    if value is some(known) { @read(names[at], known) }
+  }
+
+  @voter.vote(@now)
+}
+
+pub fn reason(verdict: Verdict, name: Str) -> Reason? {
+  verdict.left_out.first_where(each => each.sensor == name)?.reason
+}

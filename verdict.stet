@@ -1,0 +1,76 @@
+// Works out what the sensors say as they stand, without changing any of them.
+import ./overlap { Quantity, Range, best_overlaps }
+import ./sensor { Policy, Sample, Sensor }
+
+// Each sensor is in just one of the two lists, in the order in which the voter was given them.
+pub data Verdict { outcome: Outcome, supporters: List<Text>, left_out: List<LeftOut> }
+
+pub type Outcome =
+  // The range is what the supporters' ranges have in common, and the value is its middle.
+  | fused(value: Quantity, range: Range)
+  // Separate ranges have the most support. They're listed from the lowest up.
+  | conflict(List<Camp>)
+  | no_quorum
+
+// One side of a conflict. A sensor with a wide tolerance can be in several.
+pub data Camp { range: Range, sensors: List<Text> }
+
+pub data LeftOut { sensor: Text, reason: Reason }
+
+pub type Reason =
+  | no_reading
+  | stale
+  // It voted, but its range misses the fused one.
+  | outvoted
+  // It voted, but there was a conflict or no quorum.
+  | no_agreement
+
+pub fn decide(sensors: [Sensor], policy: Policy, now: Moment) -> Verdict {
+  outcome = tally(sensors, policy, now)
+  var supporters = List<Text>(), left_out = List<LeftOut>()
+  for sensor in sensors {
+    match reason_to_leave_out(sensor, outcome, policy, now) {
+      some(reason) => left_out.push(LeftOut { sensor: sensor.name, reason })
+      none => supporters.push(sensor.name)
+    }
+  }
+
+  Verdict { outcome, supporters, left_out }
+}
+
+fn tally(sensors: [Sensor], policy: Policy, now: Moment) -> Outcome {
+  ranges = sensors.filter_map(sensor => ballot(sensor, policy, now)?.range)
+  best = best_overlaps(ranges)
+  if best.size > 1 {
+    return :conflict(best.map(range => camp_at(range, sensors, policy, now)))
+  }
+
+  range = best.first() else return :no_quorum
+  value = range.middle()
+  if overlap.support(ranges, value) >= policy.quorum { :fused(value, range) } else { :no_quorum }
+}
+
+// The reading that a sensor votes with, if it has a vote.
+fn ballot(sensor: Sensor, policy: Policy, now: Moment) -> Sample? {
+  sensor.fresh_sample(policy, now)
+}
+
+fn votes_for(sensor: Sensor, point: Quantity, policy: Policy, now: Moment) -> Bool {
+  ballot(sensor, policy, now) is some(sample) and sample.range.has(point)
+}
+
+fn camp_at(range: Range, sensors: [Sensor], policy: Policy, now: Moment) -> Camp {
+  Camp {
+    range,
+    sensors: sensors.filter_map(sensor => {
+      if votes_for(sensor, range.low, policy, now) { sensor.name } else { none }
+    }),
+  }
+}
+
+fn reason_to_leave_out(sensor: Sensor, outcome: Outcome, policy: Policy, now: Moment) -> Reason? {
+  if sensor.latest is none { return :no_reading }
+  if sensor.fresh_sample(policy, now) is none { return :stale }
+  :fused(value, _) = outcome else return :no_agreement
+  if votes_for(sensor, value, policy, now) { none } else { :outvoted }
+}
