@@ -15,6 +15,8 @@ Range is Shown {
 
 pub fn Range.has(self, point: Quantity) -> Bool { @low <= point <= @high }
 
+pub fn Range.overlaps(self, other: Range) -> Bool { @low <= other.high and other.low <= @high }
+
 // Rounds down. The ends are added in 128 bits, since their sum may not fit in a Quantity.
 pub fn Range.middle(self) -> Quantity {
   claim @low <= result <= @high

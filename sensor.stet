@@ -6,6 +6,10 @@ pub data Policy {
   quorum: Int where it >= 1,
   // A reading is fresh up to and including this age.
   max_age: Duration where it >= 0s,
+  // A sensor is set aside once this many of its readings in a row have missed the fused range.
+  stray_limit: Int where it >= 1 = 3,
+  // A sensor that was set aside returns after this many agreeing readings in a row.
+  recovery_run: Int where it >= 1 = 3,
 }
 
 // Says that at the time `at`, the quantity was within `tolerance` of `value`.
@@ -33,7 +37,42 @@ ReadingError is Shown {
 // A reading that was accepted.
 pub data Sample { at: Moment, value: Quantity, range: Range }
 
-pub type Sensor { pub readonly name: Text, pub readonly latest: Sample? = none }
+pub type Cause = strayed
+
+// Why a sensor is set aside, and how many agreeing readings in a row it has given since.
+pub data Exclusion { cause: Cause, agreeing_run: Size = 0 }
+
+// The running record of a sensor.
+pub data Health {
+  // This is none while the sensor is trusted.
+  exclusion: Exclusion? = none,
+  // Readings that missed the fused range: in all, and since the last one that agreed.
+  disagreements: Size = 0,
+  disagreeing_run: Size = 0,
+}
+
+// Sums up any number of ranges, well enough to tell whether every one of them overlaps another.
+data Batch { highest_low: Quantity, lowest_high: Quantity }
+
+fn joined(batch: Batch?, range: Range) -> Batch {
+  earlier = batch else return Batch { highest_low: range.low, lowest_high: range.high }
+  Batch {
+    highest_low: max(earlier.highest_low, range.low),
+    lowest_high: min(earlier.lowest_high, range.high),
+  }
+}
+
+fn Batch.all_overlap(self, range: Range) -> Bool {
+  @highest_low <= range.high and range.low <= @lowest_high
+}
+
+pub type Sensor {
+  pub readonly name: Text,
+  pub readonly latest: Sample? = none,
+  pub readonly health: Health = Health {},
+  // The readings since the last vote, if there are any.
+  unjudged: Batch? = none,
+}
 
 pub fn Sensor.new(name: Str) -> Sensor { Sensor { name } }
 
@@ -46,10 +85,49 @@ pub fn Sensor.record(edit self, reading: Reading, now: Moment) fails ReadingErro
   // If the clock has been set back to before the last reading, that reading gives way. Otherwise
   // one wrong date would shut the sensor out until that date came.
   if @latest is some(last) and reading.at <= last.at <= now { fail :not_newer }
-  @latest = Sample { at: reading.at, value: reading.value, range: Range { low, high } }
+
+  range = Range { low, high }
+  @latest = Sample { at: reading.at, value: reading.value, range }
+  @unjudged = joined(@unjudged, range)
 }
 
 pub fn Sensor.fresh_sample(self, policy: Policy, now: Moment) -> Sample? {
   sample = try @latest
   if 0s <= now - sample.at <= policy.max_age { sample } else { none }
+}
+
+pub fn Sensor.is_trusted(self) -> Bool { @health.exclusion is none }
+
+// Compares the latest reading with the fused range, unless an earlier vote has seen that reading.
+pub fn Sensor.judge(edit self, fused: Range?, policy: Policy, now: Moment) {
+  batch = @unjudged.take() else return
+  if fused is some(range) and @fresh_sample(policy, now) is some(sample) {
+    // Only the latest reading can count against a sensor, since the quantity may have moved since
+    // the others. But a bad one among them still breaks a run.
+    if not batch.all_overlap(range) { @health.break_run() }
+    if sample.range.overlaps(range) {
+      @health.count_agreement(policy)
+    } else {
+      @health.count_disagreement(policy)
+    }
+  } else {
+    @health.break_run()
+  }
+}
+
+fn Health.break_run(edit self) {
+  if edit @exclusion is some(exclusion) { exclusion.agreeing_run = 0 }
+}
+
+fn Health.count_agreement(edit self, policy: Policy) {
+  @disagreeing_run = 0
+  edit exclusion = @exclusion else return
+  exclusion.agreeing_run += 1
+  if exclusion.agreeing_run >= policy.recovery_run { @exclusion = none }
+}
+
+fn Health.count_disagreement(edit self, policy: Policy) {
+  @disagreements += 1
+  @disagreeing_run += 1
+  if @disagreeing_run >= policy.stray_limit { @exclusion = Exclusion { cause: :strayed } }
 }

@@ -14,6 +14,9 @@ pub type Range = overlap.Range
 pub type Policy = sensor.Policy
 pub type Reading = sensor.Reading
 pub type ReadingError = sensor.ReadingError
+pub type Health = sensor.Health
+pub type Exclusion = sensor.Exclusion
+pub type Cause = sensor.Cause
 pub type Verdict = verdict.Verdict
 pub type Outcome = verdict.Outcome
 pub type Camp = verdict.Camp
@@ -48,5 +51,15 @@ pub fn Voter.record(edit self, name: Str, reading: Reading, now: Moment) fails R
   found.record(reading, now)
 }
 
-// Fuses the latest readings.
-pub fn Voter.vote(edit self, now: Moment) -> Verdict { verdict.decide(@sensors, @policy, now) }
+// Brings each sensor's record up to date, and fuses the latest readings of those that are then
+// fresh and trusted. A reading is counted by the first vote that sees it, and by no later one.
+pub fn Voter.vote(edit self, now: Moment) -> Verdict {
+  benchmark = verdict.benchmark(@sensors, @policy, now)
+  for edit each in @sensors { each.judge(benchmark, @policy, now) }
+  verdict.decide(@sensors, @policy, now)
+}
+
+// Returns a sensor's running record, or none if there is no sensor of that name.
+pub fn Voter.health(self, name: Str) -> Health? {
+  @sensors.first_where(each => each.name == name)?.health
+}

@@ -1,6 +1,6 @@
 // Works out what the sensors say as they stand, without changing any of them.
 import ./overlap { Quantity, Range, best_overlaps }
-import ./sensor { Policy, Sample, Sensor }
+import ./sensor { Cause, Policy, Sample, Sensor }
 
 // Each sensor is in just one of the two lists, in the order in which the voter was given them.
 pub data Verdict { outcome: Outcome, supporters: List<Text>, left_out: List<LeftOut> }
@@ -20,6 +20,8 @@ pub data LeftOut { sensor: Text, reason: Reason }
 pub type Reason =
   | no_reading
   | stale
+  // It has no vote until it has given this many more agreeing readings in a row.
+  | set_aside(cause: Cause, readings_needed: Int)
   // It voted, but its range misses the fused one.
   | outvoted
   // It voted, but there was a conflict or no quorum.
@@ -38,6 +40,11 @@ pub fn decide(sensors: [Sensor], policy: Policy, now: Moment) -> Verdict {
   Verdict { outcome, supporters, left_out }
 }
 
+// The range that new readings are judged against.
+pub fn benchmark(sensors: [Sensor], policy: Policy, now: Moment) -> Range? {
+  if tally(sensors, policy, now) is :fused(_, range) { range } else { none }
+}
+
 fn tally(sensors: [Sensor], policy: Policy, now: Moment) -> Outcome {
   ranges = sensors.filter_map(sensor => ballot(sensor, policy, now)?.range)
   best = best_overlaps(ranges)
@@ -52,7 +59,7 @@ fn tally(sensors: [Sensor], policy: Policy, now: Moment) -> Outcome {
 
 // The reading that a sensor votes with, if it has a vote.
 fn ballot(sensor: Sensor, policy: Policy, now: Moment) -> Sample? {
-  sensor.fresh_sample(policy, now)
+  if sensor.is_trusted() { sensor.fresh_sample(policy, now) } else { none }
 }
 
 fn votes_for(sensor: Sensor, point: Quantity, policy: Policy, now: Moment) -> Bool {
@@ -69,6 +76,10 @@ fn camp_at(range: Range, sensors: [Sensor], policy: Policy, now: Moment) -> Camp
 }
 
 fn reason_to_leave_out(sensor: Sensor, outcome: Outcome, policy: Policy, now: Moment) -> Reason? {
+  if sensor.health.exclusion is some(exclusion) {
+    return :set_aside(exclusion.cause, policy.recovery_run - exclusion.agreeing_run)
+  }
+
   if sensor.latest is none { return :no_reading }
   if sensor.fresh_sample(policy, now) is none { return :stale }
   :fused(value, _) = outcome else return :no_agreement

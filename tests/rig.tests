@@ -1,5 +1,5 @@
 // A voter and a clock, for tests that go a round at a time.
-import sensorvote { Policy, Quantity, Reading, Reason, Verdict, Voter }
+import sensorvote { Health, Policy, Quantity, Reading, Reason, Verdict, Voter }
 
 const names: List<Text> = ["a", "b", "c", "d", "e"]
 
@@ -26,6 +26,14 @@ pub fn Rig.round(edit self, values: [Quantity?]) -> Verdict {
 
   @voter.vote(@now)
 }
+
+// Plays the same round several times, and returns the last verdict.
+pub fn Rig.rounds(edit self, count: Int, values: [Quantity?]) -> Verdict {
+  for _ in 1..count { _ = @round(values) }
+  @round(values)
+}
+
+pub fn Rig.health(self, name: Str) -> Health { @voter.health(name) else panic("no such sensor") }
 
 pub fn reason(verdict: Verdict, name: Str) -> Reason? {
   verdict.left_out.first_where(each => each.sensor == name)?.reason
