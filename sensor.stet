@@ -4,7 +4,7 @@ import ./overlap { Quantity, Range }
 pub data Policy {
   // How many fresh, trusted sensors have to overlap for there to be a value.
   quorum: Int where it >= 1,
-  // A reading is fresh up to and including this age.
+  // A reading is fresh up to and including this age. A sensor whose latest one isn't is silent.
   max_age: Duration where it >= 0s,
   // A sensor is set aside once this many of its readings in a row have missed the fused range.
   stray_limit: Int where it >= 1 = 3,
@@ -37,7 +37,7 @@ ReadingError is Shown {
 // A reading that was accepted.
 pub data Sample { at: Moment, value: Quantity, range: Range }
 
-pub type Cause = strayed
+pub type Cause = silent | strayed
 
 // Why a sensor is set aside, and how many agreeing readings in a row it has given since.
 pub data Exclusion { cause: Cause, agreeing_run: Size = 0 }
@@ -98,16 +98,32 @@ pub fn Sensor.fresh_sample(self, policy: Policy, now: Moment) -> Sample? {
 
 pub fn Sensor.is_trusted(self) -> Bool { @health.exclusion is none }
 
-// Compares the latest reading with the fused range, unless an earlier vote has seen that reading.
-pub fn Sensor.judge(edit self, fused: Range?, policy: Policy, now: Moment) {
+// Whether it's set aside for what it said, and not just for saying nothing.
+pub fn Sensor.is_discredited(self) -> Bool {
+  @health.exclusion is some(exclusion) and exclusion.cause != :silent
+}
+
+pub fn Sensor.check_silence(edit self, policy: Policy, now: Moment) {
+  if @latest is none or @fresh_sample(policy, now) is not none { return }
+
+  // An earlier cause stands, or a discredited sensor could clear its name by falling silent.
+  @health.exclusion = Exclusion { cause: @health.exclusion?.cause else :silent }
+}
+
+// What a vote's new readings are compared with. Missing a range that is only provisional breaks a
+// run, but isn't counted as a disagreement.
+pub data Benchmark { range: Range, is_provisional: Bool }
+
+// Compares the latest reading with the benchmark, unless an earlier vote has seen that reading.
+pub fn Sensor.judge(edit self, benchmark: Benchmark?, policy: Policy, now: Moment) {
   batch = @unjudged.take() else return
-  if fused is some(range) and @fresh_sample(policy, now) is some(sample) {
+  if benchmark is some(mark) and @fresh_sample(policy, now) is some(sample) {
     // Only the latest reading can count against a sensor, since the quantity may have moved since
     // the others. But a bad one among them still breaks a run.
-    if not batch.all_overlap(range) { @health.break_run() }
-    if sample.range.overlaps(range) {
+    if not batch.all_overlap(mark.range) { @health.break_run() }
+    if sample.range.overlaps(mark.range) {
       @health.count_agreement(policy)
-    } else {
+    } else if not mark.is_provisional {
       @health.count_disagreement(policy)
     }
   } else {

@@ -54,6 +54,7 @@ pub fn Voter.record(edit self, name: Str, reading: Reading, now: Moment) fails R
 // Brings each sensor's record up to date, and fuses the latest readings of those that are then
 // fresh and trusted. A reading is counted by the first vote that sees it, and by no later one.
 pub fn Voter.vote(edit self, now: Moment) -> Verdict {
+  for edit each in @sensors { each.check_silence(@policy, now) }
   benchmark = verdict.benchmark(@sensors, @policy, now)
   for edit each in @sensors { each.judge(benchmark, @policy, now) }
   verdict.decide(@sensors, @policy, now)

@@ -1,6 +1,6 @@
 // Works out what the sensors say as they stand, without changing any of them.
 import ./overlap { Quantity, Range, best_overlaps }
-import ./sensor { Cause, Policy, Sample, Sensor }
+import ./sensor { Benchmark, Cause, Policy, Sample, Sensor }
 
 // Each sensor is in just one of the two lists, in the order in which the voter was given them.
 pub data Verdict { outcome: Outcome, supporters: List<Text>, left_out: List<LeftOut> }
@@ -19,7 +19,6 @@ pub data LeftOut { sensor: Text, reason: Reason }
 
 pub type Reason =
   | no_reading
-  | stale
   // It has no vote until it has given this many more agreeing readings in a row.
   | set_aside(cause: Cause, readings_needed: Int)
   // It voted, but its range misses the fused one.
@@ -40,9 +39,29 @@ pub fn decide(sensors: [Sensor], policy: Policy, now: Moment) -> Verdict {
   Verdict { outcome, supporters, left_out }
 }
 
-// The range that new readings are judged against.
-pub fn benchmark(sensors: [Sensor], policy: Policy, now: Moment) -> Range? {
-  if tally(sensors, policy, now) is :fused(_, range) { range } else { none }
+// Chooses what new readings are judged against, which is the fused range if there is one.
+pub fn benchmark(sensors: [Sensor], policy: Policy, now: Moment) -> Benchmark? {
+  if tally(sensors, policy, now) is :fused(_, range) {
+    return Benchmark { range, is_provisional: false }
+  }
+
+  Benchmark { range: try provisional_range(sensors, policy, now), is_provisional: true }
+}
+
+// Without this, no sensor could ever return once too few were trusted to give a value. Discredited
+// sensors may make up the quorum, but don't choose the range, or two that had gone wrong together
+// could vouch for each other.
+fn provisional_range(sensors: [Sensor], policy: Policy, now: Moment) -> Range? {
+  credible = sensors.filter_map(sensor => {
+    if sensor.is_discredited() { none } else { sensor.fresh_sample(policy, now)?.range }
+  })
+
+  [range] = best_overlaps(credible) else return none
+  backers = sensors.count(sensor => {
+    sensor.fresh_sample(policy, now) is some(sample) and sample.range.overlaps(range)
+  })
+
+  if backers >= policy.quorum { range } else { none }
 }
 
 fn tally(sensors: [Sensor], policy: Policy, now: Moment) -> Outcome {
@@ -81,7 +100,6 @@ fn reason_to_leave_out(sensor: Sensor, outcome: Outcome, policy: Policy, now: Mo
   }
 
   if sensor.latest is none { return :no_reading }
-  if sensor.fresh_sample(policy, now) is none { return :stale }
   :fused(value, _) = outcome else return :no_agreement
   if votes_for(sensor, value, policy, now) { none } else { :outvoted }
 }
