@@ -1,11 +1,17 @@
 // The record that is kept of one sensor, and the rules for changing it.
 import ./overlap { Quantity, Range }
+import ./stillness { Stillness, Witness }
 
 pub data Policy {
   // How many fresh, trusted sensors have to overlap for there to be a value.
   quorum: Int where it >= 1,
   // A reading is fresh up to and including this age. A sensor whose latest one isn't is silent.
   max_age: Duration where it >= 0s,
+  // A repeated value is frozen if most of the others have changed by more than this since it was
+  // first read. Set it above the sensors' noise, and above the coarsest one's step.
+  movement: Quantity where it >= 0,
+  // A sensor is set aside once it has given this many frozen readings without a change of value.
+  stuck_limit: Int where it >= 1 = 3,
   // A sensor is set aside once this many of its readings in a row have missed the fused range.
   stray_limit: Int where it >= 1 = 3,
   // A sensor that was set aside returns after this many agreeing readings in a row.
@@ -37,7 +43,7 @@ ReadingError is Shown {
 // A reading that was accepted.
 pub data Sample { at: Moment, value: Quantity, range: Range }
 
-pub type Cause = silent | strayed
+pub type Cause = silent | stuck | strayed
 
 // Why a sensor is set aside, and how many agreeing readings in a row it has given since.
 pub data Exclusion { cause: Cause, agreeing_run: Size = 0 }
@@ -49,6 +55,9 @@ pub data Health {
   // Readings that missed the fused range: in all, and since the last one that agreed.
   disagreements: Size = 0,
   disagreeing_run: Size = 0,
+  // Readings that were frozen while the others moved: in all, and since the value last changed.
+  frozen: Size = 0,
+  frozen_run: Size = 0,
 }
 
 // Sums up any number of ranges, well enough to tell whether every one of them overlaps another.
@@ -72,6 +81,8 @@ pub type Sensor {
   pub readonly health: Health = Health {},
   // The readings since the last vote, if there are any.
   unjudged: Batch? = none,
+  // The first reading replaces this.
+  stillness: Stillness = Stillness.new(Moment.epoch()),
 }
 
 pub fn Sensor.new(name: Str) -> Sensor { Sensor { name } }
@@ -85,6 +96,13 @@ pub fn Sensor.record(edit self, reading: Reading, now: Moment) fails ReadingErro
   // If the clock has been set back to before the last reading, that reading gives way. Otherwise
   // one wrong date would shut the sensor out until that date came.
   if @latest is some(last) and reading.at <= last.at <= now { fail :not_newer }
+
+  if @latest?.value == reading.value {
+    @stillness.repeat(reading.at)
+  } else {
+    @stillness = Stillness.new(reading.at)
+    @health.frozen_run = 0
+  }
 
   range = Range { low, high }
   @latest = Sample { at: reading.at, value: reading.value, range }
@@ -110,40 +128,60 @@ pub fn Sensor.check_silence(edit self, policy: Policy, now: Moment) {
   @health.exclusion = Exclusion { cause: @health.exclusion?.cause else :silent }
 }
 
-// What a vote's new readings are compared with. Missing a range that is only provisional breaks a
-// run, but isn't counted as a disagreement.
-pub data Benchmark { range: Range, is_provisional: Bool }
+// What a vote's new readings are compared with.
+pub type Benchmark =
+  | fused(range: Range, supporters: List<Witness>)
+  // There's no fused value to blame a sensor by, but one that is set aside can agree with this.
+  | provisional(Range)
+  | absent
 
 // Compares the latest reading with the benchmark, unless an earlier vote has seen that reading.
-pub fn Sensor.judge(edit self, benchmark: Benchmark?, policy: Policy, now: Moment) {
+pub fn Sensor.judge(edit self, benchmark: Benchmark, policy: Policy, now: Moment) {
   batch = @unjudged.take() else return
-  if benchmark is some(mark) and @fresh_sample(policy, now) is some(sample) {
-    // Only the latest reading can count against a sensor, since the quantity may have moved since
-    // the others. But a bad one among them still breaks a run.
-    if not batch.all_overlap(mark.range) { @health.break_run() }
-    if sample.range.overlaps(mark.range) {
-      @health.count_agreement(policy)
-    } else if not mark.is_provisional {
-      @health.count_disagreement(policy)
-    }
-  } else {
-    @health.break_run()
+  sample = @fresh_sample(policy, now) else return @health.break_run()
+  (range, is_frozen) = match benchmark {
+    :fused(range, supporters) => (range, @stillness.observe(@name, supporters, policy.movement))
+    :provisional(range) => (range, false)
+    :absent => return @health.break_run()
+  }
+
+  // Only the latest reading can count against a sensor, since the quantity may have moved since
+  // the others. But a bad one among them still breaks a run.
+  if not batch.all_overlap(range) { @health.break_run() }
+  if is_frozen { @health.count_frozen(policy) }
+  if sample.range.overlaps(range) {
+    @health.disagreeing_run = 0
+
+    // A stuck sensor is right now and then by chance, so it has to change before it can agree.
+    if not is_frozen and not @health.is_stuck(policy) { @health.extend_run(policy) }
+  } else if benchmark is :fused(..) {
+    @health.count_disagreement(policy)
   }
 }
+
+fn Health.is_stuck(self, policy: Policy) -> Bool { @frozen_run >= policy.stuck_limit }
 
 fn Health.break_run(edit self) {
   if edit @exclusion is some(exclusion) { exclusion.agreeing_run = 0 }
 }
 
-fn Health.count_agreement(edit self, policy: Policy) {
-  @disagreeing_run = 0
+fn Health.extend_run(edit self, policy: Policy) {
   edit exclusion = @exclusion else return
   exclusion.agreeing_run += 1
   if exclusion.agreeing_run >= policy.recovery_run { @exclusion = none }
 }
 
+fn Health.count_frozen(edit self, policy: Policy) {
+  @frozen += 1
+  @frozen_run += 1
+  if @is_stuck(policy) { @exclusion = Exclusion { cause: :stuck } } else { @break_run() }
+}
+
+// A stuck sensor soon strays too, but being stuck says more about what's wrong with it.
 fn Health.count_disagreement(edit self, policy: Policy) {
   @disagreements += 1
   @disagreeing_run += 1
-  if @disagreeing_run >= policy.stray_limit { @exclusion = Exclusion { cause: :strayed } }
+  if @disagreeing_run >= policy.stray_limit and not @is_stuck(policy) {
+    @exclusion = Exclusion { cause: :strayed }
+  }
 }

@@ -1,6 +1,7 @@
 // Works out what the sensors say as they stand, without changing any of them.
 import ./overlap { Quantity, Range, best_overlaps }
 import ./sensor { Benchmark, Cause, Policy, Sample, Sensor }
+import ./stillness { Witness }
 
 // Each sensor is in just one of the two lists, in the order in which the voter was given them.
 pub data Verdict { outcome: Outcome, supporters: List<Text>, left_out: List<LeftOut> }
@@ -40,12 +41,19 @@ pub fn decide(sensors: [Sensor], policy: Policy, now: Moment) -> Verdict {
 }
 
 // Chooses what new readings are judged against, which is the fused range if there is one.
-pub fn benchmark(sensors: [Sensor], policy: Policy, now: Moment) -> Benchmark? {
-  if tally(sensors, policy, now) is :fused(_, range) {
-    return Benchmark { range, is_provisional: false }
+pub fn benchmark(sensors: [Sensor], policy: Policy, now: Moment) -> Benchmark {
+  if tally(sensors, policy, now) is :fused(value, range) {
+    return :fused(range, sensors.filter_map(sensor => witness(sensor, value, policy, now)))
   }
 
-  Benchmark { range: try provisional_range(sensors, policy, now), is_provisional: true }
+  if provisional_range(sensors, policy, now) is some(range) { :provisional(range) } else { :absent }
+}
+
+// Only supporters are witnesses, so that a wild reading is never taken for movement.
+fn witness(sensor: Sensor, fused: Quantity, policy: Policy, now: Moment) -> Witness? {
+  sample = try ballot(sensor, policy, now)
+  if not sample.range.has(fused) { return none }
+  Witness { name: sensor.name, at: sample.at, value: sample.value }
 }
 
 // Without this, no sensor could ever return once too few were trusted to give a value. Discredited

@@ -4,7 +4,7 @@ import sensorvote { Health, Policy, Quantity, Reading, Reason, Verdict, Voter }
 const names: List<Text> = ["a", "b", "c", "d", "e"]
 
 // A reading is fresh only in its own round.
-pub const usual = Policy { quorum: 2, max_age: 500ms }
+pub const usual = Policy { quorum: 2, max_age: 500ms, movement: 0.25 }
 
 pub data Rig { voter: Voter, now: Moment }
 
