@@ -1,0 +1,212 @@
+// Compares the voter with a slow model, which keeps every reading and finds overlaps by trying
+// every point. It takes only the public types from the package.
+import random
+import sensorvote { Camp, Cause, Exclusion, Health, LeftOut, Outcome, Policy, Quantity, Range }
+import sensorvote { Reading, Reason, Verdict, Voter }
+
+// Readings are whole numbers, so trying each half finds every overlap and every gap.
+const points = List.filled_by(41, n => Quantity.units(500_000 * (n - 8)))
+
+data Track {
+  name: Text,
+  readings: List<Reading> = [],
+  readings_judged: Int = 0,
+  // The supporters' readings, from each fused vote that judged the present value.
+  sightings: List<(Text, Reading)> = [],
+  health: Health = Health {},
+}
+
+data Model { policy: Policy, tracks: List<Track>, now: Moment = Moment.epoch() }
+
+fn holds(reading: Reading, point: Quantity) -> Bool {
+  (point - reading.value).abs() <= reading.tolerance
+}
+
+fn meets(reading: Reading, range: Range) -> Bool {
+  points.any(point => holds(reading, point) and range.low <= point <= range.high)
+}
+
+fn Model.fresh(self) -> List<Track> {
+  @tracks.filter(track => track.readings.last() is some(last) and last.at + @policy.max_age >= @now)
+}
+
+fn Track.latest(self) -> Reading { @readings.last() else panic("it has a reading") }
+
+fn largest_camps(tracks: [Track]) -> List<Camp> {
+  var camps = List<Camp>()
+  for point in points {
+    sensors = tracks.filter(track => holds(track.latest(), point)).map(track => track.name)
+    if sensors.is_empty() { continue }
+    if edit camps.first_where(camp => camp.sensors == sensors) is some(camp) {
+      camp.range = Range { low: camp.range.low, high: point }
+    } else {
+      camps.push(Camp { range: Range { low: point, high: point }, sensors })
+    }
+  }
+
+  camps.filter(camp => camps.all(other => other.sensors.size <= camp.sensors.size))
+}
+
+fn Model.verdict(self) -> Verdict {
+  camps = largest_camps(@fresh().filter(track => track.health.exclusion is none))
+  var verdict = Verdict { outcome: :no_quorum, supporters: [], left_out: [] }
+  if camps.size > 1 {
+    verdict.outcome = :conflict(camps)
+  } else if camps is [camp] and camp.sensors.size >= @policy.quorum {
+    verdict.outcome = :fused((camp.range.low + camp.range.high).div(2, :down), camp.range)
+    verdict.supporters = camp.sensors
+  }
+
+  for track in @tracks.filter(track => not verdict.supporters.has(track.name)) {
+    reason: Reason = match track.health.exclusion {
+      some(out) => :set_aside(out.cause, @policy.recovery_run - out.agreeing_run)
+      none if track.readings.is_empty() => :no_reading
+      none if verdict.supporters.is_empty() => :no_agreement
+      none => :outvoted
+    }
+
+    verdict.left_out.push(LeftOut { sensor: track.name, reason })
+  }
+
+  verdict
+}
+
+fn Model.range_to_agree_with(self) -> Range? {
+  if @verdict().outcome is :fused(_, range) { return range }
+  credible = @fresh().filter(track => (track.health.exclusion?.cause else :silent) == :silent)
+  [camp] = largest_camps(credible) else return none
+  backers = @fresh().count(track => meets(track.latest(), camp.range))
+  if backers >= @policy.quorum { camp.range } else { none }
+}
+
+fn Track.is_frozen(edit self, supporters: [Track], movement: Quantity) -> Bool {
+  last_other = @readings.find_last_where(reading => reading.value != @latest().value) else -1
+  since = @readings[last_other + 1].at
+  others = supporters.filter(track => track.name != @name)
+  @sightings.extend(others.map(track => (track.name, track.latest())))
+  moved = others.count(track => {
+    @sightings.first_where(((name, seen)) => name == track.name and seen.at >= since) is some(first)
+      and (first.1.value - track.latest().value).abs() > movement
+  })
+
+  2 * moved > others.size
+}
+
+// With no supporters, the range is provisional.
+fn Track.judge(edit self, range: Range, supporters: [Track], policy: Policy) {
+  is_frozen = @is_frozen(supporters, policy.movement)
+  agrees = meets(@latest(), range)
+  disagrees = not agrees and not supporters.is_empty()
+  is_unbroken = @readings[@readings_judged..].all(reading => meets(reading, range))
+  edit health = @health
+  health.frozen += Int(is_frozen)
+  health.frozen_run += Int(is_frozen)
+  health.disagreements += Int(disagrees)
+  health.disagreeing_run = if agrees { 0 } else { health.disagreeing_run + Int(disagrees) }
+  if health.frozen_run >= policy.stuck_limit {
+    health.exclusion = Exclusion { cause: :stuck }
+  } else if disagrees and health.disagreeing_run >= policy.stray_limit {
+    health.exclusion = Exclusion { cause: :strayed }
+  } else if health.exclusion is some(out) {
+    run = if is_frozen or not agrees { 0 } else if is_unbroken { out.agreeing_run + 1 } else { 1 }
+    health.exclusion = Exclusion { cause: out.cause, agreeing_run: run }
+    if run == policy.recovery_run { health.exclusion = none }
+  }
+}
+
+fn Model.vote(edit self) -> Verdict {
+  fresh = @fresh().map(track => track.name)
+  for edit track in @tracks {
+    if track.readings.is_empty() or fresh.has(track.name) { continue }
+    track.health.exclusion = Exclusion { cause: track.health.exclusion?.cause else :silent }
+  }
+
+  target = @range_to_agree_with()
+  names = @verdict().supporters
+  supporters = @tracks.filter(track => names.has(track.name))
+  for edit track in @tracks {
+    if track.readings_judged == track.readings.size { continue }
+    if fresh.has(track.name) and target is some(range) {
+      track.judge(range, supporters, @policy)
+    } else if edit track.health.exclusion is some(out) {
+      out.agreeing_run = 0
+    }
+
+    track.readings_judged = track.readings.size
+  }
+
+  @verdict()
+}
+
+// Returns whether the reading was accepted.
+fn Model.record(edit self, sensor: Int, reading: Reading) -> Bool {
+  edit track = @tracks[sensor]
+  if reading.at > @now or track.readings.any(earlier => earlier.at >= reading.at) { return false }
+  if track.readings.last()?.value != reading.value {
+    track.sightings = []
+    track.health.frozen_run = 0
+  }
+
+  track.readings.push(reading)
+  true
+}
+
+// Plays rounds in which the quantity wanders, and sensors break and are mended at random.
+fn compare(seed: Int, rounds: Int) -> List<Verdict> {
+  var rng = random.new(seed)
+  names = List.filled_by(1 + rng.below(5), n => "s{n}")
+  policy = Policy {
+    quorum: 1 + rng.below(names.size),
+    max_age: 1s * rng.below(4),
+    movement: Quantity(rng.below(2)),
+    stuck_limit: 1 + rng.below(3),
+    stray_limit: 1 + rng.below(3),
+    recovery_run: 1 + rng.below(3),
+  }
+
+  var voter = Voter.new(names, policy)
+  var model = Model { policy, tracks: names.map(name => Track { name }) }
+  var faults = List<Cause?>.filled(names.size, none), truth = 6, verdicts = List<Verdict>()
+  for _ in 0..rounds {
+    model.now += 1s
+    truth = (truth + rng.below(3) - 1).clamp(0, 12)
+    for at, name in names {
+      if rng.below(5) == 0 { faults[at] = Cause.all.get(rng.below(7)) }
+      value = match faults[at] {
+        none => Quantity(truth)
+        some(:stuck) => model.tracks[at].readings.last()?.value else 0
+        some(:strayed) => Quantity(rng.below(13))
+        some(:silent) => continue
+      }
+
+      delay = if rng.below(8) == 0 { 1s * (rng.below(5) - 1) } else { 0s }
+      reading = Reading { at: model.now - delay, value, tolerance: Quantity(rng.below(4)) }
+      var is_accepted = true
+      voter.record(name, reading, model.now) catch _ { is_accepted = false }
+      expect is_accepted == model.record(at, reading)
+    }
+
+    for _ in 0..rng.below(3) {
+      verdict = voter.vote(model.now)
+      expect verdict == model.vote()
+      for track in model.tracks { expect voter.health(track.name) == track.health }
+      verdicts.push(verdict)
+    }
+  }
+
+  verdicts
+}
+
+test "the voter agrees with the model" (seed: u32) { _ = compare(seed, 30) }
+
+test "long runs agree with the model, and reach every outcome and cause" {
+  verdicts = List.filled_by(20, seed => seed).flat_map(seed => compare(seed, 150))
+  outcomes: List<Outcome> = verdicts.map(verdict => verdict.outcome)
+  expect outcomes.count(outcome => outcome is :fused(..)) > 100
+  expect outcomes.count(outcome => outcome is :conflict(_)) > 10
+  expect outcomes.count(outcome => outcome is :no_quorum) > 10
+  left_out = verdicts.flat_map(verdict => verdict.left_out)
+  for cause in Cause.all {
+    expect left_out.count(each => each.reason == :set_aside(cause, 1)) > 10
+  }
+}
