@@ -27,6 +27,19 @@ pub type Reason =
   // It voted, but there was a conflict or no quorum.
   | no_agreement
 
+Reason is Shown {
+  fn text(self) -> Text {
+    match self {
+      :no_reading => "has given no reading"
+      :set_aside(cause, needed) => {
+        "set aside as {cause.name}, needs {needed.with_noun("agreeing reading", "agreeing readings")}"
+      }
+      :outvoted => "outvoted"
+      :no_agreement => "has no agreement to support"
+    }
+  }
+}
+
 pub fn decide(sensors: [Sensor], policy: Policy, now: Moment) -> Verdict {
   outcome = tally(sensors, policy, now)
   var supporters = List<Text>(), left_out = List<LeftOut>()
