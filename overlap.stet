@@ -39,9 +39,7 @@ pub fn best_overlaps(ranges: [Range]) -> List<Range> {
   claim result.is_empty() == ranges.is_empty()
   claim every best in result { is_peak(ranges, best.low) and is_common_part(ranges, best) }
   claim every point: Quantity {
-    if is_peak(ranges, point) {
-      any best in result { best.has(point) }
-    }
+    is_peak(ranges, point) == any best in result { best.has(point) }
   }
 
   // No overlap is reported in two pieces.
@@ -55,6 +53,14 @@ pub fn best_overlaps(ranges: [Range]) -> List<Range> {
   found = starts.map(start => overlap_from(ranges, start))
   prove every i, best in found { best.low == starts[i] and is_overlap_from_low(ranges, best) }
   prove every best in found { is_common_part(ranges, best) } by { peak_is_common(ranges, best) }
+  prove every best in found {
+    every point: Quantity {
+      if best.has(point) { is_peak(ranges, point) }
+    }
+  } by {
+    stretch_is_level(ranges, best)
+  }
+
   prove every point: Quantity {
     if is_peak(ranges, point) {
       any best in found { best.has(point) }

@@ -41,9 +41,30 @@ Reason is Shown {
 }
 
 pub fn decide(sensors: [Sensor], policy: Policy, now: Moment) -> Verdict {
+  claim is_right_outcome(result.outcome, sensors, policy, now)
+  claim accounts_for_all(result, sensors, policy, now)
+  claim every entry in result.left_out {
+    any sensor in sensors {
+      sensor.name == entry.sensor and is_true_of(entry.reason, sensor, result.outcome, policy)
+    }
+  }
+
   outcome = tally(sensors, policy, now)
   var supporters = List<Text>(), left_out = List<LeftOut>()
-  for sensor in sensors {
+  for at, sensor in sensors {
+    invariant accounts_for_all(
+      Verdict { outcome, supporters, left_out },
+      sensors[..at],
+      policy,
+      now,
+    )
+
+    invariant every entry in left_out {
+      any earlier in sensors {
+        earlier.name == entry.sensor and is_true_of(entry.reason, earlier, outcome, policy)
+      }
+    }
+
     match reason_to_leave_out(sensor, outcome, policy, now) {
       some(reason) => left_out.push(LeftOut { sensor: sensor.name, reason })
       none => supporters.push(sensor.name)
@@ -86,15 +107,42 @@ fn provisional_range(sensors: [Sensor], policy: Policy, now: Moment) -> Range? {
 }
 
 fn tally(sensors: [Sensor], policy: Policy, now: Moment) -> Outcome {
-  ranges = sensors.filter_map(sensor => ballot(sensor, policy, now)?.range)
+  claim is_right_outcome(result, sensors, policy, now)
+
+  ranges = ballot_ranges(sensors, policy, now)
   best = best_overlaps(ranges)
+  prove every point: Quantity {
+    leads(sensors, point, policy, now) == overlap.is_peak(ranges, point)
+  }
+
   if best.size > 1 {
+    prove any sensor in sensors {
+      backs(sensor, best[0].low, policy, now) and not backs(sensor, best[1].low, policy, now)
+    }
+
+    prove leads(sensors, best[0].low, policy, now) and leads(sensors, best[1].low, policy, now)
     return :conflict(best.map(range => camp_at(range, sensors, policy, now)))
   }
 
   range = best.first() else return :no_quorum
   value = range.middle()
   if overlap.support(ranges, value) >= policy.quorum { :fused(value, range) } else { :no_quorum }
+}
+
+fn ballot_ranges(sensors: [Sensor], policy: Policy, now: Moment) -> List<Range> {
+  claim every point: Quantity {
+    overlap.depth(result, point) == backing(sensors, point, policy, now)
+  }
+
+  claim every sensor in sensors {
+    if ballot(sensor, policy, now) is some(sample) { result.has(sample.range) }
+  }
+
+  claim every range in result {
+    any sensor in sensors { ballot(sensor, policy, now)?.range == range }
+  }
+
+  sensors.filter_map(sensor => ballot(sensor, policy, now)?.range)
 }
 
 // The reading that a sensor votes with, if it has a vote.
@@ -123,4 +171,96 @@ fn reason_to_leave_out(sensor: Sensor, outcome: Outcome, policy: Policy, now: Mo
   if sensor.latest is none { return :no_reading }
   :fused(value, _) = outcome else return :no_agreement
   if votes_for(sensor, value, policy, now) { none } else { :outvoted }
+}
+
+// The rules that a verdict is proved to keep. They call none of the code above.
+
+// Whether the sensor is trusted and fresh, and its range holds the point.
+pub spec fn backs(sensor: Sensor, point: Quantity, policy: Policy, now: Moment) -> Bool {
+  sensor.health.exclusion is none
+    and sensor.latest is some(sample)
+    and 0s <= now - sample.at <= policy.max_age
+    and sample.range.low <= point <= sample.range.high
+}
+
+pub spec fn backing(sensors: [Sensor], point: Quantity, policy: Policy, now: Moment) -> Int {
+  sensors.count(sensor => backs(sensor, point, policy, now))
+}
+
+// Whether some sensor backs the point, and no other point has more backing.
+pub spec fn leads(sensors: [Sensor], point: Quantity, policy: Policy, now: Moment) -> Bool {
+  backing(sensors, point, policy, now) > 0 and every other: Quantity {
+    backing(sensors, other, policy, now) <= backing(sensors, point, policy, now)
+  }
+}
+
+pub spec fn is_right_outcome(
+  outcome: Outcome,
+  sensors: [Sensor],
+  policy: Policy,
+  now: Moment,
+) -> Bool {
+  match outcome {
+    :fused(value, range) => range.low <= value <= range.high
+      and backing(sensors, value, policy, now) >= policy.quorum
+      and has_no_tie(sensors, policy, now)
+      and every point: Quantity {
+        leads(sensors, point, policy, now) == (range.low <= point <= range.high)
+      }
+    :conflict(camps) => camps.size >= 2
+      and not has_no_tie(sensors, policy, now)
+      and (every i in 1..camps.size { camps[i - 1].range.high < camps[i].range.low })
+      and every point: Quantity {
+        leads(sensors, point, policy, now)
+          == any camp in camps { camp.range.low <= point <= camp.range.high }
+      }
+    :no_quorum => has_no_tie(sensors, policy, now)
+      and every point: Quantity { backing(sensors, point, policy, now) < policy.quorum }
+  }
+}
+
+// Whether the same sensors are behind all of the leading points.
+pub spec fn has_no_tie(sensors: [Sensor], policy: Policy, now: Moment) -> Bool {
+  every a: Quantity {
+    every b: Quantity {
+      if leads(sensors, a, policy, now) and leads(sensors, b, policy, now) {
+        every sensor in sensors {
+          backs(sensor, a, policy, now) == backs(sensor, b, policy, now)
+        }
+      }
+    }
+  }
+}
+
+pub spec fn supports(sensor: Sensor, outcome: Outcome, policy: Policy, now: Moment) -> Bool {
+  outcome is :fused(value, _) and backs(sensor, value, policy, now)
+}
+
+// Whether the supporters are just the sensors that back the value, and the rest are left out.
+pub spec fn accounts_for_all(
+  verdict: Verdict,
+  sensors: [Sensor],
+  policy: Policy,
+  now: Moment,
+) -> Bool {
+  verdict.supporters
+      == sensors
+        .filter(sensor => supports(sensor, verdict.outcome, policy, now))
+        .map(sensor => sensor.name)
+    and verdict.left_out.map(each => each.sensor)
+      == sensors
+        .filter(sensor => not supports(sensor, verdict.outcome, policy, now))
+        .map(sensor => sensor.name)
+}
+
+spec fn is_true_of(reason: Reason, sensor: Sensor, outcome: Outcome, policy: Policy) -> Bool {
+  could_vote = sensor.health.exclusion is none and sensor.latest is not none
+  match reason {
+    :no_reading => sensor.latest is none
+    :set_aside(cause, needed) => sensor.health.exclusion is some(exclusion)
+      and exclusion.cause == cause
+      and exclusion.agreeing_run + needed == policy.recovery_run
+    :outvoted => could_vote and outcome is :fused(..)
+    :no_agreement => could_vote and outcome is not :fused(..)
+  }
 }

@@ -57,3 +57,12 @@ proof fn peak_is_common(ranges: [Range], stretch: Range) {
     if stretch.low < range.low <= stretch.high { depth_grows(ranges, stretch.low, range.low) }
   }
 }
+
+proof fn stretch_is_level(ranges: [Range], stretch: Range) {
+  require is_peak(ranges, stretch.low), is_common_part(ranges, stretch)
+  claim every point: Quantity {
+    if stretch.has(point) { is_peak(ranges, point) }
+  } by {
+    depth_grows(ranges, stretch.low, point)
+  }
+}
