@@ -84,10 +84,19 @@ pub type Sensor {
   // The first reading replaces this.
   stillness: Stillness = Stillness.new(Moment.epoch()),
 }
+  // The latest reading is one of the unjudged ones.
+  claim if @unjudged is some(batch) {
+    @latest is some(sample)
+      and batch.highest_low >= sample.range.low
+      and batch.lowest_high <= sample.range.high
+  }
 
 pub fn Sensor.new(name: Str) -> Sensor { Sensor { name } }
 
 pub fn Sensor.record(edit self, reading: Reading, now: Moment) fails ReadingError {
+  claim succeeds == is_acceptable(reading, old self, now)
+  claim if succeeds { has_recorded(old self, self, reading) } else { identical(self, old self) }
+
   if reading.tolerance < 0 { fail :negative_tolerance }
   low = reading.value.checked_sub(reading.tolerance) else fail :out_of_range
   high = reading.value.checked_add(reading.tolerance) else fail :out_of_range
@@ -121,13 +130,6 @@ pub fn Sensor.is_discredited(self) -> Bool {
   @health.exclusion is some(exclusion) and exclusion.cause != :silent
 }
 
-pub fn Sensor.check_silence(edit self, policy: Policy, now: Moment) {
-  if @latest is none or @fresh_sample(policy, now) is not none { return }
-
-  // An earlier cause stands, or a discredited sensor could clear its name by falling silent.
-  @health.exclusion = Exclusion { cause: @health.exclusion?.cause else :silent }
-}
-
 // What a vote's new readings are compared with.
 pub type Benchmark =
   | fused(range: Range, supporters: List<Witness>)
@@ -135,10 +137,15 @@ pub type Benchmark =
   | provisional(Range)
   | absent
 
-// Compares the latest reading with the benchmark, unless an earlier vote has seen that reading.
+// Sets the sensor aside if it's silent. Otherwise compares its latest reading with the benchmark,
+// unless an earlier vote has seen that reading.
 pub fn Sensor.judge(edit self, benchmark: Benchmark, policy: Policy, now: Moment) {
-  batch = @unjudged.take() else return
-  sample = @fresh_sample(policy, now) else return @health.break_run()
+  claim is_fairly_judged(old self, self, benchmark, policy, now)
+
+  if @latest is none { return }
+  unjudged = @unjudged.take()
+  sample = @fresh_sample(policy, now) else return @health.note_silence()
+  batch = unjudged else return
   (range, is_frozen) = match benchmark {
     :fused(range, supporters) => (range, @stillness.observe(@name, supporters, policy.movement))
     :provisional(range) => (range, false)
@@ -160,6 +167,11 @@ pub fn Sensor.judge(edit self, benchmark: Benchmark, policy: Policy, now: Moment
 }
 
 fn Health.is_stuck(self, policy: Policy) -> Bool { @frozen_run >= policy.stuck_limit }
+
+// An earlier cause stands, or a discredited sensor could clear its name by falling silent.
+fn Health.note_silence(edit self) {
+  @exclusion = Exclusion { cause: @exclusion?.cause else :silent }
+}
 
 fn Health.break_run(edit self) {
   if edit @exclusion is some(exclusion) { exclusion.agreeing_run = 0 }
@@ -185,3 +197,84 @@ fn Health.count_disagreement(edit self, policy: Policy) {
     @exclusion = Exclusion { cause: :strayed }
   }
 }
+
+// The rules that these changes are proved to keep.
+
+pub spec fn is_acceptable(reading: Reading, sensor: Sensor, now: Moment) -> Bool {
+  reading.tolerance >= 0
+    and reading.value.units - reading.tolerance.units >= Int.min_value()
+    and reading.value.units + reading.tolerance.units <= Int.max_value()
+    and reading.at <= now
+    and if sensor.latest is some(last) { last.at < reading.at or last.at > now }
+}
+
+// The reading becomes the latest, and joins those that the next vote will judge.
+pub spec fn has_recorded(before: Sensor, after: Sensor, reading: Reading) -> Bool {
+  after.name == before.name
+    and after.health.exclusion == before.health.exclusion
+    and after.latest is some(sample)
+    and sample.at == reading.at
+    and sample.range.low.units == reading.value.units - reading.tolerance.units
+    and sample.range.high.units == reading.value.units + reading.tolerance.units
+    and after.unjudged is some(batch)
+    and every range: Range {
+      batch.all_overlap(range)
+        == (meet(sample.range, range)
+          and if before.unjudged is some(earlier) { earlier.all_overlap(range) })
+    }
+}
+
+pub spec fn is_fairly_judged(
+  before: Sensor,
+  after: Sensor,
+  benchmark: Benchmark,
+  policy: Policy,
+  now: Moment,
+) -> Bool {
+  is_fresh = before.latest is some(sample) and 0s <= now - sample.at <= policy.max_age
+  is_silent = before.latest is not none and not is_fresh
+  after.name == before.name
+    and after.latest == before.latest
+    // A silent sensor is set aside, with no run to its credit.
+    and (if is_silent { after.health.exclusion?.agreeing_run == 0 })
+    // No reading counts twice.
+    and after.unjudged is none
+    and (if before.unjudged is none and not is_silent { after.health == before.health })
+    // Nothing counts against a sensor unless there is a fused value.
+    and (if benchmark is not :fused(..) {
+      after.health.disagreements == before.health.disagreements
+        and after.health.frozen == before.health.frozen
+    })
+    and keeps_run_honest(before, after, benchmark, policy)
+}
+
+// A run starts at nothing, grows by one only on a new reading that agrees, and starts again after
+// one that doesn't. The sensor returns only when the run is long enough.
+spec fn keeps_run_honest(
+  before: Sensor,
+  after: Sensor,
+  benchmark: Benchmark,
+  policy: Policy,
+) -> Bool {
+  run_after = after.health.exclusion?.agreeing_run
+  exclusion = before.health.exclusion else return run_after is none or run_after == 0
+  longest = longest_run(before, exclusion.agreeing_run, benchmark)
+  match run_after {
+    some(run) => run <= longest
+    none => before.unjudged is not none and longest >= policy.recovery_run
+  }
+}
+
+// How long a run can be once the sensor's new readings are taken into account.
+spec fn longest_run(sensor: Sensor, run: Int, benchmark: Benchmark) -> Int {
+  batch = sensor.unjudged else return run
+  sample = sensor.latest else return run
+  range = match benchmark {
+    :fused(range, _) | :provisional(range) => range
+    :absent => return 0
+  }
+
+  if not meet(sample.range, range) { 0 } else if batch.all_overlap(range) { run + 1 } else { 1 }
+}
+
+spec fn meet(a: Range, b: Range) -> Bool { max(a.low, b.low) <= min(a.high, b.high) }

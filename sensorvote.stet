@@ -35,8 +35,18 @@ SetupError is Shown {
 }
 
 pub type Voter { policy: Policy, sensors: List<Sensor> }
+  // No sensor is counted twice toward a quorum.
+  claim every i in 0..@sensors.size {
+    every j in 0..i { @sensors[i].name != @sensors[j].name }
+  }
 
 pub fn Voter.new(names: [Text], policy: Policy) -> Voter fails SetupError {
+  claim if succeeds {
+    result.policy == policy
+      and result.sensors.map(each => each.name) == names
+      and every each in result.sensors { each.latest is none and each.health == Health {} }
+  }
+
   if names.size < policy.quorum { fail :too_few_sensors }
   for at, name in names {
     if names[..at].has(name) { fail :duplicate_name(name) }
@@ -47,6 +57,20 @@ pub fn Voter.new(names: [Text], policy: Policy) -> Voter fails SetupError {
 
 // Makes this the sensor's latest reading. A reading that is refused changes nothing.
 pub fn Voter.record(edit self, name: Str, reading: Reading, now: Moment) fails ReadingError {
+  claim succeeds == any each in old @sensors {
+    each.name == name and sensor.is_acceptable(reading, each, now)
+  }
+
+  claim if fails { identical(self, old self) }
+  claim @policy == old @policy and @sensors.size == old @sensors.size
+  claim every at, before in old @sensors {
+    if succeeds and before.name == name {
+      sensor.has_recorded(before, @sensors[at], reading)
+    } else {
+      identical(@sensors[at], before)
+    }
+  }
+
   edit found = @sensors.first_where(each => each.name == name) else fail :unknown_sensor
   found.record(reading, now)
 }
@@ -54,7 +78,20 @@ pub fn Voter.record(edit self, name: Str, reading: Reading, now: Moment) fails R
 // Brings each sensor's record up to date, and fuses the latest readings of those that are then
 // fresh and trusted. A reading is counted by the first vote that sees it, and by no later one.
 pub fn Voter.vote(edit self, now: Moment) -> Verdict {
-  for edit each in @sensors { each.check_silence(@policy, now) }
+  claim verdict.is_right_outcome(result.outcome, @sensors, @policy, now)
+  claim verdict.accounts_for_all(result, @sensors, @policy, now)
+  claim verdict.gives_true_reasons(result, @sensors, @policy)
+  claim @policy == old @policy and @sensors.size == old @sensors.size
+  claim every at, after in @sensors {
+    sensor.is_fairly_judged(
+      (old @sensors)[at],
+      after,
+      verdict.benchmark(old @sensors, @policy, now),
+      @policy,
+      now,
+    )
+  }
+
   benchmark = verdict.benchmark(@sensors, @policy, now)
   for edit each in @sensors { each.judge(benchmark, @policy, now) }
   verdict.decide(@sensors, @policy, now)

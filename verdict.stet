@@ -43,11 +43,7 @@ Reason is Shown {
 pub fn decide(sensors: [Sensor], policy: Policy, now: Moment) -> Verdict {
   claim is_right_outcome(result.outcome, sensors, policy, now)
   claim accounts_for_all(result, sensors, policy, now)
-  claim every entry in result.left_out {
-    any sensor in sensors {
-      sensor.name == entry.sensor and is_true_of(entry.reason, sensor, result.outcome, policy)
-    }
-  }
+  claim gives_true_reasons(result, sensors, policy)
 
   outcome = tally(sensors, policy, now)
   var supporters = List<Text>(), left_out = List<LeftOut>()
@@ -59,11 +55,7 @@ pub fn decide(sensors: [Sensor], policy: Policy, now: Moment) -> Verdict {
       now,
     )
 
-    invariant every entry in left_out {
-      any earlier in sensors {
-        earlier.name == entry.sensor and is_true_of(entry.reason, earlier, outcome, policy)
-      }
-    }
+    invariant gives_true_reasons(Verdict { outcome, supporters, left_out }, sensors, policy)
 
     match reason_to_leave_out(sensor, outcome, policy, now) {
       some(reason) => left_out.push(LeftOut { sensor: sensor.name, reason })
@@ -76,6 +68,13 @@ pub fn decide(sensors: [Sensor], policy: Policy, now: Moment) -> Verdict {
 
 // Chooses what new readings are judged against, which is the fused range if there is one.
 pub fn benchmark(sensors: [Sensor], policy: Policy, now: Moment) -> Benchmark {
+  claim (result is :fused(..))
+    == (has_no_tie(sensors, policy, now)
+      and any point: Quantity { backing(sensors, point, policy, now) >= policy.quorum })
+  claim if result is :fused(range, _) {
+    is_right_outcome(:fused(range.low, range), sensors, policy, now)
+  }
+
   if tally(sensors, policy, now) is :fused(value, range) {
     return :fused(range, sensors.filter_map(sensor => witness(sensor, value, policy, now)))
   }
@@ -251,6 +250,14 @@ pub spec fn accounts_for_all(
       == sensors
         .filter(sensor => not supports(sensor, verdict.outcome, policy, now))
         .map(sensor => sensor.name)
+}
+
+pub spec fn gives_true_reasons(verdict: Verdict, sensors: [Sensor], policy: Policy) -> Bool {
+  every entry in verdict.left_out {
+    any sensor in sensors {
+      sensor.name == entry.sensor and is_true_of(entry.reason, sensor, verdict.outcome, policy)
+    }
+  }
 }
 
 spec fn is_true_of(reason: Reason, sensor: Sensor, outcome: Outcome, policy: Policy) -> Bool {
