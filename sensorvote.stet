@@ -5,6 +5,8 @@
 
 pub module
 
+must only panic explicitly
+
 import ./overlap
 import ./sensor { Sensor }
 import ./verdict
@@ -81,6 +83,10 @@ pub fn Voter.vote(edit self, now: Moment) -> Verdict {
   claim verdict.is_right_outcome(result.outcome, @sensors, @policy, now)
   claim verdict.accounts_for_all(result, @sensors, @policy, now)
   claim verdict.gives_true_reasons(result, @sensors, @policy)
+  claim if result.outcome is :fused(value, _) {
+    verdict.resists_faults(value, @sensors, @policy, now)
+  }
+
   claim @policy == old @policy and @sensors.size == old @sensors.size
   claim every at, after in @sensors {
     sensor.is_fairly_judged(

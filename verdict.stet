@@ -231,6 +231,27 @@ pub spec fn has_no_tie(sensors: [Sensor], policy: Policy, now: Moment) -> Bool {
   }
 }
 
+// Whatever the truth is, it takes a quorum of wrong sensors to produce a value that no right one
+// would accept.
+pub spec fn resists_faults(
+  value: Quantity,
+  sensors: [Sensor],
+  policy: Policy,
+  now: Moment,
+) -> Bool {
+  every truth: Quantity {
+    if sensors.count(sensor => is_wrong(sensor, truth)) < policy.quorum {
+      any sensor in sensors {
+        backs(sensor, value, policy, now) and not is_wrong(sensor, truth)
+      }
+    }
+  }
+}
+
+spec fn is_wrong(sensor: Sensor, truth: Quantity) -> Bool {
+  sensor.latest is some(sample) and not (sample.range.low <= truth <= sample.range.high)
+}
+
 pub spec fn supports(sensor: Sensor, outcome: Outcome, policy: Policy, now: Moment) -> Bool {
   outcome is :fused(value, _) and backs(sensor, value, policy, now)
 }
