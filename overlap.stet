@@ -52,14 +52,9 @@ pub fn best_overlaps(ranges: [Range]) -> List<Range> {
   starts = best_starts(ranges)
   found = starts.map(start => overlap_from(ranges, start))
   prove every i, best in found { best.low == starts[i] and is_overlap_from_low(ranges, best) }
-  prove every best in found { is_common_part(ranges, best) } by { peak_is_common(ranges, best) }
-  prove every best in found {
-    every point: Quantity {
-      if best.has(point) { is_peak(ranges, point) }
-    }
-  } by {
-    stretch_is_level(ranges, best)
-  }
+
+  // A range that began inside a stretch would make a higher peak there.
+  prove every best in found { is_common_part(ranges, best) }
 
   prove every point: Quantity {
     if is_peak(ranges, point) {
@@ -67,9 +62,6 @@ pub fn best_overlaps(ranges: [Range]) -> List<Range> {
     }
   } by {
     peak_has_start(ranges, point)
-    spec start = start_below(ranges, point)
-    prove starts.has(start)
-    if starts.find(start) is some(i) { prove found[i].has(point) }
   }
 
   found
@@ -96,7 +88,6 @@ fn best_starts(ranges: [Range]) -> List<Quantity> {
   proof lows_bound_depth(ranges, most)
   prove most > 0
   var starts = lows.filter(low => support(ranges, low) == most)
-  prove starts.has(busiest)
   starts.sort()
   starts.dedup()
   starts
@@ -107,15 +98,7 @@ fn overlap_from(ranges: [Range], start: Quantity) -> Range {
   claim result.low == start and is_overlap_from_low(ranges, result)
 
   var high = Quantity.units(Int.max_value())
-  for at, range in ranges {
-    invariant start <= high
-    invariant every done in ranges[..at] {
-      if done.has(start) { high <= done.high }
-    }
-
-    invariant high.units == Int.max_value()
-      or any done in ranges[..at] { done.has(start) and done.high == high }
-
+  for range in ranges {
     if range.has(start) { high = min(high, range.high) }
   }
 

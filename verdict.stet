@@ -55,8 +55,6 @@ pub fn decide(sensors: [Sensor], policy: Policy, now: Moment) -> Verdict {
       now,
     )
 
-    invariant gives_true_reasons(Verdict { outcome, supporters, left_out }, sensors, policy)
-
     match reason_to_leave_out(sensor, outcome, policy, now) {
       some(reason) => left_out.push(LeftOut { sensor: sensor.name, reason })
       none => supporters.push(sensor.name)

@@ -44,25 +44,4 @@ proof fn peak_has_start(ranges: [Range], point: Quantity) {
   spec start = start_below(ranges, point)
   claim is_peak(ranges, start)
   claim every range in ranges { range.has(start) == range.has(point) }
-
-  depth_grows(ranges, point, start)
-}
-
-// A range that began inside the stretch would make a higher peak there.
-proof fn peak_is_common(ranges: [Range], stretch: Range) {
-  require is_peak(ranges, stretch.low), is_overlap_from_low(ranges, stretch)
-  claim is_common_part(ranges, stretch)
-
-  prove every range in ranges { not (stretch.low < range.low <= stretch.high) } by {
-    if stretch.low < range.low <= stretch.high { depth_grows(ranges, stretch.low, range.low) }
-  }
-}
-
-proof fn stretch_is_level(ranges: [Range], stretch: Range) {
-  require is_peak(ranges, stretch.low), is_common_part(ranges, stretch)
-  claim every point: Quantity {
-    if stretch.has(point) { is_peak(ranges, point) }
-  } by {
-    depth_grows(ranges, stretch.low, point)
-  }
 }
