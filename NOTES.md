@@ -8,6 +8,8 @@
   whatever the quorum.
 - **How far do the others have to move for a repeated reading to be frozen?** It depends on the unit
   and on the noise, so the caller says, in `Policy.movement`.
+- **How many of the others have to move?** Decided: most of those that support the value. Two stuck
+  sensors and a working one look just like two steady sensors and a drifting one, so the two win.
 
 ## Rules that must always hold
 1. I get a value only when a quorum of fresh, trusted sensors overlaps, and it lies within the range
@@ -16,6 +18,29 @@
    equal support, I'm told of the conflict, and no side is picked for me.
 3. A sensor that was set aside has no say until it has given the required run of agreeing readings.
 4. Every sensor either supports the value or is left out with a reason, and never both.
-5. A sensor that sticks, strays or falls silent is set aside. One that is steady while the others are
-   steady is not.
+5. A sensor that sticks, strays or falls silent is set aside. A steady one isn't called stuck unless
+   the others have moved.
 6. No reading counts twice, however often I vote, and a reading that is refused changes nothing.
+
+## Other rules
+- Ranges include their ends, so two that only touch agree. The middle is rounded down to a millionth.
+- A reading agrees if its range overlaps the fused range. It needn't hold the fused value.
+- A sensor that has never given a reading isn't silent, and is trusted from its first.
+- Silence is only noticed by a vote. A gap that falls between two votes costs nothing.
+- A vote judges new readings against the sensors that were trusted when it began. Its verdict comes
+  from those that are trusted when it ends, so a sensor supports the value, or loses its say, in the
+  same vote that completes its run.
+- Without a fused value, no reading is counted as disagreeing or frozen.
+- Without a fused value, a sensor that is set aside is judged against the one best range of the
+  fresh sensors that haven't stuck or strayed, if a quorum of fresh sensors overlaps it. If there is
+  no such range, a new reading starts its run again.
+- Readings that were replaced before a vote saw them aren't counted, but one that misses the range
+  still starts a run again, and one with a different value still ends a frozen run.
+- Silence or a frozen reading starts a run again. A stuck sensor has to change its value before any
+  of its readings can agree.
+- The others' movement is measured from their first supporting readings that are no older than the
+  repeated value. A repeat while they are back near those readings neither adds to the frozen run
+  nor ends it.
+- A sensor that is both stuck and straying is called stuck. Falling silent replaces neither cause.
+- If the clock is set back to before a sensor's latest reading, that reading isn't fresh, and an
+  earlier-dated one may replace it.
