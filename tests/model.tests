@@ -1,11 +1,8 @@
 // Compares the voter with a slow model, which keeps every reading and finds overlaps by trying
-// every point. It takes only the public types from the package.
+// both ends of every range. It takes only the public types from the package.
 import random
 import sensorvote { Camp, Cause, Exclusion, Health, LeftOut, Outcome, Policy, Quantity, Range }
-import sensorvote { Reading, Reason, Verdict, Voter }
-
-// Readings are whole numbers, so trying each half finds every overlap and every gap.
-const points = List.filled_by(41, n => Quantity.units(500_000 * (n - 8)))
+import sensorvote { Reading, ReadingError, Reason, Verdict, Voter }
 
 data Track {
   name: Text,
@@ -18,12 +15,25 @@ data Track {
 
 data Model { policy: Policy, tracks: List<Track>, now: Moment = Moment.epoch() }
 
+// The model does its sums in 128 bits, where none of them can overflow.
+fn wide(amount: Quantity) -> i128 { i128(amount.units) }
+
+fn gap(a: Quantity, b: Quantity) -> i128 { max(wide(a) - wide(b), wide(b) - wide(a)) }
+
+fn halfway(range: Range) -> Quantity {
+  Quantity.units(Int(wide(range.low) + gap(range.low, range.high) / 2))
+}
+
 fn holds(reading: Reading, point: Quantity) -> Bool {
-  (point - reading.value).abs() <= reading.tolerance
+  gap(point, reading.value) <= wide(reading.tolerance)
 }
 
 fn meets(reading: Reading, range: Range) -> Bool {
-  points.any(point => holds(reading, point) and range.low <= point <= range.high)
+  holds(reading, reading.value.clamp(range.low, range.high))
+}
+
+fn ends(reading: Reading) -> List<Quantity> {
+  [reading.value - reading.tolerance, reading.value + reading.tolerance]
 }
 
 fn Model.fresh(self) -> List<Track> {
@@ -34,7 +44,7 @@ fn Track.latest(self) -> Reading { @readings.last() else panic("it has a reading
 
 fn largest_camps(tracks: [Track]) -> List<Camp> {
   var camps = List<Camp>()
-  for point in points {
+  for point in tracks.flat_map(track => ends(track.latest())).sorted() {
     sensors = tracks.filter(track => holds(track.latest(), point)).map(track => track.name)
     if sensors.is_empty() { continue }
     if edit camps.first_where(camp => camp.sensors == sensors) is some(camp) {
@@ -53,7 +63,7 @@ fn Model.verdict(self) -> Verdict {
   if camps.size > 1 {
     verdict.outcome = :conflict(camps)
   } else if camps is [camp] and camp.sensors.size >= @policy.quorum {
-    verdict.outcome = :fused((camp.range.low + camp.range.high).div(2, :down), camp.range)
+    verdict.outcome = :fused(halfway(camp.range), camp.range)
     verdict.supporters = camp.sensors
   }
 
@@ -86,7 +96,7 @@ fn Track.is_frozen(edit self, supporters: [Track], movement: Quantity) -> Bool {
   @sightings.extend(others.map(track => (track.name, track.latest())))
   moved = others.count(track => {
     @sightings.first_where(((name, seen)) => name == track.name and seen.at >= since) is some(first)
-      and (first.1.value - track.latest().value).abs() > movement
+      and gap(first.1.value, track.latest().value) > wide(movement)
   })
 
   2 * moved > others.size
@@ -138,27 +148,48 @@ fn Model.vote(edit self) -> Verdict {
   @verdict()
 }
 
-// Returns whether the reading was accepted.
-fn Model.record(edit self, sensor: Int, reading: Reading) -> Bool {
+// Returns why the reading was refused, if it was.
+fn Model.record(edit self, sensor: Int, reading: Reading) -> ReadingError? {
   edit track = @tracks[sensor]
-  if reading.at > @now or track.readings.any(earlier => earlier.at >= reading.at) { return false }
+  if reading.tolerance < 0 { return :negative_tolerance }
+  room = [Int.min_value(), Int.max_value()].map(limit => gap(reading.value, Quantity.units(limit)))
+  if room.any(distance => distance < wide(reading.tolerance)) { return :out_of_range }
+  if reading.at > @now { return :from_the_future }
+  if track.readings.any(earlier => earlier.at >= reading.at) { return :not_newer }
   if track.readings.last()?.value != reading.value {
     track.sightings = []
     track.health.frozen_run = 0
   }
 
   track.readings.push(reading)
-  true
+  none
 }
 
+// A run's values are up to six steps either side of a centre. Both are in millionths.
+table Scale          | centre: Int         | step: Int {
+  whole_numbers      | 6_000_000           | 1_000_000
+  around_zero        | 0                   | 1
+  negative_fractions | -273_150_000        | 333_333
+  at_the_top         | Int.max_value() - 6 | 1
+  at_the_bottom      | Int.min_value() + 6 | 1
+  end_to_end         | 0                   | Int.max_value() / 6
+}
+
+fn Scale.steps(self, count: Int) -> Quantity { Quantity.units(@step * count) }
+
+fn Scale.value(self, steps: Int) -> Quantity { Quantity.units(@centre) + @steps(steps) }
+
+// What happened in a run, so that a test can see that it reached the cases that it's meant to.
+data Run { verdicts: List<Verdict> = [], refusals: List<ReadingError> = [] }
+
 // Plays rounds in which the quantity wanders, and sensors break and are mended at random.
-fn compare(seed: Int, rounds: Int) -> List<Verdict> {
+fn compare(seed: Int, rounds: Int, scale: Scale) -> Run {
   var rng = random.new(seed)
   names = List.filled_by(1 + rng.below(5), n => "s{n}")
   policy = Policy {
     quorum: 1 + rng.below(names.size),
     max_age: 1s * rng.below(4),
-    movement: Quantity(rng.below(2)),
+    movement: scale.steps(rng.below(2)),
     stuck_limit: 1 + rng.below(3),
     stray_limit: 1 + rng.below(3),
     recovery_run: 1 + rng.below(3),
@@ -166,41 +197,45 @@ fn compare(seed: Int, rounds: Int) -> List<Verdict> {
 
   var voter = Voter.new(names, policy)
   var model = Model { policy, tracks: names.map(name => Track { name }) }
-  var faults = List<Cause?>.filled(names.size, none), truth = 6, verdicts = List<Verdict>()
+  var faults = List<Cause?>.filled(names.size, none), truth = 0, run = Run {}
   for _ in 0..rounds {
     model.now += 1s
-    truth = (truth + rng.below(3) - 1).clamp(0, 12)
+    truth = (truth + rng.below(3) - 1).clamp(-6, 6)
     for at, name in names {
       if rng.below(5) == 0 { faults[at] = Cause.all.get(rng.below(7)) }
       value = match faults[at] {
-        none => Quantity(truth)
-        some(:stuck) => model.tracks[at].readings.last()?.value else 0
-        some(:strayed) => Quantity(rng.below(13))
+        none => scale.value(truth)
+        some(:stuck) => model.tracks[at].readings.last()?.value else scale.value(-6)
+        some(:strayed) => scale.value(rng.below(13) - 6)
         some(:silent) => continue
       }
 
       delay = if rng.below(8) == 0 { 1s * (rng.below(5) - 1) } else { 0s }
-      reading = Reading { at: model.now - delay, value, tolerance: Quantity(rng.below(4)) }
-      var is_accepted = true
-      voter.record(name, reading, model.now) catch _ { is_accepted = false }
-      expect is_accepted == model.record(at, reading)
+      tolerance = scale.steps(if rng.below(50) == 0 { -1 } else { rng.below(4) })
+      reading = Reading { at: model.now - delay, value, tolerance }
+      var refusal: ReadingError? = none
+      voter.record(name, reading, model.now) catch problem { refusal = problem }
+      expect refusal == model.record(at, reading)
+      if refusal is some(problem) { run.refusals.push(problem) }
     }
 
     for _ in 0..rng.below(3) {
       verdict = voter.vote(model.now)
       expect verdict == model.vote()
       for track in model.tracks { expect voter.health(track.name) == track.health }
-      verdicts.push(verdict)
+      run.verdicts.push(verdict)
     }
   }
 
-  verdicts
+  run
 }
 
-test "the voter agrees with the model" (seed: u32) { _ = compare(seed, 30) }
+test "the voter agrees with the model" (seed: u32) { _ = compare(seed, 30, each(Scale.all)) }
 
-test "long runs agree with the model, and reach every outcome and cause" {
-  verdicts = List.filled_by(20, seed => seed).flat_map(seed => compare(seed, 150))
+test "long runs agree with the model, and reach every outcome, cause and refusal" {
+  scale = each(Scale.all)
+  runs = List.filled_by(20, seed => compare(seed, 150, scale))
+  verdicts = runs.flat_map(run => run.verdicts)
   outcomes: List<Outcome> = verdicts.map(verdict => verdict.outcome)
   expect outcomes.count(outcome => outcome is :fused(..)) > 100
   expect outcomes.count(outcome => outcome is :conflict(_)) > 10
@@ -209,4 +244,9 @@ test "long runs agree with the model, and reach every outcome and cause" {
   for cause in Cause.all {
     expect left_out.count(each => each.reason == :set_aside(cause, 1)) > 10
   }
+
+  refusals = runs.flat_map(run => run.refusals)
+  expect refusals.has(:negative_tolerance)
+  expect refusals.has(:from_the_future) and refusals.has(:not_newer)
+  expect refusals.has(:out_of_range) == (scale is :at_the_top | :at_the_bottom | :end_to_end)
 }
