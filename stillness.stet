@@ -24,10 +24,12 @@ pub fn Stillness.observe(edit self, name: Str, witnesses: [Witness], movement: Q
     if witness.name == name { continue }
     others += 1
 
-    // An earlier reading is no baseline, since this sensor may just have seen a change first.
-    if witness.at < @since { continue }
-    baseline = @baselines.get_or_insert(witness.name, witness.value)
-    if distance(witness.value, baseline) > movement.units { moved += 1 }
+    if @baselines.get(witness.name) is some(baseline) {
+      if distance(witness.value, baseline) > movement.units { moved += 1 }
+    } else if witness.at >= @since {
+      // An earlier reading is no baseline, since this sensor may just have seen a change first.
+      @baselines[witness.name] = witness.value
+    }
   }
 
   moved > others - moved

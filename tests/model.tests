@@ -8,7 +8,8 @@ data Track {
   name: Text,
   readings: List<Reading> = [],
   readings_judged: Int = 0,
-  // The supporters' readings, from each fused vote that judged the present value.
+  // The supporters' readings, from each fused vote that judged the present value, apart from those
+  // that were then older than that value.
   sightings: List<(Text, Reading)> = [],
   health: Health = Health {},
 }
@@ -37,7 +38,9 @@ fn ends(reading: Reading) -> List<Quantity> {
 }
 
 fn Model.fresh(self) -> List<Track> {
-  @tracks.filter(track => track.readings.last() is some(last) and last.at + @policy.max_age >= @now)
+  @tracks.filter(track => {
+    track.readings.last() is some(last) and last.at <= @now <= last.at + @policy.max_age
+  })
 }
 
 fn Track.latest(self) -> Reading { @readings.last() else panic("it has a reading") }
@@ -91,11 +94,12 @@ fn Model.range_to_agree_with(self) -> Range? {
 
 fn Track.is_frozen(edit self, supporters: [Track], movement: Quantity) -> Bool {
   last_other = @readings.find_last_where(reading => reading.value != @latest().value) else -1
-  since = @readings[last_other + 1].at
+  repeats = @readings[last_other + 1..]
   others = supporters.filter(track => track.name != @name)
-  @sightings.extend(others.map(track => (track.name, track.latest())))
+  recent = others.filter(track => repeats.any(reading => reading.at <= track.latest().at))
+  @sightings.extend(recent.map(track => (track.name, track.latest())))
   moved = others.count(track => {
-    @sightings.first_where(((name, seen)) => name == track.name and seen.at >= since) is some(first)
+    @sightings.first_where(((name, _)) => name == track.name) is some(first)
       and gap(first.1.value, track.latest().value) > wide(movement)
   })
 
@@ -155,7 +159,10 @@ fn Model.record(edit self, sensor: Int, reading: Reading) -> ReadingError? {
   room = [Int.min_value(), Int.max_value()].map(limit => gap(reading.value, Quantity.units(limit)))
   if room.any(distance => distance < wide(reading.tolerance)) { return :out_of_range }
   if reading.at > @now { return :from_the_future }
-  if track.readings.any(earlier => earlier.at >= reading.at) { return :not_newer }
+  if track.readings.last() is some(last) and last.at >= reading.at and last.at <= @now {
+    return :not_newer
+  }
+
   if track.readings.last()?.value != reading.value {
     track.sightings = []
     track.health.frozen_run = 0
@@ -182,8 +189,16 @@ fn Scale.value(self, steps: Int) -> Quantity { Quantity.units(@centre) + @steps(
 // What happened in a run, so that a test can see that it reached the cases that it's meant to.
 data Run { verdicts: List<Verdict> = [], refusals: List<ReadingError> = [] }
 
+type Timing = steady | set_back_at_times
+
+// A short jump leaves some readings fresh, and the clock soon catches up with the rest.
+fn Timing.jump_back(self, edit rng: random.Rng) -> Duration {
+  if self == :steady or rng.below(12) != 0 { return 0s }
+  if rng.below(4) == 0 { 24h } else { 500ms * (1 + rng.below(12)) }
+}
+
 // Plays rounds in which the quantity wanders, and sensors break and are mended at random.
-fn compare(seed: Int, rounds: Int, scale: Scale) -> Run {
+fn compare(seed: Int, rounds: Int, scale: Scale, timing: Timing) -> Run {
   var rng = random.new(seed)
   names = List.filled_by(1 + rng.below(5), n => "s{n}")
   policy = Policy {
@@ -199,7 +214,7 @@ fn compare(seed: Int, rounds: Int, scale: Scale) -> Run {
   var model = Model { policy, tracks: names.map(name => Track { name }) }
   var faults = List<Cause?>.filled(names.size, none), truth = 0, run = Run {}
   for _ in 0..rounds {
-    model.now += 1s
+    model.now += 1s - timing.jump_back(edit rng)
     truth = (truth + rng.below(3) - 1).clamp(-6, 6)
     for at, name in names {
       if rng.below(5) == 0 { faults[at] = Cause.all.get(rng.below(7)) }
@@ -220,6 +235,7 @@ fn compare(seed: Int, rounds: Int, scale: Scale) -> Run {
     }
 
     for _ in 0..rng.below(3) {
+      model.now -= timing.jump_back(edit rng)
       verdict = voter.vote(model.now)
       expect verdict == model.vote()
       for track in model.tracks { expect voter.health(track.name) == track.health }
@@ -230,11 +246,14 @@ fn compare(seed: Int, rounds: Int, scale: Scale) -> Run {
   run
 }
 
-test "the voter agrees with the model" (seed: u32) { _ = compare(seed, 30, each(Scale.all)) }
+test "the voter agrees with the model" (seed: u32) {
+  _ = compare(seed, 30, each(Scale.all), each(Timing.all))
+}
 
 test "long runs agree with the model, and reach every outcome, cause and refusal" {
   scale = each(Scale.all)
-  runs = List.filled_by(20, seed => compare(seed, 150, scale))
+  timing = each(Timing.all)
+  runs = List.filled_by(20, seed => compare(seed, 150, scale, timing))
   verdicts = runs.flat_map(run => run.verdicts)
   outcomes: List<Outcome> = verdicts.map(verdict => verdict.outcome)
   expect outcomes.count(outcome => outcome is :fused(..)) > 100

@@ -84,3 +84,16 @@ test "a sensor is found to be stuck after the clock is set back" {
   _ = rig.round([20, 20, 20])
   expect reason(rig.rounds(3, [21, 21, 20]), "c") == :set_aside(:stuck, 3)
 }
+
+test "a frozen reading can't complete a run just after the clock is set back" {
+  var rig = with_c_stuck()
+  _ = rig.rounds(2, [20.5, 20.5, 20.5])
+  rig.now -= 24h
+
+  // The others have moved, and are read just before c is.
+  rig.read("a", 21)
+  rig.read("b", 21)
+  rig.now += 1ms
+  rig.read("c", 20.5)
+  expect reason(rig.voter.vote(rig.now), "c") == :set_aside(:stuck, 3)
+}
