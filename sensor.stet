@@ -211,9 +211,10 @@ pub spec fn is_acceptable(reading: Reading, sensor: Sensor, now: Moment) -> Bool
 // The reading becomes the latest, and joins those that the next vote will judge.
 pub spec fn has_recorded(before: Sensor, after: Sensor, reading: Reading) -> Bool {
   after.name == before.name
-    and after.health.exclusion == before.health.exclusion
+    and counts_nothing(before, after, reading)
     and after.latest is some(sample)
     and sample.at == reading.at
+    and sample.value == reading.value
     and sample.range.low.units == reading.value.units - reading.tolerance.units
     and sample.range.high.units == reading.value.units + reading.tolerance.units
     and after.unjudged is some(batch)
@@ -222,6 +223,18 @@ pub spec fn has_recorded(before: Sensor, after: Sensor, reading: Reading) -> Boo
         == (meet(sample.range, range)
           and if before.unjudged is some(earlier) { earlier.all_overlap(range) })
     }
+}
+
+// Only a vote counts a reading. All that recording one can do is to end a frozen run, which it does
+// if the value has changed.
+spec fn counts_nothing(before: Sensor, after: Sensor, reading: Reading) -> Bool {
+  if before.latest is some(last) and last.value == reading.value {
+    after.health == before.health
+      and stillness.has_repeated(before.stillness, after.stillness, reading.at)
+  } else {
+    after.health == Health { ..before.health, frozen_run: 0 }
+      and stillness.has_begun(after.stillness, reading.at)
+  }
 }
 
 pub spec fn is_fairly_judged(

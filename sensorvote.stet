@@ -43,6 +43,11 @@ pub type Voter { policy: Policy, sensors: List<Sensor> }
   }
 
 pub fn Voter.new(names: [Text], policy: Policy) -> Voter fails SetupError {
+  claim succeeds
+    == (names.size >= policy.quorum and every i in 0..names.size {
+      every j in 0..i { names[i] != names[j] }
+    })
+
   claim if succeeds {
     result.policy == policy
       and result.sensors.map(each => each.name) == names
@@ -105,5 +110,10 @@ pub fn Voter.vote(edit self, now: Moment) -> Verdict {
 
 // Returns a sensor's running record, or none if there is no sensor of that name.
 pub fn Voter.health(self, name: Str) -> Health? {
+  claim (result is not none) == any each in @sensors { each.name == name }
+  claim every each in @sensors {
+    if each.name == name { result == each.health }
+  }
+
   @sensors.first_where(each => each.name == name)?.health
 }

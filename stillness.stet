@@ -36,3 +36,15 @@ pub fn Stillness.observe(edit self, name: Str, witnesses: [Witness], movement: Q
 }
 
 fn distance(a: Quantity, b: Quantity) -> i128 { i128(max(a, b).units) - i128(min(a, b).units) }
+
+// The rules that these changes are proved to keep.
+
+// A new value starts with no baselines, so that nobody has moved yet.
+pub spec fn has_begun(stillness: Stillness, at: Moment) -> Bool {
+  stillness.since == at and stillness.baselines.is_empty()
+}
+
+// Reading the value again forgets no movement.
+pub spec fn has_repeated(before: Stillness, after: Stillness, at: Moment) -> Bool {
+  after.since == min(before.since, at) and identical(after.baselines, before.baselines)
+}
