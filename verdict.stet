@@ -69,9 +69,7 @@ pub fn benchmark(sensors: [Sensor], policy: Policy, now: Moment) -> Benchmark {
   claim (result is :fused(..))
     == (has_no_tie(sensors, policy, now)
       and any point: Quantity { backing(sensors, point, policy, now) >= policy.quorum })
-  claim if result is :fused(range, _) {
-    is_right_outcome(:fused(range.low, range), sensors, policy, now)
-  }
+  claim if result is :fused(range, _) { is_fused_range(range, sensors, policy, now) }
 
   if tally(sensors, policy, now) is :fused(value, range) {
     return :fused(range, sensors.filter_map(sensor => witness(sensor, value, policy, now)))
@@ -113,6 +111,7 @@ fn tally(sensors: [Sensor], policy: Policy, now: Moment) -> Outcome {
   }
 
   if best.size > 1 {
+    prove every range in best { backs_all_or_none(sensors, range, policy, now) }
     prove any sensor in sensors {
       backs(sensor, best[0].low, policy, now) and not backs(sensor, best[1].low, policy, now)
     }
@@ -152,6 +151,8 @@ fn votes_for(sensor: Sensor, point: Quantity, policy: Policy, now: Moment) -> Bo
 }
 
 fn camp_at(range: Range, sensors: [Sensor], policy: Policy, now: Moment) -> Camp {
+  claim result.range == range and result.sensors == names_behind(sensors, range.low, policy, now)
+
   Camp {
     range,
     sensors: sensors.filter_map(sensor => {
@@ -198,21 +199,62 @@ pub spec fn is_right_outcome(
   now: Moment,
 ) -> Bool {
   match outcome {
-    :fused(value, range) => range.low <= value <= range.high
+    :fused(value, range) => is_fused_range(range, sensors, policy, now)
+      and range.low <= value <= range.high
+      and value.units == (range.low.units + range.high.units).floor_div(2)
       and backing(sensors, value, policy, now) >= policy.quorum
-      and has_no_tie(sensors, policy, now)
-      and every point: Quantity {
-        leads(sensors, point, policy, now) == (range.low <= point <= range.high)
-      }
     :conflict(camps) => camps.size >= 2
       and not has_no_tie(sensors, policy, now)
-      and (every i in 1..camps.size { camps[i - 1].range.high < camps[i].range.low })
+      and (every camp in camps { names_its_backers(camp, sensors, policy, now) })
+      and (every i in 1..camps.size { are_rivals(camps[i - 1], camps[i], sensors, policy, now) })
       and every point: Quantity {
         leads(sensors, point, policy, now)
           == any camp in camps { camp.range.low <= point <= camp.range.high }
       }
     :no_quorum => has_no_tie(sensors, policy, now)
       and every point: Quantity { backing(sensors, point, policy, now) < policy.quorum }
+  }
+}
+
+// Whether the range is made of just the leading points, and one quorum is behind all of them.
+pub spec fn is_fused_range(range: Range, sensors: [Sensor], policy: Policy, now: Moment) -> Bool {
+  backing(sensors, range.low, policy, now) >= policy.quorum
+    and has_no_tie(sensors, policy, now)
+    and every point: Quantity {
+      leads(sensors, point, policy, now) == (range.low <= point <= range.high)
+    }
+}
+
+// Whether the camp names the sensors that back all of its range, and no other backs any of it.
+spec fn names_its_backers(camp: Camp, sensors: [Sensor], policy: Policy, now: Moment) -> Bool {
+  camp.sensors == names_behind(sensors, camp.range.low, policy, now)
+    and backs_all_or_none(sensors, camp.range, policy, now)
+}
+
+spec fn names_behind(sensors: [Sensor], point: Quantity, policy: Policy, now: Moment) -> [Text] {
+  sensors.filter(sensor => backs(sensor, point, policy, now)).map(sensor => sensor.name)
+}
+
+spec fn backs_all_or_none(sensors: [Sensor], range: Range, policy: Policy, now: Moment) -> Bool {
+  every sensor in sensors {
+    every point: Quantity {
+      if range.low <= point <= range.high {
+        backs(sensor, point, policy, now) == backs(sensor, range.low, policy, now)
+      }
+    }
+  }
+}
+
+// Whether the camps are in order, and aren't two pieces of one overlap.
+spec fn are_rivals(
+  lower: Camp,
+  upper: Camp,
+  sensors: [Sensor],
+  policy: Policy,
+  now: Moment,
+) -> Bool {
+  lower.range.high < upper.range.low and any sensor in sensors {
+    backs(sensor, lower.range.low, policy, now) and not backs(sensor, upper.range.low, policy, now)
   }
 }
 
