@@ -244,8 +244,7 @@ pub spec fn is_fairly_judged(
   policy: Policy,
   now: Moment,
 ) -> Bool {
-  is_fresh = before.latest is some(sample) and 0s <= now - sample.at <= policy.max_age
-  is_silent = before.latest is not none and not is_fresh
+  is_silent = before.latest is not none and not is_fresh(before, policy, now)
   after.name == before.name
     and after.latest == before.latest
     // A silent sensor is set aside, with no run to its credit.
@@ -290,4 +289,8 @@ spec fn longest_run(sensor: Sensor, run: Int, benchmark: Benchmark) -> Int {
   if not meet(sample.range, range) { 0 } else if batch.all_overlap(range) { run + 1 } else { 1 }
 }
 
-spec fn meet(a: Range, b: Range) -> Bool { max(a.low, b.low) <= min(a.high, b.high) }
+pub spec fn is_fresh(sensor: Sensor, policy: Policy, now: Moment) -> Bool {
+  sensor.latest is some(sample) and 0s <= now - sample.at <= policy.max_age
+}
+
+pub spec fn meet(a: Range, b: Range) -> Bool { max(a.low, b.low) <= min(a.high, b.high) }

@@ -1,6 +1,6 @@
 // Works out what the sensors say as they stand, without changing any of them.
 import ./overlap { Quantity, Range, best_overlaps }
-import ./sensor { Benchmark, Cause, Policy, Sample, Sensor }
+import ./sensor { Benchmark, Cause, Policy, Sample, Sensor, is_fresh, meet }
 import ./stillness { Witness }
 
 // Each sensor is in just one of the two lists, in the order in which the voter was given them.
@@ -66,10 +66,7 @@ pub fn decide(sensors: [Sensor], policy: Policy, now: Moment) -> Verdict {
 
 // Chooses what new readings are judged against, which is the fused range if there is one.
 pub fn benchmark(sensors: [Sensor], policy: Policy, now: Moment) -> Benchmark {
-  claim (result is :fused(..))
-    == (has_no_tie(sensors, policy, now)
-      and any point: Quantity { backing(sensors, point, policy, now) >= policy.quorum })
-  claim if result is :fused(range, _) { is_fused_range(range, sensors, policy, now) }
+  claim is_right_benchmark(result, sensors, policy, now)
 
   if tally(sensors, policy, now) is :fused(value, range) {
     return :fused(range, sensors.filter_map(sensor => witness(sensor, value, policy, now)))
@@ -89,16 +86,51 @@ fn witness(sensor: Sensor, fused: Quantity, policy: Policy, now: Moment) -> Witn
 // sensors may make up the quorum, but don't choose the range, or two that had gone wrong together
 // could vouch for each other.
 fn provisional_range(sensors: [Sensor], policy: Policy, now: Moment) -> Range? {
-  credible = sensors.filter_map(sensor => {
-    if sensor.is_discredited() { none } else { sensor.fresh_sample(policy, now)?.range }
-  })
+  claim if result is some(range) { is_provisional_range(range, sensors, policy, now) }
+  claim if result is none { has_no_provisional_range(sensors, policy, now) }
 
-  [range] = best_overlaps(credible) else return none
+  credible = credible_ranges(sensors, policy, now)
+  best = best_overlaps(credible)
+  prove every point: Quantity {
+    is_most_credible(sensors, point, policy, now) == overlap.is_peak(credible, point)
+  }
+
+  prove if best.size > 1 {
+    any sensor in sensors {
+      vouches_for(sensor, best[0].low, policy, now)
+        and not vouches_for(sensor, best[1].low, policy, now)
+    }
+  }
+
+  prove every range in best { is_most_credible(sensors, range.low, policy, now) }
+  [range] = best else return none
   backers = sensors.count(sensor => {
     sensor.fresh_sample(policy, now) is some(sample) and sample.range.overlaps(range)
   })
 
   if backers >= policy.quorum { range } else { none }
+}
+
+fn credible_ranges(sensors: [Sensor], policy: Policy, now: Moment) -> List<Range> {
+  claim every point: Quantity {
+    overlap.depth(result, point) == credit(sensors, point, policy, now)
+  }
+
+  claim every sensor in sensors {
+    if is_credible(sensor, policy, now) and sensor.latest is some(sample) {
+      result.has(sample.range)
+    }
+  }
+
+  claim every range in result {
+    any sensor in sensors {
+      is_credible(sensor, policy, now) and sensor.latest?.range == range
+    }
+  }
+
+  sensors.filter_map(sensor => {
+    if sensor.is_discredited() { none } else { sensor.fresh_sample(policy, now)?.range }
+  })
 }
 
 fn tally(sensors: [Sensor], policy: Policy, now: Moment) -> Outcome {
@@ -331,4 +363,86 @@ spec fn is_true_of(reason: Reason, sensor: Sensor, outcome: Outcome, policy: Pol
     :outvoted => could_vote and outcome is :fused(..)
     :no_agreement => could_vote and outcome is not :fused(..)
   }
+}
+
+// The rules for what a vote's new readings are judged against.
+
+pub spec fn is_right_benchmark(
+  benchmark: Benchmark,
+  sensors: [Sensor],
+  policy: Policy,
+  now: Moment,
+) -> Bool {
+  has_value = has_no_tie(sensors, policy, now)
+    and any point: Quantity { backing(sensors, point, policy, now) >= policy.quorum }
+  match benchmark {
+    :fused(range, supporters) => is_fused_range(range, sensors, policy, now)
+      and supporters == readings_behind(sensors, range.low, policy, now)
+    :provisional(range) => not has_value and is_provisional_range(range, sensors, policy, now)
+    :absent => not has_value and has_no_provisional_range(sensors, policy, now)
+  }
+}
+
+spec fn readings_behind(
+  sensors: [Sensor],
+  point: Quantity,
+  policy: Policy,
+  now: Moment,
+) -> [Witness] {
+  sensors.filter_map(sensor => {
+    if backs(sensor, point, policy, now) and sensor.latest is some(sample) {
+      Witness { name: sensor.name, at: sample.at, value: sample.value }
+    } else {
+      none
+    }
+  })
+}
+
+// Whether the range is made of just the points that the most credible sensors vouch for, the same
+// ones vouch for all of it, and a quorum of fresh sensors overlaps it.
+spec fn is_provisional_range(range: Range, sensors: [Sensor], policy: Policy, now: Moment) -> Bool {
+  is_most_credible(sensors, range.low, policy, now)
+    and is_most_credible(sensors, range.high, policy, now)
+    and (every point: Quantity {
+      is_most_credible(sensors, point, policy, now) == (range.low <= point <= range.high)
+    })
+    and (every sensor in sensors {
+      every point: Quantity {
+        if range.low <= point <= range.high {
+          vouches_for(sensor, point, policy, now) == vouches_for(sensor, range.low, policy, now)
+        }
+      }
+    })
+    and sensors.count(sensor => reaches(sensor, range, policy, now)) >= policy.quorum
+}
+
+spec fn has_no_provisional_range(sensors: [Sensor], policy: Policy, now: Moment) -> Bool {
+  every range: Range { not is_provisional_range(range, sensors, policy, now) }
+}
+
+// Whether the sensor is fresh, and is trusted or has only been silent.
+pub spec fn is_credible(sensor: Sensor, policy: Policy, now: Moment) -> Bool {
+  is_fresh(sensor, policy, now)
+    and if sensor.health.exclusion is some(exclusion) { exclusion.cause == :silent }
+}
+
+spec fn vouches_for(sensor: Sensor, point: Quantity, policy: Policy, now: Moment) -> Bool {
+  is_credible(sensor, policy, now)
+    and sensor.latest is some(sample)
+    and sample.range.low <= point <= sample.range.high
+}
+
+spec fn credit(sensors: [Sensor], point: Quantity, policy: Policy, now: Moment) -> Int {
+  sensors.count(sensor => vouches_for(sensor, point, policy, now))
+}
+
+spec fn is_most_credible(sensors: [Sensor], point: Quantity, policy: Policy, now: Moment) -> Bool {
+  credit(sensors, point, policy, now) > 0 and every other: Quantity {
+    credit(sensors, other, policy, now) <= credit(sensors, point, policy, now)
+  }
+}
+
+// Whether the sensor is fresh, and its range overlaps this one.
+pub spec fn reaches(sensor: Sensor, range: Range, policy: Policy, now: Moment) -> Bool {
+  is_fresh(sensor, policy, now) and sensor.latest is some(sample) and meet(sample.range, range)
 }
