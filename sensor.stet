@@ -140,7 +140,9 @@ pub type Benchmark =
 // Sets the sensor aside if it's silent. Otherwise compares its latest reading with the benchmark,
 // unless an earlier vote has seen that reading.
 pub fn Sensor.judge(edit self, benchmark: Benchmark, policy: Policy, now: Moment) {
+  proved require has_distinct_witnesses(benchmark)
   claim is_fairly_judged(old self, self, benchmark, policy, now)
+  claim is_rightly_counted(old self, self, benchmark, policy, now)
 
   if @latest is none { return }
   unjudged = @unjudged.take()
@@ -260,6 +262,72 @@ pub spec fn is_fairly_judged(
     and keeps_run_honest(before, after, benchmark, policy)
 }
 
+pub spec fn has_distinct_witnesses(benchmark: Benchmark) -> Bool {
+  if benchmark is :fused(_, supporters) { stillness.are_distinct(supporters) }
+}
+
+// A new reading adds one to the disagreements if it misses the fused range, and one to the frozen
+// readings if the others have moved. One that overlaps the benchmark ends a run of disagreements.
+pub spec fn is_rightly_counted(
+  before: Sensor,
+  after: Sensor,
+  benchmark: Benchmark,
+  policy: Policy,
+  now: Moment,
+) -> Bool {
+  missed = if misses(before, benchmark, policy, now) { 1 } else { 0 }
+  froze = if freezes(before, benchmark, policy, now) { 1 } else { 0 }
+  after.health.disagreements == before.health.disagreements + missed
+    and after.health.disagreeing_run
+      == (if hits(before, benchmark, policy, now) {
+        0
+      } else {
+        before.health.disagreeing_run + missed
+      })
+    and after.health.frozen == before.health.frozen + froze
+    and after.health.frozen_run == before.health.frozen_run + froze
+    and if has_new_reading(before, policy, now) and benchmark is :fused(_, supporters) {
+      stillness.has_observed(before.stillness, after.stillness, before.name, supporters)
+    } else {
+      identical(after.stillness, before.stillness)
+    }
+}
+
+// Whether its latest reading is fresh, and no vote has seen it.
+pub spec fn has_new_reading(sensor: Sensor, policy: Policy, now: Moment) -> Bool {
+  sensor.unjudged is not none and is_fresh(sensor, policy, now)
+}
+
+// Whether it has a new reading that overlaps the benchmark's range.
+pub spec fn hits(sensor: Sensor, benchmark: Benchmark, policy: Policy, now: Moment) -> Bool {
+  has_new_reading(sensor, policy, now)
+    and sensor.latest is some(sample)
+    and range_of(benchmark) is some(range)
+    and meet(sample.range, range)
+}
+
+// Whether there is a fused range, and the sensor has a new reading that doesn't overlap it.
+pub spec fn misses(sensor: Sensor, benchmark: Benchmark, policy: Policy, now: Moment) -> Bool {
+  has_new_reading(sensor, policy, now)
+    and benchmark is :fused(..)
+    and not hits(sensor, benchmark, policy, now)
+}
+
+// Whether it has a new reading, and most of the other supporters have moved since it first read
+// that value.
+pub spec fn freezes(sensor: Sensor, benchmark: Benchmark, policy: Policy, now: Moment) -> Bool {
+  has_new_reading(sensor, policy, now)
+    and benchmark is :fused(_, supporters)
+    and stillness.most_have_moved(sensor.stillness, sensor.name, supporters, policy.movement)
+}
+
+pub spec fn range_of(benchmark: Benchmark) -> Range? {
+  match benchmark {
+    :fused(range, _) | :provisional(range) => range
+    :absent => none
+  }
+}
+
 // A run starts at nothing, grows by one only on a new reading that agrees, and starts again after
 // one that doesn't. The sensor returns only when the run is long enough.
 spec fn keeps_run_honest(
@@ -281,11 +349,7 @@ spec fn keeps_run_honest(
 spec fn longest_run(sensor: Sensor, run: Int, benchmark: Benchmark) -> Int {
   batch = sensor.unjudged else return run
   sample = sensor.latest else return run
-  range = match benchmark {
-    :fused(range, _) | :provisional(range) => range
-    :absent => return 0
-  }
-
+  range = range_of(benchmark) else return 0
   if not meet(sample.range, range) { 0 } else if batch.all_overlap(range) { run + 1 } else { 1 }
 }
 

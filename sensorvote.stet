@@ -38,9 +38,7 @@ SetupError is Shown {
 
 pub type Voter { policy: Policy, sensors: List<Sensor> }
   // No sensor is counted twice toward a quorum.
-  claim every i in 0..@sensors.size {
-    every j in 0..i { @sensors[i].name != @sensors[j].name }
-  }
+  claim verdict.have_distinct_names(@sensors)
 
 pub fn Voter.new(names: [Text], policy: Policy) -> Voter fails SetupError {
   claim succeeds
@@ -93,14 +91,16 @@ pub fn Voter.vote(edit self, now: Moment) -> Verdict {
   }
 
   claim @policy == old @policy and @sensors.size == old @sensors.size
+
+  // Each sensor is judged against a benchmark that comes from the sensors as they were.
+  spec standard = verdict.benchmark(old @sensors, old @policy, now)
+  claim verdict.is_right_benchmark(standard, old @sensors, @policy, now)
   claim every at, after in @sensors {
-    sensor.is_fairly_judged(
-      (old @sensors)[at],
-      after,
-      verdict.benchmark(old @sensors, @policy, now),
-      @policy,
-      now,
-    )
+    sensor.is_fairly_judged((old @sensors)[at], after, standard, @policy, now)
+  }
+
+  claim every at, after in @sensors {
+    sensor.is_rightly_counted((old @sensors)[at], after, standard, @policy, now)
   }
 
   benchmark = verdict.benchmark(@sensors, @policy, now)

@@ -19,8 +19,17 @@ pub fn Stillness.repeat(edit self, at: Moment) { @since = min(@since, at) }
 // Returns whether most of the others are now more than `movement` from their baselines. It takes a
 // majority so that one drifting sensor can't get two steady ones called stuck.
 pub fn Stillness.observe(edit self, name: Str, witnesses: [Witness], movement: Quantity) -> Bool {
+  proved require are_distinct(witnesses)
+  claim result == most_have_moved(old self, name, witnesses, movement)
+  claim has_observed(old self, self, name, witnesses)
+
   var others = 0, moved = 0
-  for witness in witnesses {
+  for at, witness in witnesses {
+    invariant has_observed(old self, self, name, witnesses[..at])
+    invariant others == witnesses[..at].count(each => each.name != name)
+    invariant moved
+      == witnesses[..at].count(each => each.name != name and has_moved(old self, each, movement))
+
     if witness.name == name { continue }
     others += 1
 
@@ -47,4 +56,50 @@ pub spec fn has_begun(stillness: Stillness, at: Moment) -> Bool {
 // Reading the value again forgets no movement.
 pub spec fn has_repeated(before: Stillness, after: Stillness, at: Moment) -> Bool {
   after.since == min(before.since, at) and identical(after.baselines, before.baselines)
+}
+
+pub spec fn are_distinct(witnesses: [Witness]) -> Bool {
+  every i in 0..witnesses.size {
+    every j in 0..i { witnesses[i].name != witnesses[j].name }
+  }
+}
+
+// Whether more than half of the witnesses have moved, not counting the named sensor itself.
+pub spec fn most_have_moved(
+  stillness: Stillness,
+  name: Str,
+  witnesses: [Witness],
+  movement: Quantity,
+) -> Bool {
+  2 * witnesses.count(each => each.name != name and has_moved(stillness, each, movement))
+    > witnesses.count(each => each.name != name)
+}
+
+pub spec fn has_moved(stillness: Stillness, witness: Witness, movement: Quantity) -> Bool {
+  stillness.baselines.get(witness.name) is some(baseline)
+    and (witness.value.units - baseline.units).abs() > movement.units
+}
+
+// Each of the others' baselines is its first reading as a witness that is no older than the
+// repeated value, and never changes afterward.
+pub spec fn has_observed(
+  before: Stillness,
+  after: Stillness,
+  name: Str,
+  witnesses: [Witness],
+) -> Bool {
+  after.since == before.since
+    and (every other, baseline in before.baselines { after.baselines.get(other) == baseline })
+    and (every witness in witnesses {
+      if witness.name != name
+          and witness.at >= before.since
+          and not before.baselines.has(witness.name) {
+        after.baselines.get(witness.name) == witness.value
+      }
+    })
+    and every other, _ in after.baselines {
+      before.baselines.has(other) or any witness in witnesses {
+        witness.name == other and witness.name != name and witness.at >= before.since
+      }
+    }
 }

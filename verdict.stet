@@ -1,6 +1,6 @@
 // Works out what the sensors say as they stand, without changing any of them.
 import ./overlap { Quantity, Range, best_overlaps }
-import ./sensor { Benchmark, Cause, Policy, Sample, Sensor, is_fresh, meet }
+import ./sensor { Benchmark, Cause, Policy, Sample, Sensor, has_distinct_witnesses, is_fresh, meet }
 import ./stillness { Witness }
 
 // Each sensor is in just one of the two lists, in the order in which the voter was given them.
@@ -67,6 +67,7 @@ pub fn decide(sensors: [Sensor], policy: Policy, now: Moment) -> Verdict {
 // Chooses what new readings are judged against, which is the fused range if there is one.
 pub fn benchmark(sensors: [Sensor], policy: Policy, now: Moment) -> Benchmark {
   claim is_right_benchmark(result, sensors, policy, now)
+  claim if have_distinct_names(sensors) { has_distinct_witnesses(result) }
 
   if tally(sensors, policy, now) is :fused(value, range) {
     return :fused(range, sensors.filter_map(sensor => witness(sensor, value, policy, now)))
@@ -380,6 +381,12 @@ pub spec fn is_right_benchmark(
       and supporters == readings_behind(sensors, range.low, policy, now)
     :provisional(range) => not has_value and is_provisional_range(range, sensors, policy, now)
     :absent => not has_value and has_no_provisional_range(sensors, policy, now)
+  }
+}
+
+pub spec fn have_distinct_names(sensors: [Sensor]) -> Bool {
+  every i in 0..sensors.size {
+    every j in 0..i { sensors[i].name != sensors[j].name }
   }
 }
 
