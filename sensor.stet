@@ -140,9 +140,11 @@ pub type Benchmark =
 // Sets the sensor aside if it's silent. Otherwise compares its latest reading with the benchmark,
 // unless an earlier vote has seen that reading.
 pub fn Sensor.judge(edit self, benchmark: Benchmark, policy: Policy, now: Moment) {
-  proved require has_distinct_witnesses(benchmark)
+  proved require has_distinct_witnesses(benchmark), is_within_limits(@health, policy)
   claim is_fairly_judged(old self, self, benchmark, policy, now)
   claim is_rightly_counted(old self, self, benchmark, policy, now)
+  claim has_right_standing(old self, self, benchmark, policy, now)
+  claim is_within_limits(@health, policy)
 
   if @latest is none { return }
   unjudged = @unjudged.take()
@@ -325,6 +327,50 @@ pub spec fn range_of(benchmark: Benchmark) -> Range? {
   match benchmark {
     :fused(range, _) | :provisional(range) => range
     :absent => none
+  }
+}
+
+// A sensor that has reached a limit is set aside with no run to its credit, and one that has
+// completed its run isn't set aside.
+pub spec fn is_within_limits(health: Health, policy: Policy) -> Bool {
+  (if health.frozen_run >= policy.stuck_limit { health.exclusion == Exclusion { cause: :stuck } })
+    and (if health.disagreeing_run >= policy.stray_limit {
+      health.exclusion is some(out) and out.cause != :silent and out.agreeing_run == 0
+    })
+    and if health.exclusion is some(out) { out.agreeing_run < policy.recovery_run }
+}
+
+// Says just when a sensor is set aside, for which cause, and when it returns.
+pub spec fn has_right_standing(
+  before: Sensor,
+  after: Sensor,
+  benchmark: Benchmark,
+  policy: Policy,
+  now: Moment,
+) -> Bool {
+  standing = after.health.exclusion
+  if after.health.frozen_run >= policy.stuck_limit {
+    return standing == Exclusion { cause: :stuck }
+  }
+
+  if misses(before, benchmark, policy, now) and after.health.disagreeing_run >= policy.stray_limit {
+    return standing == Exclusion { cause: :strayed }
+  }
+
+  if before.latest is not none and not is_fresh(before, policy, now) {
+    return standing == Exclusion { cause: before.health.exclusion?.cause else :silent }
+  }
+
+  was = before.health.exclusion else return standing is none
+  run = if freezes(before, benchmark, policy, now) {
+    0
+  } else {
+    longest_run(before, was.agreeing_run, benchmark)
+  }
+
+  match standing {
+    some(out) => out.cause == was.cause and out.agreeing_run == run and run < policy.recovery_run
+    none => run == policy.recovery_run
   }
 }
 

@@ -39,6 +39,8 @@ SetupError is Shown {
 pub type Voter { policy: Policy, sensors: List<Sensor> }
   // No sensor is counted twice toward a quorum.
   claim verdict.have_distinct_names(@sensors)
+  // No sensor keeps its say past a limit, or waits past the end of its run.
+  claim every each in @sensors { sensor.is_within_limits(each.health, @policy) }
 
 pub fn Voter.new(names: [Text], policy: Policy) -> Voter fails SetupError {
   claim succeeds
@@ -101,6 +103,10 @@ pub fn Voter.vote(edit self, now: Moment) -> Verdict {
 
   claim every at, after in @sensors {
     sensor.is_rightly_counted((old @sensors)[at], after, standard, @policy, now)
+  }
+
+  claim every at, after in @sensors {
+    sensor.has_right_standing((old @sensors)[at], after, standard, @policy, now)
   }
 
   benchmark = verdict.benchmark(@sensors, @policy, now)
