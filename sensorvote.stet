@@ -7,6 +7,7 @@ pub module
 
 must only panic explicitly
 
+import ./harm
 import ./overlap
 import ./sensor { Sensor }
 import ./verdict
@@ -107,6 +108,24 @@ pub fn Voter.vote(edit self, now: Moment) -> Verdict {
 
   claim every at, after in @sensors {
     sensor.has_right_standing((old @sensors)[at], after, standard, @policy, now)
+  }
+
+  claim every at, after in @sensors {
+    harm.is_confirmed_by_others((old @sensors)[at], after, old @sensors, @policy, now)
+  } by {
+    verdict.benchmark_has_backers(standard, old @sensors, (old @sensors)[at], @policy, now)
+  }
+
+  claim every at, after in @sensors {
+    harm.spares_the_right((old @sensors)[at], after, old @sensors, @policy, now)
+  } by {
+    prove every truth: Quantity {
+      if harm.all_are_right(old @sensors, truth, @policy, now) {
+        not sensor.misses((old @sensors)[at], standard, @policy, now)
+      }
+    } by {
+      verdict.benchmark_holds_truth(standard, old @sensors, truth, @policy, now)
+    }
   }
 
   benchmark = verdict.benchmark(@sensors, @policy, now)

@@ -1,7 +1,10 @@
 // Works out what the sensors say as they stand, without changing any of them.
+import ./harm
 import ./overlap { Quantity, Range, best_overlaps }
 import ./sensor { Benchmark, Cause, Policy, Sample, Sensor, has_distinct_witnesses, is_fresh, meet }
 import ./stillness { Witness }
+
+part proofs/verdict
 
 // Each sensor is in just one of the two lists, in the order in which the voter was given them.
 pub data Verdict { outcome: Outcome, supporters: List<Text>, left_out: List<LeftOut> }

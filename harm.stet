@@ -1,0 +1,53 @@
+// What a vote must never do to its users. These are worded in terms of the readings alone, so that
+// they would catch a mistake in the rules for choosing a benchmark.
+import ./overlap { Quantity }
+import ./sensor { Policy, Sensor, is_fresh }
+import ./verdict { is_credible, reaches }
+
+// No sensor gets closer to returning on its own word. One that only fell silent has to overlap a
+// quorum of fresh sensors, counting itself, and any other has to overlap a credible one.
+pub spec fn is_confirmed_by_others(
+  before: Sensor,
+  after: Sensor,
+  sensors: [Sensor],
+  policy: Policy,
+  now: Moment,
+) -> Bool {
+  was = before.health.exclusion else return true
+  if after.health.exclusion is some(out) and out.agreeing_run <= was.agreeing_run { return true }
+  sample = before.latest else return false
+  if was.cause == :silent {
+    sensors.count(other => reaches(other, sample.range, policy, now)) >= policy.quorum
+  } else {
+    any other in sensors {
+      is_credible(other, policy, now) and reaches(other, sample.range, policy, now)
+    }
+  }
+}
+
+// While every fresh sensor is right, none of them is blamed.
+pub spec fn spares_the_right(
+  before: Sensor,
+  after: Sensor,
+  sensors: [Sensor],
+  policy: Policy,
+  now: Moment,
+) -> Bool {
+  every truth: Quantity {
+    if all_are_right(sensors, truth, policy, now) {
+      after.health.disagreements == before.health.disagreements
+        and after.health.disagreeing_run <= before.health.disagreeing_run
+        and if after.health.exclusion?.cause == :strayed {
+          before.health.exclusion?.cause == :strayed
+        }
+    }
+  }
+}
+
+pub spec fn all_are_right(sensors: [Sensor], truth: Quantity, policy: Policy, now: Moment) -> Bool {
+  every each in sensors {
+    if is_fresh(each, policy, now) {
+      each.latest is some(sample) and sample.range.low <= truth <= sample.range.high
+    }
+  }
+}

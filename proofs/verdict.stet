@@ -1,0 +1,69 @@
+// What a benchmark's range says about the readings that it came from.
+part of verdict
+
+// A reading that overlaps the benchmark overlaps the sensors that the benchmark came from.
+pub proof fn benchmark_has_backers(
+  benchmark: Benchmark,
+  sensors: [Sensor],
+  judged: Sensor,
+  policy: Policy,
+  now: Moment,
+) {
+  require is_right_benchmark(benchmark, sensors, policy, now), sensors.has(judged)
+  claim if sensor.hits(judged, benchmark, policy, now) and judged.latest is some(sample) {
+    (any other in sensors {
+      is_credible(other, policy, now) and reaches(other, sample.range, policy, now)
+    })
+      and if is_credible(judged, policy, now) {
+        sensors.count(other => reaches(other, sample.range, policy, now)) >= policy.quorum
+      }
+  }
+
+  if judged.latest is some(sample)
+      and sensor.range_of(benchmark) is some(range)
+      and meet(sample.range, range) {
+    spec point = max(sample.range.low, range.low)
+    if benchmark is :fused(..) {
+      prove leads(sensors, point, policy, now)
+      prove backing(sensors, point, policy, now) >= policy.quorum
+      prove any other in sensors { backs(other, point, policy, now) }
+      prove sensors.count(other => reaches(other, sample.range, policy, now))
+        >= backing(sensors, point, policy, now)
+    } else {
+      prove is_most_credible(sensors, point, policy, now)
+      prove any other in sensors { vouches_for(other, point, policy, now) }
+      if is_credible(judged, policy, now) {
+        prove vouches_for(judged, point, policy, now)
+          and vouches_for(judged, range.low, policy, now)
+          and vouches_for(judged, range.high, policy, now)
+        prove sensors.count(other => reaches(other, sample.range, policy, now))
+          >= sensors.count(other => reaches(other, range, policy, now))
+      }
+    }
+  }
+}
+
+// No point can have more sensors behind it than one that they all hold.
+pub proof fn benchmark_holds_truth(
+  benchmark: Benchmark,
+  sensors: [Sensor],
+  truth: Quantity,
+  policy: Policy,
+  now: Moment,
+) {
+  require is_right_benchmark(benchmark, sensors, policy, now)
+  claim if harm.all_are_right(sensors, truth, policy, now)
+      and sensor.range_of(benchmark) is some(range) {
+    range.low <= truth <= range.high
+  }
+
+  if harm.all_are_right(sensors, truth, policy, now) and sensor.range_of(benchmark) is some(range) {
+    prove backing(sensors, range.low, policy, now) <= backing(sensors, truth, policy, now)
+    prove credit(sensors, range.low, policy, now) <= credit(sensors, truth, policy, now)
+    prove if benchmark is :fused(..) {
+      leads(sensors, range.low, policy, now) and leads(sensors, truth, policy, now)
+    }
+
+    prove if benchmark is :provisional(..) { is_most_credible(sensors, truth, policy, now) }
+  }
+}
