@@ -399,6 +399,8 @@ spec fn longest_run(sensor: Sensor, run: Int, benchmark: Benchmark) -> Int {
   if not meet(sample.range, range) { 0 } else if batch.all_overlap(range) { run + 1 } else { 1 }
 }
 
+pub spec fn Sensor.baseline(self, other: Str) -> Quantity? { @stillness.baseline(other) }
+
 pub spec fn is_fresh(sensor: Sensor, policy: Policy, now: Moment) -> Bool {
   sensor.latest is some(sample) and 0s <= now - sample.at <= policy.max_age
 }

@@ -12,6 +12,8 @@ import ./overlap
 import ./sensor { Sensor }
 import ./verdict
 
+part proofs/histories
+
 pub type Quantity = overlap.Quantity
 pub type Range = overlap.Range
 pub type Policy = sensor.Policy

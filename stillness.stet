@@ -48,6 +48,8 @@ fn distance(a: Quantity, b: Quantity) -> i128 { i128(max(a, b).units) - i128(min
 
 // The rules that these changes are proved to keep.
 
+pub spec fn Stillness.baseline(self, other: Str) -> Quantity? { @baselines.get(other) }
+
 // A new value starts with no baselines, so that nobody has moved yet.
 pub spec fn has_begun(stillness: Stillness, at: Moment) -> Bool {
   stillness.since == at and stillness.baselines.is_empty()

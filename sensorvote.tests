@@ -1,0 +1,30 @@
+// The rules in proofs/histories.stet are proved. These show that they're about histories that can
+// happen.
+
+const policy = Policy { quorum: 2, max_age: 500ms, movement: 0.25 }
+
+fn reading_at(second: Int, value: Quantity) -> Reading {
+  Reading { at: Moment.epoch() + 1s * second, value, tolerance: 1 }
+}
+
+// A round a second, in which a stays at 20 and b gives each of these values.
+fn calls_as_b_reads(values: [Quantity]) -> List<Call> {
+  var calls = List<Call>()
+  for second, value in values {
+    a = reading_at(second, 20)
+    calls.extend([
+      :record("a", a, a.at),
+      :record("b", reading_at(second, value), a.at),
+      :vote(a.at),
+    ])
+  }
+
+  calls
+}
+
+test "it takes more than the policy's movement to make a sensor stuck" {
+  still = voter_after(["a", "b"], policy, calls_as_b_reads([20, 20.25, 20.25, 20.25]))
+  expect still.health("a") == Health {}
+  moved = voter_after(["a", "b"], policy, calls_as_b_reads([20, 20.250001, 20.250001, 20.250001]))
+  expect moved.health("a")?.exclusion == Exclusion { cause: :stuck }
+}
