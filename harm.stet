@@ -1,7 +1,7 @@
 // What a vote must never do to its users. These are worded in terms of the readings alone, so that
 // they would catch a mistake in the rules for choosing a benchmark.
 import ./overlap { Quantity }
-import ./sensor { Policy, Sensor, is_fresh }
+import ./sensor { Policy, Sensor, has_new_reading, is_fresh }
 import ./verdict { is_credible, reaches }
 
 // No sensor gets closer to returning on its own word. One that only fell silent has to overlap a
@@ -42,6 +42,33 @@ pub spec fn spares_the_right(
         }
     }
   }
+}
+
+// Sensors that are all right aren't locked out. Unless it's frozen or stuck, each one's new reading
+// brings it back or leaves it with a run, which is one longer if that was its only new reading.
+pub spec fn lets_the_right_return(
+  before: Sensor,
+  after: Sensor,
+  sensors: [Sensor],
+  policy: Policy,
+  now: Moment,
+) -> Bool {
+  was = before.health.exclusion else return true
+  out = after.health.exclusion else return true
+  if could_agree(sensors, policy, now)
+      and has_new_reading(before, policy, now)
+      and after.health.frozen == before.health.frozen
+      and after.health.frozen_run < policy.stuck_limit {
+    out.agreeing_run >= 1
+      and if before.has_only_latest_to_judge() { out.agreeing_run == was.agreeing_run + 1 }
+  }
+}
+
+// Whether a quorum of sensors is fresh, they're all right, and one of them is credible.
+pub spec fn could_agree(sensors: [Sensor], policy: Policy, now: Moment) -> Bool {
+  sensors.count(each => is_fresh(each, policy, now)) >= policy.quorum
+    and (any each in sensors { is_credible(each, policy, now) })
+    and any truth: Quantity { all_are_right(sensors, truth, policy, now) }
 }
 
 pub spec fn all_are_right(sensors: [Sensor], truth: Quantity, policy: Policy, now: Moment) -> Bool {

@@ -399,6 +399,13 @@ spec fn longest_run(sensor: Sensor, run: Int, benchmark: Benchmark) -> Int {
   if not meet(sample.range, range) { 0 } else if batch.all_overlap(range) { run + 1 } else { 1 }
 }
 
+// Whether judging its new readings comes to the same as judging just the latest.
+pub spec fn Sensor.has_only_latest_to_judge(self) -> Bool {
+  @latest is some(sample)
+    and @unjudged is some(batch)
+    and every range: Range { batch.all_overlap(range) == meet(sample.range, range) }
+}
+
 pub spec fn Sensor.baseline(self, other: Str) -> Quantity? { @stillness.baseline(other) }
 
 pub spec fn is_fresh(sensor: Sensor, policy: Policy, now: Moment) -> Bool {

@@ -130,6 +130,20 @@ pub fn Voter.vote(edit self, now: Moment) -> Verdict {
     }
   }
 
+  claim every at, after in @sensors {
+    harm.lets_the_right_return((old @sensors)[at], after, old @sensors, @policy, now)
+  } by {
+    prove every truth: Quantity {
+      if harm.all_are_right(old @sensors, truth, @policy, now)
+          and sensor.has_new_reading((old @sensors)[at], @policy, now)
+          and standard is not :absent {
+        sensor.hits((old @sensors)[at], standard, @policy, now)
+      }
+    } by {
+      verdict.benchmark_holds_truth(standard, old @sensors, truth, @policy, now)
+    }
+  }
+
   benchmark = verdict.benchmark(@sensors, @policy, now)
   for edit each in @sensors { each.judge(benchmark, @policy, now) }
   verdict.decide(@sensors, @policy, now)

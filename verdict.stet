@@ -71,6 +71,7 @@ pub fn decide(sensors: [Sensor], policy: Policy, now: Moment) -> Verdict {
 pub fn benchmark(sensors: [Sensor], policy: Policy, now: Moment) -> Benchmark {
   claim is_right_benchmark(result, sensors, policy, now)
   claim if have_distinct_names(sensors) { has_distinct_witnesses(result) }
+  claim if harm.could_agree(sensors, policy, now) { result is not :absent }
 
   if tally(sensors, policy, now) is :fused(value, range) {
     return :fused(range, sensors.filter_map(sensor => witness(sensor, value, policy, now)))
@@ -92,6 +93,7 @@ fn witness(sensor: Sensor, fused: Quantity, policy: Policy, now: Moment) -> Witn
 fn provisional_range(sensors: [Sensor], policy: Policy, now: Moment) -> Range? {
   claim if result is some(range) { is_provisional_range(range, sensors, policy, now) }
   claim if result is none { has_no_provisional_range(sensors, policy, now) }
+  claim if harm.could_agree(sensors, policy, now) { result is not none }
 
   credible = credible_ranges(sensors, policy, now)
   best = best_overlaps(credible)
@@ -107,6 +109,14 @@ fn provisional_range(sensors: [Sensor], policy: Policy, now: Moment) -> Range? {
   }
 
   prove every range in best { is_most_credible(sensors, range.low, policy, now) }
+  prove if harm.could_agree(sensors, policy, now) {
+    best.size == 1 and every each in sensors {
+      if is_fresh(each, policy, now) { reaches(each, best[0], policy, now) }
+    }
+  } by {
+    truth_is_most_credible(sensors, policy, now)
+  }
+
   [range] = best else return none
   backers = sensors.count(sensor => {
     sensor.fresh_sample(policy, now) is some(sample) and sample.range.overlaps(range)

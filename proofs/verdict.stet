@@ -67,3 +67,24 @@ pub proof fn benchmark_holds_truth(
     prove if benchmark is :provisional(..) { is_most_credible(sensors, truth, policy, now) }
   }
 }
+
+// The truth has every credible sensor behind it, so any other best point has them all too.
+proof fn truth_is_most_credible(sensors: [Sensor], policy: Policy, now: Moment) {
+  require any each in sensors { is_credible(each, policy, now) }
+  claim every truth: Quantity {
+    if harm.all_are_right(sensors, truth, policy, now) {
+      is_most_credible(sensors, truth, policy, now)
+    }
+  }
+
+  claim every truth: Quantity {
+    every point: Quantity {
+      if harm.all_are_right(sensors, truth, policy, now)
+          and is_most_credible(sensors, point, policy, now) {
+        every each in sensors {
+          if is_credible(each, policy, now) { vouches_for(each, point, policy, now) }
+        }
+      }
+    }
+  }
+}
