@@ -399,6 +399,8 @@ spec fn longest_run(sensor: Sensor, run: Int, benchmark: Benchmark) -> Int {
   if not meet(sample.range, range) { 0 } else if batch.all_overlap(range) { run + 1 } else { 1 }
 }
 
+pub spec fn Sensor.is_judged(self) -> Bool { @unjudged is none }
+
 // Whether judging its new readings comes to the same as judging just the latest.
 pub spec fn Sensor.has_only_latest_to_judge(self) -> Bool {
   @latest is some(sample)

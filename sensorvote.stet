@@ -12,7 +12,7 @@ import ./overlap
 import ./sensor { Sensor }
 import ./verdict
 
-part proofs/histories
+part proofs/histories, proofs/recovery
 
 pub type Quantity = overlap.Quantity
 pub type Range = overlap.Range
@@ -42,6 +42,7 @@ SetupError is Shown {
 pub type Voter { policy: Policy, sensors: List<Sensor> }
   // No sensor is counted twice toward a quorum.
   claim verdict.have_distinct_names(@sensors)
+  claim @sensors.size >= @policy.quorum
   // No sensor keeps its say past a limit, or waits past the end of its run.
   claim every each in @sensors { sensor.is_within_limits(each.health, @policy) }
 

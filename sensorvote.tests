@@ -1,5 +1,5 @@
-// The rules in proofs/histories.stet are proved. These show that they're about histories that can
-// happen.
+// The rules in proofs/histories.stet and proofs/recovery.stet are proved. These tests show that
+// they're about histories that can happen.
 
 const policy = Policy { quorum: 2, max_age: 500ms, movement: 0.25 }
 
@@ -27,4 +27,18 @@ test "it takes more than the policy's movement to make a sensor stuck" {
   expect still.health("a") == Health {}
   moved = voter_after(["a", "b"], policy, calls_as_b_reads([20, 20.250001, 20.250001, 20.250001]))
   expect moved.health("a")?.exclusion == Exclusion { cause: :stuck }
+}
+
+test "good rounds bring back a stuck sensor and a silent one, though there is no value" {
+  calls = calls_as_b_reads([20, 21, 21, 21]) + [:vote(Moment.epoch() + 5s)]
+  var voter = voter_after(["a", "b"], policy, calls)
+  expect voter.health("a")?.exclusion?.cause == :stuck
+  expect voter.health("b")?.exclusion?.cause == :silent
+  rounds = List.filled_by(3, n => {
+    reading = reading_at(10 + n, Quantity(30 + n))
+    Round { now: reading.at, truth: reading.value, readings: [reading, reading] }
+  })
+
+  recover(edit voter, rounds)
+  expect voter.vote(rounds[2].now).supporters == ["a", "b"]
 }
