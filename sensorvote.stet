@@ -141,6 +141,7 @@ pub fn Voter.vote(edit self, now: Moment) -> Verdict {
         sensor.hits((old @sensors)[at], standard, @policy, now)
       }
     } by {
+      // The benchmark holds the truth, so every right reading overlaps it.
       verdict.benchmark_holds_truth(standard, old @sensors, truth, @policy, now)
     }
   }

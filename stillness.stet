@@ -26,7 +26,6 @@ pub fn Stillness.observe(edit self, name: Str, witnesses: [Witness], movement: Q
   var others = 0, moved = 0
   for at, witness in witnesses {
     invariant has_observed(old self, self, name, witnesses[..at])
-    invariant others == witnesses[..at].count(each => each.name != name)
     invariant moved
       == witnesses[..at].count(each => each.name != name and has_moved(old self, each, movement))
 

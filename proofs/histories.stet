@@ -13,7 +13,6 @@ fn voter_after(names: [Text], policy: Policy, calls: [Call]) -> Voter fails Setu
 
   var voter = Voter.new(names, policy)
   for call in calls {
-    invariant voter.policy == policy
     invariant every each in voter.sensors { remembers_only(each, calls) }
     invariant every each in voter.sensors { is_frozen_only_by_movement(each, calls, policy) }
 

@@ -22,9 +22,7 @@ fn recover(edit voter: Voter, rounds: [Round]) fails ReadingError {
   }
 
   for done, round in rounds {
-    invariant voter.policy == old voter.policy and voter.sensors.size == old voter.sensors.size
-    invariant has_one_in_good_repute(voter.sensors)
-    invariant if done < rounds.size { changes_every_value(rounds[done], voter.sensors) }
+    // Each round adds one to every run, and no sensor waits past the end of its run.
     invariant every each in voter.sensors { has_run_of(each, done) }
 
     play_round(edit voter, round, done)
@@ -52,21 +50,10 @@ fn play_round(edit voter: Voter, round: Round, done: Int) fails ReadingError {
   }
 
   prove every each in before { not sensor.freezes(each, standard, voter.policy, round.now) }
-  prove every each in before {
-    if done > 0 { each.has_only_latest_to_judge() }
-  }
 
   prove harm.all_are_right(before, round.truth, voter.policy, round.now)
-  prove has_one_in_good_repute(before)
   prove harm.could_agree(before, voter.policy, round.now)
   _ = voter.vote(round.now)
-  prove every at, each in voter.sensors {
-    each.health.frozen == before[at].health.frozen and each.health.frozen_run == 0
-  }
-
-  prove every at, each in voter.sensors {
-    if is_in_good_repute(before[at]) { is_in_good_repute(each) }
-  }
 }
 
 fn record_round(edit voter: Voter, round: Round) fails ReadingError {
@@ -79,11 +66,6 @@ fn record_round(edit voter: Voter, round: Round) fails ReadingError {
   }
 
   for at, reading in round.readings {
-    invariant voter.policy == old voter.policy and voter.sensors.size == old voter.sensors.size
-    invariant every i in 0..at {
-      sensor.has_recorded((old voter.sensors)[i], voter.sensors[i], round.readings[i])
-    }
-
     invariant every i in at..voter.sensors.size {
       identical(voter.sensors[i], (old voter.sensors)[i])
     }

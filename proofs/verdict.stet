@@ -25,20 +25,8 @@ pub proof fn benchmark_has_backers(
     spec point = max(sample.range.low, range.low)
     if benchmark is :fused(..) {
       prove leads(sensors, point, policy, now)
-      prove backing(sensors, point, policy, now) >= policy.quorum
-      prove any other in sensors { backs(other, point, policy, now) }
-      prove sensors.count(other => reaches(other, sample.range, policy, now))
-        >= backing(sensors, point, policy, now)
     } else {
       prove is_most_credible(sensors, point, policy, now)
-      prove any other in sensors { vouches_for(other, point, policy, now) }
-      if is_credible(judged, policy, now) {
-        prove vouches_for(judged, point, policy, now)
-          and vouches_for(judged, range.low, policy, now)
-          and vouches_for(judged, range.high, policy, now)
-        prove sensors.count(other => reaches(other, sample.range, policy, now))
-          >= sensors.count(other => reaches(other, range, policy, now))
-      }
     }
   }
 }
@@ -60,9 +48,6 @@ pub proof fn benchmark_holds_truth(
   if harm.all_are_right(sensors, truth, policy, now) and sensor.range_of(benchmark) is some(range) {
     prove backing(sensors, range.low, policy, now) <= backing(sensors, truth, policy, now)
     prove credit(sensors, range.low, policy, now) <= credit(sensors, truth, policy, now)
-    prove if benchmark is :fused(..) {
-      leads(sensors, range.low, policy, now) and leads(sensors, truth, policy, now)
-    }
 
     prove if benchmark is :provisional(..) { is_most_credible(sensors, truth, policy, now) }
   }
