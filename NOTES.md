@@ -4,6 +4,10 @@
 - **How does a sensor return when too few trusted ones are left to give a value?** After a power cut
   all of them are set aside, so there is no fused value to agree with. Decided: sensors that only
   fell silent may confirm one another. One that stuck or strayed can't outweigh one that didn't.
+- **What if the only sensor that hasn't stuck or strayed dies?** The others have nobody to agree
+  with, so they stay set aside even once they're repaired, and there is no value until that sensor
+  comes back or the caller makes a new `Voter`. Decided: keep this, since two sensors that went
+  wrong together look just like two that were repaired. A call to reinstate a sensor would help.
 - **Is a tie below the quorum a conflict?** Decided: yes. Two sensors that disagree are a conflict,
   whatever the quorum.
 - **How far do the others have to move for a repeated reading to be frozen?** It depends on the unit
@@ -39,8 +43,10 @@
 - Silence or a frozen reading starts a run again. A stuck sensor has to change its value before any
   of its readings can agree.
 - The others' movement is measured from their first supporting readings that are no older than the
-  repeated value. A repeat while they are back near those readings neither adds to the frozen run
+  repeated value. Their later readings are compared with those whatever their dates, even after the
+  clock is set back. A repeat while they are back near those readings neither adds to the frozen run
   nor ends it.
 - A sensor that is both stuck and straying is called stuck. Falling silent replaces neither cause.
 - If the clock is set back to before a sensor's latest reading, that reading isn't fresh, and an
-  earlier-dated one may replace it.
+  earlier-dated one may replace it, even one that was given before. If none does, the reading is
+  fresh again when the clock catches up, but isn't counted again.

@@ -66,27 +66,66 @@ sensor's counts grow by at most one a vote. And a vote can't see through a quoru
 together: two sensors stuck at one value outvote a third that works. [NOTES.md](NOTES.md) has the
 finer rules.
 
-A round takes under a microsecond for 3 sensors, and about 0.4 ms for 100. Time and memory grow with
+A round takes a microsecond or two for 3 sensors, and about 0.5 ms for 100. Time and memory grow with
 the square of the number of sensors, and memory doesn't grow with the number of readings.
 
 ## What's proved
 
+The verdict:
+
 - There is a value exactly when a quorum of fresh, trusted sensors overlaps and no separate range has
-  as much support. It lies within every supporter's range, and no point has more support.
-- There is a conflict exactly when separate ranges tie for the most support, and it lists them all.
+  as much support. It's the middle of their common range, rounded down. It lies within every
+  supporter's range, and no point has more support.
+- There is a conflict exactly when separate ranges tie for the most support. It lists each of them
+  once, and each camp names just the fresh, trusted sensors that hold its range.
 - If fewer sensors than the quorum are wrong, the value is within the range of one that is right.
 - Every sensor is either a supporter or left out with a reason that matches its record.
-- A vote sets aside every sensor whose latest reading isn't fresh.
-- A sensor that was set aside has no say until its run is complete. The run starts at 0, grows by at
-  most one a vote and only on a new, fresh reading that overlaps the range it's judged against, and
-  starts again after one that doesn't. That range is the fused one whenever the trusted sensors give
-  one.
-- Voting again counts no reading twice. A reading is refused only for the reasons above, and then
-  changes nothing.
+
+Each sensor's record:
+
+- A list of names or a reading is refused only for the reasons above, and a refused reading changes
+  nothing. An accepted one keeps its time, value and range, and touches no other sensor. The only
+  count that it can change is the frozen run, which a new value ends.
+- A vote judges new readings against the fused range of the sensors that were trusted when it began.
+  If they give none, it uses the one best range of the fresh sensors that haven't stuck or strayed,
+  exactly when there is such a range and a quorum of fresh sensors overlaps it.
+- A sensor's latest reading, if it's new and fresh, adds one to its disagreements exactly when it
+  misses a fused range. It adds one to its frozen readings exactly when most of the other supporters
+  have moved, as [NOTES.md](NOTES.md) measures that. Voting again counts no reading twice.
+- A vote sets a sensor aside exactly when it reaches the stuck limit or the stray limit, or its
+  latest reading isn't fresh.
+- A sensor that was set aside has no say until its run is complete, and returns in the vote that
+  completes it. The run starts at 0, and grows by one exactly when a new, fresh reading overlaps the
+  range that it's judged against, and is neither frozen nor the value at which the sensor stuck.
+  Silence, or a new reading that fails that test, starts it again.
+
+What can't happen:
+
+- No sensor returns on its own word, unless one is a quorum. To add to its run, a sensor that only
+  fell silent has to overlap a quorum of fresh sensors, counting itself. One that stuck or strayed
+  has to overlap a fresh one that didn't.
+- While every fresh sensor is right, no reading is counted as disagreeing and no sensor strays.
+- Whatever calls are made, and whatever the clock does, no sensor is called frozen or stuck unless
+  another has given two values that are more than `movement` apart.
+- Good sensors aren't locked out, as long as one isn't set aside as stuck or strayed. After
+  `recovery_run` rounds in which each gives a fresh, right reading with a changed value, and none is
+  refused, they're all trusted.
+
+### Where the proofs stop
+
+- They're about calls that return. That the counts don't overflow, and that a `Policy` is valid, are
+  checked at run time.
+- A sensor is *right* if its range holds the true value. Nothing is promised about the truth when a
+  quorum is wrong.
+- A faulty sensor is only caught while the others give a value to judge it by. And if every sensor
+  that hasn't stuck or strayed stays silent, the rest never return. That's an open question in
+  [NOTES.md](NOTES.md).
+- A reading is whatever `record` accepts. If the clock is set back and you then feed in the same
+  readings again, they count as new ones.
 
 ## What's only tested
 
-Examples, and long runs with random faults against a slow model, cover the rest: counting
-disagreements and frozen readings, setting aside the stuck and the strayed, that a good sensor does
-return, the range that it's judged against when there is no value, and the names in a conflict's
-camps. That the counts don't overflow is checked at run time.
+Examples cover which error a refusal gives, the wording of messages, and the demo. Long runs with
+random faults also compare every verdict, count and refusal with a slow model. They use whole
+numbers, negative values, fractions and amounts at both limits of a `Quantity`, with a steady clock
+and with one that is set back. Speed and memory were measured by hand, and have no test.
