@@ -95,9 +95,10 @@ Each sensor's record:
 - A vote sets a sensor aside exactly when it reaches the stuck limit or the stray limit, or its
   latest reading isn't fresh.
 - A sensor that was set aside has no say until its run is complete, and returns in the vote that
-  completes it. The run starts at 0, and grows by one exactly when a new, fresh reading overlaps the
-  range that it's judged against, and is neither frozen nor the value at which the sensor stuck.
-  Silence, or a new reading that fails that test, starts it again.
+  completes it. The run starts at 0. A vote adds one exactly when the latest reading is new and
+  fresh, overlaps the range that it's judged against, and is neither frozen nor a repeat from a
+  sensor that is still stuck. Silence, or a new reading that fails that test, starts it again. So
+  does a reading that missed the range and was replaced before the vote.
 
 What can't happen:
 
