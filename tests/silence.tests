@@ -1,4 +1,4 @@
-import sensorvote { Policy, Reading }
+import sensorvote { Policy, Quantity, Reading }
 import ./rig { Rig, reason, usual }
 
 test "a sensor that falls silent is set aside, and has to earn its return" {
@@ -69,4 +69,15 @@ test "sensors that strayed together can't vouch for each other" {
   _ = rig.rounds(3, [20, 20, 20, 30, 30])
   verdict = rig.rounds(9, [each(some(20), none), none, none, 30, 30])
   expect verdict.outcome == :no_quorum and reason(verdict, "d") == :set_aside(:strayed, 3)
+}
+
+test "sensors that are read twice a round return while the tank fills" {
+  var rig = after_a_power_cut()
+  for level in [30, 40, 50] {
+    rig.now += 100ms
+    for name in ["a", "b", "c"] { rig.read(name, Quantity(level - 5)) }
+    _ = rig.round([Quantity(level), Quantity(level), Quantity(level)])
+  }
+
+  expect rig.voter.vote(rig.now).supporters == ["a", "b", "c"]
 }
