@@ -1,0 +1,85 @@
+// Says when a sensor may return in terms of the true quantity, and not of the package's rules.
+import random
+import sensorvote { Policy, Quantity }
+import ./rig { Rig, usual }
+
+const names: List<Text> = ["a", "b", "c", "d", "e"]
+
+// Sets aside the last sensor, and any of the others. At least one hasn't strayed.
+fn after_trouble(edit rng: random.Rng, sensors: Size, policy: Policy) -> Rig {
+  var rig = Rig.new(sensors, policy)
+  var values = List<Quantity?>.filled(sensors, 0)
+  _ = rig.round(values)
+  if sensors > max(policy.quorum, 2) and rng.below(2) == 0 {
+    values[sensors - 1] = 50
+    _ = rig.rounds(policy.stray_limit, values)
+  }
+
+  _ = rig.round(List.filled_by(sensors, at => {
+    if at == sensors - 1 or rng.below(2) == 0 { none } else { values[at] }
+  }))
+
+  rig
+}
+
+// A value that is within the rig's tolerance of the truth. The time is in its last digits, so that
+// it's never a repeat.
+fn measure(edit rng: random.Rng, truth: Int, rig: Rig) -> Quantity {
+  Quantity.units(truth * 1_000_000 + (rng.below(19) - 9) * 100_000 + rig.now.ms())
+}
+
+// A sensor that is read less often can only bear out a quantity that keeps going one way.
+type Pace = in_step | apart_while_rising | apart_while_falling
+
+test "sensors that are all right return after their run, however often they're read" (seed: u32) {
+  pace = each(Pace.all)
+  var rng = random.new(seed)
+  sensors = 1 + rng.below(5)
+  policy = Policy { ..usual, quorum: 1 + rng.below(sensors), recovery_run: 1 + rng.below(4) }
+  var rig = after_trouble(edit rng, sensors, policy), truth = 0
+  for round in 1..=policy.recovery_run {
+    for still_to_come in reverse 0..1 + rng.below(6) {
+      rig.now += 100ms
+      truth += match pace {
+        :in_step => rng.below(21) - 10
+        :apart_while_rising => rng.below(10)
+        :apart_while_falling => -rng.below(10)
+      }
+
+      for name in names[..sensors] {
+        if pace == :in_step or still_to_come == 0 or rng.below(2) == 0 {
+          rig.read(name, measure(edit rng, truth, rig))
+        }
+      }
+    }
+
+    expect rig.voter.vote(rig.now).left_out.is_empty() == (round == policy.recovery_run)
+  }
+}
+
+test "a wild reading starts a run again, even if a minority shares it" (seed: u32) {
+  var rng = random.new(seed)
+  quorum = 1 + rng.below(3)
+  sensors = quorum + 1 + rng.below(2)
+  last = names[sensors - 1]
+  var rig = Rig.new(sensors, Policy { ..usual, quorum, recovery_run: 9 }), truth = 0
+  _ = rig.round(List<Quantity?>.filled(sensors, 0))
+  _ = rig.round(List<Quantity?>.filled(sensors - 1, 0))
+  for round in 0..3 {
+    steps = 2 + rng.below(4)
+    wild_step = if round == 2 { rng.below(steps - 1) } else { -1 }
+    wild: Quantity = if rng.below(2) == 0 { 500 } else { -500 }
+    for step in 0..steps {
+      rig.now += 100ms
+      truth += rng.below(21) - 10
+      for at, name in names[..sensors] {
+        is_wild = step == wild_step and (name == last or at < quorum - 1)
+        rig.read(name, if is_wild { wild } else { measure(edit rng, truth, rig) })
+      }
+    }
+
+    _ = rig.voter.vote(rig.now)
+  }
+
+  expect rig.health(last).exclusion?.agreeing_run == 1
+}
