@@ -45,7 +45,8 @@ pub spec fn spares_the_right(
 }
 
 // Sensors that are all right aren't locked out. Unless it's frozen or stuck, each one's new reading
-// brings it back or leaves it with a run, which is one longer if that was its only new reading.
+// brings it back or leaves it with a run, which is one longer if its new readings all lie where the
+// credible sensors have been.
 pub spec fn lets_the_right_return(
   before: Sensor,
   after: Sensor,
@@ -60,7 +61,20 @@ pub spec fn lets_the_right_return(
       and after.health.frozen == before.health.frozen
       and after.health.frozen_run < policy.stuck_limit {
     out.agreeing_run >= 1
-      and if before.has_only_latest_to_judge() { out.agreeing_run == was.agreeing_run + 1 }
+      and if keeps_with_others(before, sensors, policy, now) {
+        out.agreeing_run == was.agreeing_run + 1
+      }
+  }
+}
+
+pub spec fn keeps_with_others(
+  judged: Sensor,
+  sensors: [Sensor],
+  policy: Policy,
+  now: Moment,
+) -> Bool {
+  every other in sensors {
+    if is_credible(other, policy, now) and other.trail is some(trail) { judged.keeps_to(trail) }
   }
 }
 

@@ -19,6 +19,11 @@ pub fn Range.has(self, point: Quantity) -> Bool { @low <= point <= @high }
 
 pub fn Range.overlaps(self, other: Range) -> Bool { @low <= other.high and other.low <= @high }
 
+// The smallest range that holds both.
+pub fn Range.stretched_to(self, other: Range) -> Range {
+  Range { low: min(@low, other.low), high: max(@high, other.high) }
+}
+
 // Rounds down. The ends are added in 128 bits, since their sum may not fit in a Quantity.
 pub fn Range.middle(self) -> Quantity {
   claim @low <= result <= @high

@@ -75,10 +75,17 @@ fn Batch.all_overlap(self, range: Range) -> Bool {
   @highest_low <= range.high and range.low <= @lowest_high
 }
 
+// Whether a quorum of the trails passes through all of the ranges, or all do if there are fewer.
+fn Batch.is_borne_out(self, trails: [Range], quorum: Int) -> Bool {
+  trails.count(trail => @all_overlap(trail)) >= min(quorum, trails.size)
+}
+
 pub type Sensor {
   pub readonly name: Text,
   pub readonly latest: Sample? = none,
   pub readonly health: Health = Health {},
+  // The ground that its readings have covered, from the one that was its latest at the last vote.
+  pub readonly trail: Range? = none,
   // The readings since the last vote, if there are any.
   unjudged: Batch? = none,
   // The first reading replaces this.
@@ -89,6 +96,12 @@ pub type Sensor {
     @latest is some(sample)
       and batch.highest_low >= sample.range.low
       and batch.lowest_high <= sample.range.high
+  }
+
+  // The trail takes in the latest reading.
+  claim match @latest {
+    some(sample) => @trail is some(trail) and covers(trail, sample.range)
+    none => @trail is none
   }
 
 pub fn Sensor.new(name: Str) -> Sensor { Sensor { name } }
@@ -116,6 +129,7 @@ pub fn Sensor.record(edit self, reading: Reading, now: Moment) fails ReadingErro
   range = Range { low, high }
   @latest = Sample { at: reading.at, value: reading.value, range }
   @unjudged = joined(@unjudged, range)
+  @trail = range.stretched_to(@trail else range)
 }
 
 pub fn Sensor.fresh_sample(self, policy: Policy, now: Moment) -> Sample? {
@@ -130,11 +144,12 @@ pub fn Sensor.is_discredited(self) -> Bool {
   @health.exclusion is some(exclusion) and exclusion.cause != :silent
 }
 
-// What a vote's new readings are compared with.
+// What a vote's new readings are compared with. The trails are those of the sensors that gave the
+// range, and show where the quantity has been since the last vote.
 pub type Benchmark =
-  | fused(range: Range, supporters: List<Witness>)
+  | fused(range: Range, trails: List<Range>, supporters: List<Witness>)
   // There's no fused value to blame a sensor by, but one that is set aside can agree with this.
-  | provisional(Range)
+  | provisional(range: Range, trails: List<Range>)
   | absent
 
 // Sets the sensor aside if it's silent. Otherwise compares its latest reading with the benchmark,
@@ -146,21 +161,25 @@ pub fn Sensor.judge(edit self, benchmark: Benchmark, policy: Policy, now: Moment
   claim has_right_standing(old self, self, benchmark, policy, now)
   claim is_within_limits(@health, policy)
 
-  if @latest is none { return }
+  latest = @latest else return
+  @trail = latest.range
   unjudged = @unjudged.take()
   sample = @fresh_sample(policy, now) else return @health.note_silence()
   batch = unjudged else return
-  (range, is_frozen) = match benchmark {
-    :fused(range, supporters) => (range, @stillness.observe(@name, supporters, policy.movement))
-    :provisional(range) => (range, false)
+  (range, trails) = match benchmark {
+    :fused(range, trails, _) | :provisional(range, trails) => (range, trails[..])
     :absent => return @health.break_run()
   }
 
+  is_frozen =
+    benchmark is :fused(_, _, supporters) and @stillness.observe(@name, supporters, policy.movement)
+  agrees = sample.range.overlaps(range)
+
   // Only the latest reading can count against a sensor, since the quantity may have moved since
-  // the others. But a bad one among them still breaks a run.
-  if not batch.all_overlap(range) { @health.break_run() }
+  // the others. But one that lies where the quantity hasn't been still breaks a run.
+  if not agrees or not batch.is_borne_out(trails, policy.quorum) { @health.break_run() }
   if is_frozen { @health.count_frozen(policy) }
-  if sample.range.overlaps(range) {
+  if agrees {
     @health.disagreeing_run = 0
 
     // A stuck sensor is right now and then by chance, so it has to change before it can agree.
@@ -221,6 +240,9 @@ pub spec fn has_recorded(before: Sensor, after: Sensor, reading: Reading) -> Boo
     and sample.value == reading.value
     and sample.range.low.units == reading.value.units - reading.tolerance.units
     and sample.range.high.units == reading.value.units + reading.tolerance.units
+    and after.trail is some(trail)
+    and trail.low == min(sample.range.low, (before.trail else sample.range).low)
+    and trail.high == max(sample.range.high, (before.trail else sample.range).high)
     and after.unjudged is some(batch)
     and every range: Range {
       batch.all_overlap(range)
@@ -251,6 +273,7 @@ pub spec fn is_fairly_judged(
   is_silent = before.latest is not none and not is_fresh(before, policy, now)
   after.name == before.name
     and after.latest == before.latest
+    and after.trail == before.latest?.range
     // A silent sensor is set aside, with no run to its credit.
     and (if is_silent { after.health.exclusion?.agreeing_run == 0 })
     // No reading counts twice.
@@ -265,7 +288,7 @@ pub spec fn is_fairly_judged(
 }
 
 pub spec fn has_distinct_witnesses(benchmark: Benchmark) -> Bool {
-  if benchmark is :fused(_, supporters) { stillness.are_distinct(supporters) }
+  if benchmark is :fused(_, _, supporters) { stillness.are_distinct(supporters) }
 }
 
 // A new reading adds one to the disagreements if it misses the fused range, and one to the frozen
@@ -288,7 +311,7 @@ pub spec fn is_rightly_counted(
       })
     and after.health.frozen == before.health.frozen + froze
     and after.health.frozen_run == before.health.frozen_run + froze
-    and if has_new_reading(before, policy, now) and benchmark is :fused(_, supporters) {
+    and if has_new_reading(before, policy, now) and benchmark is :fused(_, _, supporters) {
       stillness.has_observed(before.stillness, after.stillness, before.name, supporters)
     } else {
       identical(after.stillness, before.stillness)
@@ -319,14 +342,21 @@ pub spec fn misses(sensor: Sensor, benchmark: Benchmark, policy: Policy, now: Mo
 // that value.
 pub spec fn freezes(sensor: Sensor, benchmark: Benchmark, policy: Policy, now: Moment) -> Bool {
   has_new_reading(sensor, policy, now)
-    and benchmark is :fused(_, supporters)
+    and benchmark is :fused(_, _, supporters)
     and stillness.most_have_moved(sensor.stillness, sensor.name, supporters, policy.movement)
 }
 
 pub spec fn range_of(benchmark: Benchmark) -> Range? {
   match benchmark {
-    :fused(range, _) | :provisional(range) => range
+    :fused(range, _, _) | :provisional(range, _) => range
     :absent => none
+  }
+}
+
+pub spec fn trails_of(benchmark: Benchmark) -> [Range] {
+  match benchmark {
+    :fused(_, trails, _) | :provisional(_, trails) => trails
+    :absent => []
   }
 }
 
@@ -365,7 +395,7 @@ pub spec fn has_right_standing(
   run = if freezes(before, benchmark, policy, now) {
     0
   } else {
-    longest_run(before, was.agreeing_run, benchmark)
+    longest_run(before, was.agreeing_run, benchmark, policy)
   }
 
   match standing {
@@ -384,7 +414,7 @@ spec fn keeps_run_honest(
 ) -> Bool {
   run_after = after.health.exclusion?.agreeing_run
   exclusion = before.health.exclusion else return run_after is none or run_after == 0
-  longest = longest_run(before, exclusion.agreeing_run, benchmark)
+  longest = longest_run(before, exclusion.agreeing_run, benchmark, policy)
   match run_after {
     some(run) => run <= longest
     none => before.unjudged is not none and longest >= policy.recovery_run
@@ -392,26 +422,35 @@ spec fn keeps_run_honest(
 }
 
 // How long a run can be once the sensor's new readings are taken into account.
-spec fn longest_run(sensor: Sensor, run: Int, benchmark: Benchmark) -> Int {
-  batch = sensor.unjudged else return run
+spec fn longest_run(sensor: Sensor, run: Int, benchmark: Benchmark, policy: Policy) -> Int {
+  if sensor.unjudged is none { return run }
   sample = sensor.latest else return run
   range = range_of(benchmark) else return 0
-  if not meet(sample.range, range) { 0 } else if batch.all_overlap(range) { run + 1 } else { 1 }
+  if not meet(sample.range, range) { return 0 }
+  if keeps_to_trails(sensor, benchmark, policy) { run + 1 } else { 1 }
+}
+
+// Whether its new readings keep to all of the benchmark's trails, or at least to a quorum of them.
+pub spec fn keeps_to_trails(sensor: Sensor, benchmark: Benchmark, policy: Policy) -> Bool {
+  kept = trails_of(benchmark).count(trail => sensor.keeps_to(trail))
+  kept == trails_of(benchmark).size or kept >= policy.quorum
+}
+
+// Whether each of its new readings overlaps the range.
+pub spec fn Sensor.keeps_to(self, range: Range) -> Bool {
+  if @unjudged is some(batch) { batch.all_overlap(range) }
 }
 
 pub spec fn Sensor.is_judged(self) -> Bool { @unjudged is none }
-
-// Whether judging its new readings comes to the same as judging just the latest.
-pub spec fn Sensor.has_only_latest_to_judge(self) -> Bool {
-  @latest is some(sample)
-    and @unjudged is some(batch)
-    and every range: Range { batch.all_overlap(range) == meet(sample.range, range) }
-}
 
 pub spec fn Sensor.baseline(self, other: Str) -> Quantity? { @stillness.baseline(other) }
 
 pub spec fn is_fresh(sensor: Sensor, policy: Policy, now: Moment) -> Bool {
   sensor.latest is some(sample) and 0s <= now - sample.at <= policy.max_age
+}
+
+pub spec fn covers(outer: Range, inner: Range) -> Bool {
+  outer.low <= inner.low and inner.high <= outer.high
 }
 
 pub spec fn meet(a: Range, b: Range) -> Bool { max(a.low, b.low) <= min(a.high, b.high) }

@@ -144,6 +144,8 @@ pub fn Voter.vote(edit self, now: Moment) -> Verdict {
       // The benchmark holds the truth, so every right reading overlaps it.
       verdict.benchmark_holds_truth(standard, old @sensors, truth, @policy, now)
     }
+
+    verdict.trails_are_credible(standard, old @sensors, (old @sensors)[at], @policy, now)
   }
 
   benchmark = verdict.benchmark(@sensors, @policy, now)

@@ -74,10 +74,23 @@ pub fn benchmark(sensors: [Sensor], policy: Policy, now: Moment) -> Benchmark {
   claim if harm.could_agree(sensors, policy, now) { result is not :absent }
 
   if tally(sensors, policy, now) is :fused(value, range) {
-    return :fused(range, sensors.filter_map(sensor => witness(sensor, value, policy, now)))
+    trails = sensors.filter_map(sensor => {
+      if votes_for(sensor, value, policy, now) { sensor.trail } else { none }
+    })
+
+    return :fused(range, trails, sensors.filter_map(sensor => witness(sensor, value, policy, now)))
   }
 
-  if provisional_range(sensors, policy, now) is some(range) { :provisional(range) } else { :absent }
+  range = provisional_range(sensors, policy, now) else return :absent
+  trails = sensors.filter_map(sensor => {
+    if credible_range(sensor, policy, now) is some(own) and own.has(range.low) {
+      sensor.trail
+    } else {
+      none
+    }
+  })
+
+  :provisional(range, trails)
 }
 
 // Only supporters are witnesses, so that a wild reading is never taken for movement.
@@ -142,9 +155,11 @@ fn credible_ranges(sensors: [Sensor], policy: Policy, now: Moment) -> List<Range
     }
   }
 
-  sensors.filter_map(sensor => {
-    if sensor.is_discredited() { none } else { sensor.fresh_sample(policy, now)?.range }
-  })
+  sensors.filter_map(sensor => credible_range(sensor, policy, now))
+}
+
+fn credible_range(sensor: Sensor, policy: Policy, now: Moment) -> Range? {
+  if sensor.is_discredited() { none } else { sensor.fresh_sample(policy, now)?.range }
 }
 
 fn tally(sensors: [Sensor], policy: Policy, now: Moment) -> Outcome {
@@ -390,9 +405,16 @@ pub spec fn is_right_benchmark(
   has_value = has_no_tie(sensors, policy, now)
     and any point: Quantity { backing(sensors, point, policy, now) >= policy.quorum }
   match benchmark {
-    :fused(range, supporters) => is_fused_range(range, sensors, policy, now)
+    :fused(range, trails, supporters) => is_fused_range(range, sensors, policy, now)
+      and trails == sensors.filter_map(sensor => {
+        if backs(sensor, range.low, policy, now) { sensor.trail } else { none }
+      })
       and supporters == readings_behind(sensors, range.low, policy, now)
-    :provisional(range) => not has_value and is_provisional_range(range, sensors, policy, now)
+    :provisional(range, trails) => not has_value
+      and is_provisional_range(range, sensors, policy, now)
+      and trails == sensors.filter_map(sensor => {
+        if vouches_for(sensor, range.low, policy, now) { sensor.trail } else { none }
+      })
     :absent => not has_value and has_no_provisional_range(sensors, policy, now)
   }
 }

@@ -39,7 +39,7 @@ fn vote_in_history(edit voter: Voter, now: Moment, calls: [Call]) {
   spec before = voter.sensors
   spec standard = verdict.benchmark(voter.sensors, voter.policy, now)
   _ = voter.vote(now)
-  prove if standard is :fused(_, witnesses) {
+  prove if standard is :fused(_, _, witnesses) {
     every witness in witnesses { was_read(witness.name, witness.value, calls) }
   }
 

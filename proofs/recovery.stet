@@ -53,6 +53,12 @@ fn play_round(edit voter: Voter, round: Round, done: Int) fails ReadingError {
 
   prove harm.all_are_right(before, round.truth, voter.policy, round.now)
   prove harm.could_agree(before, voter.policy, round.now)
+  prove every each in before {
+    if done > 0 {
+      harm.keeps_with_others(each, before, voter.policy, round.now)
+    }
+  }
+
   _ = voter.vote(round.now)
 }
 

@@ -31,6 +31,24 @@ pub proof fn benchmark_has_backers(
   }
 }
 
+// Only credible sensors' trails get into a benchmark.
+pub proof fn trails_are_credible(
+  benchmark: Benchmark,
+  sensors: [Sensor],
+  judged: Sensor,
+  policy: Policy,
+  now: Moment,
+) {
+  require is_right_benchmark(benchmark, sensors, policy, now)
+  claim if harm.keeps_with_others(judged, sensors, policy, now) {
+    sensor.keeps_to_trails(judged, benchmark, policy)
+  }
+
+  prove if harm.keeps_with_others(judged, sensors, policy, now) {
+    every trail in sensor.trails_of(benchmark) { judged.keeps_to(trail) }
+  }
+}
+
 // No point can have more sensors behind it than one that they all hold.
 pub proof fn benchmark_holds_truth(
   benchmark: Benchmark,

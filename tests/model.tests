@@ -84,12 +84,13 @@ fn Model.verdict(self) -> Verdict {
   verdict
 }
 
-fn Model.range_to_agree_with(self) -> Range? {
-  if @verdict().outcome is :fused(_, range) { return range }
+fn Model.camp_to_agree_with(self) -> Camp? {
+  verdict = @verdict()
+  if verdict.outcome is :fused(_, range) { return Camp { range, sensors: verdict.supporters } }
   credible = @fresh().filter(track => (track.health.exclusion?.cause else :silent) == :silent)
   [camp] = largest_camps(credible) else return none
   backers = @fresh().count(track => meets(track.latest(), camp.range))
-  if backers >= @policy.quorum { camp.range } else { none }
+  if backers >= @policy.quorum { camp } else { none }
 }
 
 fn Track.is_frozen(edit self, supporters: [Track], movement: Quantity) -> Bool {
@@ -106,12 +107,22 @@ fn Track.is_frozen(edit self, supporters: [Track], movement: Quantity) -> Bool {
   2 * moved > others.size
 }
 
-// With no supporters, the range is provisional.
-fn Track.judge(edit self, range: Range, supporters: [Track], policy: Policy) {
+// Whether the reading lies within the extremes of this sensor's, from its latest at the last vote.
+fn Track.has_passed_through(self, reading: Reading) -> Bool {
+  points = @readings[max(@readings_judged - 1, 0)..].flat_map(each => ends(each)).sorted()
+  meets(reading, Range { low: points[0], high: points[points.size - 1] })
+}
+
+// The range comes from the sources. With no supporters, it's provisional.
+fn Track.judge(edit self, range: Range, sources: [Track], supporters: [Track], policy: Policy) {
   is_frozen = @is_frozen(supporters, policy.movement)
   agrees = meets(@latest(), range)
   disagrees = not agrees and not supporters.is_empty()
-  is_unbroken = @readings[@readings_judged..].all(reading => meets(reading, range))
+  doubters = sources.count(source => {
+    @readings[@readings_judged..].any(reading => not source.has_passed_through(reading))
+  })
+
+  is_unbroken = doubters == 0 or sources.size - doubters >= policy.quorum
   edit health = @health
   health.frozen += Int(is_frozen)
   health.frozen_run += Int(is_frozen)
@@ -135,13 +146,14 @@ fn Model.vote(edit self) -> Verdict {
     track.health.exclusion = Exclusion { cause: track.health.exclusion?.cause else :silent }
   }
 
-  target = @range_to_agree_with()
+  target = @camp_to_agree_with()
+  sources = @tracks.filter(track => target is some(camp) and camp.sensors.has(track.name))
   names = @verdict().supporters
   supporters = @tracks.filter(track => names.has(track.name))
   for edit track in @tracks {
     if track.readings_judged == track.readings.size { continue }
-    if fresh.has(track.name) and target is some(range) {
-      track.judge(range, supporters, @policy)
+    if fresh.has(track.name) and target is some(camp) {
+      track.judge(camp.range, sources, supporters, @policy)
     } else if edit track.health.exclusion is some(out) {
       out.agreeing_run = 0
     }

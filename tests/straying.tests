@@ -69,3 +69,12 @@ test "the policy sets both limits" {
   expect reason(rig.rounds(4, [20, 20, 20]), "c") == :set_aside(:strayed, 1)
   expect reason(rig.round([20, 20, 20]), "c") is none
 }
+
+test "a swing between two votes only keeps a run going if a quorum saw it" {
+  witnesses = each(0..=2)
+  var rig = with_c_strayed()
+  _ = rig.rounds(2, [20, 20, 20])
+  rig.now += 1ms
+  for name in ["c", "a", "b"][..1 + witnesses] { rig.read(name, 30) }
+  expect rig.round([20, 20, 20]).supporters.has("c") == (witnesses == 2)
+}
