@@ -78,3 +78,14 @@ test "a swing between two votes only keeps a run going if a quorum saw it" {
   for name in ["c", "a", "b"][..1 + witnesses] { rig.read(name, 30) }
   expect rig.round([20, 20, 20]).supporters.has("c") == (witnesses == 2)
 }
+
+test "two readings can't make a run of three by being fed in again" {
+  var rig = with_c_strayed()
+  _ = rig.rounds(2, [20, 20, 20])
+
+  // A log is being played with its own times as the clock, and its last two rounds come again.
+  rig.now -= 2s
+  expect reason(rig.round([20, 20, 20]), "c") == :set_aside(:strayed, 2)
+  expect reason(rig.round([20, 20, 20]), "c") == :set_aside(:strayed, 1)
+  expect reason(rig.round([20, 20, 20]), "c") is none
+}
