@@ -83,3 +83,24 @@ test "a wild reading starts a run again, even if a minority shares it" (seed: u3
 
   expect rig.health(last).exclusion?.agreeing_run == 1
 }
+
+test "a run is made of different readings, however a log is played" (seed: u32) {
+  var rng = random.new(seed)
+  policy = Policy { ..usual, recovery_run: 2 + rng.below(4) }
+  var rig = Rig.new(3, policy)
+  _ = rig.round([20, 20, 20])
+  _ = rig.rounds(3, [20, 20, each(some(30), none)])
+  start = rig.now
+
+  // The log is one round too short for a run. Its rounds come in any order, any number of times.
+  for _ in 0..40 {
+    rig.now = start + 1s * (1 + rng.below(policy.recovery_run - 1))
+    for name in names[..3] {
+      rig.read(name, 20) catch :not_newer {}
+    }
+
+    for _ in 0..rng.below(3) { expect not rig.voter.vote(rig.now).supporters.has("c") }
+  }
+
+  expect rig.rounds(policy.recovery_run, [20, 20, 20]).supporters.has("c")
+}
