@@ -52,5 +52,5 @@
   nor ends it.
 - A sensor that is both stuck and straying is called stuck. Falling silent replaces neither cause.
 - If the clock is set back to before a sensor's latest reading, that reading isn't fresh, and an
-  earlier-dated one may replace it, even one that was given before. If none does, the reading is
-  fresh again when the clock catches up, but isn't counted again.
+  earlier-dated one may replace it, even one that was given before. That starts a run again. If none
+  does, the reading is fresh again when the clock catches up, but isn't counted again.

@@ -84,8 +84,8 @@ The verdict:
 Each sensor's record:
 
 - A list of names or a reading is refused only for the reasons above, and a refused reading changes
-  nothing. An accepted one keeps its time, value and range, and touches no other sensor. The only
-  count that it can change is the frozen run, which a new value ends.
+  nothing. An accepted one keeps its time, value and range, and touches no other sensor. It adds to
+  no count. A new value ends the frozen run, and an earlier date starts the agreeing run again.
 - A vote judges new readings against the fused range of the sensors that were trusted when it began.
   If they give none, it uses the one best range of the fresh sensors that haven't stuck or strayed,
   exactly when there is such a range and a quorum of fresh sensors overlaps it.
@@ -110,8 +110,8 @@ What can't happen:
 - Whatever calls are made, and whatever the clock does, no sensor is called frozen or stuck unless
   another has given two values that are more than `movement` apart.
 - Good sensors aren't locked out, as long as one isn't set aside as stuck or strayed. After
-  `recovery_run` rounds in which each gives a fresh, right reading with a changed value, and none is
-  refused, they're all trusted.
+  `recovery_run` rounds in which each gives a fresh, right reading with a changed value, the dates
+  go forward and none is refused, they're all trusted.
 
 ### Where the proofs stop
 
@@ -123,7 +123,7 @@ What can't happen:
   that hasn't stuck or strayed stays silent, the rest never return. That's an open question in
   [NOTES.md](NOTES.md).
 - A reading is whatever `record` accepts. If the clock is set back and you then feed in the same
-  readings again, they count as new ones.
+  readings again, they count as new ones, though never twice in one agreeing run.
 
 ## What's only tested
 

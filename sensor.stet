@@ -117,7 +117,12 @@ pub fn Sensor.record(edit self, reading: Reading, now: Moment) fails ReadingErro
 
   // If the clock has been set back to before the last reading, that reading gives way. Otherwise
   // one wrong date would shut the sensor out until that date came.
-  if @latest is some(last) and reading.at <= last.at <= now { fail :not_newer }
+  if @latest is some(last) and reading.at <= last.at {
+    if last.at <= now { fail :not_newer }
+
+    // This may be a reading that the run has already counted.
+    @health.break_run()
+  }
 
   if @latest?.value == reading.value {
     @stillness.repeat(reading.at)
@@ -251,16 +256,27 @@ pub spec fn has_recorded(before: Sensor, after: Sensor, reading: Reading) -> Boo
     }
 }
 
-// Only a vote counts a reading. All that recording one can do is to end a frozen run, which it does
-// if the value has changed.
+// Only a vote counts a reading. All that recording one can do is to end a frozen run, if the value
+// has changed, and to start an agreeing run again, if the date has gone back.
 spec fn counts_nothing(before: Sensor, after: Sensor, reading: Reading) -> Bool {
+  exclusion: Exclusion? = if before.health.exclusion is some(out)
+      and not is_later(reading, before) {
+    Exclusion { cause: out.cause }
+  } else {
+    before.health.exclusion
+  }
+
   if before.latest is some(last) and last.value == reading.value {
-    after.health == before.health
+    after.health == Health { ..before.health, exclusion }
       and stillness.has_repeated(before.stillness, after.stillness, reading.at)
   } else {
-    after.health == Health { ..before.health, frozen_run: 0 }
+    after.health == Health { ..before.health, exclusion, frozen_run: 0 }
       and stillness.has_begun(after.stillness, reading.at)
   }
+}
+
+pub spec fn is_later(reading: Reading, sensor: Sensor) -> Bool {
+  if sensor.latest is some(last) { reading.at > last.at }
 }
 
 pub spec fn is_fairly_judged(

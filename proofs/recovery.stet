@@ -9,11 +9,13 @@ fn recover(edit voter: Voter, rounds: [Round]) fails ReadingError {
   proved require has_one_in_good_repute(voter.sensors)
   proved require every round in rounds { is_good(round, voter.sensors.size, voter.policy) }
 
-  // Each value is a change from that sensor's last, so that none of them can be frozen.
+  // Each value is a change from that sensor's last, so that none of them can be frozen. The clock
+  // may have been set back before the first round, but the dates go forward from there.
   proved require if rounds.size > 0 { changes_every_value(rounds[0], voter.sensors) }
   proved require every k in 1..rounds.size {
     every i in 0..voter.sensors.size {
       rounds[k].readings[i].value != rounds[k - 1].readings[i].value
+        and rounds[k].readings[i].at > rounds[k - 1].readings[i].at
     }
   }
 
@@ -34,11 +36,17 @@ fn play_round(edit voter: Voter, round: Round, done: Int) fails ReadingError {
   proved require is_good(round, voter.sensors.size, voter.policy),
     changes_every_value(round, voter.sensors)
   proved require every each in voter.sensors { has_run_of(each, done) }
+  proved require if done > 0 {
+    every at, each in voter.sensors { sensor.is_later(round.readings[at], each) }
+  }
+
   claim voter.policy == old voter.policy and voter.sensors.size == old voter.sensors.size
   claim if succeeds { has_one_in_good_repute(voter.sensors) }
   claim if succeeds {
     every at, each in voter.sensors {
-      has_run_of(each, done + 1) and each.latest?.value == round.readings[at].value
+      has_run_of(each, done + 1)
+        and each.latest?.value == round.readings[at].value
+        and each.latest?.at == round.readings[at].at
     }
   }
 

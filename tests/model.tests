@@ -175,6 +175,8 @@ fn Model.record(edit self, sensor: Int, reading: Reading) -> ReadingError? {
     return :not_newer
   }
 
+  goes_back = track.readings.last() is some(last) and last.at > @now
+  if goes_back and edit track.health.exclusion is some(out) { out.agreeing_run = 0 }
   if track.readings.last()?.value != reading.value {
     track.sightings = []
     track.health.frozen_run = 0
