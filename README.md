@@ -109,9 +109,10 @@ What can't happen:
 - While every fresh sensor is right, no reading is counted as disagreeing and no sensor strays.
 - Whatever calls are made, and whatever the clock does, no sensor is called frozen or stuck unless
   another has given two values that are more than `movement` apart.
-- Good sensors aren't locked out, as long as one isn't set aside as stuck or strayed. After
-  `recovery_run` rounds in which each gives a fresh, right reading with a changed value, the dates
-  go forward and none is refused, they're all trusted.
+- If all of the sensors are working, and one isn't set aside as stuck or strayed, none is locked
+  out. They're all trusted after `recovery_run` good rounds, however fast the quantity moves. In a
+  good round they're all read together, once or more, and every reading is fresh, right and accepted.
+  Each sensor ends it on a changed value, and the clock isn't set back.
 
 ### Where the proofs stop
 
@@ -130,4 +131,6 @@ What can't happen:
 Examples cover which error a refusal gives, the wording of messages, and the demo. Long runs with
 random faults also compare every verdict, count and refusal with a slow model. They use whole
 numbers, negative values, fractions and amounts at both limits of a `Quantity`, with a steady clock
-and with one that is set back. Speed and memory were measured by hand, and have no test.
+and with one that is set back. That sensors which are read at different rates return, while the
+quantity keeps rising or falling, is tested on random runs. Speed and memory were measured by hand,
+and have no test.

@@ -34,11 +34,17 @@ test "good rounds bring back a stuck sensor and a silent one, though there is no
   var voter = voter_after(["a", "b"], policy, calls)
   expect voter.health("a")?.exclusion?.cause == :stuck
   expect voter.health("b")?.exclusion?.cause == :silent
-  rounds = List.filled_by(3, n => {
-    reading = reading_at(10 + n, Quantity(30 + n))
-    Round { now: reading.at, truth: reading.value, readings: [reading, reading] }
+  sweeps = List.filled_by(6, n => {
+    reading = reading_at(10 + n, Quantity(30 + 5 * n))
+    Sweep { now: reading.at, truth: reading.value, readings: [reading, reading] }
   })
 
+  rounds = [
+    Round { earlier: [sweeps[0]], last: sweeps[1] },
+    Round { last: sweeps[2] },
+    Round { earlier: [sweeps[3], sweeps[4]], last: sweeps[5] },
+  ]
+
   recover(edit voter, rounds)
-  expect voter.vote(rounds[2].now).supporters == ["a", "b"]
+  expect voter.vote(sweeps[5].now).supporters == ["a", "b"]
 }

@@ -3,21 +3,26 @@
 part of sensorvote
 
 // A reading for each sensor, in the voter's order.
-data Round { now: Moment, truth: Quantity, readings: List<Reading> }
+data Sweep { now: Moment, truth: Quantity, readings: List<Reading> }
+
+// The sensors are all read once or more, and then there is a vote.
+data Round { earlier: List<Sweep> = [], last: Sweep }
 
 fn recover(edit voter: Voter, rounds: [Round]) fails ReadingError {
   proved require has_one_in_good_repute(voter.sensors)
-  proved require every round in rounds { is_good(round, voter.sensors.size, voter.policy) }
+  proved require every round in rounds { is_good_round(round, voter.sensors.size, voter.policy) }
 
-  // Each value is a change from that sensor's last, so that none of them can be frozen. The clock
-  // may have been set back before the first round, but the dates go forward from there.
-  proved require if rounds.size > 0 { changes_every_value(rounds[0], voter.sensors) }
+  // Each round ends on a value that is a change for that sensor, so that none of them can be
+  // frozen.
+  proved require if rounds.size > 0 { changes_every_value(rounds[0].last, voter.sensors) }
   proved require every k in 1..rounds.size {
     every i in 0..voter.sensors.size {
-      rounds[k].readings[i].value != rounds[k - 1].readings[i].value
-        and rounds[k].readings[i].at > rounds[k - 1].readings[i].at
+      rounds[k].last.readings[i].value != rounds[k - 1].last.readings[i].value
     }
   }
+
+  // The clock may have been set back before the first vote, but not after it.
+  proved require every k in 1..rounds.size { runs_on_from(rounds[k], rounds[k - 1].last.now) }
 
   claim if succeeds and rounds.size >= voter.policy.recovery_run {
     every each in voter.sensors { each.health.exclusion is none }
@@ -26,79 +31,158 @@ fn recover(edit voter: Voter, rounds: [Round]) fails ReadingError {
   for done, round in rounds {
     // Each round adds one to every run, and no sensor waits past the end of its run.
     invariant every each in voter.sensors { has_run_of(each, done) }
+    invariant if done > 0 { were_read_by(voter.sensors, rounds[done - 1].last.now) }
 
-    play_round(edit voter, round, done)
+    play_round(
+      edit voter,
+      round,
+      done,
+      if done > 0 { rounds[done - 1].last.now } else { Moment.epoch() },
+    )
   }
 }
 
-fn play_round(edit voter: Voter, round: Round, done: Int) fails ReadingError {
+fn play_round(edit voter: Voter, round: Round, done: Int, start: Moment) fails ReadingError {
   proved require done >= 0, has_one_in_good_repute(voter.sensors)
-  proved require is_good(round, voter.sensors.size, voter.policy),
-    changes_every_value(round, voter.sensors)
+  proved require is_good_round(round, voter.sensors.size, voter.policy),
+    changes_every_value(round.last, voter.sensors)
   proved require every each in voter.sensors { has_run_of(each, done) }
   proved require if done > 0 {
-    every at, each in voter.sensors { sensor.is_later(round.readings[at], each) }
+    were_read_by(voter.sensors, start) and runs_on_from(round, start)
   }
 
   claim voter.policy == old voter.policy and voter.sensors.size == old voter.sensors.size
-  claim if succeeds { has_one_in_good_repute(voter.sensors) }
+  claim if succeeds {
+    has_one_in_good_repute(voter.sensors) and were_read_by(voter.sensors, round.last.now)
+  }
+
   claim if succeeds {
     every at, each in voter.sensors {
-      has_run_of(each, done + 1)
-        and each.latest?.value == round.readings[at].value
-        and each.latest?.at == round.readings[at].at
+      has_run_of(each, done + 1) and each.latest?.value == round.last.readings[at].value
     }
   }
 
-  record_round(edit voter, round)
-  spec before = voter.sensors
-  spec standard = verdict.benchmark(voter.sensors, voter.policy, round.now)
-  prove every each in before {
-    sensor.has_new_reading(each, voter.policy, round.now) and each.health.frozen_run == 0
-  }
-
-  prove every each in before { not sensor.freezes(each, standard, voter.policy, round.now) }
-
-  prove harm.all_are_right(before, round.truth, voter.policy, round.now)
-  prove harm.could_agree(before, voter.policy, round.now)
-  prove every each in before {
-    if done > 0 {
-      harm.keeps_with_others(each, before, voter.policy, round.now)
+  for at, sweep in round.earlier {
+    invariant voter.policy == old voter.policy and voter.sensors.size == old voter.sensors.size
+    invariant every i, each in voter.sensors { is_on_course((old voter.sensors)[i], each, done) }
+    invariant if done > 0 {
+      keep_together(voter.sensors)
+        and were_read_by(voter.sensors, if at == 0 { start } else { round.earlier[at - 1].now })
     }
+
+    record_sweep(edit voter, sweep)
   }
 
-  _ = voter.vote(round.now)
+  record_sweep(edit voter, round.last)
+  prove every i, each in voter.sensors { is_on_course((old voter.sensors)[i], each, done) }
+  prove has_one_in_good_repute(voter.sensors)
+  vote_on(edit voter, round.last, done)
 }
 
-fn record_round(edit voter: Voter, round: Round) fails ReadingError {
-  proved require round.readings.size == voter.sensors.size
+// This is apart from the readings so that its proof stays small.
+fn vote_on(edit voter: Voter, sweep: Sweep, done: Int) {
+  proved require done >= 0, has_one_in_good_repute(voter.sensors)
+  proved require harm.all_are_right(voter.sensors, sweep.truth, voter.policy, sweep.now)
+  proved require if done > 0 { keep_together(voter.sensors) }
+  proved require every each in voter.sensors {
+    sensor.has_new_reading(each, voter.policy, sweep.now)
+      and has_new_value(each)
+      and if each.health.exclusion is some(out) { out.agreeing_run >= done }
+  }
+
   claim voter.policy == old voter.policy and voter.sensors.size == old voter.sensors.size
-  claim if succeeds {
-    every at, each in voter.sensors {
-      sensor.has_recorded((old voter.sensors)[at], each, round.readings[at])
+  claim has_one_in_good_repute(voter.sensors)
+  claim every at, each in voter.sensors {
+    has_run_of(each, done + 1) and each.latest == (old voter.sensors)[at].latest
+  }
+
+  spec before = voter.sensors
+  spec standard = verdict.benchmark(voter.sensors, voter.policy, sweep.now)
+  prove every each in before { not sensor.freezes(each, standard, voter.policy, sweep.now) }
+  prove harm.could_agree(before, voter.policy, sweep.now)
+  prove every each in before {
+    if done > 0 {
+      harm.keeps_with_others(each, before, voter.policy, sweep.now)
     }
   }
 
-  for at, reading in round.readings {
+  _ = voter.vote(sweep.now)
+}
+
+fn record_sweep(edit voter: Voter, sweep: Sweep) fails ReadingError {
+  proved require is_good(sweep, voter.sensors.size, voter.policy)
+  claim voter.policy == old voter.policy and voter.sensors.size == old voter.sensors.size
+  claim if succeeds {
+    every at, each in voter.sensors {
+      sensor.has_recorded((old voter.sensors)[at], each, sweep.readings[at])
+        and if (old voter.sensors)[at].latest is some(last) and last.at <= sweep.now {
+          last.at < sweep.readings[at].at
+        }
+    }
+  }
+
+  claim if succeeds and keep_together(old voter.sensors) { keep_together(voter.sensors) }
+
+  for at, reading in sweep.readings {
     invariant every i in at..voter.sensors.size {
       identical(voter.sensors[i], (old voter.sensors)[i])
     }
 
-    voter.record(voter.sensors[at].name, reading, round.now)
+    invariant every i in 0..at {
+      sensor.has_recorded((old voter.sensors)[i], voter.sensors[i], sweep.readings[i])
+        and sensor.is_acceptable(sweep.readings[i], (old voter.sensors)[i], sweep.now)
+    }
+
+    voter.record(voter.sensors[at].name, reading, sweep.now)
   }
+}
+
+spec fn is_good_round(round: Round, sensors: Int, policy: Policy) -> Bool {
+  is_good(round.last, sensors, policy)
+    and every sweep in round.earlier { is_good(sweep, sensors, policy) }
 }
 
 // Whether every sensor has a reading that is fresh and right.
-spec fn is_good(round: Round, sensors: Int, policy: Policy) -> Bool {
-  round.readings.size == sensors and every reading in round.readings {
-    0s <= round.now - reading.at <= policy.max_age
-      and (reading.value.units - round.truth.units).abs() <= reading.tolerance.units
+spec fn is_good(sweep: Sweep, sensors: Int, policy: Policy) -> Bool {
+  sweep.readings.size == sensors and every reading in sweep.readings {
+    0s <= sweep.now - reading.at <= policy.max_age
+      and (reading.value.units - sweep.truth.units).abs() <= reading.tolerance.units
   }
 }
 
-spec fn changes_every_value(round: Round, sensors: [Sensor]) -> Bool {
-  round.readings.size == sensors.size
-    and every at, each in sensors { each.latest?.value != round.readings[at].value }
+spec fn changes_every_value(sweep: Sweep, sensors: [Sensor]) -> Bool {
+  sweep.readings.size == sensors.size
+    and every at, each in sensors { each.latest?.value != sweep.readings[at].value }
+}
+
+// Whether the clock never goes back, from the start to the end of the round.
+spec fn runs_on_from(round: Round, start: Moment) -> Bool {
+  start <= round.last.now
+    and (every sweep in round.earlier { start <= sweep.now <= round.last.now })
+    and every i in 1..round.earlier.size { round.earlier[i - 1].now <= round.earlier[i].now }
+}
+
+spec fn were_read_by(sensors: [Sensor], now: Moment) -> Bool {
+  every each in sensors { each.latest is some(sample) and sample.at <= now }
+}
+
+// Whether every sensor's new readings lie on every sensor's trail.
+spec fn keep_together(sensors: [Sensor]) -> Bool {
+  every each in sensors {
+    every other in sensors { other.trail is some(trail) and each.keeps_to(trail) }
+  }
+}
+
+// Whether the round's readings so far have cost it nothing.
+spec fn is_on_course(before: Sensor, after: Sensor, done: Int) -> Bool {
+  is_in_good_repute(after) == is_in_good_repute(before)
+    and (if after.health.exclusion is some(out) { out.agreeing_run >= done })
+    and (after.latest?.value == before.latest?.value or has_new_value(after))
+}
+
+// Whether no vote has seen its present value.
+spec fn has_new_value(each: Sensor) -> Bool {
+  each.health.frozen_run == 0 and every other: Text { each.baseline(other) is none }
 }
 
 spec fn has_one_in_good_repute(sensors: [Sensor]) -> Bool {
