@@ -78,7 +78,8 @@ The verdict:
   supporter's range, and no point has more support.
 - There is a conflict exactly when separate ranges tie for the most support. It lists each of them
   once, and each camp names just the fresh, trusted sensors that hold its range.
-- If fewer sensors than the quorum are wrong, the value is within the range of one that is right.
+- If fewer than a quorum of the fresh, trusted sensors are wrong, the value is within the range of
+  one that is right. It doesn't matter what the others say.
 - Every sensor is either a supporter or left out with a reason that matches its record.
 
 Each sensor's record:

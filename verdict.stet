@@ -332,8 +332,8 @@ pub spec fn has_no_tie(sensors: [Sensor], policy: Policy, now: Moment) -> Bool {
   }
 }
 
-// Whatever the truth is, it takes a quorum of wrong sensors to produce a value that no right one
-// would accept.
+// Whatever the truth is, it takes a quorum of wrong sensors, all of them fresh and trusted, to
+// produce a value that no right one would accept.
 pub spec fn resists_faults(
   value: Quantity,
   sensors: [Sensor],
@@ -341,16 +341,19 @@ pub spec fn resists_faults(
   now: Moment,
 ) -> Bool {
   every truth: Quantity {
-    if sensors.count(sensor => is_wrong(sensor, truth)) < policy.quorum {
+    if sensors.count(sensor => is_wrong(sensor, truth, policy, now)) < policy.quorum {
       any sensor in sensors {
-        backs(sensor, value, policy, now) and not is_wrong(sensor, truth)
+        backs(sensor, value, policy, now) and backs(sensor, truth, policy, now)
       }
     }
   }
 }
 
-spec fn is_wrong(sensor: Sensor, truth: Quantity) -> Bool {
-  sensor.latest is some(sample) and not (sample.range.low <= truth <= sample.range.high)
+// Whether it has a say, and its range misses the truth.
+spec fn is_wrong(sensor: Sensor, truth: Quantity, policy: Policy, now: Moment) -> Bool {
+  sensor.health.exclusion is none
+    and is_fresh(sensor, policy, now)
+    and not backs(sensor, truth, policy, now)
 }
 
 pub spec fn supports(sensor: Sensor, outcome: Outcome, policy: Policy, now: Moment) -> Bool {
