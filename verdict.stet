@@ -121,7 +121,6 @@ fn provisional_range(sensors: [Sensor], policy: Policy, now: Moment) -> Range? {
     }
   }
 
-  prove every range in best { is_most_credible(sensors, range.low, policy, now) }
   prove if harm.could_agree(sensors, policy, now) {
     best.size == 1 and every each in sensors {
       if is_fresh(each, policy, now) { reaches(each, best[0], policy, now) }

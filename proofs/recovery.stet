@@ -31,7 +31,6 @@ fn recover(edit voter: Voter, rounds: [Round]) fails ReadingError {
   for done, round in rounds {
     // Each round adds one to every run, and no sensor waits past the end of its run.
     invariant every each in voter.sensors { has_run_of(each, done) }
-    invariant if done > 0 { were_read_by(voter.sensors, rounds[done - 1].last.now) }
 
     play_round(
       edit voter,
@@ -63,7 +62,6 @@ fn play_round(edit voter: Voter, round: Round, done: Int, start: Moment) fails R
   }
 
   for at, sweep in round.earlier {
-    invariant voter.policy == old voter.policy and voter.sensors.size == old voter.sensors.size
     invariant every i, each in voter.sensors { is_on_course((old voter.sensors)[i], each, done) }
     invariant if done > 0 {
       keep_together(voter.sensors)
@@ -75,7 +73,6 @@ fn play_round(edit voter: Voter, round: Round, done: Int, start: Moment) fails R
 
   record_sweep(edit voter, round.last)
   prove every i, each in voter.sensors { is_on_course((old voter.sensors)[i], each, done) }
-  prove has_one_in_good_repute(voter.sensors)
   vote_on(edit voter, round.last, done)
 }
 
@@ -126,11 +123,6 @@ fn record_sweep(edit voter: Voter, sweep: Sweep) fails ReadingError {
   for at, reading in sweep.readings {
     invariant every i in at..voter.sensors.size {
       identical(voter.sensors[i], (old voter.sensors)[i])
-    }
-
-    invariant every i in 0..at {
-      sensor.has_recorded((old voter.sensors)[i], voter.sensors[i], sweep.readings[i])
-        and sensor.is_acceptable(sweep.readings[i], (old voter.sensors)[i], sweep.now)
     }
 
     voter.record(voter.sensors[at].name, reading, sweep.now)

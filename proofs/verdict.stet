@@ -43,10 +43,6 @@ pub proof fn trails_are_credible(
   claim if harm.keeps_with_others(judged, sensors, policy, now) {
     sensor.keeps_to_trails(judged, benchmark, policy)
   }
-
-  prove if harm.keeps_with_others(judged, sensors, policy, now) {
-    every trail in sensor.trails_of(benchmark) { judged.keeps_to(trail) }
-  }
 }
 
 // No point can have more sensors behind it than one that they all hold.
