@@ -8,6 +8,25 @@
   with, so they stay set aside even once they're repaired, and there is no value until that sensor
   comes back or the caller makes a new `Voter`. Decided: keep this, since two sensors that went
   wrong together look just like two that were repaired. A call to reinstate a sensor would help.
+  It's the same if one of two trusted sensors goes wrong: a repaired third can't end their conflict.
+- **Is a sensor stuck if it gets to a new value first, and the others then catch up?** Today it is.
+  If it goes from 20 to 21 and stays there while the others read 20.2, 20.6, 21 and 21, it's set
+  aside until its value changes. The alternative is not to count movement toward a sensor's value,
+  which would be slower to catch one that sticks ahead of the others.
+- **Should a late reading be judged against its own time?** Today it's judged against the vote's. So
+  a sensor whose readings arrive three rounds late is called stuck or strayed after a sudden change,
+  though each was right when it was taken. The alternative is to keep `max_age` of history.
+- **Should a sensor be found stuck while there is no value?** Today it isn't, since two sensors in
+  conflict can't show which is wrong. But nor is one that stays at 20 while two others move away
+  together, if the quorum is 3, or if it still overlaps just one of them. The alternative is to
+  measure movement by any two others that agree.
+- **Is a sensor silent if no vote falls in its gap?** Today it isn't, even after an hour. The
+  alternative is to compare its readings' dates, which would set aside every sensor of a caller who
+  reads and votes less often than `max_age`.
+- **Is a reading that comes again after the clock is set back a new one?** Today it is, since nothing
+  tells the two apart. It adds to the counts again, and a whole run that is played again brings a
+  sensor back. The alternative is to refuse every earlier date, so that one wrong date would shut a
+  sensor out until that date came.
 - **Is a tie below the quorum a conflict?** Decided: yes. Two sensors that disagree are a conflict,
   whatever the quorum.
 - **How far do the others have to move for a repeated reading to be frozen?** It depends on the unit
@@ -20,7 +39,8 @@
    of every sensor that is named as supporting it.
 2. The value comes from the range on which the most of those sensors agree. If separate ranges have
    equal support, I'm told of the conflict, and no side is picked for me.
-3. A sensor that was set aside has no say until it has given the required run of agreeing readings.
+3. A sensor that was set aside has no say until it has given the required run of agreeing readings,
+   all of them different.
 4. Every sensor either supports the value or is left out with a reason, and never both.
 5. A sensor that sticks, strays or falls silent is set aside. A steady one isn't called stuck unless
    the others have moved.

@@ -119,13 +119,17 @@ What can't happen:
 
 - They're about calls that return. That the counts don't overflow, and that a `Policy` is valid, are
   checked at run time.
-- A sensor is *right* if its range holds the true value. Nothing is promised about the truth when a
-  quorum is wrong.
-- A faulty sensor is only caught while the others give a value to judge it by. And if every sensor
-  that hasn't stuck or strayed stays silent, the rest never return. That's an open question in
-  [NOTES.md](NOTES.md).
+- A sensor is *right* if its latest range holds the true value at the time of the vote, so a late
+  reading can be wrong though it was right when it was taken. Nothing is promised about the truth
+  when a quorum is wrong.
+- A sensor that is right can still be called stuck, if it holds a value while the others catch up.
+  The proof that another has moved counts any two of its values, even one that was refused.
+- A sensor is only found to have stuck or strayed while there is a value, and its own vote can
+  prevent one. If every sensor that hasn't stuck or strayed stays silent, or they stay in conflict,
+  the rest never return. These are open questions in [NOTES.md](NOTES.md).
 - A reading is whatever `record` accepts. If the clock is set back and you then feed in the same
-  readings again, they count as new ones, though never twice in one agreeing run.
+  readings again, they count as new ones, though never twice in one agreeing run. That last point
+  follows from the proved rule on earlier dates, but over a whole history it's only tested.
 
 ## What's only tested
 
