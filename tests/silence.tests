@@ -81,3 +81,13 @@ test "sensors that are read twice a round return while the tank fills" {
 
   expect rig.voter.vote(rig.now).supporters == ["a", "b", "c"]
 }
+
+test "the only sensor that hasn't strayed can't bear out its own wild reading" {
+  var rig = Rig.new(3)
+  _ = rig.rounds(3, [20, 20, 30])
+  _ = rig.round([])
+  _ = rig.rounds(2, [20, none, 20])
+  rig.now += 1ms
+  rig.read("a", 85)
+  expect reason(rig.round([20, none, 20]), "a") == :set_aside(:silent, 2)
+}
