@@ -84,6 +84,36 @@ test "a wild reading starts a run again, even if a minority shares it" (seed: u3
   expect rig.health(last).exclusion?.agreeing_run == 1
 }
 
+test "a wild reading starts a run again after an outage, whoever is left" (seed: u32) {
+  var rng = random.new(seed)
+  quorum = 2 + rng.below(2)
+  var rig = Rig.new(5, Policy { ..usual, quorum, recovery_run: 9 }), truth = 0
+  _ = rig.rounds(3, [0, 0, 0, 50, 50])
+  _ = rig.round([])
+
+  // Any quorum comes back, or more. Those that strayed share a wild reading, or else a minority
+  // does.
+  var back = copy names
+  rng.shuffle(edit back)
+  back.truncate(quorum + rng.below(6 - quorum))
+  if not back.any(name => name < "d") { back.push("a") }
+  wild = if rng.below(2) == 0 { back.filter(name => name >= "d") } else { copy back[..quorum - 1] }
+  for step in 0..6 {
+    rig.now += 100ms
+    truth += rng.below(21) - 10
+    for name in back {
+      rig.read(name, if step == 4 and wild.has(name) { 500 } else { measure(edit rng, truth, rig) })
+    }
+
+    if step % 2 == 1 { _ = rig.voter.vote(rig.now) }
+    if step == 3 {
+      expect back.all(name => rig.health(name).exclusion?.agreeing_run == 2)
+    }
+  }
+
+  for name in wild { expect rig.health(name).exclusion?.agreeing_run == 1 }
+}
+
 test "a run is made of different readings, however a log is played" (seed: u32) {
   var rng = random.new(seed)
   policy = Policy { ..usual, recovery_run: 2 + rng.below(4) }
