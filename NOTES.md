@@ -61,9 +61,9 @@
 - Readings that were replaced before a vote saw them aren't counted, but one with a different value
   still ends a frozen run.
 - Those readings start a run again unless they all overlap the trails of a quorum of the sensors
-  that gave the range, or of all of them if there are fewer. A sensor's trail reaches from its lowest
-  range to its highest, starting with the reading that was its latest at the last vote. So a swing
-  that too few of them were read in time to see does start a run again.
+  that gave the range. If fewer gave it, it takes every fresh sensor that overlaps it. A trail spans
+  the range and a sensor's readings, starting with the one that was its latest at the last vote. So
+  a swing that too few sensors were read in time to see does start a run again.
 - Silence or a frozen reading starts a run again. A stuck sensor has to change its value before any
   of its readings can agree.
 - The others' movement is measured from their first supporting readings that are no older than the

@@ -99,8 +99,8 @@ Each sensor's record:
   completes it. The run starts at 0. A vote adds one exactly when the latest reading is new and
   fresh, overlaps the range that it's judged against, and is neither frozen nor a repeat from a
   sensor that is still stuck. Silence, or a new reading that fails that test, starts it again. So
-  does a reading that was replaced before the vote, exactly when it lies where the sensors that gave
-  the range haven't been, as [NOTES.md](NOTES.md) measures that.
+  does a reading that was replaced before the vote, exactly when it lies where too few of the
+  sensors have been, as [NOTES.md](NOTES.md) measures that.
 
 What can't happen:
 

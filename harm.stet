@@ -46,7 +46,7 @@ pub spec fn spares_the_right(
 
 // Sensors that are all right aren't locked out. Unless it's frozen or stuck, each one's new reading
 // brings it back or leaves it with a run, which is one longer if its new readings all lie where the
-// credible sensors have been.
+// fresh sensors have been.
 pub spec fn lets_the_right_return(
   before: Sensor,
   after: Sensor,
@@ -74,7 +74,7 @@ pub spec fn keeps_with_others(
   now: Moment,
 ) -> Bool {
   every other in sensors {
-    if is_credible(other, policy, now) and other.trail is some(trail) { judged.keeps_to(trail) }
+    if is_fresh(other, policy, now) and other.trail is some(trail) { judged.keeps_to(trail) }
   }
 }
 

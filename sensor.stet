@@ -75,9 +75,12 @@ fn Batch.all_overlap(self, range: Range) -> Bool {
   @highest_low <= range.high and range.low <= @lowest_high
 }
 
-// Whether a quorum of the trails passes through all of the ranges, or all do if there are fewer.
-fn Batch.is_borne_out(self, trails: [Range], quorum: Int) -> Bool {
-  trails.count(trail => @all_overlap(trail)) >= min(quorum, trails.size)
+// Where the quantity has been since the last vote, by the trails of some of the sensors. It takes
+// `needed` of them to bear out a batch.
+pub data Course { trails: List<Range>, needed: Int }
+
+fn Course.bears_out(self, batch: Batch) -> Bool {
+  @trails.count(trail => batch.all_overlap(trail)) >= @needed
 }
 
 pub type Sensor {
@@ -149,12 +152,11 @@ pub fn Sensor.is_discredited(self) -> Bool {
   @health.exclusion is some(exclusion) and exclusion.cause != :silent
 }
 
-// What a vote's new readings are compared with. The trails are those of the sensors that gave the
-// range, and show where the quantity has been since the last vote.
+// What a vote's new readings are compared with.
 pub type Benchmark =
-  | fused(range: Range, trails: List<Range>, supporters: List<Witness>)
+  | fused(range: Range, course: Course, supporters: List<Witness>)
   // There's no fused value to blame a sensor by, but one that is set aside can agree with this.
-  | provisional(range: Range, trails: List<Range>)
+  | provisional(range: Range, course: Course)
   | absent
 
 // Sets the sensor aside if it's silent. Otherwise compares its latest reading with the benchmark,
@@ -171,8 +173,8 @@ pub fn Sensor.judge(edit self, benchmark: Benchmark, policy: Policy, now: Moment
   unjudged = @unjudged.take()
   sample = @fresh_sample(policy, now) else return @health.note_silence()
   batch = unjudged else return
-  (range, trails) = match benchmark {
-    :fused(range, trails, _) | :provisional(range, trails) => (range, trails[..])
+  (range, is_borne_out) = match benchmark {
+    :fused(range, course, _) | :provisional(range, course) => (range, course.bears_out(batch))
     :absent => return @health.break_run()
   }
 
@@ -182,7 +184,7 @@ pub fn Sensor.judge(edit self, benchmark: Benchmark, policy: Policy, now: Moment
 
   // Only the latest reading can count against a sensor, since the quantity may have moved since
   // the others. But one that lies where the quantity hasn't been still breaks a run.
-  if not agrees or not batch.is_borne_out(trails, policy.quorum) { @health.break_run() }
+  if not agrees or not is_borne_out { @health.break_run() }
   if is_frozen { @health.count_frozen(policy) }
   if agrees {
     @health.disagreeing_run = 0
@@ -369,13 +371,6 @@ pub spec fn range_of(benchmark: Benchmark) -> Range? {
   }
 }
 
-pub spec fn trails_of(benchmark: Benchmark) -> [Range] {
-  match benchmark {
-    :fused(_, trails, _) | :provisional(_, trails) => trails
-    :absent => []
-  }
-}
-
 // A sensor that has reached a limit is set aside with no run to its credit, and one that has
 // completed its run isn't set aside.
 pub spec fn is_within_limits(health: Health, policy: Policy) -> Bool {
@@ -411,7 +406,7 @@ pub spec fn has_right_standing(
   run = if freezes(before, benchmark, policy, now) {
     0
   } else {
-    longest_run(before, was.agreeing_run, benchmark, policy)
+    longest_run(before, was.agreeing_run, benchmark)
   }
 
   match standing {
@@ -430,7 +425,7 @@ spec fn keeps_run_honest(
 ) -> Bool {
   run_after = after.health.exclusion?.agreeing_run
   exclusion = before.health.exclusion else return run_after is none or run_after == 0
-  longest = longest_run(before, exclusion.agreeing_run, benchmark, policy)
+  longest = longest_run(before, exclusion.agreeing_run, benchmark)
   match run_after {
     some(run) => run <= longest
     none => before.unjudged is not none and longest >= policy.recovery_run
@@ -438,18 +433,22 @@ spec fn keeps_run_honest(
 }
 
 // How long a run can be once the sensor's new readings are taken into account.
-spec fn longest_run(sensor: Sensor, run: Int, benchmark: Benchmark, policy: Policy) -> Int {
+spec fn longest_run(sensor: Sensor, run: Int, benchmark: Benchmark) -> Int {
   if sensor.unjudged is none { return run }
   sample = sensor.latest else return run
   range = range_of(benchmark) else return 0
   if not meet(sample.range, range) { return 0 }
-  if keeps_to_trails(sensor, benchmark, policy) { run + 1 } else { 1 }
+  if keeps_to_course(sensor, benchmark) { run + 1 } else { 1 }
 }
 
-// Whether its new readings keep to all of the benchmark's trails, or at least to a quorum of them.
-pub spec fn keeps_to_trails(sensor: Sensor, benchmark: Benchmark, policy: Policy) -> Bool {
-  kept = trails_of(benchmark).count(trail => sensor.keeps_to(trail))
-  kept == trails_of(benchmark).size or kept >= policy.quorum
+// Whether its new readings keep to enough of the benchmark's trails.
+pub spec fn keeps_to_course(sensor: Sensor, benchmark: Benchmark) -> Bool {
+  match benchmark {
+    :fused(_, course, _) | :provisional(_, course) => {
+      course.trails.count(trail => sensor.keeps_to(trail)) >= course.needed
+    }
+    :absent => false
+  }
 }
 
 // Whether each of its new readings overlaps the range.

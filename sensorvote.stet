@@ -145,7 +145,7 @@ pub fn Voter.vote(edit self, now: Moment) -> Verdict {
       verdict.benchmark_holds_truth(standard, old @sensors, truth, @policy, now)
     }
 
-    verdict.trails_are_credible(standard, old @sensors, (old @sensors)[at], @policy, now)
+    verdict.course_is_of_fresh_trails(standard, old @sensors, (old @sensors)[at], @policy, now)
   }
 
   benchmark = verdict.benchmark(@sensors, @policy, now)

@@ -1,7 +1,8 @@
 // Works out what the sensors say as they stand, without changing any of them.
 import ./harm
 import ./overlap { Quantity, Range, best_overlaps }
-import ./sensor { Benchmark, Cause, Policy, Sample, Sensor, has_distinct_witnesses, is_fresh, meet }
+import ./sensor { Benchmark, Cause, Course, Policy, Sample, Sensor }
+import ./sensor { has_distinct_witnesses, is_fresh, meet }
 import ./stillness { Witness }
 
 part proofs/verdict
@@ -78,11 +79,22 @@ pub fn benchmark(sensors: [Sensor], policy: Policy, now: Moment) -> Benchmark {
       if votes_for(sensor, value, policy, now) { sensor.trail } else { none }
     })
 
-    return :fused(range, trails, sensors.filter_map(sensor => witness(sensor, value, policy, now)))
+    prove every sensor in sensors { (sensor.trail is none) == (sensor.latest is none) }
+    prove trails.size == backing(sensors, value, policy, now)
+    witnesses = sensors.filter_map(sensor => witness(sensor, value, policy, now))
+    return :fused(range, Course { trails, needed: policy.quorum }, witnesses)
   }
 
   range = provisional_range(sensors, policy, now) else return :absent
-  trails = sensors.filter_map(sensor => {
+  :provisional(range, provisional_course(range, sensors, policy, now))
+}
+
+// If the credible sensors are too few for a quorum, it takes every sensor that helps to make one
+// up. Otherwise a lone credible one could bear out its own wild reading.
+fn provisional_course(range: Range, sensors: [Sensor], policy: Policy, now: Moment) -> Course {
+  claim is_provisional_course(result, range, sensors, policy, now)
+
+  credible = sensors.filter_map(sensor => {
     if credible_range(sensor, policy, now) is some(own) and own.has(range.low) {
       sensor.trail
     } else {
@@ -90,7 +102,15 @@ pub fn benchmark(sensors: [Sensor], policy: Policy, now: Moment) -> Benchmark {
     }
   })
 
-  :provisional(range, trails)
+  prove every sensor in sensors { (sensor.trail is none) == (sensor.latest is none) }
+  prove credible.size == credit(sensors, range.low, policy, now)
+  if credible.size >= policy.quorum { return Course { trails: credible, needed: policy.quorum } }
+  trails = sensors.filter_map(sensor => {
+    sample = try sensor.fresh_sample(policy, now)
+    if sample.range.overlaps(range) { (try sensor.trail).stretched_to(range) } else { none }
+  })
+
+  Course { needed: trails.size, trails }
 }
 
 // Only supporters are witnesses, so that a wild reading is never taken for movement.
@@ -407,16 +427,16 @@ pub spec fn is_right_benchmark(
   has_value = has_no_tie(sensors, policy, now)
     and any point: Quantity { backing(sensors, point, policy, now) >= policy.quorum }
   match benchmark {
-    :fused(range, trails, supporters) => is_fused_range(range, sensors, policy, now)
-      and trails == sensors.filter_map(sensor => {
+    :fused(range, course, supporters) => is_fused_range(range, sensors, policy, now)
+      and course.needed == policy.quorum
+      and course.trails.size >= course.needed
+      and course.trails == sensors.filter_map(sensor => {
         if backs(sensor, range.low, policy, now) { sensor.trail } else { none }
       })
       and supporters == readings_behind(sensors, range.low, policy, now)
-    :provisional(range, trails) => not has_value
+    :provisional(range, course) => not has_value
       and is_provisional_range(range, sensors, policy, now)
-      and trails == sensors.filter_map(sensor => {
-        if vouches_for(sensor, range.low, policy, now) { sensor.trail } else { none }
-      })
+      and is_provisional_course(course, range, sensors, policy, now)
     :absent => not has_value and has_no_provisional_range(sensors, policy, now)
   }
 }
@@ -458,6 +478,33 @@ spec fn is_provisional_range(range: Range, sensors: [Sensor], policy: Policy, no
       }
     })
     and sensors.count(sensor => reaches(sensor, range, policy, now)) >= policy.quorum
+}
+
+// It takes a quorum of the credible sensors that vouch for the range. If there are too few, it
+// takes all of the fresh sensors that overlap the range, which counts as part of each one's trail.
+spec fn is_provisional_course(
+  course: Course,
+  range: Range,
+  sensors: [Sensor],
+  policy: Policy,
+  now: Moment,
+) -> Bool {
+  if course.trails.size < course.needed { return false }
+  if credit(sensors, range.low, policy, now) >= policy.quorum {
+    course.needed == policy.quorum
+      and course.trails == sensors.filter_map(sensor => {
+        if vouches_for(sensor, range.low, policy, now) { sensor.trail } else { none }
+      })
+  } else {
+    course.needed == course.trails.size
+      and course.trails == sensors.filter_map(sensor => {
+        if reaches(sensor, range, policy, now) and sensor.trail is some(trail) {
+          Range { low: min(trail.low, range.low), high: max(trail.high, range.high) }
+        } else {
+          none
+        }
+      })
+  }
 }
 
 spec fn has_no_provisional_range(sensors: [Sensor], policy: Policy, now: Moment) -> Bool {

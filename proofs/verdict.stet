@@ -31,8 +31,8 @@ pub proof fn benchmark_has_backers(
   }
 }
 
-// Only credible sensors' trails get into a benchmark.
-pub proof fn trails_are_credible(
+// A course never needs more trails than it has, and each takes in a fresh sensor's.
+pub proof fn course_is_of_fresh_trails(
   benchmark: Benchmark,
   sensors: [Sensor],
   judged: Sensor,
@@ -40,8 +40,13 @@ pub proof fn trails_are_credible(
   now: Moment,
 ) {
   require is_right_benchmark(benchmark, sensors, policy, now)
-  claim if harm.keeps_with_others(judged, sensors, policy, now) {
-    sensor.keeps_to_trails(judged, benchmark, policy)
+  claim if harm.keeps_with_others(judged, sensors, policy, now) and benchmark is not :absent {
+    sensor.keeps_to_course(judged, benchmark)
+  }
+
+  if benchmark is :fused(_, course, _) | :provisional(_, course)
+      and harm.keeps_with_others(judged, sensors, policy, now) {
+    prove every trail in course.trails { judged.keeps_to(trail) }
   }
 }
 

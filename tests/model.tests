@@ -107,22 +107,30 @@ fn Track.is_frozen(edit self, supporters: [Track], movement: Quantity) -> Bool {
   2 * moved > others.size
 }
 
-// Whether the reading lies within the extremes of this sensor's, from its latest at the last vote.
-fn Track.has_passed_through(self, reading: Reading) -> Bool {
-  points = @readings[max(@readings_judged - 1, 0)..].flat_map(each => ends(each)).sorted()
-  meets(reading, Range { low: points[0], high: points[points.size - 1] })
+// Whether the reading lies within the extremes of the range and of this sensor's readings, from its
+// latest at the last vote.
+fn Track.has_passed_through(self, reading: Reading, range: Range) -> Bool {
+  points = @readings[max(@readings_judged - 1, 0)..].flat_map(each => ends(each))
+  sorted = (points + [range.low, range.high]).sorted()
+  meets(reading, Range { low: sorted[0], high: sorted[sorted.size - 1] })
 }
 
-// The range comes from the sources. With no supporters, it's provisional.
-fn Track.judge(edit self, range: Range, sources: [Track], supporters: [Track], policy: Policy) {
+// With no supporters, the range is provisional.
+fn Track.judge(edit self, camp: Camp, fresh: [Track], supporters: [Track], policy: Policy) {
+  range = camp.range
   is_frozen = @is_frozen(supporters, policy.movement)
   agrees = meets(@latest(), range)
   disagrees = not agrees and not supporters.is_empty()
-  doubters = sources.count(source => {
-    @readings[@readings_judged..].any(reading => not source.has_passed_through(reading))
+  doubters = fresh.filter(other => {
+    @readings[@readings_judged..].any(reading => not other.has_passed_through(reading, range))
   })
 
-  is_unbroken = doubters == 0 or sources.size - doubters >= policy.quorum
+  is_unbroken = if camp.sensors.size >= policy.quorum {
+    camp.sensors.size - doubters.count(other => camp.sensors.has(other.name)) >= policy.quorum
+  } else {
+    not doubters.any(other => meets(other.latest(), range))
+  }
+
   edit health = @health
   health.frozen += Int(is_frozen)
   health.frozen_run += Int(is_frozen)
@@ -147,13 +155,13 @@ fn Model.vote(edit self) -> Verdict {
   }
 
   target = @camp_to_agree_with()
-  sources = @tracks.filter(track => target is some(camp) and camp.sensors.has(track.name))
+  fresh_tracks = @fresh()
   names = @verdict().supporters
   supporters = @tracks.filter(track => names.has(track.name))
   for edit track in @tracks {
     if track.readings_judged == track.readings.size { continue }
     if fresh.has(track.name) and target is some(camp) {
-      track.judge(camp.range, sources, supporters, @policy)
+      track.judge(camp, fresh_tracks, supporters, @policy)
     } else if edit track.health.exclusion is some(out) {
       out.agreeing_run = 0
     }
