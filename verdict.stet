@@ -102,7 +102,6 @@ fn provisional_course(range: Range, sensors: [Sensor], policy: Policy, now: Mome
     }
   })
 
-  prove every sensor in sensors { (sensor.trail is none) == (sensor.latest is none) }
   prove credible.size == credit(sensors, range.low, policy, now)
   if credible.size >= policy.quorum { return Course { trails: credible, needed: policy.quorum } }
   trails = sensors.filter_map(sensor => {

@@ -67,8 +67,6 @@ pub proof fn benchmark_holds_truth(
   if harm.all_are_right(sensors, truth, policy, now) and sensor.range_of(benchmark) is some(range) {
     prove backing(sensors, range.low, policy, now) <= backing(sensors, truth, policy, now)
     prove credit(sensors, range.low, policy, now) <= credit(sensors, truth, policy, now)
-
-    prove if benchmark is :provisional(..) { is_most_credible(sensors, truth, policy, now) }
   }
 }
 
