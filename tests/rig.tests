@@ -6,15 +6,15 @@ const names: List<Text> = ["a", "b", "c", "d", "e"]
 // A reading is fresh only in its own round.
 pub const usual = Policy { quorum: 2, max_age: 500ms, movement: 0.25 }
 
-pub data Rig { voter: Voter, now: Moment }
+pub data Rig { voter: Voter, now: Moment, tolerance: Quantity }
 
-pub fn Rig.new(sensors: Size, policy: Policy = usual) -> Rig {
-  Rig { voter: Voter.new(names[..sensors], policy), now: Moment.epoch() }
+pub fn Rig.new(sensors: Size, policy: Policy = usual, tolerance: Quantity = 1) -> Rig {
+  Rig { voter: Voter.new(names[..sensors], policy), now: Moment.epoch(), tolerance }
 }
 
-// Records a reading that is taken now, and is good to within 1.
+// Records a reading that is taken now, with the rig's tolerance.
 pub fn Rig.read(edit self, name: Str, value: Quantity) {
-  @voter.record(name, Reading { at: @now, value, tolerance: 1 }, @now)
+  @voter.record(name, Reading { at: @now, value, tolerance: @tolerance }, @now)
 }
 
 // Waits a second, records a value for each sensor that has one, and votes.
