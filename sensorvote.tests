@@ -1,5 +1,5 @@
-// The rules in proofs/histories.stet and proofs/recovery.stet are proved. These tests show that
-// they're about histories that can happen.
+// The rules in proofs/ about a voter's histories are proved. These tests show that such histories
+// can happen.
 
 const policy = Policy { quorum: 2, max_age: 500ms, movement: 0.25 }
 
@@ -47,4 +47,10 @@ test "good rounds bring back a stuck sensor and a silent one, though there is no
 
   recover(edit voter, rounds)
   expect voter.vote(sweeps[5].now).supporters == ["a", "b"]
+}
+
+test "a sensor isn't stuck while another closes in on it from both sides" {
+  var voter = voter_after(["a", "b"], policy, [:record("a", reading_at(-1, 20), Moment.epoch())])
+  catch_up(edit voter, 0, 20, calls_as_b_reads([18.5, 19, 19, 20.5, 20, 20]))
+  expect voter.health("a") == Health {}
 }
