@@ -9,10 +9,6 @@
   comes back or the caller makes a new `Voter`. Decided: keep this, since two sensors that went
   wrong together look just like two that were repaired. A call to reinstate a sensor would help.
   It's the same if one of two trusted sensors goes wrong: a repaired third can't end their conflict.
-- **Is a sensor stuck if it gets to a new value first, and the others then catch up?** Today it is.
-  If it goes from 20 to 21 and stays there while the others read 20.2, 20.6, 21 and 21, it's set
-  aside until its value changes. The alternative is not to count movement toward a sensor's value,
-  which would be slower to catch one that sticks ahead of the others.
 - **Should a late reading be judged against its own time?** Today it's judged against the vote's. So
   a sensor whose readings arrive three rounds late is called stuck or strayed after a sudden change,
   though each was right when it was taken. The alternative is to keep `max_age` of history.
@@ -42,8 +38,10 @@
 3. A sensor that was set aside has no say until it has given the required run of agreeing readings,
    all of them different.
 4. Every sensor either supports the value or is left out with a reason, and never both.
-5. A sensor that sticks, strays or falls silent is set aside. A steady one isn't called stuck unless
-   the others have moved.
+5. A sensor that sticks, strays or falls silent is set aside. It's stuck after `stuck_limit` repeats
+   at which most of the other supporters are more than `movement` from their nearest reading. If the
+   others have only held still or come nearer to its value since it first read that value, none of
+   its repeats is frozen.
 6. No reading counts twice, however often I vote, and a reading that is refused changes nothing.
 
 ## Other rules
@@ -66,10 +64,16 @@
   a swing that too few sensors were read in time to see does start a run again.
 - Silence or a frozen reading starts a run again. A stuck sensor has to change its value before any
   of its readings can agree.
-- The others' movement is measured from their first supporting readings that are no older than the
-  repeated value. Their later readings are compared with those whatever their dates, even after the
-  clock is set back. A repeat while they are back near those readings neither adds to the frozen run
-  nor ends it.
+- Each other supporter's movement is first measured from its first supporting reading that is no
+  older than the repeated value. Its later readings are compared with that one whatever their dates,
+  even after the clock is set back.
+- Coming nearer to a repeated value isn't movement. When a vote compares the repeat with a
+  supporter's reading that is strictly nearer to the value than the one that it's measured from, the
+  new reading takes that one's place, and the supporter hasn't moved in that vote. Otherwise it has
+  moved if it's more than `movement` from the reading that it's measured from.
+- Nearness is the distance between the two values, on either side, and tolerances play no part. On a
+  tie the earlier reading stays.
+- A repeat that isn't frozen neither adds to the frozen run nor ends it.
 - A sensor that is both stuck and straying is called stuck. Falling silent replaces neither cause.
 - If the clock is set back to before a sensor's latest reading, that reading isn't fresh, and an
   earlier-dated one may replace it, even one that was given before. That starts a run again. If none

@@ -52,7 +52,7 @@ doesn't fit. The package reads no clock and does no input or output.
 |-|-|-|
 | `quorum` | How many fresh, trusted sensors have to overlap. | |
 | `max_age` | How long a reading is fresh. A sensor is **silent** if a vote finds its latest one older, so leave room for a late reading. | |
-| `movement` | A repeated value is *frozen* if most of the other supporters have changed by more than this since it was first read. Set it above the sensors' noise and the coarsest one's step. | |
+| `movement` | A repeated value is *frozen* if most of the other supporters are more than this from the nearest that they have come to it since it was first read. So catching up with it isn't movement, but passing it or turning back is. Set it above the sensors' noise, the coarsest one's step and the offsets between them. | |
 | `stuck_limit` | A sensor is **stuck** after this many frozen readings without a change of value. | 3 |
 | `stray_limit` | A sensor has **strayed** after this many readings in a row miss the fused range. | 3 |
 | `recovery_run` | A sensor that was set aside returns after this many agreeing readings in a row. | 3 |
@@ -110,6 +110,9 @@ What can't happen:
 - While every fresh sensor is right, no reading is counted as disagreeing and no sensor strays.
 - Whatever calls are made, and whatever the clock does, no sensor is called frozen or stuck unless
   another has given two values that are more than `movement` apart.
+- No sensor is blamed for getting to a value first. If, from the first vote on that value, each of
+  the others only holds still or comes nearer to it, no repeat is frozen and the sensor doesn't
+  become stuck. That holds whatever calls are made, and whatever the clock does.
 - If all of the sensors are working, and one isn't set aside as stuck or strayed, none is locked
   out. They're all trusted after `recovery_run` good rounds, however fast the quantity moves. In a
   good round they're all read together, once or more, and every reading is fresh, right and accepted.
@@ -122,8 +125,9 @@ What can't happen:
 - A sensor is *right* if its latest range holds the true value at the time of the vote, so a late
   reading can be wrong though it was right when it was taken. Nothing is promised about the truth
   when a quorum is wrong.
-- A sensor that is right can still be called stuck, if it holds a value while the others catch up.
-  The proof that another has moved counts any two of its values, even one that was refused.
+- A sensor that really sticks ahead of the others looks just like a fast one, until they move away
+  from it. Until then it can only be found to have strayed, and it may return while they're near it.
+- The proof that another sensor has moved counts any two of its values, even one that was refused.
 - A sensor is only found to have stuck or strayed while there is a value, and its own vote can
   prevent one. If every sensor that hasn't stuck or strayed stays silent, or they stay in conflict,
   the rest never return. These are open questions in [NOTES.md](NOTES.md).
@@ -137,5 +141,6 @@ Examples cover which error a refusal gives, the wording of messages, and the dem
 random faults also compare every verdict, count and refusal with a slow model. They use whole
 numbers, negative values, fractions and amounts at both limits of a `Quantity`, with a steady clock
 and with one that is set back. That sensors which are read at different rates return, while the
-quantity keeps rising or falling, is tested on random runs. Speed and memory were measured by hand,
-and have no test.
+quantity keeps rising or falling, is tested on random runs. So is that thermometers with different
+lags all support the value after a change of set point, and that one which sticks ahead of the others
+is set aside once they leave it. Speed and memory were measured by hand, and have no test.

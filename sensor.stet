@@ -7,8 +7,9 @@ pub data Policy {
   quorum: Int where it >= 1,
   // A reading is fresh up to and including this age. A sensor whose latest one isn't is silent.
   max_age: Duration where it >= 0s,
-  // A repeated value is frozen if most of the others have changed by more than this since it was
-  // first read. Set it above the sensors' noise, and above the coarsest one's step.
+  // A repeated value is frozen if most of the others are more than this from the nearest that they
+  // have come to it since it was first read. Set it above the sensors' noise, the coarsest one's
+  // step, and the offsets between them.
   movement: Quantity where it >= 0,
   // A sensor is set aside once it has given this many frozen readings without a change of value.
   stuck_limit: Int where it >= 1 = 3,
@@ -178,8 +179,8 @@ pub fn Sensor.judge(edit self, benchmark: Benchmark, policy: Policy, now: Moment
     :absent => return @health.break_run()
   }
 
-  is_frozen =
-    benchmark is :fused(_, _, supporters) and @stillness.observe(@name, supporters, policy.movement)
+  is_frozen = benchmark is :fused(_, _, supporters)
+    and @stillness.observe(@name, sample.value, supporters, policy.movement)
   agrees = sample.range.overlaps(range)
 
   // Only the latest reading can count against a sensor, since the quantity may have moved since
@@ -330,7 +331,10 @@ pub spec fn is_rightly_counted(
     and after.health.frozen == before.health.frozen + froze
     and after.health.frozen_run == before.health.frozen_run + froze
     and if has_new_reading(before, policy, now) and benchmark is :fused(_, _, supporters) {
-      stillness.has_observed(before.stillness, after.stillness, before.name, supporters)
+      before.latest is some(sample)
+        and stillness.has_observed(
+          before.stillness, after.stillness, before.name, sample.value, supporters,
+        )
     } else {
       identical(after.stillness, before.stillness)
     }
@@ -356,12 +360,15 @@ pub spec fn misses(sensor: Sensor, benchmark: Benchmark, policy: Policy, now: Mo
     and not hits(sensor, benchmark, policy, now)
 }
 
-// Whether it has a new reading, and most of the other supporters have moved since it first read
-// that value.
+// Whether it has a new reading, and most of the other supporters have moved from the nearest that
+// they have come to its value.
 pub spec fn freezes(sensor: Sensor, benchmark: Benchmark, policy: Policy, now: Moment) -> Bool {
   has_new_reading(sensor, policy, now)
     and benchmark is :fused(_, _, supporters)
-    and stillness.most_have_moved(sensor.stillness, sensor.name, supporters, policy.movement)
+    and sensor.latest is some(sample)
+    and stillness.most_have_moved(
+      sensor.stillness, sensor.name, sample.value, supporters, policy.movement,
+    )
 }
 
 pub spec fn range_of(benchmark: Benchmark) -> Range? {

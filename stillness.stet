@@ -7,7 +7,7 @@ pub data Witness { name: Text, at: Moment, value: Quantity }
 // Lasts for as long as one sensor repeats one value.
 pub type Stillness {
   since: Moment,
-  // Where each of the other sensors was when it was first seen during this time.
+  // The nearest that each of the other sensors has been seen to the value during this time.
   baselines: Map<Text, Quantity> = Map(),
 }
 
@@ -16,24 +16,37 @@ pub fn Stillness.new(since: Moment) -> Stillness { Stillness { since } }
 // Notes that the value was read again. That can be earlier than before, if the clock was set back.
 pub fn Stillness.repeat(edit self, at: Moment) { @since = min(@since, at) }
 
-// Returns whether most of the others are now more than `movement` from their baselines. It takes a
-// majority so that one drifting sensor can't get two steady ones called stuck.
-pub fn Stillness.observe(edit self, name: Str, witnesses: [Witness], movement: Quantity) -> Bool {
+// Returns whether most of the others are now more than `movement` from their baselines, and no
+// nearer to the repeated value. It takes a majority so that one drifting sensor can't get two
+// steady ones called stuck.
+pub fn Stillness.observe(
+  edit self,
+  name: Str,
+  value: Quantity,
+  witnesses: [Witness],
+  movement: Quantity,
+) -> Bool {
   proved require are_distinct(witnesses)
-  claim result == most_have_moved(old self, name, witnesses, movement)
-  claim has_observed(old self, self, name, witnesses)
+  claim result == most_have_moved(old self, name, value, witnesses, movement)
+  claim has_observed(old self, self, name, value, witnesses)
 
   var others = 0, moved = 0
   for at, witness in witnesses {
-    invariant has_observed(old self, self, name, witnesses[..at])
-    invariant moved
-      == witnesses[..at].count(each => each.name != name and has_moved(old self, each, movement))
+    invariant has_observed(old self, self, name, value, witnesses[..at])
+    invariant moved == witnesses[..at].count(
+      each => each.name != name and has_moved(old self, value, each, movement)
+    )
 
     if witness.name == name { continue }
     others += 1
 
-    if @baselines.get(witness.name) is some(baseline) {
-      if distance(witness.value, baseline) > movement.units { moved += 1 }
+    if edit @baselines.get(witness.name) is some(baseline) {
+      // Coming nearer isn't movement, since this sensor may just have got there first.
+      if distance(witness.value, value) < distance(baseline, value) {
+        baseline = witness.value
+      } else if distance(witness.value, baseline) > movement.units {
+        moved += 1
+      }
     } else if witness.at >= @since {
       // An earlier reading is no baseline, since this sensor may just have seen a change first.
       @baselines[witness.name] = witness.value
@@ -69,38 +82,53 @@ pub spec fn are_distinct(witnesses: [Witness]) -> Bool {
 pub spec fn most_have_moved(
   stillness: Stillness,
   name: Str,
+  value: Quantity,
   witnesses: [Witness],
   movement: Quantity,
 ) -> Bool {
-  2 * witnesses.count(each => each.name != name and has_moved(stillness, each, movement))
+  2 * witnesses.count(each => each.name != name and has_moved(stillness, value, each, movement))
     > witnesses.count(each => each.name != name)
 }
 
-pub spec fn has_moved(stillness: Stillness, witness: Witness, movement: Quantity) -> Bool {
+pub spec fn has_moved(
+  stillness: Stillness,
+  value: Quantity,
+  witness: Witness,
+  movement: Quantity,
+) -> Bool {
   stillness.baselines.get(witness.name) is some(baseline)
+    and not is_nearer(witness, baseline, value)
     and (witness.value.units - baseline.units).abs() > movement.units
 }
 
-// Each of the others' baselines is its first reading as a witness that is no older than the
-// repeated value, and never changes afterward.
+spec fn is_nearer(witness: Witness, baseline: Quantity, value: Quantity) -> Bool {
+  (witness.value.units - value.units).abs() < (baseline.units - value.units).abs()
+}
+
+// Each of the others' baselines starts as its first reading as a witness that is no older than the
+// repeated value. After that it changes only to a reading that is nearer to the value.
 pub spec fn has_observed(
   before: Stillness,
   after: Stillness,
   name: Str,
+  value: Quantity,
   witnesses: [Witness],
 ) -> Bool {
   after.since == before.since
-    and (every other, baseline in before.baselines { after.baselines.get(other) == baseline })
     and (every witness in witnesses {
-      if witness.name != name
-          and witness.at >= before.since
-          and not before.baselines.has(witness.name) {
-        after.baselines.get(witness.name) == witness.value
+      if witness.name != name {
+        after.baselines.get(witness.name) == next_baseline(before, value, witness)
       }
     })
-    and every other, _ in after.baselines {
-      before.baselines.has(other) or any witness in witnesses {
-        witness.name == other and witness.name != name and witness.at >= before.since
-      }
+    and every other: Text {
+      after.baselines.get(other) == before.baselines.get(other)
+        or (other != name and any witness in witnesses { witness.name == other })
     }
+}
+
+spec fn next_baseline(stillness: Stillness, value: Quantity, witness: Witness) -> Quantity? {
+  match stillness.baselines.get(witness.name) {
+    some(baseline) => if is_nearer(witness, baseline, value) { witness.value } else { baseline }
+    none => if witness.at >= stillness.since { witness.value } else { none }
+  }
 }

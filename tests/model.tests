@@ -8,8 +8,8 @@ data Track {
   name: Text,
   readings: List<Reading> = [],
   readings_judged: Int = 0,
-  // The supporters' readings, from each fused vote that judged the present value, apart from those
-  // that were then older than that value.
+  // The supporters' readings, from each fused vote that judged the present value. Each supporter's
+  // begin with its first that wasn't then older than that value.
   sightings: List<(Text, Reading)> = [],
   health: Health = Health {},
 }
@@ -97,11 +97,18 @@ fn Track.is_frozen(edit self, supporters: [Track], movement: Quantity) -> Bool {
   last_other = @readings.find_last_where(reading => reading.value != @latest().value) else -1
   repeats = @readings[last_other + 1..]
   others = supporters.filter(track => track.name != @name)
-  recent = others.filter(track => repeats.any(reading => reading.at <= track.latest().at))
-  @sightings.extend(recent.map(track => (track.name, track.latest())))
+  compared = others.filter(track => {
+    repeats.any(reading => reading.at <= track.latest().at)
+      or @sightings.any(((name, _)) => name == track.name)
+  })
+
+  @sightings.extend(compared.map(track => (track.name, track.latest())))
   moved = others.count(track => {
-    @sightings.first_where(((name, _)) => name == track.name) is some(first)
-      and gap(first.1.value, track.latest().value) > wide(movement)
+    seen = @sightings.filter(((name, _)) => name == track.name).map(((_, reading)) => reading.value)
+
+    // On a tie, min_by gives the earliest.
+    seen.min_by(value => gap(value, @latest().value)) is some(nearest)
+      and gap(nearest, track.latest().value) > wide(movement)
   })
 
   2 * moved > others.size
