@@ -1,7 +1,7 @@
 // Coming nearer to a repeated value isn't movement.
 import random
-import sensorvote { Exclusion, Policy, Quantity, Verdict }
-import ./rig { Rig }
+import sensorvote { Exclusion, Health, Policy, Quantity, Verdict }
+import ./rig { Rig, reason }
 
 const names: List<Text> = ["a", "b", "c", "d", "e"]
 const all_three: List<Text> = ["a", "b", "c"]
@@ -31,6 +31,106 @@ test "thermometers that respond at different speeds all support the new value" {
   for values in warming { expect rig.round(values).supporters == all_three }
   for _ in 0..3 { expect gives(rig.round([21, 21, 21]), 21, all_three) }
   expect frozen_counts(rig) == [0, 0, 0]
+}
+
+test "a sensor is stuck if the others catch up and then turn back" {
+  var rig = thermometers()
+  _ = rig.round([20, 20, 20])
+  _ = rig.round([21, 20.2, 20.2])
+  _ = rig.round([21, 20.6, 20.6])
+  _ = rig.rounds(2, [21, 21, 21])
+  expect gives(rig.round([21, 20.8, 20.8]), 20.9, all_three)
+  expect frozen_counts(rig) == [0, 0, 0]
+  for frozen in 1..=2 {
+    expect gives(rig.round([21, 20.7, 20.7]), 20.85, all_three)
+    expect frozen_counts(rig) == [frozen, 0, 0]
+  }
+
+  last = rig.round([21, 20.7, 20.7])
+  expect gives(last, 20.7, ["b", "c"]) and reason(last, "a") == :set_aside(:stuck, 3)
+  expect frozen_counts(rig) == [3, 0, 0]
+}
+
+test "a sensor is stuck if the others pass it" {
+  var rig = thermometers()
+  steps: List<(Quantity, Int)> = [(20.2, 0), (20.6, 0), (21, 0), (21.3, 1), (21.6, 2)]
+  for (others, frozen) in steps {
+    _ = rig.round([21, others, others])
+    expect rig.health("a").frozen == frozen
+  }
+
+  last = rig.round([21, 21.9, 21.9])
+  expect gives(last, 21.9, ["b", "c"]) and reason(last, "a") == :set_aside(:stuck, 3)
+  expect rig.health("a").frozen == 3
+}
+
+test "a jump across the value to somewhere nearer isn't movement" {
+  var rig = thermometers()
+  _ = rig.round([21, 20.6, 20.6])
+  expect gives(rig.rounds(3, [21, 21.3, 21.3]), 21.15, all_three)
+  expect rig.health("a").frozen == 0
+}
+
+test "a jump across the value to somewhere just as far is movement" {
+  var rig = thermometers()
+  _ = rig.round([21, 20.6, 20.6])
+  last = rig.rounds(3, [21, 21.4, 21.4])
+  expect gives(last, 21.4, ["b", "c"]) and reason(last, "a") == :set_aside(:stuck, 3)
+  expect rig.health("a").frozen == 3
+}
+
+test "one of two that leaves isn't most, when the other comes nearer" {
+  var rig = thermometers()
+  _ = rig.round([21, 20.6, 21])
+  expect gives(rig.rounds(3, [21, 21, 21.3]), 21.15, all_three)
+  expect frozen_counts(rig) == [0, 0, 0]
+}
+
+test "a sensor that is far ahead strays, and returns when the others arrive" {
+  var rig = thermometers()
+  _ = rig.round([25, 20, 20])
+  expect reason(rig.round([25, 21, 21]), "a") == :outvoted
+  expect reason(rig.round([25, 22, 22]), "a") == :set_aside(:strayed, 3)
+  _ = rig.round([25, 23, 23])
+  expect reason(rig.rounds(2, [25, 25, 25]), "a") == :set_aside(:strayed, 1)
+  expect gives(rig.round([25, 25, 25]), 25, all_three)
+  expect rig.health("a") == Health { disagreements: 4 }
+}
+
+test "a sensor that was called stuck stays so when the others come back to it" {
+  var rig = thermometers()
+  _ = rig.round([20, 20, 20])
+  _ = rig.round([20, 20.3, 20.3])
+  _ = rig.round([20, 20.6, 20.6])
+  fourth = rig.round([20, 20.9, 20.9])
+  expect gives(fourth, 20.9, ["b", "c"]) and reason(fourth, "a") == :set_aside(:stuck, 3)
+  for _ in 0..3 {
+    verdict = rig.round([20, 20, 20])
+    expect gives(verdict, 20, ["b", "c"]) and reason(verdict, "a") == :set_aside(:stuck, 3)
+  }
+
+  expect rig.health("a").frozen == 3
+}
+
+test "a repeat while the others come nearer doesn't end a frozen run" {
+  var rig = thermometers()
+  _ = rig.round([21, 20.6, 20.6])
+  _ = rig.rounds(2, [21, 20.3, 20.3])
+  _ = rig.round([21, 21, 21])
+  expect rig.health("a") == Health { frozen: 2, frozen_run: 2 }
+  expect reason(rig.round([21, 20.6, 20.6]), "a") == :set_aside(:stuck, 3)
+}
+
+test "a nearer reading counts though it's dated before the value, after the clock is set back" {
+  var rig = thermometers()
+  _ = rig.round([21, 20.6, 20.6])
+  rig.now -= 24h
+  rig.read("b", 21)
+  rig.read("c", 21)
+  _ = rig.round([21])
+  expect rig.health("a").frozen == 0
+  _ = rig.round([21, 20.6, 20.6])
+  expect rig.health("a").frozen == 1
 }
 
 fn tenths(count: Int) -> Quantity { Quantity.units(count * 100_000) }
