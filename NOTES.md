@@ -1,34 +1,7 @@
 # Notes
 
 ## Open questions about the spec
-- **How does a sensor return when too few trusted ones are left to give a value?** After a power cut
-  all of them are set aside, so there is no fused value to agree with. Decided: sensors that only
-  fell silent may confirm one another. One that stuck or strayed can't outweigh one that didn't.
-- **What if the only sensor that hasn't stuck or strayed dies?** The others have nobody to agree
-  with, so they stay set aside even once they're repaired, and there is no value until that sensor
-  comes back or the caller makes a new `Voter`. Decided: keep this, since two sensors that went
-  wrong together look just like two that were repaired. A call to reinstate a sensor would help.
-  It's the same if one of two trusted sensors goes wrong: a repaired third can't end their conflict.
-- **Should a late reading be judged against its own time?** Today it's judged against the vote's. So
-  a sensor whose readings arrive three rounds late is called stuck or strayed after a sudden change,
-  though each was right when it was taken. The alternative is to keep `max_age` of history.
-- **Should a sensor be found stuck while there is no value?** Today it isn't, since two sensors in
-  conflict can't show which is wrong. But nor is one that stays at 20 while two others move away
-  together, if the quorum is 3, or if it still overlaps just one of them. The alternative is to
-  measure movement by any two others that agree.
-- **Is a sensor silent if no vote falls in its gap?** Today it isn't, even after an hour. The
-  alternative is to compare its readings' dates, which would set aside every sensor of a caller who
-  reads and votes less often than `max_age`.
-- **Is a reading that comes again after the clock is set back a new one?** Today it is, since nothing
-  tells the two apart. It adds to the counts again, and a whole run that is played again brings a
-  sensor back. The alternative is to refuse every earlier date, so that one wrong date would shut a
-  sensor out until that date came.
-- **Is a tie below the quorum a conflict?** Decided: yes. Two sensors that disagree are a conflict,
-  whatever the quorum.
-- **How far do the others have to move for a repeated reading to be frozen?** It depends on the unit
-  and on the noise, so the caller says, in `Policy.movement`.
-- **How many of the others have to move?** Decided: most of those that support the value. Two stuck
-  sensors and a working one look just like two steady sensors and a drifting one, so the two win.
+None.
 
 ## Rules that must always hold
 1. I get a value only when a quorum of fresh, trusted sensors overlaps, and it lies within the range
@@ -46,16 +19,26 @@
 
 ## Other rules
 - Ranges include their ends, so two that only touch agree. The middle is rounded down to a millionth.
+- A tie below the quorum is a conflict too. So two sensors that disagree are a conflict, whatever the
+  quorum.
 - A reading agrees if its range overlaps the fused range. It needn't hold the fused value.
 - A sensor that has never given a reading isn't silent, and is trusted from its first.
-- Silence is only noticed by a vote. A gap that falls between two votes costs nothing.
+- Silence is only noticed by a vote. A gap that falls between two votes costs nothing, however long.
 - A vote judges new readings against the sensors that were trusted when it began. Its verdict comes
   from those that are trusted when it ends, so a sensor supports the value, or loses its say, in the
   same vote that completes its run.
-- Without a fused value, no reading is counted as disagreeing or frozen.
+- A late reading is judged at the time of the vote. So after a sudden change a sensor whose readings
+  arrive late can be blamed, though each was right when it was taken.
+- Without a fused value, no reading is counted as disagreeing or frozen. So nobody is found stuck,
+  even a sensor whose own vote prevents the value.
 - Without a fused value, a sensor that is set aside is judged against the one best range of the
   fresh sensors that haven't stuck or strayed, if a quorum of fresh sensors overlaps it. If there is
-  no such range, a new reading starts its run again.
+  no such range, a new reading starts its run again. So sensors that only fell silent may confirm
+  one another, as after a power cut, and one that stuck or strayed can't outweigh one that didn't.
+- A vote never brings back a sensor that has no credible one to agree with. The credible ones are
+  those that haven't stuck or strayed. If they all stay silent, or stay in conflict, the rest stay
+  set aside even once they're repaired. There is no value until that ends, or the caller makes a new
+  `Voter`.
 - Readings that were replaced before a vote saw them aren't counted, but one with a different value
   still ends a frozen run.
 - Those readings start a run again unless they all overlap the trails of a quorum of the sensors
@@ -64,6 +47,8 @@
   a swing that too few sensors were read in time to see does start a run again.
 - Silence or a frozen reading starts a run again. A stuck sensor has to change its value before any
   of its readings can agree.
+- A repeat is frozen only if most of the other supporters have moved. So two stuck sensors outvote a
+  working one. The caller says how far a move is, in `Policy.movement`, which has no default.
 - Each other supporter's movement is first measured from its first supporting reading that is no
   older than the repeated value. Its later readings are compared with that one whatever their dates,
   even after the clock is set back.
@@ -78,3 +63,5 @@
 - If the clock is set back to before a sensor's latest reading, that reading isn't fresh, and an
   earlier-dated one may replace it, even one that was given before. That starts a run again. If none
   does, the reading is fresh again when the clock catches up, but isn't counted again.
+- A reading that comes again after the clock is set back is a new one. It adds to the counts again,
+  and a whole run that is played again brings a sensor back.

@@ -130,7 +130,7 @@ What can't happen:
 - The proof that another sensor has moved counts any two of its values, even one that was refused.
 - A sensor is only found to have stuck or strayed while there is a value, and its own vote can
   prevent one. If every sensor that hasn't stuck or strayed stays silent, or they stay in conflict,
-  the rest never return. These are open questions in [NOTES.md](NOTES.md).
+  the rest never return.
 - A reading is whatever `record` accepts. If the clock is set back and you then feed in the same
   readings again, they count as new ones, though never twice in one agreeing run. That last point
   follows from the proved rule on earlier dates, but over a whole history it's only tested.
