@@ -14,7 +14,7 @@ None.
 5. A sensor that sticks, strays or falls silent is set aside. It's stuck after `stuck_limit` repeats
    at which most of the other supporters are more than `movement` from their nearest reading. If the
    others have only held still or come nearer to its value since it first read that value, none of
-   its repeats is frozen.
+   its repeats is frozen. So a steady one isn't called stuck unless the others have moved.
 6. No reading counts twice, however often I vote, and a reading that is refused changes nothing.
 
 ## Other rules

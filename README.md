@@ -110,9 +110,9 @@ What can't happen:
 - While every fresh sensor is right, no reading is counted as disagreeing and no sensor strays.
 - Whatever calls are made, and whatever the clock does, no sensor is called frozen or stuck unless
   another has given two values that are more than `movement` apart.
-- No sensor is blamed for getting to a value first. If, from the first vote on that value, each of
-  the others only holds still or comes nearer to it, no repeat is frozen and the sensor doesn't
-  become stuck. That holds whatever calls are made, and whatever the clock does.
+- If a sensor holds a value, and from the first vote on it each of the others only holds still or
+  comes nearer, no repeat is frozen and the sensor doesn't become stuck. That's so however the
+  readings and votes are ordered, and whatever the clock does. One that is far ahead can still stray.
 - If all of the sensors are working, and one isn't set aside as stuck or strayed, none is locked
   out. They're all trusted after `recovery_run` good rounds, however fast the quantity moves. In a
   good round they're all read together, once or more, and every reading is fresh, right and accepted.
@@ -142,5 +142,5 @@ random faults also compare every verdict, count and refusal with a slow model. T
 numbers, negative values, fractions and amounts at both limits of a `Quantity`, with a steady clock
 and with one that is set back. That sensors which are read at different rates return, while the
 quantity keeps rising or falling, is tested on random runs. So is that thermometers with different
-lags all support the value after a change of set point, and that one which sticks ahead of the others
-is set aside once they leave it. Speed and memory were measured by hand, and have no test.
+lags all support the value after a change of set point, and that one which sticks ahead of the
+others is set aside once they leave it. Speed and memory were measured by hand, and have no test.
