@@ -11,18 +11,26 @@ None.
 3. A sensor that was set aside has no say until it has given the required run of agreeing readings,
    all of them different.
 4. Every sensor either supports the value or is left out with a reason, and never both.
-5. A sensor that sticks, strays or falls silent is set aside. It's stuck after `stuck_limit` repeats
-   at which most of the other supporters are more than `movement` from their nearest reading. If the
-   others have only held still or come nearer to its value since it first read that value, none of
-   its repeats is frozen. So a steady one isn't called stuck unless the others have moved.
+5. A sensor in service that sticks, strays or falls silent is set aside. It's stuck after
+   `stuck_limit` repeats at which most of the other supporters are more than `movement` from their
+   nearest reading. If the others have only held still or come nearer to its value since it first
+   read that value, none of its repeats is frozen. So a steady one isn't called stuck unless the
+   others have moved. Movement is never measured across a take-out, a replacement or a removal.
 6. No reading counts twice, however often I vote, and a reading that is refused changes nothing.
+7. Nothing that a sensor reads while it's out of service changes any verdict, count or refusal, then
+   or later.
+8. Taking out, putting back, replacing, adding and removing give no sensor a say. One that is put
+   back, replaced or added has none until it has given the whole run of agreeing readings since.
+9. If one of those five calls is refused it changes nothing, and none of them changes another
+   sensor's health.
 
 ## Other rules
 - Ranges include their ends, so two that only touch agree. The middle is rounded down to a millionth.
 - A tie below the quorum is a conflict too. So two sensors that disagree are a conflict, whatever the
   quorum.
 - A reading agrees if its range overlaps the fused range. It needn't hold the fused value.
-- A sensor that has never given a reading isn't silent, and is trusted from its first.
+- A sensor that has never given a reading isn't silent. It's trusted from its first, unless it was
+  put back, replaced or added.
 - Silence is only noticed by a vote. A gap that falls between two votes costs nothing, however long.
 - A vote judges new readings against the sensors that were trusted when it began. Its verdict comes
   from those that are trusted when it ends, so a sensor supports the value, or loses its say, in the
@@ -33,12 +41,13 @@ None.
   even a sensor whose own vote prevents the value.
 - Without a fused value, a sensor that is set aside is judged against the one best range of the
   fresh sensors that haven't stuck or strayed, if a quorum of fresh sensors overlaps it. If there is
-  no such range, a new reading starts its run again. So sensors that only fell silent may confirm
-  one another, as after a power cut, and one that stuck or strayed can't outweigh one that didn't.
+  no such range, a new reading starts its run again. So sensors that are untried or only fell
+  silent may confirm one another, as after a power cut or a shutdown, and one that stuck or strayed
+  can't outweigh one that didn't.
 - A vote never brings back a sensor that has no credible one to agree with. The credible ones are
   those that haven't stuck or strayed. If they all stay silent, or stay in conflict, the rest stay
-  set aside even once they're repaired. There is no value until that ends, or the caller makes a new
-  `Voter`.
+  set aside even once they're repaired. There is no value until that ends, or the operator ends it,
+  as by taking out the one that is wrong or replacing one that was repaired.
 - Readings that were replaced before a vote saw them aren't counted, but one with a different value
   still ends a frozen run.
 - Those readings start a run again unless they all overlap the trails of a quorum of the sensors
@@ -65,3 +74,28 @@ None.
   does, the reading is fresh again when the clock catches up, but isn't counted again.
 - A reading that comes again after the clock is set back is a new one. It adds to the counts again,
   and a whole run that is played again brings a sensor back.
+- A sensor that is out of service is left out as that, in place of any other reason. It plays no part
+  in a vote, even in confirming another, and the rest of its health stays as it was. Any number may
+  be out, and the quorum stays the same.
+- Its readings are refused for the usual reasons, and otherwise accepted and thrown away. So they
+  only have to be newer than its last one from before it was taken out.
+- What matters is whether the sensor is in service when a reading is recorded, and not the reading's
+  date. So one that arrives after the sensor is put back counts, whenever it was taken.
+- A sensor that is put back is set aside, with the whole run to give. It keeps its cause if it had
+  one, and otherwise it's untried. It keeps its counts, and its runs of disagreeing and frozen
+  readings.
+- Its readings from before it was taken out play no part in any vote, even if they're fresh and no
+  vote has seen them. The last of them still decides whether a reading is newer, and whether its
+  value has changed. So a stuck sensor is still stuck.
+- Replacing a sensor forgets its readings, counts and cause, and leaves it untried. It keeps its
+  place in the order, and stays out of service if it was. Its next reading is a new one, even if it
+  was given before.
+- A sensor that is added goes last, in service and untried. One that is removed is forgotten, and its
+  name may be added again. A removal is refused if it would leave fewer sensors than the quorum,
+  counting those out of service. An unknown name is refused as that, however few sensors there are.
+- An untried sensor is judged just like one that only fell silent. It can become stuck or strayed,
+  and silence leaves it untried. It's reported as set aside even before its first reading.
+- After a take-out, a replacement or a removal, the others measure that sensor's movement afresh,
+  from its next supporting reading that is no older than their repeated value. If it comes back
+  repeating its old value, it measures them as though it had only now first read that value, but
+  keeps its frozen run.
