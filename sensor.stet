@@ -51,7 +51,7 @@ pub data Exclusion { cause: Cause, agreeing_run: Size = 0 }
 
 // The running record of a sensor.
 pub data Health {
-  // This is none while the sensor is trusted.
+  // This is none while the sensor is trusted. It has no say while it's out of service, either.
   exclusion: Exclusion? = none,
   // Readings that missed the fused range: in all, and since the last one that agreed.
   disagreements: Size = 0,
@@ -59,6 +59,8 @@ pub data Health {
   // Readings that were frozen while the others moved: in all, and since the value last changed.
   frozen: Size = 0,
   frozen_run: Size = 0,
+  // While this is true, the rest stays as it was when the sensor was taken out.
+  is_out_of_service: Bool = false,
 }
 
 // Sums up any number of ranges, well enough to tell whether every one of them overlaps another.
@@ -87,6 +89,8 @@ fn Course.bears_out(self, batch: Batch) -> Bool {
 pub type Sensor {
   pub readonly name: Text,
   pub readonly latest: Sample? = none,
+  // Taking the sensor out of service moves its latest reading here, where no vote looks.
+  pub readonly withdrawn: Sample? = none,
   pub readonly health: Health = Health {},
   // The ground that its readings have covered, from the one that was its latest at the last vote.
   pub readonly trail: Range? = none,
@@ -108,11 +112,18 @@ pub type Sensor {
     none => @trail is none
   }
 
+  // A sensor that is out of service has no reading for a vote to use.
+  claim if @health.is_out_of_service { @latest is none }
+
 pub fn Sensor.new(name: Str) -> Sensor { Sensor { name } }
 
 pub fn Sensor.record(edit self, reading: Reading, now: Moment) fails ReadingError {
   claim succeeds == is_acceptable(reading, old self, now)
-  claim if succeeds { has_recorded(old self, self, reading) } else { identical(self, old self) }
+  claim if succeeds and not old @health.is_out_of_service {
+    has_recorded(old self, self, reading)
+  } else {
+    identical(self, old self)
+  }
 
   if reading.tolerance < 0 { fail :negative_tolerance }
   low = reading.value.checked_sub(reading.tolerance) else fail :out_of_range
@@ -121,12 +132,12 @@ pub fn Sensor.record(edit self, reading: Reading, now: Moment) fails ReadingErro
 
   // If the clock has been set back to before the last reading, that reading gives way. Otherwise
   // one wrong date would shut the sensor out until that date came.
-  if @latest is some(last) and reading.at <= last.at {
-    if last.at <= now { fail :not_newer }
+  previous = @latest else @withdrawn
+  if previous is some(last) and reading.at <= last.at <= now { fail :not_newer }
+  if @health.is_out_of_service { return }
 
-    // This may be a reading that the run has already counted.
-    @health.break_run()
-  }
+  // This may be a reading that the run has already counted.
+  if previous is some(last) and reading.at <= last.at { @health.break_run() }
 
   if @latest?.value == reading.value {
     @stillness.repeat(reading.at)
@@ -139,6 +150,22 @@ pub fn Sensor.record(edit self, reading: Reading, now: Moment) fails ReadingErro
   @latest = Sample { at: reading.at, value: reading.value, range }
   @unjudged = joined(@unjudged, range)
   @trail = range.stretched_to(@trail else range)
+}
+
+pub fn Sensor.take_out(edit self) {
+  claim was_taken_out(old self, self)
+
+  self = Sensor {
+    name: @name,
+    withdrawn: @latest else @withdrawn,
+    health: Health { ..@health, is_out_of_service: true },
+  }
+}
+
+pub fn Sensor.forget_movement_of(edit self, other: Str) {
+  claim has_only_forgotten(old self, self, other)
+
+  @stillness.forget(other)
 }
 
 pub fn Sensor.fresh_sample(self, policy: Policy, now: Moment) -> Sample? {
@@ -236,8 +263,11 @@ pub spec fn is_acceptable(reading: Reading, sensor: Sensor, now: Moment) -> Bool
     and reading.value.units - reading.tolerance.units >= Int.min_value()
     and reading.value.units + reading.tolerance.units <= Int.max_value()
     and reading.at <= now
-    and if sensor.latest is some(last) { last.at < reading.at or last.at > now }
+    and if last_kept(sensor) is some(last) { last.at < reading.at or last.at > now }
 }
+
+// The last reading that it gave in service, even if it has been taken out since.
+pub spec fn last_kept(sensor: Sensor) -> Sample? { sensor.latest else sensor.withdrawn }
 
 // The reading becomes the latest, and joins those that the next vote will judge.
 pub spec fn has_recorded(before: Sensor, after: Sensor, reading: Reading) -> Bool {
@@ -282,6 +312,33 @@ pub spec fn is_later(reading: Reading, sensor: Sensor) -> Bool {
   if sensor.latest is some(last) { reading.at > last.at }
 }
 
+// It keeps its health, and of its readings just the last, which no vote will see.
+pub spec fn was_taken_out(before: Sensor, after: Sensor) -> Bool {
+  after.name == before.name
+    and after.health == Health { ..before.health, is_out_of_service: true }
+    and after.withdrawn == last_kept(before)
+    and has_nothing_to_judge(after)
+}
+
+// Whether it has no reading for a vote to use, and measures no other sensor's movement.
+pub spec fn has_nothing_to_judge(sensor: Sensor) -> Bool {
+  sensor.latest is none
+    and sensor.trail is none
+    and sensor.unjudged is none
+    and every other: Text { sensor.baseline(other) is none }
+}
+
+// It will measure the named sensor's movement afresh, and nothing else about it has changed.
+pub spec fn has_only_forgotten(before: Sensor, after: Sensor, name: Str) -> Bool {
+  after.name == before.name
+    and after.health == before.health
+    and after.latest == before.latest
+    and after.withdrawn == before.withdrawn
+    and after.trail == before.trail
+    and after.unjudged == before.unjudged
+    and stillness.has_forgotten(before.stillness, after.stillness, name)
+}
+
 pub spec fn is_fairly_judged(
   before: Sensor,
   after: Sensor,
@@ -292,6 +349,8 @@ pub spec fn is_fairly_judged(
   is_silent = before.latest is not none and not is_fresh(before, policy, now)
   after.name == before.name
     and after.latest == before.latest
+    and after.withdrawn == before.withdrawn
+    and after.health.is_out_of_service == before.health.is_out_of_service
     and after.trail == before.latest?.range
     // A silent sensor is set aside, with no run to its credit.
     and (if is_silent { after.health.exclusion?.agreeing_run == 0 })

@@ -39,6 +39,18 @@ SetupError is Shown {
   }
 }
 
+// Why one of the operator's calls was refused. A call that is refused changes nothing.
+pub type ServiceError = unknown_sensor | already_out_of_service
+
+ServiceError is Shown {
+  fn text(self) -> Text {
+    match self {
+      :unknown_sensor => "there is no sensor of that name"
+      :already_out_of_service => "the sensor is already out of service"
+    }
+  }
+}
+
 pub type Voter { policy: Policy, sensors: List<Sensor> }
   // No sensor is counted twice toward a quorum.
   claim verdict.have_distinct_names(@sensors)
@@ -66,7 +78,8 @@ pub fn Voter.new(names: [Text], policy: Policy) -> Voter fails SetupError {
   Voter { policy, sensors: names.map(name => Sensor.new(name)) }
 }
 
-// Makes this the sensor's latest reading. A reading that is refused changes nothing.
+// Makes this the sensor's latest reading. A reading that is refused changes nothing, and nor does
+// one from a sensor that is out of service.
 pub fn Voter.record(edit self, name: Str, reading: Reading, now: Moment) fails ReadingError {
   claim succeeds == any each in old @sensors {
     each.name == name and sensor.is_acceptable(reading, each, now)
@@ -75,7 +88,7 @@ pub fn Voter.record(edit self, name: Str, reading: Reading, now: Moment) fails R
   claim if fails { identical(self, old self) }
   claim @policy == old @policy and @sensors.size == old @sensors.size
   claim every at, before in old @sensors {
-    if succeeds and before.name == name {
+    if succeeds and before.name == name and not before.health.is_out_of_service {
       sensor.has_recorded(before, @sensors[at], reading)
     } else {
       identical(@sensors[at], before)
@@ -161,4 +174,37 @@ pub fn Voter.health(self, name: Str) -> Health? {
   }
 
   @sensors.first_where(each => each.name == name)?.health
+}
+
+// Leaves the sensor out of every vote, and throws its readings away, until it's put back.
+pub fn Voter.take_out(edit self, name: Str) fails ServiceError {
+  claim match (old self).health(name) {
+    none => fails :unknown_sensor
+    some(health) => if health.is_out_of_service { fails :already_out_of_service } else { succeeds }
+  }
+
+  claim if fails { identical(self, old self) }
+  claim @policy == old @policy and @sensors.size == old @sensors.size
+  claim if succeeds {
+    every at, before in old @sensors {
+      if before.name == name {
+        sensor.was_taken_out(before, @sensors[at])
+      } else {
+        sensor.has_only_forgotten(before, @sensors[at], name)
+      }
+    }
+  }
+
+  edit found = @sensors.first_where(each => each.name == name) else fail :unknown_sensor
+  if found.health.is_out_of_service { fail :already_out_of_service }
+  found.take_out()
+  forget_movement_of(name, edit @sensors)
+}
+
+// An instrument reads a little differently once it has been worked on, and that mustn't get the
+// steady ones called stuck.
+fn forget_movement_of(name: Str, edit sensors: [Sensor]) {
+  claim every at, before in old sensors { sensor.has_only_forgotten(before, sensors[at], name) }
+
+  for edit each in sensors { each.forget_movement_of(name) }
 }

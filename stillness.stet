@@ -16,6 +16,13 @@ pub fn Stillness.new(since: Moment) -> Stillness { Stillness { since } }
 // Notes that the value was read again. That can be earlier than before, if the clock was set back.
 pub fn Stillness.repeat(edit self, at: Moment) { @since = min(@since, at) }
 
+// The other sensor will be measured afresh, from its next reading as a witness.
+pub fn Stillness.forget(edit self, other: Str) {
+  claim has_forgotten(old self, self, other)
+
+  _ = @baselines.swap_remove(other)
+}
+
 // Returns whether most of the others are now more than `movement` from their baselines, and no
 // nearer to the repeated value. It takes a majority so that one drifting sensor can't get two
 // steady ones called stuck.
@@ -70,6 +77,12 @@ pub spec fn has_begun(stillness: Stillness, at: Moment) -> Bool {
 // Reading the value again forgets no movement.
 pub spec fn has_repeated(before: Stillness, after: Stillness, at: Moment) -> Bool {
   after.since == min(before.since, at) and identical(after.baselines, before.baselines)
+}
+
+pub spec fn has_forgotten(before: Stillness, after: Stillness, name: Str) -> Bool {
+  after.since == before.since and after.baselines.get(name) is none and every other: Text {
+    other == name or after.baselines.get(other) == before.baselines.get(other)
+  }
 }
 
 pub spec fn are_distinct(witnesses: [Witness]) -> Bool {

@@ -30,6 +30,8 @@ pub type Reason =
   | outvoted
   // It voted, but there was a conflict or no quorum.
   | no_agreement
+  // This is given in place of any other reason.
+  | out_of_service
 
 Reason is Shown {
   fn text(self) -> Text {
@@ -40,6 +42,7 @@ Reason is Shown {
       }
       :outvoted => "outvoted"
       :no_agreement => "has no agreement to support"
+      :out_of_service => "out of service"
     }
   }
 }
@@ -241,6 +244,7 @@ fn camp_at(range: Range, sensors: [Sensor], policy: Policy, now: Moment) -> Camp
 }
 
 fn reason_to_leave_out(sensor: Sensor, outcome: Outcome, policy: Policy, now: Moment) -> Reason? {
+  if sensor.health.is_out_of_service { return :out_of_service }
   if sensor.health.exclusion is some(exclusion) {
     return :set_aside(exclusion.cause, policy.recovery_run - exclusion.agreeing_run)
   }
@@ -404,10 +408,14 @@ pub spec fn gives_true_reasons(verdict: Verdict, sensors: [Sensor], policy: Poli
 }
 
 spec fn is_true_of(reason: Reason, sensor: Sensor, outcome: Outcome, policy: Policy) -> Bool {
-  could_vote = sensor.health.exclusion is none and sensor.latest is not none
+  is_in_service = not sensor.health.is_out_of_service
+  is_trusted = is_in_service and sensor.health.exclusion is none
+  could_vote = is_trusted and sensor.latest is not none
   match reason {
-    :no_reading => sensor.latest is none
-    :set_aside(cause, needed) => sensor.health.exclusion is some(exclusion)
+    :out_of_service => not is_in_service
+    :no_reading => is_trusted and sensor.latest is none
+    :set_aside(cause, needed) => is_in_service
+      and sensor.health.exclusion is some(exclusion)
       and exclusion.cause == cause
       and exclusion.agreeing_run + needed == policy.recovery_run
     :outvoted => could_vote and outcome is :fused(..)

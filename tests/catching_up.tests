@@ -1,18 +1,10 @@
 // Coming nearer to a repeated value isn't movement.
 import random
-import sensorvote { Exclusion, Health, Policy, Quantity, Verdict }
-import ./rig { Rig, reason }
+import sensorvote { Exclusion, Health, Policy, Quantity }
+import ./rig { Rig, gives, reason, thermometers }
 
 const names: List<Text> = ["a", "b", "c", "d", "e"]
 const all_three: List<Text> = ["a", "b", "c"]
-
-fn thermometers() -> Rig {
-  Rig.new(3, Policy { quorum: 2, max_age: 5s, movement: 0.2 }, 0.5)
-}
-
-fn gives(verdict: Verdict, value: Quantity, supporters: [Text]) -> Bool {
-  verdict.outcome is :fused(fused, _) and fused == value and verdict.supporters == supporters
-}
 
 fn frozen_counts(rig: Rig) -> List<Int> { all_three.map(name => Int(rig.health(name).frozen)) }
 

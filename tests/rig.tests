@@ -12,6 +12,11 @@ pub fn Rig.new(sensors: Size, policy: Policy = usual, tolerance: Quantity = 1) -
   Rig { voter: Voter.new(names[..sensors], policy), now: Moment.epoch(), tolerance }
 }
 
+// Three sensors whose readings stay fresh for several rounds.
+pub fn thermometers() -> Rig {
+  Rig.new(3, Policy { quorum: 2, max_age: 5s, movement: 0.2 }, 0.5)
+}
+
 // Records a reading that is taken now, with the rig's tolerance.
 pub fn Rig.read(edit self, name: Str, value: Quantity) {
   @voter.record(name, Reading { at: @now, value, tolerance: @tolerance }, @now)
@@ -37,4 +42,8 @@ pub fn Rig.health(self, name: Str) -> Health { @voter.health(name) else panic("n
 
 pub fn reason(verdict: Verdict, name: Str) -> Reason? {
   verdict.left_out.first_where(each => each.sensor == name)?.reason
+}
+
+pub fn gives(verdict: Verdict, value: Quantity, supporters: [Text]) -> Bool {
+  verdict.outcome is :fused(fused, _) and fused == value and verdict.supporters == supporters
 }

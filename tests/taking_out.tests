@@ -1,0 +1,76 @@
+// Taking a sensor out of service, and putting it back.
+import sensorvote { Exclusion, Health, Quantity, Reading, Reason }
+import ./rig { Rig, gives, reason, thermometers }
+
+test "a sensor that is out of service isn't blamed for what it reads, or for silence" {
+  var rig = thermometers()
+  _ = rig.round([20, 20, 20])
+  rig.voter.take_out("a")
+  value: Quantity? = each(some(0), some(20), none)
+  for _ in 0..7 {
+    verdict = rig.round([value, 20, 20])
+    expect gives(verdict, 20, ["b", "c"]) and reason(verdict, "a") == :out_of_service
+  }
+
+  expect rig.health("a") == Health { is_out_of_service: true }
+  expect "{Reason.out_of_service}" == "out of service"
+}
+
+test "taking out a sensor that has failed ends a conflict" {
+  var rig = thermometers()
+  expect reason(rig.rounds(3, [20, 20, 29]), "c") == :set_aside(:strayed, 3)
+  for _ in 0..4 {
+    expect rig.round([50, 20, 20]).outcome is :conflict([low, high])
+      and low.sensors == ["b"]
+      and high.sensors == ["a"]
+  }
+
+  rig.voter.take_out("a")
+  for _ in 0..2 { expect rig.round([50, 20, 20]).outcome == :no_quorum }
+  expect gives(rig.round([50, 20, 20]), 20, ["b", "c"])
+  expect rig.health("c").disagreements == 3
+}
+
+test "out of service is given in place of any other reason, and the rest of the health is kept" {
+  var rig = Rig.new(4)
+  _ = rig.rounds(3, [20, 20, 29])
+  _ = rig.round([20, 20, 20])
+  before = rig.health("c")
+  expect before.exclusion == Exclusion { cause: :strayed, agreeing_run: 1 }
+  for name in ["c", "d"] { rig.voter.take_out(name) }
+  verdict = rig.rounds(4, [20, 20, 20])
+  expect reason(verdict, "c") == :out_of_service and reason(verdict, "d") == :out_of_service
+  expect rig.health("c") == Health { ..before, is_out_of_service: true }
+}
+
+test "a sensor that is out of service can't confirm another, even with a fresh reading" {
+  var rig = thermometers()
+  _ = rig.rounds(3, [20, 20, 29])
+  for name in ["a", "b"] { rig.voter.take_out(name) }
+  verdict = rig.rounds(3, [20, 20, 20])
+  expect verdict.outcome == :no_quorum and reason(verdict, "c") == :set_aside(:strayed, 3)
+}
+
+test "a reading is refused for the usual reasons while its sensor is out of service" {
+  var rig = thermometers()
+  _ = rig.round([20, 20, 20])
+  rig.voter.take_out("a")
+  last = Reading { at: rig.now, value: 20, tolerance: 0.5 }
+  now = rig.now + 2s
+  good = Reading { ..last, at: now }
+  too_high = Reading { ..good, value: Quantity.units(Int.max_value()) }
+  expect rig.voter.record("a", Reading { ..good, tolerance: -1 }, now) fails :negative_tolerance
+  expect rig.voter.record("a", too_high, now) fails :out_of_range
+  expect rig.voter.record("a", good, now - 1s) fails :from_the_future
+  expect rig.voter.record("a", last, now) fails :not_newer
+
+  // The first is thrown away, so the second is just as new.
+  for _ in 0..2 { expect rig.voter.record("a", good, now) succeeds }
+}
+
+test "only a sensor that is in service can be taken out" {
+  var rig = thermometers()
+  expect rig.voter.take_out("z") fails :unknown_sensor
+  rig.voter.take_out("a")
+  expect rig.voter.take_out("a") fails :already_out_of_service
+}
