@@ -4,8 +4,8 @@ import ./overlap { Quantity }
 import ./sensor { Policy, Sensor, has_new_reading, is_fresh }
 import ./verdict { is_credible, reaches }
 
-// No sensor gets closer to returning on its own word. One that only fell silent has to overlap a
-// quorum of fresh sensors, counting itself, and any other has to overlap a credible one.
+// No sensor gets closer to returning on its own word. One that is untried or only fell silent has
+// to overlap a quorum of fresh sensors, counting itself. Any other has to overlap a credible one.
 pub spec fn is_confirmed_by_others(
   before: Sensor,
   after: Sensor,
@@ -16,7 +16,7 @@ pub spec fn is_confirmed_by_others(
   was = before.health.exclusion else return true
   if after.health.exclusion is some(out) and out.agreeing_run <= was.agreeing_run { return true }
   sample = before.latest else return false
-  if was.cause == :silent {
+  if was.cause is :silent | :untried {
     sensors.count(other => reaches(other, sample.range, policy, now)) >= policy.quorum
   } else {
     any other in sensors {

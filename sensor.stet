@@ -44,7 +44,12 @@ ReadingError is Shown {
 // A reading that was accepted.
 pub data Sample { at: Moment, value: Quantity, range: Range }
 
-pub type Cause = silent | stuck | strayed
+pub type Cause =
+  | silent
+  | stuck
+  | strayed
+  // It was put back, replaced or added, and is judged like one that only fell silent.
+  | untried
 
 // Why a sensor is set aside, and how many agreeing readings in a row it has given since.
 pub data Exclusion { cause: Cause, agreeing_run: Size = 0 }
@@ -113,7 +118,7 @@ pub type Sensor {
   }
 
   // A sensor that is out of service has no reading for a vote to use.
-  claim if @health.is_out_of_service { @latest is none }
+  claim if @health.is_out_of_service { has_nothing_to_judge(self) }
 
 pub fn Sensor.new(name: Str) -> Sensor { Sensor { name } }
 
@@ -139,11 +144,13 @@ pub fn Sensor.record(edit self, reading: Reading, now: Moment) fails ReadingErro
   // This may be a reading that the run has already counted.
   if previous is some(last) and reading.at <= last.at { @health.break_run() }
 
+  if previous?.value != reading.value { @health.frozen_run = 0 }
+
+  // Movement isn't measured across a take-out, so repeating a withdrawn value starts afresh too.
   if @latest?.value == reading.value {
     @stillness.repeat(reading.at)
   } else {
     @stillness = Stillness.new(reading.at)
-    @health.frozen_run = 0
   }
 
   range = Range { low, high }
@@ -162,6 +169,15 @@ pub fn Sensor.take_out(edit self) {
   }
 }
 
+// An earlier cause stands, or a discredited sensor could clear its name by going out and back.
+pub fn Sensor.put_back(edit self) {
+  proved require @health.is_out_of_service
+  claim was_put_back(old self, self)
+
+  @health.is_out_of_service = false
+  @health.exclusion = Exclusion { cause: @health.exclusion?.cause else :untried }
+}
+
 pub fn Sensor.forget_movement_of(edit self, other: Str) {
   claim has_only_forgotten(old self, self, other)
 
@@ -175,9 +191,9 @@ pub fn Sensor.fresh_sample(self, policy: Policy, now: Moment) -> Sample? {
 
 pub fn Sensor.is_trusted(self) -> Bool { @health.exclusion is none }
 
-// Whether it's set aside for what it said, and not just for saying nothing.
+// Whether it's set aside for what it said, and not just for saying nothing or being untried.
 pub fn Sensor.is_discredited(self) -> Bool {
-  @health.exclusion is some(exclusion) and exclusion.cause != :silent
+  @health.exclusion is some(exclusion) and exclusion.cause is :stuck | :strayed
 }
 
 // What a vote's new readings are compared with.
@@ -299,17 +315,17 @@ spec fn counts_nothing(before: Sensor, after: Sensor, reading: Reading) -> Bool 
     before.health.exclusion
   }
 
-  if before.latest is some(last) and last.value == reading.value {
-    after.health == Health { ..before.health, exclusion }
-      and stillness.has_repeated(before.stillness, after.stillness, reading.at)
-  } else {
-    after.health == Health { ..before.health, exclusion, frozen_run: 0 }
-      and stillness.has_begun(after.stillness, reading.at)
-  }
+  frozen_run = if last_kept(before)?.value == reading.value { before.health.frozen_run } else { 0 }
+  after.health == Health { ..before.health, exclusion, frozen_run }
+    and if before.latest is some(last) and last.value == reading.value {
+      stillness.has_repeated(before.stillness, after.stillness, reading.at)
+    } else {
+      stillness.has_begun(after.stillness, reading.at)
+    }
 }
 
 pub spec fn is_later(reading: Reading, sensor: Sensor) -> Bool {
-  if sensor.latest is some(last) { reading.at > last.at }
+  if last_kept(sensor) is some(last) { reading.at > last.at }
 }
 
 // It keeps its health, and of its readings just the last, which no vote will see.
@@ -317,6 +333,15 @@ pub spec fn was_taken_out(before: Sensor, after: Sensor) -> Bool {
   after.name == before.name
     and after.health == Health { ..before.health, is_out_of_service: true }
     and after.withdrawn == last_kept(before)
+    and has_nothing_to_judge(after)
+}
+
+// It's set aside with the whole run to give, and keeps its counts and any cause.
+pub spec fn was_put_back(before: Sensor, after: Sensor) -> Bool {
+  exclusion = Exclusion { cause: before.health.exclusion?.cause else :untried, agreeing_run: 0 }
+  after.name == before.name
+    and after.health == Health { ..before.health, exclusion, is_out_of_service: false }
+    and after.withdrawn == before.withdrawn
     and has_nothing_to_judge(after)
 }
 
@@ -442,7 +467,7 @@ pub spec fn range_of(benchmark: Benchmark) -> Range? {
 pub spec fn is_within_limits(health: Health, policy: Policy) -> Bool {
   (if health.frozen_run >= policy.stuck_limit { health.exclusion == Exclusion { cause: :stuck } })
     and (if health.disagreeing_run >= policy.stray_limit {
-      health.exclusion is some(out) and out.cause != :silent and out.agreeing_run == 0
+      health.exclusion is some(out) and out.cause is :stuck | :strayed and out.agreeing_run == 0
     })
     and if health.exclusion is some(out) { out.agreeing_run < policy.recovery_run }
 }

@@ -40,13 +40,14 @@ SetupError is Shown {
 }
 
 // Why one of the operator's calls was refused. A call that is refused changes nothing.
-pub type ServiceError = unknown_sensor | already_out_of_service
+pub type ServiceError = unknown_sensor | already_out_of_service | not_out_of_service
 
 ServiceError is Shown {
   fn text(self) -> Text {
     match self {
       :unknown_sensor => "there is no sensor of that name"
       :already_out_of_service => "the sensor is already out of service"
+      :not_out_of_service => "the sensor isn't out of service"
     }
   }
 }
@@ -199,6 +200,28 @@ pub fn Voter.take_out(edit self, name: Str) fails ServiceError {
   if found.health.is_out_of_service { fail :already_out_of_service }
   found.take_out()
   forget_movement_of(name, edit @sensors)
+}
+
+// Returns the sensor to service, set aside until it has given a whole run of agreeing readings.
+pub fn Voter.put_back(edit self, name: Str) fails ServiceError {
+  claim match (old self).health(name) {
+    none => fails :unknown_sensor
+    some(health) => if health.is_out_of_service { succeeds } else { fails :not_out_of_service }
+  }
+
+  claim if fails { identical(self, old self) }
+  claim @policy == old @policy and @sensors.size == old @sensors.size
+  claim every at, before in old @sensors {
+    if succeeds and before.name == name {
+      sensor.was_put_back(before, @sensors[at])
+    } else {
+      identical(@sensors[at], before)
+    }
+  }
+
+  edit found = @sensors.first_where(each => each.name == name) else fail :unknown_sensor
+  if not found.health.is_out_of_service { fail :not_out_of_service }
+  found.put_back()
 }
 
 // An instrument reads a little differently once it has been worked on, and that mustn't get the

@@ -518,10 +518,10 @@ spec fn has_no_provisional_range(sensors: [Sensor], policy: Policy, now: Moment)
   every range: Range { not is_provisional_range(range, sensors, policy, now) }
 }
 
-// Whether the sensor is fresh, and is trusted or has only been silent.
+// Whether the sensor is fresh, and is trusted, is untried or has only been silent.
 pub spec fn is_credible(sensor: Sensor, policy: Policy, now: Moment) -> Bool {
   is_fresh(sensor, policy, now)
-    and if sensor.health.exclusion is some(exclusion) { exclusion.cause == :silent }
+    and if sensor.health.exclusion is some(exclusion) { exclusion.cause is :silent | :untried }
 }
 
 spec fn vouches_for(sensor: Sensor, point: Quantity, policy: Policy, now: Moment) -> Bool {

@@ -182,7 +182,7 @@ spec fn has_one_in_good_repute(sensors: [Sensor]) -> Bool {
 }
 
 spec fn is_in_good_repute(each: Sensor) -> Bool {
-  if each.health.exclusion is some(out) { out.cause == :silent }
+  if each.health.exclusion is some(out) { out.cause is :silent | :untried }
 }
 
 // Whether it's trusted or has a run at least this long, with no reading left over from the run.

@@ -40,6 +40,11 @@ pub fn Rig.rounds(edit self, count: Int, values: [Quantity?]) -> Verdict {
 
 pub fn Rig.health(self, name: Str) -> Health { @voter.health(name) else panic("no such sensor") }
 
+pub fn Rig.take_out_and_put_back(edit self, name: Str) {
+  @voter.take_out(name)
+  @voter.put_back(name)
+}
+
 pub fn reason(verdict: Verdict, name: Str) -> Reason? {
   verdict.left_out.first_where(each => each.sensor == name)?.reason
 }

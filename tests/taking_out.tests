@@ -1,4 +1,3 @@
-// Taking a sensor out of service, and putting it back.
 import sensorvote { Exclusion, Health, Quantity, Reading, Reason }
 import ./rig { Rig, gives, reason, thermometers }
 

@@ -1,0 +1,128 @@
+import sensorvote { Exclusion, Health, Quantity, Reading }
+import ./rig { Rig, gives, reason, thermometers }
+
+const all_three: List<Text> = ["a", "b", "c"]
+
+test "a probe that is calibrated in a bath comes back untried, with a clean record" {
+  var rig = thermometers()
+  _ = rig.round([20, 20, 20])
+  rig.voter.take_out("a")
+  for _ in 0..7 {
+    verdict = rig.round([0, 20, 20])
+    expect gives(verdict, 20, ["b", "c"]) and reason(verdict, "a") == :out_of_service
+  }
+
+  rig.voter.put_back("a")
+  for needed in [2, 1] {
+    expect reason(rig.round([20, 20, 20]), "a") == :set_aside(:untried, needed)
+  }
+
+  expect gives(rig.round([20, 20, 20]), 20, all_three)
+  expect rig.health("a") == Health {}
+}
+
+test "a stuck sensor is still stuck after going out and back" {
+  var rig = thermometers()
+  for others in [Quantity(20), 20.3, 20.6, 20.9] { _ = rig.round([20, others, others]) }
+  rig.voter.take_out("a")
+  _ = rig.round([0, 20, 20])
+  rig.voter.put_back("a")
+  for _ in 0..3 {
+    expect reason(rig.round([20, 20, 20]), "a") == :set_aside(:stuck, 3)
+  }
+
+  expect rig.health("a").frozen == 3
+  expect rig.rounds(3, [20.1, 20, 20]).supporters == all_three
+}
+
+test "a sensor that was part way through its run keeps its cause, and starts the run again" {
+  var rig = thermometers()
+  _ = rig.rounds(3, [20, 20, 29])
+  _ = rig.rounds(2, [20, 20, 20])
+  rig.take_out_and_put_back("c")
+  expect rig.health("c") == Health { exclusion: Exclusion { cause: :strayed }, disagreements: 3 }
+}
+
+test "recalibrating isn't movement" {
+  var rig = thermometers()
+  _ = rig.round([20, 20, none])
+  rig.take_out_and_put_back("a")
+  for _ in 0..2 { expect rig.round([20.4, 20, none]).outcome == :no_quorum }
+  for _ in 0..4 { expect gives(rig.round([20.4, 20, none]), 20.2, ["a", "b"]) }
+  for name in all_three { expect rig.health(name).frozen == 0 }
+}
+
+test "a sensor isn't frozen because the tank moved while it was out" {
+  var rig = thermometers()
+  _ = rig.round([20, 20, 20])
+  rig.voter.take_out("a")
+  _ = rig.round([none, 20.4, 20.4])
+  rig.voter.put_back("a")
+  expect gives(rig.rounds(3, [20, 20.4, 20.4]), 20.2, all_three)
+  for name in all_three { expect rig.health(name).frozen == 0 }
+}
+
+test "a sensor that comes back repeating its value keeps its frozen run, and can become stuck" {
+  var rig = thermometers()
+  for others in [Quantity(20), 20.3, 20.6] { _ = rig.round([20, others, others]) }
+  rig.take_out_and_put_back("a")
+  expect reason(rig.round([20, 20.3, 20.3]), "a") == :set_aside(:untried, 2)
+  expect rig.health("a").frozen_run == 2
+  expect reason(rig.round([20, 20.6, 20.6]), "a") == :set_aside(:stuck, 3)
+}
+
+test "after a shutdown, untried sensors confirm one another but not themselves" {
+  var rig = thermometers()
+  _ = rig.round([20, 20, 20])
+  for name in all_three { rig.voter.take_out(name) }
+  stopped = rig.round([])
+  expect stopped.outcome == :no_quorum
+  for name in all_three { expect reason(stopped, name) == :out_of_service }
+
+  for name in all_three { rig.voter.put_back(name) }
+  for _ in 0..3 {
+    verdict = rig.round([20])
+    expect verdict.outcome == :no_quorum
+    for name in all_three { expect reason(verdict, name) == :set_aside(:untried, 3) }
+  }
+
+  for _ in 0..2 { expect rig.round([20, 20, 20]).outcome == :no_quorum }
+  expect gives(rig.round([20, 20, 20]), 20, all_three)
+}
+
+test "a reading from before the take-out adds nothing to a run, though no vote has seen it" {
+  var rig = thermometers()
+  rig.read("a", 20)
+  rig.take_out_and_put_back("a")
+  expect reason(rig.round([none, 20, 20]), "a") == :set_aside(:untried, 3)
+}
+
+test "silence leaves a sensor untried, and it can stray" {
+  var rig = Rig.new(3)
+  rig.take_out_and_put_back("a")
+  _ = rig.round([20, 20, 20])
+  expect reason(rig.round([none, 20, 20]), "a") == :set_aside(:untried, 3)
+  expect reason(rig.rounds(3, [30, 20, 20]), "a") == :set_aside(:strayed, 3)
+}
+
+test "the last reading from before the take-out decides which are newer" {
+  var rig = thermometers()
+  _ = rig.round([20, 20, 20])
+  rig.voter.take_out("a")
+  last = Reading { at: rig.now, value: 20, tolerance: 0.5 }
+  now = rig.now + 2s
+  rig.voter.record("a", Reading { ..last, at: now }, now)
+  rig.voter.put_back("a")
+  expect rig.voter.record("a", last, now) fails :not_newer
+  rig.take_out_and_put_back("a")
+  expect rig.voter.record("a", last, now) fails :not_newer
+  expect rig.voter.record("a", Reading { ..last, at: last.at + 1s }, now) succeeds
+}
+
+test "only a sensor that is out of service can be put back" {
+  var rig = thermometers()
+  _ = rig.round([20, 20, 20])
+  expect rig.voter.put_back("a") fails :not_out_of_service
+  expect rig.voter.put_back("z") fails :unknown_sensor
+  expect gives(rig.round([20, 20, 20]), 20, all_three)
+}
