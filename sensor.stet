@@ -122,6 +122,12 @@ pub type Sensor {
 
 pub fn Sensor.new(name: Str) -> Sensor { Sensor { name } }
 
+pub fn Sensor.untried(name: Str) -> Sensor {
+  claim is_brand_new(result, name) and not result.health.is_out_of_service
+
+  Sensor { name, health: Health { exclusion: Exclusion { cause: :untried } } }
+}
+
 pub fn Sensor.record(edit self, reading: Reading, now: Moment) fails ReadingError {
   claim succeeds == is_acceptable(reading, old self, now)
   claim if succeeds and not old @health.is_out_of_service {
@@ -176,6 +182,14 @@ pub fn Sensor.put_back(edit self) {
 
   @health.is_out_of_service = false
   @health.exclusion = Exclusion { cause: @health.exclusion?.cause else :untried }
+}
+
+pub fn Sensor.replace(edit self) {
+  claim was_replaced(old self, self)
+
+  was_out = @health.is_out_of_service
+  self = Sensor.untried(@name)
+  @health.is_out_of_service = was_out
 }
 
 pub fn Sensor.forget_movement_of(edit self, other: Str) {
@@ -343,6 +357,20 @@ pub spec fn was_put_back(before: Sensor, after: Sensor) -> Bool {
     and after.health == Health { ..before.health, exclusion, is_out_of_service: false }
     and after.withdrawn == before.withdrawn
     and has_nothing_to_judge(after)
+}
+
+pub spec fn was_replaced(before: Sensor, after: Sensor) -> Bool {
+  is_brand_new(after, before.name)
+    and after.health.is_out_of_service == before.health.is_out_of_service
+}
+
+// Whether it has no readings or counts, and is untried with the whole run to give.
+pub spec fn is_brand_new(sensor: Sensor, name: Str) -> Bool {
+  exclusion = Exclusion { cause: :untried, agreeing_run: 0 }
+  sensor.name == name
+    and sensor.health == Health { exclusion, is_out_of_service: sensor.health.is_out_of_service }
+    and sensor.withdrawn is none
+    and has_nothing_to_judge(sensor)
 }
 
 // Whether it has no reading for a vote to use, and measures no other sensor's movement.

@@ -224,6 +224,28 @@ pub fn Voter.put_back(edit self, name: Str) fails ServiceError {
   found.put_back()
 }
 
+// Forgets the sensor's readings, counts and cause, and sets it aside as untried. This takes the
+// caller's word that the instrument has been changed or repaired. If it's out of service, it stays
+// out.
+pub fn Voter.replace(edit self, name: Str) fails ServiceError {
+  claim if (old self).health(name) is none { fails :unknown_sensor } else { succeeds }
+  claim if fails { identical(self, old self) }
+  claim @policy == old @policy and @sensors.size == old @sensors.size
+  claim if succeeds {
+    every at, before in old @sensors {
+      if before.name == name {
+        sensor.was_replaced(before, @sensors[at])
+      } else {
+        sensor.has_only_forgotten(before, @sensors[at], name)
+      }
+    }
+  }
+
+  edit found = @sensors.first_where(each => each.name == name) else fail :unknown_sensor
+  found.replace()
+  forget_movement_of(name, edit @sensors)
+}
+
 // An instrument reads a little differently once it has been worked on, and that mustn't get the
 // steady ones called stuck.
 fn forget_movement_of(name: Str, edit sensors: [Sensor]) {
