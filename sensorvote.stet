@@ -40,14 +40,21 @@ SetupError is Shown {
 }
 
 // Why one of the operator's calls was refused. A call that is refused changes nothing.
-pub type ServiceError = unknown_sensor | already_out_of_service | not_out_of_service
+pub type ServiceError =
+  | unknown_sensor
+  | name_in_use
+  | already_out_of_service
+  | not_out_of_service
+  | too_few_sensors
 
 ServiceError is Shown {
   fn text(self) -> Text {
     match self {
       :unknown_sensor => "there is no sensor of that name"
+      :name_in_use => "there is already a sensor of that name"
       :already_out_of_service => "the sensor is already out of service"
       :not_out_of_service => "the sensor isn't out of service"
+      :too_few_sensors => "that would leave fewer sensors than the quorum"
     }
   }
 }
@@ -243,6 +250,51 @@ pub fn Voter.replace(edit self, name: Str) fails ServiceError {
 
   edit found = @sensors.first_where(each => each.name == name) else fail :unknown_sensor
   found.replace()
+  forget_movement_of(name, edit @sensors)
+}
+
+// Adds a sensor after the others, in service and set aside as untried.
+pub fn Voter.add(edit self, name: Str) fails ServiceError {
+  claim if (old self).health(name) is none { succeeds } else { fails :name_in_use }
+  claim if fails { identical(self, old self) }
+  claim @policy == old @policy
+
+  spec size = old @sensors.size
+  claim if succeeds {
+    @sensors.size == size + 1
+      and identical(@sensors[..size], old @sensors)
+      and sensor.is_brand_new(@sensors[size], name)
+      and not @sensors[size].health.is_out_of_service
+  }
+
+  if @sensors.any(each => each.name == name) { fail :name_in_use }
+  @sensors.push(Sensor.untried(name))
+}
+
+// Forgets the sensor. Those that are out of service count toward the quorum that has to be left.
+pub fn Voter.remove(edit self, name: Str) fails ServiceError {
+  claim match (old self).health(name) {
+    none => fails :unknown_sensor
+    some(_) => if old @sensors.size - 1 < @policy.quorum {
+      fails :too_few_sensors
+    } else {
+      succeeds
+    }
+  }
+
+  claim if fails { identical(self, old self) }
+  claim @policy == old @policy
+  claim if succeeds {
+    @sensors.size == old @sensors.size - 1 and any gone in 0..old @sensors.size {
+      (old @sensors)[gone].name == name and every at, after in @sensors {
+        sensor.has_only_forgotten((old @sensors)[if at < gone { at } else { at + 1 }], after, name)
+      }
+    }
+  }
+
+  at = @sensors.find_where(each => each.name == name) else fail :unknown_sensor
+  if @sensors.size <= @policy.quorum { fail :too_few_sensors }
+  _ = @sensors.remove(at)
   forget_movement_of(name, edit @sensors)
 }
 

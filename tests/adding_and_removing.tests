@@ -1,0 +1,72 @@
+import sensorvote { Health, ServiceError }
+import ./rig { Rig, gives, reason, thermometers }
+
+test "a sensor that is added goes last, and has to earn its say" {
+  var rig = thermometers()
+  _ = rig.round([20, 20, 20])
+  rig.voter.add("d")
+  expect reason(rig.round([20, 20, 20, none]), "d") == :set_aside(:untried, 3)
+  expect reason(rig.rounds(3, [20, 20, 20, 25]), "d") == :set_aside(:strayed, 3)
+
+  for name in ["a", "b"] { rig.voter.remove(name) }
+  expect rig.voter.remove("c") fails :too_few_sensors
+  rig.voter.add("a")
+  for _ in 0..2 { expect rig.round([20, none, 20, 25]).outcome == :no_quorum }
+  expect gives(rig.round([20, none, 20, 25]), 20, ["c", "a"])
+}
+
+test "a sensor that is removed is forgotten, in service or not" {
+  var rig = thermometers()
+  _ = rig.rounds(3, [29, 20, 20])
+  if each(false, true) { rig.voter.take_out("a") }
+  rig.voter.remove("a")
+  expect rig.voter.health("a") is none and rig.round([none, 20, 20]).left_out.is_empty()
+  expect rig.read("a", 20) fails :unknown_sensor
+
+  rig.voter.add("a")
+  expect gives(rig.rounds(3, [20, 20, 20]), 20, ["b", "c", "a"])
+  expect rig.health("a") == Health {}
+}
+
+test "movement isn't measured from the last sensor that had a name" {
+  var rig = thermometers()
+  _ = rig.round([20, 20, none])
+  rig.voter.remove("a")
+  rig.voter.add("a")
+  expect gives(rig.rounds(6, [20.4, 20, none]), 20.2, ["b", "a"])
+  expect rig.health("b").frozen == 0
+}
+
+test "sensors that are out of service count toward those that a removal has to leave" {
+  var rig = Rig.new(3)
+  for name in ["a", "b"] { rig.voter.take_out(name) }
+  expect rig.voter.remove("c") succeeds
+  expect rig.voter.remove("a") fails :too_few_sensors
+  expect rig.voter.remove("z") fails :unknown_sensor
+}
+
+test "calls that are refused cost no sensor its say" {
+  var rig = thermometers()
+  _ = rig.round([20, 20, 20])
+  expect rig.voter.put_back("a") fails :not_out_of_service
+  expect rig.voter.add("a") fails :name_in_use
+  expect rig.voter.take_out("z") fails :unknown_sensor
+  expect rig.voter.put_back("z") fails :unknown_sensor
+  expect rig.voter.replace("z") fails :unknown_sensor
+  expect rig.voter.remove("z") fails :unknown_sensor
+  expect gives(rig.round([20, 20, 20]), 20, ["a", "b", "c"])
+
+  rig.voter.take_out("a")
+  expect rig.voter.take_out("a") fails :already_out_of_service
+  expect rig.voter.add("a") fails :name_in_use
+}
+
+test "each refusal has its own message" {
+  expect ServiceError.all.map(problem => "{problem}") == [
+    "there is no sensor of that name",
+    "there is already a sensor of that name",
+    "the sensor is already out of service",
+    "the sensor isn't out of service",
+    "that would leave fewer sensors than the quorum",
+  ]
+}
