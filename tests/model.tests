@@ -2,12 +2,14 @@
 // both ends of every range. It takes only the public types from the package.
 import random
 import sensorvote { Camp, Cause, Exclusion, Health, LeftOut, Outcome, Policy, Quantity, Range }
-import sensorvote { Reading, ReadingError, Reason, Verdict, Voter }
+import sensorvote { Reading, ReadingError, Reason, ServiceError, Verdict, Voter }
 
 data Track {
   name: Text,
   readings: List<Reading> = [],
   readings_judged: Int = 0,
+  // How many of the readings came before it was last put back.
+  readings_retired: Int = 0,
   // The supporters' readings, from each fused vote that judged the present value. Each supporter's
   // begin with its first that wasn't then older than that value.
   sightings: List<(Text, Reading)> = [],
@@ -39,9 +41,13 @@ fn ends(reading: Reading) -> List<Quantity> {
 
 fn Model.fresh(self) -> List<Track> {
   @tracks.filter(track => {
-    track.readings.last() is some(last) and last.at <= @now <= last.at + @policy.max_age
+    not track.health.is_out_of_service
+      and track.readings[track.readings_retired..].last() is some(last)
+      and last.at <= @now <= last.at + @policy.max_age
   })
 }
+
+fn Model.track(self, name: Str) -> read Track? { @tracks.first_where(each => each.name == name) }
 
 fn Track.latest(self) -> Reading { @readings.last() else panic("it has a reading") }
 
@@ -72,6 +78,7 @@ fn Model.verdict(self) -> Verdict {
 
   for track in @tracks.filter(track => not verdict.supporters.has(track.name)) {
     reason: Reason = match track.health.exclusion {
+      _ if track.health.is_out_of_service => :out_of_service
       some(out) => :set_aside(out.cause, @policy.recovery_run - out.agreeing_run)
       none if track.readings.is_empty() => :no_reading
       none if verdict.supporters.is_empty() => :no_agreement
@@ -87,7 +94,8 @@ fn Model.verdict(self) -> Verdict {
 fn Model.camp_to_agree_with(self) -> Camp? {
   verdict = @verdict()
   if verdict.outcome is :fused(_, range) { return Camp { range, sensors: verdict.supporters } }
-  credible = @fresh().filter(track => (track.health.exclusion?.cause else :silent) == :silent)
+  credible =
+    @fresh().filter(track => (track.health.exclusion?.cause else :silent) is :silent | :untried)
   [camp] = largest_camps(credible) else return none
   backers = @fresh().count(track => meets(track.latest(), camp.range))
   if backers >= @policy.quorum { camp } else { none }
@@ -95,7 +103,7 @@ fn Model.camp_to_agree_with(self) -> Camp? {
 
 fn Track.is_frozen(edit self, supporters: [Track], movement: Quantity) -> Bool {
   last_other = @readings.find_last_where(reading => reading.value != @latest().value) else -1
-  repeats = @readings[last_other + 1..]
+  repeats = @readings[max(last_other + 1, @readings_retired)..]
   others = supporters.filter(track => track.name != @name)
   compared = others.filter(track => {
     repeats.any(reading => reading.at <= track.latest().at)
@@ -117,7 +125,7 @@ fn Track.is_frozen(edit self, supporters: [Track], movement: Quantity) -> Bool {
 // Whether the reading lies within the extremes of the range and of this sensor's readings, from its
 // latest at the last vote.
 fn Track.has_passed_through(self, reading: Reading, range: Range) -> Bool {
-  points = @readings[max(@readings_judged - 1, 0)..].flat_map(each => ends(each))
+  points = @readings[max(@readings_judged - 1, @readings_retired)..].flat_map(each => ends(each))
   sorted = (points + [range.low, range.high]).sorted()
   meets(reading, Range { low: sorted[0], high: sorted[sorted.size - 1] })
 }
@@ -157,7 +165,8 @@ fn Track.judge(edit self, camp: Camp, fresh: [Track], supporters: [Track], polic
 fn Model.vote(edit self) -> Verdict {
   fresh = @fresh().map(track => track.name)
   for edit track in @tracks {
-    if track.readings.is_empty() or fresh.has(track.name) { continue }
+    if track.health.is_out_of_service or track.readings.is_empty() { continue }
+    if fresh.has(track.name) { continue }
     track.health.exclusion = Exclusion { cause: track.health.exclusion?.cause else :silent }
   }
 
@@ -166,7 +175,7 @@ fn Model.vote(edit self) -> Verdict {
   names = @verdict().supporters
   supporters = @tracks.filter(track => names.has(track.name))
   for edit track in @tracks {
-    if track.readings_judged == track.readings.size { continue }
+    if track.health.is_out_of_service or track.readings_judged == track.readings.size { continue }
     if fresh.has(track.name) and target is some(camp) {
       track.judge(camp, fresh_tracks, supporters, @policy)
     } else if edit track.health.exclusion is some(out) {
@@ -180,8 +189,8 @@ fn Model.vote(edit self) -> Verdict {
 }
 
 // Returns why the reading was refused, if it was.
-fn Model.record(edit self, sensor: Int, reading: Reading) -> ReadingError? {
-  edit track = @tracks[sensor]
+fn Model.record(edit self, name: Str, reading: Reading) -> ReadingError? {
+  edit track = @tracks.first_where(each => each.name == name) else return :unknown_sensor
   if reading.tolerance < 0 { return :negative_tolerance }
   room = [Int.min_value(), Int.max_value()].map(limit => gap(reading.value, Quantity.units(limit)))
   if room.any(distance => distance < wide(reading.tolerance)) { return :out_of_range }
@@ -190,6 +199,7 @@ fn Model.record(edit self, sensor: Int, reading: Reading) -> ReadingError? {
     return :not_newer
   }
 
+  if track.health.is_out_of_service { return none }
   goes_back = track.readings.last() is some(last) and last.at > @now
   if goes_back and edit track.health.exclusion is some(out) { out.agreeing_run = 0 }
   if track.readings.last()?.value != reading.value {
@@ -199,6 +209,44 @@ fn Model.record(edit self, sensor: Int, reading: Reading) -> ReadingError? {
 
   track.readings.push(reading)
   none
+}
+
+type Service = take_out | put_back | replace | add | remove
+
+// Returns why the call was refused, if it was.
+fn Model.serve(edit self, service: Service, name: Str) -> ServiceError? {
+  untried = Track { name, health: Health { exclusion: Exclusion { cause: :untried } } }
+  at = @tracks.find_where(track => track.name == name) else {
+    if service != :add { return :unknown_sensor }
+    @tracks.push(untried)
+    return none
+  }
+
+  is_out = @tracks[at].health.is_out_of_service
+  match service {
+    :add => return :name_in_use
+    :take_out if is_out => return :already_out_of_service
+    :take_out => @tracks[at].health.is_out_of_service = true
+    :put_back if not is_out => return :not_out_of_service
+    :put_back => @tracks[at].put_back()
+    :replace => @tracks[at] = Track {
+      ..untried,
+      health: Health { ..untried.health, is_out_of_service: is_out },
+    }
+    :remove if @tracks.size - 1 < @policy.quorum => return :too_few_sensors
+    :remove => _ = @tracks.remove(at)
+  }
+
+  for edit track in @tracks { track.sightings.retain(((seen, _)) => seen != name) }
+  none
+}
+
+fn Track.put_back(edit self) {
+  @health.is_out_of_service = false
+  @health.exclusion = Exclusion { cause: @health.exclusion?.cause else :untried }
+  @readings_judged = @readings.size
+  @readings_retired = @readings.size
+  @sightings = []
 }
 
 // A run's values are up to six steps either side of a centre. Both are in millionths.
@@ -218,7 +266,11 @@ fn Scale.value(self, steps: Int) -> Quantity { Quantity.units(@centre) + @steps(
 type Fault = silent | stuck | strayed
 
 // What happened in a run, so that a test can see that it reached the cases that it's meant to.
-data Run { verdicts: List<Verdict> = [], refusals: List<ReadingError> = [] }
+data Run {
+  verdicts: List<Verdict> = [],
+  refusals: List<ReadingError> = [],
+  services: List<(Service, ServiceError?)> = [],
+}
 
 type Timing = steady | set_back_at_times
 
@@ -228,8 +280,61 @@ fn Timing.jump_back(self, edit rng: random.Rng) -> Duration {
   if rng.below(4) == 0 { 24h } else { 500ms * (1 + rng.below(12)) }
 }
 
+type Operator = absent | at_work
+
+// Most calls bring a sensor in, or there would seldom be a value.
+const services: List<Service> = [
+  :take_out,
+  :take_out,
+  :put_back,
+  :put_back,
+  :put_back,
+  :put_back,
+  :replace,
+  :add,
+  :add,
+  :remove,
+]
+
+// Now and then makes some calls, of both the voter and the model.
+fn Operator.visit(
+  self,
+  names: [Text],
+  edit voter: Voter,
+  edit model: Model,
+  edit run: Run,
+  edit rng: random.Rng,
+) {
+  if self == :absent or rng.below(4 * names.size) != 0 { return }
+  name = names[rng.below(names.size)]
+  for _ in 0..=rng.below(3) {
+    service = services[rng.below(services.size)]
+    var refusal: ServiceError? = none
+    serve(edit voter, service, name) catch problem { refusal = problem }
+    expect refusal == model.serve(service, name)
+    for each in names { expect voter.health(each) == model.track(each)?.health }
+    run.services.push((service, refusal))
+  }
+}
+
+fn serve(edit voter: Voter, service: Service, name: Str) {
+  match service {
+    :take_out => voter.take_out(name)
+    :put_back => voter.put_back(name)
+    :replace => voter.replace(name)
+    :add => voter.add(name)
+    :remove => voter.remove(name)
+  }
+}
+
 // Plays rounds in which the quantity wanders, and sensors break and are mended at random.
-fn compare(seed: Int, rounds: Int, scale: Scale, timing: Timing) -> Run {
+fn compare(
+  seed: Int,
+  rounds: Int,
+  scale: Scale,
+  timing: Timing,
+  operator: Operator = :absent,
+) -> Run {
   var rng = random.new(seed)
   names = List.filled_by(1 + rng.below(5), n => "s{n}")
   policy = Policy {
@@ -248,10 +353,11 @@ fn compare(seed: Int, rounds: Int, scale: Scale, timing: Timing) -> Run {
     model.now += 1s - timing.jump_back(edit rng)
     truth = (truth + rng.below(3) - 1).clamp(-6, 6)
     for at, name in names {
+      operator.visit(names, edit voter, edit model, edit run, edit rng)
       if rng.below(5) == 0 { faults[at] = Fault.all.get(rng.below(7)) }
       value = match faults[at] {
         none => scale.value(truth)
-        some(:stuck) => model.tracks[at].readings.last()?.value else scale.value(-6)
+        some(:stuck) => model.track(name)?.readings.last()?.value else scale.value(-6)
         some(:strayed) => scale.value(rng.below(13) - 6)
         some(:silent) => continue
       }
@@ -261,11 +367,12 @@ fn compare(seed: Int, rounds: Int, scale: Scale, timing: Timing) -> Run {
       reading = Reading { at: model.now - delay, value, tolerance }
       var refusal: ReadingError? = none
       voter.record(name, reading, model.now) catch problem { refusal = problem }
-      expect refusal == model.record(at, reading)
+      expect refusal == model.record(name, reading)
       if refusal is some(problem) { run.refusals.push(problem) }
     }
 
     for _ in 0..rng.below(3) {
+      operator.visit(names, edit voter, edit model, edit run, edit rng)
       model.now -= timing.jump_back(edit rng)
       verdict = voter.vote(model.now)
       expect verdict == model.vote()
@@ -299,4 +406,23 @@ test "long runs agree with the model, and reach every outcome, cause and refusal
   expect refusals.has(:negative_tolerance)
   expect refusals.has(:from_the_future) and refusals.has(:not_newer)
   expect refusals.has(:out_of_range) == (scale is :at_the_top | :at_the_bottom | :end_to_end)
+}
+
+test "the voter agrees with the model while sensors are serviced" (seed: u32) {
+  _ = compare(seed, 30, each(Scale.all), each(Timing.all), :at_work)
+}
+
+test "long runs with an operator agree with the model, and reach every call, refusal and cause" {
+  timing = each(Timing.all)
+  runs = List.filled_by(60, seed => compare(seed, 150, :whole_numbers, timing, :at_work))
+  calls = runs.flat_map(run => run.services)
+  for service in Service.all { expect calls.count(call => call == (service, none)) > 50 }
+  for problem in ServiceError.all { expect calls.count(call => call.1 == problem) > 50 }
+  verdicts = runs.flat_map(run => run.verdicts)
+  expect verdicts.count(verdict => verdict.outcome is :fused(..)) > 1000
+  left_out = verdicts.flat_map(verdict => verdict.left_out)
+  expect left_out.count(each => each.reason == :out_of_service) > 1000
+  for cause in Cause.all {
+    expect left_out.count(each => each.reason == :set_aside(cause, 1)) > 10
+  }
 }
