@@ -49,6 +49,20 @@ test "good rounds bring back a stuck sensor and a silent one, though there is no
   expect voter.vote(sweeps[5].now).supporters == ["a", "b"]
 }
 
+test "good rounds bring back a sensor that was put back, while another is out of service" {
+  var voter = Voter.new(["a", "b", "c"], policy)
+  for name in ["a", "c"] { voter.take_out(name) }
+  voter.put_back("a")
+  rounds = List.filled_by(3, n => {
+    reading = reading_at(n, Quantity(20 + n))
+    readings = List.filled(3, reading)
+    Round { last: Sweep { now: reading.at, truth: reading.value, readings } }
+  })
+
+  recover(edit voter, rounds)
+  expect voter.vote(rounds[2].last.now).supporters == ["a", "b"]
+}
+
 test "a sensor isn't stuck while another closes in on it from both sides" {
   var voter = voter_after(["a", "b"], policy, [:record("a", reading_at(-1, 20), Moment.epoch())])
   catch_up(edit voter, 0, 20, calls_as_b_reads([18.5, 19, 19, 20.5, 20, 20]))

@@ -2,14 +2,15 @@
 // function that makes the real calls, and that only proofs and tests use.
 part of sensorvote
 
-// A reading for each sensor, in the voter's order.
+// A reading for each sensor, in the voter's order. Those of sensors that are out of service aren't
+// used, since `record` throws away whatever they read.
 data Sweep { now: Moment, truth: Quantity, readings: List<Reading> }
 
 // The sensors are all read once or more, and then there is a vote.
 data Round { earlier: List<Sweep> = [], last: Sweep }
 
 fn recover(edit voter: Voter, rounds: [Round]) fails ReadingError {
-  proved require has_one_in_good_repute(voter.sensors)
+  proved require can_recover(voter)
   proved require every round in rounds { is_good_round(round, voter.sensors.size, voter.policy) }
 
   // Each round ends on a value that is a change for that sensor, so that none of them can be
@@ -25,7 +26,9 @@ fn recover(edit voter: Voter, rounds: [Round]) fails ReadingError {
   proved require every k in 1..rounds.size { runs_on_from(rounds[k], rounds[k - 1].last.now) }
 
   claim if succeeds and rounds.size >= voter.policy.recovery_run {
-    every each in voter.sensors { each.health.exclusion is none }
+    every each in voter.sensors {
+      if is_in_service(each) { each.health.exclusion is none }
+    }
   }
 
   for done, round in rounds {
@@ -42,7 +45,7 @@ fn recover(edit voter: Voter, rounds: [Round]) fails ReadingError {
 }
 
 fn play_round(edit voter: Voter, round: Round, done: Int, start: Moment) fails ReadingError {
-  proved require done >= 0, has_one_in_good_repute(voter.sensors)
+  proved require done >= 0, can_recover(voter)
   proved require is_good_round(round, voter.sensors.size, voter.policy),
     changes_every_value(round.last, voter.sensors)
   proved require every each in voter.sensors { has_run_of(each, done) }
@@ -52,12 +55,13 @@ fn play_round(edit voter: Voter, round: Round, done: Int, start: Moment) fails R
 
   claim voter.policy == old voter.policy and voter.sensors.size == old voter.sensors.size
   claim if succeeds {
-    has_one_in_good_repute(voter.sensors) and were_read_by(voter.sensors, round.last.now)
+    can_recover(voter) and were_read_by(voter.sensors, round.last.now)
   }
 
   claim if succeeds {
     every at, each in voter.sensors {
-      has_run_of(each, done + 1) and each.latest?.value == round.last.readings[at].value
+      has_run_of(each, done + 1)
+        and if is_in_service(each) { each.latest?.value == round.last.readings[at].value }
     }
   }
 
@@ -78,19 +82,23 @@ fn play_round(edit voter: Voter, round: Round, done: Int, start: Moment) fails R
 
 // This is apart from the readings so that its proof stays small.
 fn vote_on(edit voter: Voter, sweep: Sweep, done: Int) {
-  proved require done >= 0, has_one_in_good_repute(voter.sensors)
+  proved require done >= 0, can_recover(voter)
   proved require harm.all_are_right(voter.sensors, sweep.truth, voter.policy, sweep.now)
   proved require if done > 0 { keep_together(voter.sensors) }
   proved require every each in voter.sensors {
-    sensor.has_new_reading(each, voter.policy, sweep.now)
-      and has_new_value(each)
-      and if each.health.exclusion is some(out) { out.agreeing_run >= done }
+    if is_in_service(each) {
+      sensor.has_new_reading(each, voter.policy, sweep.now)
+        and has_new_value(each)
+        and if each.health.exclusion is some(out) { out.agreeing_run >= done }
+    }
   }
 
   claim voter.policy == old voter.policy and voter.sensors.size == old voter.sensors.size
-  claim has_one_in_good_repute(voter.sensors)
+  claim can_recover(voter)
   claim every at, each in voter.sensors {
-    has_run_of(each, done + 1) and each.latest == (old voter.sensors)[at].latest
+    has_run_of(each, done + 1)
+      and each.latest == (old voter.sensors)[at].latest
+      and is_in_service(each) == is_in_service((old voter.sensors)[at])
   }
 
   spec before = voter.sensors
@@ -111,10 +119,7 @@ fn record_sweep(edit voter: Voter, sweep: Sweep) fails ReadingError {
   claim voter.policy == old voter.policy and voter.sensors.size == old voter.sensors.size
   claim if succeeds {
     every at, each in voter.sensors {
-      sensor.has_recorded((old voter.sensors)[at], each, sweep.readings[at])
-        and if (old voter.sensors)[at].latest is some(last) and last.at <= sweep.now {
-          last.at < sweep.readings[at].at
-        }
+      has_swept((old voter.sensors)[at], each, sweep.readings[at], sweep.now)
     }
   }
 
@@ -125,8 +130,15 @@ fn record_sweep(edit voter: Voter, sweep: Sweep) fails ReadingError {
       identical(voter.sensors[i], (old voter.sensors)[i])
     }
 
+    if voter.sensors[at].health.is_out_of_service { continue }
     voter.record(voter.sensors[at].name, reading, sweep.now)
   }
+}
+
+spec fn has_swept(before: Sensor, after: Sensor, reading: Reading, now: Moment) -> Bool {
+  if not is_in_service(before) { return identical(after, before) }
+  sensor.has_recorded(before, after, reading)
+    and if before.latest is some(last) and last.at <= now { last.at < reading.at }
 }
 
 spec fn is_good_round(round: Round, sensors: Int, policy: Policy) -> Bool {
@@ -143,8 +155,9 @@ spec fn is_good(sweep: Sweep, sensors: Int, policy: Policy) -> Bool {
 }
 
 spec fn changes_every_value(sweep: Sweep, sensors: [Sensor]) -> Bool {
-  sweep.readings.size == sensors.size
-    and every at, each in sensors { each.latest?.value != sweep.readings[at].value }
+  sweep.readings.size == sensors.size and every at, each in sensors {
+    if is_in_service(each) { sensor.last_kept(each)?.value != sweep.readings[at].value }
+  }
 }
 
 // Whether the clock never goes back, from the start to the end of the round.
@@ -155,21 +168,27 @@ spec fn runs_on_from(round: Round, start: Moment) -> Bool {
 }
 
 spec fn were_read_by(sensors: [Sensor], now: Moment) -> Bool {
-  every each in sensors { each.latest is some(sample) and sample.at <= now }
+  every each in sensors {
+    if is_in_service(each) { each.latest is some(sample) and sample.at <= now }
+  }
 }
 
 // Whether every sensor's new readings lie on every sensor's trail.
 spec fn keep_together(sensors: [Sensor]) -> Bool {
   every each in sensors {
-    every other in sensors { other.trail is some(trail) and each.keeps_to(trail) }
+    every other in sensors {
+      if is_in_service(other) { other.trail is some(trail) and each.keeps_to(trail) }
+    }
   }
 }
 
 // Whether the round's readings so far have cost it nothing.
 spec fn is_on_course(before: Sensor, after: Sensor, done: Int) -> Bool {
-  is_in_good_repute(after) == is_in_good_repute(before)
+  if not is_in_service(before) { return not is_in_service(after) }
+  is_in_service(after)
+    and is_in_good_repute(after) == is_in_good_repute(before)
     and (if after.health.exclusion is some(out) { out.agreeing_run >= done })
-    and (after.latest?.value == before.latest?.value or has_new_value(after))
+    and (sensor.last_kept(after)?.value == sensor.last_kept(before)?.value or has_new_value(after))
 }
 
 // Whether no vote has seen its present value.
@@ -177,9 +196,13 @@ spec fn has_new_value(each: Sensor) -> Bool {
   each.health.frozen_run == 0 and every other: Text { each.baseline(other) is none }
 }
 
-spec fn has_one_in_good_repute(sensors: [Sensor]) -> Bool {
-  any each in sensors { is_in_good_repute(each) }
+// Whether a quorum is in service, and one of them isn't set aside as stuck or strayed.
+spec fn can_recover(voter: Voter) -> Bool {
+  voter.sensors.count(each => is_in_service(each)) >= voter.policy.quorum
+    and any each in voter.sensors { is_in_service(each) and is_in_good_repute(each) }
 }
+
+spec fn is_in_service(each: Sensor) -> Bool { not each.health.is_out_of_service }
 
 spec fn is_in_good_repute(each: Sensor) -> Bool {
   if each.health.exclusion is some(out) { out.cause is :silent | :untried }
@@ -187,6 +210,7 @@ spec fn is_in_good_repute(each: Sensor) -> Bool {
 
 // Whether it's trusted or has a run at least this long, with no reading left over from the run.
 spec fn has_run_of(each: Sensor, length: Int) -> Bool {
+  if not is_in_service(each) { return true }
   (if each.health.exclusion is some(out) { out.agreeing_run >= length })
     and if length > 0 { each.is_judged() }
 }
