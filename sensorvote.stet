@@ -65,6 +65,8 @@ pub type Voter { policy: Policy, sensors: List<Sensor> }
   claim @sensors.size >= @policy.quorum
   // No sensor keeps its say past a limit, or waits past the end of its run.
   claim every each in @sensors { sensor.is_within_limits(each.health, @policy) }
+  // No sensor measures the movement of one that is out of service, or gone.
+  claim every each in @sensors { measures_only(each, @sensors) }
 
 pub fn Voter.new(names: [Text], policy: Policy) -> Voter fails SetupError {
   claim succeeds
@@ -304,4 +306,12 @@ fn forget_movement_of(name: Str, edit sensors: [Sensor]) {
   claim every at, before in old sensors { sensor.has_only_forgotten(before, sensors[at], name) }
 
   for edit each in sensors { each.forget_movement_of(name) }
+}
+
+spec fn measures_only(each: Sensor, sensors: [Sensor]) -> Bool {
+  every name: Text {
+    if each.baseline(name) is not none {
+      any other in sensors { other.name == name and other.latest is not none }
+    }
+  }
 }

@@ -65,6 +65,22 @@ test "good rounds bring back a sensor that was put back, while another is out of
 
 test "a sensor isn't stuck while another closes in on it from both sides" {
   var voter = voter_after(["a", "b"], policy, [:record("a", reading_at(-1, 20), Moment.epoch())])
-  catch_up(edit voter, 0, 20, calls_as_b_reads([18.5, 19, 19, 20.5, 20, 20]))
+  _ = catch_up(edit voter, 0, 20, calls_as_b_reads([18.5, 19, 19, 20.5, 20, 20]))
   expect voter.health("a") == Health {}
+}
+
+test "a sensor isn't stuck while another closes in on it, and a third is removed" {
+  var voter =
+    voter_after(["z", "a", "b"], policy, [:record("a", reading_at(-1, 20), Moment.epoch())])
+  var calls = calls_as_b_reads([18.5, 19, 19.5, 20, 20])
+  calls.insert(6, :serve("z", :remove))
+  expect catch_up(edit voter, 1, 20, calls) == 0
+  expect voter.health("a") == Health {}
+}
+
+test "values on either side of a replacement don't make a sensor stuck" {
+  var calls = calls_as_b_reads([20, 21, 21, 21, 21, 21, 21])
+  calls.insert(3, :serve("b", :replace))
+  voter = voter_after(["a", "b"], policy, calls)
+  expect voter.health("a") == Health {} and voter.health("b") == Health {}
 }

@@ -3,10 +3,12 @@
 part of sensorvote
 
 // The sensor at `holder` has just read `value`, and keeps to it. The calls come in any order, with
-// any clock, but each of the other sensors only holds still or comes nearer.
-fn catch_up(edit voter: Voter, holder: Size, value: Quantity, calls: [Call]) {
+// any clock, but each of the other sensors only holds still or comes nearer. Any of those may
+// be serviced.
+fn catch_up(edit voter: Voter, holder: Size, value: Quantity, calls: [Call]) -> Size {
   proved require holder < voter.sensors.size
   proved require voter.sensors[holder].latest?.value == value, has_new_value(voter.sensors[holder])
+  proved require is_left_alone(voter.sensors[holder].name, calls, 0, calls.size)
   proved require all_close_in(voter.sensors, calls, value)
   proved require every j in 0..calls.size {
     every i in 0..j {
@@ -16,14 +18,17 @@ fn catch_up(edit voter: Voter, holder: Size, value: Quantity, calls: [Call]) {
     }
   }
 
-  claim voter.sensors.size == old voter.sensors.size
-  claim is_spared((old voter.sensors)[holder], voter.sensors[holder])
+  // The result is the holder's place, which changes if a sensor before it is removed.
+  spec first = (old voter.sensors)[holder]
+  claim result < voter.sensors.size and voter.sensors[result].name == first.name
+  claim is_spared(first, voter.sensors[result])
 
+  var place = holder
   for done, call in calls {
-    invariant voter.sensors.size == old voter.sensors.size
-    invariant is_spared((old voter.sensors)[holder], voter.sensors[holder])
-    invariant voter.sensors[holder].latest?.value == value
-    invariant have_closed_in(voter.sensors, holder, value)
+    invariant place < voter.sensors.size and voter.sensors[place].name == first.name
+    invariant is_spared(first, voter.sensors[place])
+    invariant voter.sensors[place].latest?.value == value
+    invariant have_closed_in(voter.sensors, place, value)
     invariant every each in voter.sensors {
       every j in done..calls.size {
         if each.latest is some(last) { closes_in_from(each.name, last.value, calls[j], value) }
@@ -32,9 +37,17 @@ fn catch_up(edit voter: Voter, holder: Size, value: Quantity, calls: [Call]) {
 
     match call {
       :record(name, reading, now) => voter.record(name, reading, now) catch _ {}
-      :vote(now) => vote_on_repeat(edit voter, holder, value, now)
+      :vote(now) => vote_on_repeat(edit voter, place, value, now)
+      :serve(name, service) => {
+        holder_name = copy voter.sensors[place].name
+        serve(edit voter, name, service) catch _ {}
+        place =
+          voter.sensors.find_where(each => each.name == holder_name) else panic("it wasn't removed")
+      }
     }
   }
+
+  place
 }
 
 // This is apart from the loop so that its proof stays small.

@@ -2,23 +2,61 @@
 // that only proofs and tests use.
 part of sensorvote
 
-type Call = record(name: Text, reading: Reading, now: Moment) | vote(now: Moment)
+type Service = take_out | put_back | replace | add | remove
 
-// Makes any calls in any order, with any clock.
-fn voter_after(names: [Text], policy: Policy, calls: [Call]) -> Voter fails SetupError {
+type Call =
+  | record(name: Text, reading: Reading, now: Moment)
+  | vote(now: Moment)
+  | serve(name: Text, service: Service)
+
+// Makes one of the operator's calls.
+fn serve(edit voter: Voter, name: Str, service: Service) fails ServiceError {
+  claim voter.policy == old voter.policy
+  claim if fails { identical(voter, old voter) }
+
+  // No call changes another sensor's health.
+  claim every other: Text {
+    other == name or voter.health(other) == (old voter).health(other)
+  }
+
+  // Nothing that the sensor read before the call is left for a vote to use.
+  claim if succeeds {
+    every each in voter.sensors {
+      if each.name == name {
+        sensor.has_nothing_to_judge(each)
+      } else {
+        any before in old voter.sensors { sensor.has_only_forgotten(before, each, name) }
+      }
+    }
+  }
+
+  match service {
+    :take_out => voter.take_out(name)
+    :put_back => voter.put_back(name)
+    :replace => voter.replace(name)
+    :add => voter.add(name)
+    :remove => voter.remove(name)
+  }
+}
+
+// Makes any calls in any order, with any clock. An operator's call that is refused changes nothing,
+// so a history that has one ends like the history without it.
+fn voter_after(names: [Text], policy: Policy, calls: [Call]) -> Voter
+    fails SetupError | ServiceError {
   // A sensor is never found frozen or stuck unless another one has really moved.
   claim if succeeds {
     every each in result.sensors { is_frozen_only_by_movement(each, calls, policy) }
   }
 
   var voter = Voter.new(names, policy)
-  for call in calls {
-    invariant every each in voter.sensors { remembers_only(each, calls) }
+  for done, call in calls {
+    invariant every each in voter.sensors { remembers_only(each, calls, done) }
     invariant every each in voter.sensors { is_frozen_only_by_movement(each, calls, policy) }
 
     match call {
       :record(name, reading, now) => voter.record(name, reading, now) catch _ {}
-      :vote(now) => vote_in_history(edit voter, now, calls)
+      :vote(now) => vote_in_history(edit voter, now, calls, done)
+      :serve(name, service) => serve(edit voter, name, service)
     }
   }
 
@@ -26,26 +64,66 @@ fn voter_after(names: [Text], policy: Policy, calls: [Call]) -> Voter fails Setu
 }
 
 // This is apart from the loop so that its proof stays small.
-fn vote_in_history(edit voter: Voter, now: Moment, calls: [Call]) {
-  proved require every each in voter.sensors { remembers_only(each, calls) }
+fn vote_in_history(edit voter: Voter, now: Moment, calls: [Call], done: Size) {
+  proved require every each in voter.sensors { remembers_only(each, calls, done) }
   proved require every each in voter.sensors {
     is_frozen_only_by_movement(each, calls, voter.policy)
   }
 
   claim voter.policy == old voter.policy
-  claim every each in voter.sensors { remembers_only(each, calls) }
+  claim every each in voter.sensors { remembers_only(each, calls, done) }
   claim every each in voter.sensors { is_frozen_only_by_movement(each, calls, voter.policy) }
 
   spec before = voter.sensors
   spec standard = verdict.benchmark(voter.sensors, voter.policy, now)
-  _ = voter.vote(now)
   prove if standard is :fused(_, _, witnesses) {
-    every witness in witnesses { was_read(witness.name, witness.value, calls) }
+    every witness in witnesses { was_read(witness.name, witness.value, calls, done) }
   }
 
   prove every each in before {
     if sensor.freezes(each, standard, voter.policy, now) {
       has_another_moved(each.name, calls, voter.policy)
+    }
+  } by {
+    freezing_takes_movement(each, standard, voter.policy, now, calls, done)
+  }
+
+  _ = voter.vote(now)
+
+  // A baseline only ever changes to a witness's value.
+  prove every at, each in voter.sensors {
+    every other: Text {
+      each.baseline(other) == before[at].baseline(other)
+        or (standard is :fused(_, _, witnesses) and any witness in witnesses {
+          witness.name == other and each.baseline(other) == witness.value
+        })
+    }
+  }
+}
+
+// A witness that has moved gave both its baseline and its present value since it was last serviced.
+proof fn freezing_takes_movement(
+  each: Sensor,
+  standard: sensor.Benchmark,
+  policy: Policy,
+  now: Moment,
+  calls: [Call],
+  done: Int,
+) {
+  require remembers_only(each, calls, done)
+  require if standard is :fused(_, _, witnesses) {
+    every witness in witnesses { was_read(witness.name, witness.value, calls, done) }
+  }
+
+  claim if sensor.freezes(each, standard, policy, now) {
+    has_another_moved(each.name, calls, policy)
+  }
+
+  if sensor.freezes(each, standard, policy, now) and standard is :fused(_, _, witnesses) {
+    prove any witness in witnesses {
+      witness.name != each.name
+        and each.baseline(witness.name) is some(baseline)
+        and (witness.value.units - baseline.units).abs() > policy.movement.units
     }
   }
 }
@@ -57,29 +135,41 @@ spec fn is_frozen_only_by_movement(each: Sensor, calls: [Call], policy: Policy) 
       and each.health.exclusion?.cause != :stuck)
 }
 
-// Whether some other sensor gave two values that are more than the policy's movement apart.
+// Whether some other sensor gave two values that are more than the policy's movement apart, and
+// wasn't serviced in between.
 spec fn has_another_moved(name: Str, calls: [Call], policy: Policy) -> Bool {
-  any a in calls {
-    any b in calls {
-      a is :record(mover, first, _)
-        and b is :record(same, second, _)
+  any i in 0..calls.size {
+    any j in 0..calls.size {
+      calls[i] is :record(mover, first, _)
+        and calls[j] is :record(same, second, _)
         and mover == same
         and mover != name
         and (first.value.units - second.value.units).abs() > policy.movement.units
+        and is_left_alone(mover, calls, min(i, j), max(i, j))
     }
   }
 }
 
-// Whether the values that a sensor's record holds were all given in these calls.
-spec fn remembers_only(each: Sensor, calls: [Call]) -> Bool {
-  (if each.latest is some(sample) { was_read(each.name, sample.value, calls) })
+// Whether the values that a sensor's record holds for a vote were all given in the calls so far.
+spec fn remembers_only(each: Sensor, calls: [Call], done: Int) -> Bool {
+  (if each.latest is some(sample) { was_read(each.name, sample.value, calls, done) })
     and every other: Text {
-      if each.baseline(other) is some(value) { was_read(other, value, calls) }
+      if each.baseline(other) is some(value) { was_read(other, value, calls, done) }
     }
 }
 
-spec fn was_read(name: Str, value: Quantity, calls: [Call]) -> Bool {
-  any call in calls {
-    call is :record(reader, reading, _) and reader == name and reading.value == value
+// Whether the sensor has given this value since it was last serviced.
+spec fn was_read(name: Str, value: Quantity, calls: [Call], done: Int) -> Bool {
+  any at in 0..min(done, calls.size) {
+    calls[at] is :record(reader, reading, _)
+      and reader == name
+      and reading.value == value
+      and is_left_alone(name, calls, at, done)
+  }
+}
+
+spec fn is_left_alone(name: Str, calls: [Call], from: Int, to: Int) -> Bool {
+  every at in 0..calls.size {
+    if from <= at < to and calls[at] is :serve(served, _) { served != name }
   }
 }
