@@ -84,3 +84,13 @@ test "values on either side of a replacement don't make a sensor stuck" {
   voter = voter_after(["a", "b"], policy, calls)
   expect voter.health("a") == Health {} and voter.health("b") == Health {}
 }
+
+test "a sensor that is put back or replaced has a say after a whole run, and no sooner" {
+  service = each(Service.put_back, :replace)
+  start: List<Call> = if service == :put_back { [:serve("b", :take_out)] } else { [] }
+  rounds = each(2, 3)
+  var voter = voter_after(["a", "b"], policy, start)
+  calls = calls_as_b_reads(List.filled(rounds, 20))
+  last = vote_on_trial(edit voter, "b", service, calls, Moment.epoch() + 1s * (rounds - 1))
+  expect last.supporters.has("b") == (rounds == 3)
+}

@@ -30,6 +30,20 @@ fn serve(edit voter: Voter, name: Str, service: Service) fails ServiceError {
     }
   }
 
+  // A take-out leaves the sensor's standing alone, and any other call leaves it the whole run to
+  // give.
+  claim if succeeds {
+    every each in voter.sensors {
+      if each.name == name {
+        if service == :take_out {
+          each.health.exclusion == (old voter).health(name)?.exclusion
+        } else {
+          each.health.exclusion?.agreeing_run == 0
+        }
+      }
+    }
+  }
+
   match service {
     :take_out => voter.take_out(name)
     :put_back => voter.put_back(name)
