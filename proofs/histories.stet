@@ -132,14 +132,6 @@ proof fn freezing_takes_movement(
   claim if sensor.freezes(each, standard, policy, now) {
     has_another_moved(each.name, calls, policy)
   }
-
-  if sensor.freezes(each, standard, policy, now) and standard is :fused(_, _, witnesses) {
-    prove any witness in witnesses {
-      witness.name != each.name
-        and each.baseline(witness.name) is some(baseline)
-        and (witness.value.units - baseline.units).abs() > policy.movement.units
-    }
-  }
 }
 
 spec fn is_frozen_only_by_movement(each: Sensor, calls: [Call], policy: Policy) -> Bool {
