@@ -62,6 +62,15 @@ test "a sensor isn't frozen because the tank moved while it was out" {
   for name in all_three { expect rig.health(name).frozen == 0 }
 }
 
+test "a sensor that comes back repeating its value doesn't measure from readings before that" {
+  var rig = thermometers()
+  _ = rig.rounds(2, [20, 20, 20])
+  rig.take_out_and_put_back("a")
+  _ = rig.round([20, none, none])
+  expect gives(rig.rounds(2, [20, 20.4, 20.4]), 20.2, all_three)
+  expect rig.health("a") == Health {}
+}
+
 test "a sensor that comes back repeating its value keeps its frozen run, and can become stuck" {
   var rig = thermometers()
   for others in [Quantity(20), 20.3, 20.6] { _ = rig.round([20, others, others]) }
