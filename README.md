@@ -42,7 +42,15 @@ three thermometers through each kind of fault, and handles a refused reading.
 | `Voter.new(names, policy)` | Starts with every sensor trusted. Fails if a name is repeated, or there are fewer than the quorum. |
 | `record(name, reading, now)` | Stores a reading. Fails if the sensor is unknown, the tolerance is negative, the range doesn't fit in a `Quantity`, or the reading is dated after `now` or is no newer than the last. |
 | `vote(now)` | Updates each sensor's record, and returns a `Verdict`. The value is the middle of the agreed range. |
-| `health(name)` | Returns a sensor's counts of disagreeing and frozen readings, and whether it's set aside. |
+| `health(name)` | Returns a sensor's counts of disagreeing and frozen readings, whether it's set aside, and whether it's out of service. |
+| `take_out(name)` | Leaves a sensor out of every vote, and throws its readings away. Fails with `already_out_of_service` if it's out. |
+| `put_back(name)` | Returns it to service, set aside with the whole run to give. It keeps its counts and any cause, and otherwise is *untried*. Fails with `not_out_of_service` if it isn't out. |
+| `replace(name)` | Forgets a sensor's readings, counts and cause, and sets it aside as untried. It keeps its place, and stays out of service if it was. |
+| `add(name)` | Adds an untried sensor after the others. Fails with `name_in_use` if a sensor has that name. |
+| `remove(name)` | Forgets a sensor. Fails with `too_few_sensors` if that would leave fewer than the quorum, counting those out of service. |
+
+The last five act at once, and fail with a `ServiceError`. All of them but `add` fail with
+`unknown_sensor` if there is no sensor of that name.
 
 A `Quantity` is an exact decimal with six places, up to about ±9 trillion, in any unit. To make one
 from a float, use `Quantity.from_float(x, :half_even)`, which returns none for a NaN or one that
@@ -69,6 +77,59 @@ finer rules.
 A round takes a microsecond or two for 3 sensors, and about 0.5 ms for 100. Time and memory grow with
 the square of the number of sensors, and memory doesn't grow with the number of readings.
 
+## Servicing a sensor
+
+Here one of three thermometers is calibrated in an ice bath, while the program goes on feeding it:
+
+```stet
+import local/sensorvote { Policy, Quantity, Reading, Voter }
+
+// The tank is at 20, and the left probe reads `left`.
+fn round(edit voter: Voter, second: Int, left: Quantity) {
+  now = Moment.epoch() + 1s * second
+  voter.record("left", Reading { at: now, value: left, tolerance: 0.5 }, now)
+  voter.record("middle", Reading { at: now, value: 20, tolerance: 0.5 }, now)
+  voter.record("right", Reading { at: now, value: 20, tolerance: 0.5 }, now)
+
+  verdict = voter.vote(now)
+  notes = verdict.left_out.map(each => " ({each.sensor}: {each.reason})")
+  Console.print("{second}s: {verdict.supporters.join(", ")}{notes.join("")}")
+}
+
+fn main() {
+  var voter =
+    Voter.new(["left", "middle", "right"], Policy { quorum: 2, max_age: 5s, movement: 0.2 })
+  round(edit voter, 0, 20.4)
+
+  // Take it out before it leaves the tank.
+  voter.take_out("left")
+  for second in 1..=2 { round(edit voter, second, 0) }
+
+  // Put it back once it's in the tank again, and has settled.
+  voter.put_back("left")
+  for second in 3..=5 { round(edit voter, second, 20) }
+}
+```
+
+```text
+0s: left, middle, right
+1s: middle, right (left: out of service)
+2s: middle, right (left: out of service)
+3s: middle, right (left: set aside as untried, needs 2 agreeing readings)
+4s: middle, right (left: set aside as untried, needs 1 agreeing reading)
+5s: left, middle, right
+```
+
+The bath adds nothing to its counts, and the change from 20.4 to 20 isn't taken for movement.
+
+- **`replace` takes your word that the instrument has been changed or repaired.** It clears the
+  record of one that stuck or strayed. That sensor then helps to choose the range that others have to
+  agree with when there is no value, so a quorum of faulty ones that you have replaced can confirm
+  one another. If you aren't sure, take it out and put it back, which keeps its counts and cause.
+- The quorum stays the same however many are out, even if that leaves no value.
+- A reading is thrown away if its sensor is out when you record it, whatever its date. So record any
+  that are still on their way before you call `put_back` or `replace`.
+
 ## What's proved
 
 The verdict:
@@ -85,8 +146,9 @@ The verdict:
 Each sensor's record:
 
 - A list of names or a reading is refused only for the reasons above, and a refused reading changes
-  nothing. An accepted one keeps its time, value and range, and touches no other sensor. It adds to
-  no count. A new value ends the frozen run, and an earlier date starts the agreeing run again.
+  nothing. One that is accepted in service keeps its time, value and range, and touches no other
+  sensor. It adds to no count. A new value ends the frozen run, and an earlier date starts the
+  agreeing run again.
 - A vote judges new readings against the fused range of the sensors that were trusted when it began.
   If they give none, it uses the one best range of the fresh sensors that haven't stuck or strayed,
   exactly when there is such a range and a quorum of fresh sensors overlaps it.
@@ -102,21 +164,35 @@ Each sensor's record:
   does a reading that was replaced before the vote, exactly when it lies where too few of the
   sensors have been, as [NOTES.md](NOTES.md) measures that.
 
+Servicing:
+
+- Each of the five calls is refused exactly when the table says, with the error that it names, and
+  then changes nothing. Otherwise it does what the table says, and changes no other sensor's health.
+- A reading from a sensor that is out of service changes nothing at all in the voter, so it can't
+  affect any later call. That sensor has no reading for a vote to use, and a vote leaves its health
+  alone and gives *out of service* as its reason.
+- A sensor that is put back has no reading for a vote to use until it gives another. Its last one
+  from before still decides whether that is newer, and whether it ends a frozen run.
+- A sensor that is put back, replaced or added starts its run at 0. Whatever calls follow, and
+  whatever the clock does, it stays set aside at least until it has been given `recovery_run`
+  readings since. Only those that agree add to its run, as above.
+
 What can't happen:
 
-- No sensor returns on its own word, unless one is a quorum. To add to its run, a sensor that only
-  fell silent has to overlap a quorum of fresh sensors, counting itself. One that stuck or strayed
-  has to overlap a fresh one that didn't.
+- No sensor returns on its own word, unless one is a quorum. To add to its run, a sensor that is
+  untried or only fell silent has to overlap a quorum of fresh sensors, counting itself. One that
+  stuck or strayed has to overlap a fresh one that didn't.
 - While every fresh sensor is right, no reading is counted as disagreeing and no sensor strays.
 - Whatever calls are made, and whatever the clock does, no sensor is called frozen or stuck unless
-  another has given two values that are more than `movement` apart.
+  another has given two values that are more than `movement` apart, and wasn't serviced in between.
 - If a sensor holds a value, and from the first vote on it each of the others only holds still or
   comes nearer, no repeat is frozen and the sensor doesn't become stuck. That's so however the
-  readings and votes are ordered, and whatever the clock does. One that is far ahead can still stray.
-- If all of the sensors are working, and one isn't set aside as stuck or strayed, none is locked
-  out. They're all trusted after `recovery_run` good rounds, however fast the quantity moves. In a
-  good round they're all read together, once or more, and every reading is fresh, right and accepted.
-  Each sensor ends it on a changed value, and the clock isn't set back.
+  readings and votes are ordered, whatever the clock does, and however the others are serviced. One
+  that is far ahead can still stray.
+- If a quorum of sensors is in service, all of those are working, and one of them isn't set aside as
+  stuck or strayed, none is locked out. They're all trusted after `recovery_run` good rounds, however
+  fast the quantity moves. In a good round they're all read together, once or more, and every reading
+  is fresh, right and accepted. Each ends it on a changed value, and the clock isn't set back.
 
 ### Where the proofs stop
 
@@ -127,20 +203,23 @@ What can't happen:
   when a quorum is wrong.
 - A sensor that really sticks ahead of the others looks just like a fast one, until they move away
   from it. Until then it can only be found to have strayed, and it may return while they're near it.
-- The proof that another sensor has moved counts any two of its values, even one that was refused.
+- The proof that another sensor has moved counts any two of its values, even two that were
+  refused or thrown away.
 - A sensor is only found to have stuck or strayed while there is a value, and its own vote can
   prevent one. If every sensor that hasn't stuck or strayed stays silent, or they stay in conflict,
-  the rest never return.
+  the rest never return unless an operator steps in.
 - A reading is whatever `record` accepts. If the clock is set back and you then feed in the same
   readings again, they count as new ones, though never twice in one agreeing run. That last point
-  follows from the proved rule on earlier dates, but over a whole history it's only tested.
+  follows from the proved rule on earlier dates, but over a whole history it's only tested. A reading
+  that you feed in again after replacing its sensor counts as a new one too.
 
 ## What's only tested
 
-Examples cover which error a refusal gives, the wording of messages, and the demo. Long runs with
-random faults also compare every verdict, count and refusal with a slow model. They use whole
-numbers, negative values, fractions and amounts at both limits of a `Quantity`, with a steady clock
-and with one that is set back. That sensors which are read at different rates return, while the
-quantity keeps rising or falling, is tested on random runs. So is that thermometers with different
-lags all support the value after a change of set point, and that one which sticks ahead of the
-others is set aside once they leave it. Speed and memory were measured by hand, and have no test.
+Examples cover which error a refused reading or list of names gives, the wording of messages, and the
+demo. Long runs with random faults also compare every verdict, count and refusal with a slow model.
+They use whole numbers, negative values, fractions and amounts at both limits of a `Quantity`, with a
+steady clock and with one that is set back, and with and without an operator who makes the five calls
+at random. That sensors which are read at different rates return, while the quantity keeps rising or
+falling, is tested on random runs. So is that thermometers with different lags all support the value
+after a change of set point, and that one which sticks ahead of the others is set aside once they
+leave it. Speed and memory were measured by hand, and have no test.

@@ -56,7 +56,7 @@ pub data Exclusion { cause: Cause, agreeing_run: Size = 0 }
 
 // The running record of a sensor.
 pub data Health {
-  // This is none while the sensor is trusted. It has no say while it's out of service, either.
+  // This is none while the sensor is trusted, and stays so if it's then taken out of service.
   exclusion: Exclusion? = none,
   // Readings that missed the fused range: in all, and since the last one that agreed.
   disagreements: Size = 0,
@@ -64,7 +64,7 @@ pub data Health {
   // Readings that were frozen while the others moved: in all, and since the value last changed.
   frozen: Size = 0,
   frozen_run: Size = 0,
-  // While this is true, the rest stays as it was when the sensor was taken out.
+  // While this is true, no reading or vote changes the rest.
   is_out_of_service: Bool = false,
 }
 
