@@ -1,7 +1,10 @@
 # Notes
 
 ## Open questions about the spec
-None.
+- Should a new correction count as a change of value, or as movement? The ticket adds it to every
+  reading, and doesn't mention sticking. If it counted, correcting a stuck sensor would let it
+  return, and correcting the others would get a steady one called stuck. Both break rule 5, so for
+  now it's neither.
 
 ## Rules that must always hold
 1. I get a value only when a quorum of fresh, trusted sensors overlaps, and it lies within the range
@@ -15,7 +18,8 @@ None.
    `stuck_limit` repeats at which most of the other supporters are more than `movement` from their
    nearest reading. If the others have only held still or come nearer to its value since it first
    read that value, none of its repeats is frozen. So a steady one isn't called stuck unless the
-   others have moved. Movement is never measured across a take-out, a replacement or a removal.
+   others have moved. Movement is never measured across a take-out, a replacement or a removal. A
+   correction is neither movement nor a change of value.
 6. No reading counts twice, however often I vote, and a reading that is refused changes nothing.
 7. Nothing that a sensor reads while it's out of service changes any verdict, count or refusal, then
    or later.
@@ -23,6 +27,10 @@ None.
    back, replaced or added has none until it has given the whole run of agreeing readings since.
 9. If one of those five calls is refused it changes nothing, and none of them changes another
    sensor's health.
+10. Each reading is corrected once, by the correction that its own sensor had when it was recorded.
+    A voter that is given no correction takes every reading as it's given.
+11. Correcting a sensor changes no count, sets no sensor aside and brings none back. If it's refused,
+    it changes nothing.
 
 ## Other rules
 - Ranges include their ends, so two that only touch agree. The middle is rounded down to a millionth.
@@ -65,8 +73,13 @@ None.
   supporter's reading that is strictly nearer to the value than the one that it's measured from, the
   new reading takes that one's place, and the supporter hasn't moved in that vote. Otherwise it has
   moved if it's more than `movement` from the reading that it's measured from.
-- Nearness is the distance between the two values, on either side, and tolerances play no part. On a
-  tie the earlier reading stays.
+- Nearness is the distance between the two corrected values, on either side, and tolerances play no
+  part. On a tie the earlier reading stays.
+- Whether a value has changed, and how far a supporter has moved, go by what the instrument read,
+  before any correction. So a stuck sensor that is corrected is still stuck, and real movement is
+  still measured across a correction.
+- To tell whether a supporter has come nearer, the reading that it's measured from is viewed with
+  the same correction as its latest. The repeated value is that of the latest repeat, as corrected.
 - A repeat that isn't frozen neither adds to the frozen run nor ends it.
 - A sensor that is both stuck and straying is called stuck. Falling silent replaces neither cause.
 - If the clock is set back to before a sensor's latest reading, that reading isn't fresh, and an
@@ -82,14 +95,14 @@ None.
 - What matters is whether the sensor is in service when a reading is recorded, and not the reading's
   date. So one that arrives after the sensor is put back counts, whenever it was taken.
 - A sensor that is put back is set aside, with the whole run to give. It keeps its cause if it had
-  one, and otherwise it's untried. It keeps its counts, and its runs of disagreeing and frozen
-  readings.
+  one, and otherwise it's untried. It keeps its counts, its correction, and its runs of
+  disagreeing and frozen readings.
 - Its readings from before it was taken out play no part in any vote, even if they're fresh and no
   vote has seen them. The last of them still decides whether a reading is newer, and whether its
   value has changed. So a stuck sensor is still stuck.
-- Replacing a sensor forgets its readings, counts and cause, and leaves it untried. It keeps its
-  place in the order, and stays out of service if it was. Its next reading is a new one, even if it
-  was given before.
+- Replacing a sensor forgets its readings, counts, cause and correction, and leaves it untried. It
+  keeps its place in the order, and stays out of service if it was. Its next reading is a new one,
+  even if it was given before.
 - A sensor that is added goes last, in service and untried. One that is removed is forgotten, and its
   name may be added again. A removal is refused if it would leave fewer sensors than the quorum,
   counting those out of service. An unknown name is refused as that, however few sensors there are.
@@ -99,3 +112,7 @@ None.
   from its next supporting reading that is no older than their repeated value. If it comes back
   repeating its old value, it measures them as though it had only now first read that value, but
   keeps its frozen run.
+- A correction applies to the readings that are recorded after it's given, whatever their dates. It
+  doesn't start any run again, or make a reading that was given before a new one.
+- Any correction is accepted, however large. Only a reading's corrected range has to fit, in service
+  or out, so one that wouldn't fit as it was given may be accepted.
