@@ -41,7 +41,7 @@ ReadingError is Shown {
   }
 }
 
-// A reading that was accepted.
+// A reading that was accepted, with its sensor's correction added.
 pub data Sample { at: Moment, value: Quantity, range: Range }
 
 pub type Cause =
@@ -66,6 +66,8 @@ pub data Health {
   frozen_run: Size = 0,
   // While this is true, no reading or vote changes the rest.
   is_out_of_service: Bool = false,
+  // This is added to the value of each reading as it's recorded.
+  correction: Quantity = 0,
 }
 
 // Sums up any number of ranges, well enough to tell whether every one of them overlaps another.
@@ -137,8 +139,9 @@ pub fn Sensor.record(edit self, reading: Reading, now: Moment) fails ReadingErro
   }
 
   if reading.tolerance < 0 { fail :negative_tolerance }
-  low = reading.value.checked_sub(reading.tolerance) else fail :out_of_range
-  high = reading.value.checked_add(reading.tolerance) else fail :out_of_range
+  value = reading.value.checked_add(@health.correction) else fail :out_of_range
+  low = value.checked_sub(reading.tolerance) else fail :out_of_range
+  high = value.checked_add(reading.tolerance) else fail :out_of_range
   if reading.at > now { fail :from_the_future }
 
   // If the clock has been set back to before the last reading, that reading gives way. Otherwise
@@ -150,17 +153,17 @@ pub fn Sensor.record(edit self, reading: Reading, now: Moment) fails ReadingErro
   // This may be a reading that the run has already counted.
   if previous is some(last) and reading.at <= last.at { @health.break_run() }
 
-  if previous?.value != reading.value { @health.frozen_run = 0 }
+  if previous?.value != value { @health.frozen_run = 0 }
 
   // Movement isn't measured across a take-out, so repeating a withdrawn value starts afresh too.
-  if @latest?.value == reading.value {
+  if @latest?.value == value {
     @stillness.repeat(reading.at)
   } else {
     @stillness = Stillness.new(reading.at)
   }
 
   range = Range { low, high }
-  @latest = Sample { at: reading.at, value: reading.value, range }
+  @latest = Sample { at: reading.at, value, range }
   @unjudged = joined(@unjudged, range)
   @trail = range.stretched_to(@trail else range)
 }
@@ -190,6 +193,12 @@ pub fn Sensor.replace(edit self) {
   was_out = @health.is_out_of_service
   self = Sensor.untried(@name)
   @health.is_out_of_service = was_out
+}
+
+pub fn Sensor.correct(edit self, correction: Quantity) {
+  claim was_corrected(old self, self, correction)
+
+  @health.correction = correction
 }
 
 pub fn Sensor.forget_movement_of(edit self, other: Str) {
@@ -290,10 +299,15 @@ fn Health.count_disagreement(edit self, policy: Policy) {
 
 pub spec fn is_acceptable(reading: Reading, sensor: Sensor, now: Moment) -> Bool {
   reading.tolerance >= 0
-    and reading.value.units - reading.tolerance.units >= Int.min_value()
-    and reading.value.units + reading.tolerance.units <= Int.max_value()
+    and corrected(reading, sensor) - reading.tolerance.units >= Int.min_value()
+    and corrected(reading, sensor) + reading.tolerance.units <= Int.max_value()
     and reading.at <= now
     and if last_kept(sensor) is some(last) { last.at < reading.at or last.at > now }
+}
+
+// The reading's value with the sensor's present correction, in millionths.
+pub spec fn corrected(reading: Reading, sensor: Sensor) -> Int {
+  reading.value.units + sensor.health.correction.units
 }
 
 // The last reading that it gave in service, even if it has been taken out since.
@@ -305,9 +319,9 @@ pub spec fn has_recorded(before: Sensor, after: Sensor, reading: Reading) -> Boo
     and counts_nothing(before, after, reading)
     and after.latest is some(sample)
     and sample.at == reading.at
-    and sample.value == reading.value
-    and sample.range.low.units == reading.value.units - reading.tolerance.units
-    and sample.range.high.units == reading.value.units + reading.tolerance.units
+    and sample.value.units == corrected(reading, before)
+    and sample.range.low.units == corrected(reading, before) - reading.tolerance.units
+    and sample.range.high.units == corrected(reading, before) + reading.tolerance.units
     and after.trail is some(trail)
     and trail.low == min(sample.range.low, (before.trail else sample.range).low)
     and trail.high == max(sample.range.high, (before.trail else sample.range).high)
@@ -329,9 +343,14 @@ spec fn counts_nothing(before: Sensor, after: Sensor, reading: Reading) -> Bool 
     before.health.exclusion
   }
 
-  frozen_run = if last_kept(before)?.value == reading.value { before.health.frozen_run } else { 0 }
+  frozen_run = if last_kept(before)?.value == after.latest?.value {
+    before.health.frozen_run
+  } else {
+    0
+  }
+
   after.health == Health { ..before.health, exclusion, frozen_run }
-    and if before.latest is some(last) and last.value == reading.value {
+    and if before.latest is some(last) and last.value == after.latest?.value {
       stillness.has_repeated(before.stillness, after.stillness, reading.at)
     } else {
       stillness.has_begun(after.stillness, reading.at)
@@ -364,7 +383,12 @@ pub spec fn was_replaced(before: Sensor, after: Sensor) -> Bool {
     and after.health.is_out_of_service == before.health.is_out_of_service
 }
 
-// Whether it has no readings or counts, and is untried with the whole run to give.
+// Nothing changes but its correction, not even a reading that no vote has seen.
+pub spec fn was_corrected(before: Sensor, after: Sensor, correction: Quantity) -> Bool {
+  identical(after, Sensor { ..before, health: Health { ..before.health, correction } })
+}
+
+// Whether it has no readings, counts or correction, and is untried with the whole run to give.
 pub spec fn is_brand_new(sensor: Sensor, name: Str) -> Bool {
   exclusion = Exclusion { cause: :untried, agreeing_run: 0 }
   sensor.name == name
@@ -404,6 +428,7 @@ pub spec fn is_fairly_judged(
     and after.latest == before.latest
     and after.withdrawn == before.withdrawn
     and after.health.is_out_of_service == before.health.is_out_of_service
+    and after.health.correction == before.health.correction
     and after.trail == before.latest?.range
     // A silent sensor is set aside, with no run to its credit.
     and (if is_silent { after.health.exclusion?.agreeing_run == 0 })

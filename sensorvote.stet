@@ -88,8 +88,8 @@ pub fn Voter.new(names: [Text], policy: Policy) -> Voter fails SetupError {
   Voter { policy, sensors: names.map(name => Sensor.new(name)) }
 }
 
-// Makes this the sensor's latest reading. A reading that is refused changes nothing, and nor does
-// one from a sensor that is out of service.
+// Adds the sensor's correction to the reading, and makes that its latest. A reading that is refused
+// changes nothing, and nor does one from a sensor that is out of service.
 pub fn Voter.record(edit self, name: Str, reading: Reading, now: Moment) fails ReadingError {
   claim succeeds == any each in old @sensors {
     each.name == name and sensor.is_acceptable(reading, each, now)
@@ -233,9 +233,9 @@ pub fn Voter.put_back(edit self, name: Str) fails ServiceError {
   found.put_back()
 }
 
-// Forgets the sensor's readings, counts and cause, and sets it aside as untried. This takes the
-// caller's word that the instrument has been changed or repaired. If it's out of service, it stays
-// out.
+// Forgets the sensor's readings, counts, cause and correction, and sets it aside as untried. This
+// takes the caller's word that the instrument has been changed or repaired. If it's out of service,
+// it stays out.
 pub fn Voter.replace(edit self, name: Str) fails ServiceError {
   claim if (old self).health(name) is none { fails :unknown_sensor } else { succeeds }
   claim if fails { identical(self, old self) }
@@ -298,6 +298,24 @@ pub fn Voter.remove(edit self, name: Str) fails ServiceError {
   if @sensors.size <= @policy.quorum { fail :too_few_sensors }
   _ = @sensors.remove(at)
   forget_movement_of(name, edit @sensors)
+}
+
+// Has `correction` added to the value of each reading that is recorded for the sensor from now on,
+// in place of any earlier correction. The sensor may be in service or out.
+pub fn Voter.correct(edit self, name: Str, correction: Quantity) fails ServiceError {
+  claim if (old self).health(name) is none { fails :unknown_sensor } else { succeeds }
+  claim if fails { identical(self, old self) }
+  claim @policy == old @policy and @sensors.size == old @sensors.size
+  claim every at, before in old @sensors {
+    if before.name == name {
+      sensor.was_corrected(before, @sensors[at], correction)
+    } else {
+      identical(@sensors[at], before)
+    }
+  }
+
+  edit found = @sensors.first_where(each => each.name == name) else fail :unknown_sensor
+  found.correct(correction)
 }
 
 // An instrument reads a little differently once it has been worked on, and that mustn't get the
