@@ -41,8 +41,9 @@ ReadingError is Shown {
   }
 }
 
-// A reading that was accepted, with its sensor's correction added.
-pub data Sample { at: Moment, value: Quantity, range: Range }
+// A reading that was accepted. The value and the range are corrected, and `raw` is the value that
+// the instrument gave.
+pub data Sample { at: Moment, raw: Quantity, value: Quantity, range: Range }
 
 pub type Cause =
   | silent
@@ -153,17 +154,18 @@ pub fn Sensor.record(edit self, reading: Reading, now: Moment) fails ReadingErro
   // This may be a reading that the run has already counted.
   if previous is some(last) and reading.at <= last.at { @health.break_run() }
 
-  if previous?.value != value { @health.frozen_run = 0 }
+  // Repeats go by the raw value, or a new correction would pass for a stuck sensor's recovery.
+  if previous?.raw != reading.value { @health.frozen_run = 0 }
 
   // Movement isn't measured across a take-out, so repeating a withdrawn value starts afresh too.
-  if @latest?.value == value {
+  if @latest?.raw == reading.value {
     @stillness.repeat(reading.at)
   } else {
     @stillness = Stillness.new(reading.at)
   }
 
   range = Range { low, high }
-  @latest = Sample { at: reading.at, value, range }
+  @latest = Sample { at: reading.at, raw: reading.value, value, range }
   @unjudged = joined(@unjudged, range)
   @trail = range.stretched_to(@trail else range)
 }
@@ -319,6 +321,7 @@ pub spec fn has_recorded(before: Sensor, after: Sensor, reading: Reading) -> Boo
     and counts_nothing(before, after, reading)
     and after.latest is some(sample)
     and sample.at == reading.at
+    and sample.raw == reading.value
     and sample.value.units == corrected(reading, before)
     and sample.range.low.units == corrected(reading, before) - reading.tolerance.units
     and sample.range.high.units == corrected(reading, before) + reading.tolerance.units
@@ -333,8 +336,8 @@ pub spec fn has_recorded(before: Sensor, after: Sensor, reading: Reading) -> Boo
     }
 }
 
-// Only a vote counts a reading. All that recording one can do is to end a frozen run, if the value
-// has changed, and to start an agreeing run again, if the date has gone back.
+// Only a vote counts a reading. All that recording one can do is to end a frozen run, if the raw
+// value has changed, and to start an agreeing run again, if the date has gone back.
 spec fn counts_nothing(before: Sensor, after: Sensor, reading: Reading) -> Bool {
   exclusion: Exclusion? = if before.health.exclusion is some(out)
       and not is_later(reading, before) {
@@ -343,14 +346,9 @@ spec fn counts_nothing(before: Sensor, after: Sensor, reading: Reading) -> Bool 
     before.health.exclusion
   }
 
-  frozen_run = if last_kept(before)?.value == after.latest?.value {
-    before.health.frozen_run
-  } else {
-    0
-  }
-
+  frozen_run = if last_kept(before)?.raw == reading.value { before.health.frozen_run } else { 0 }
   after.health == Health { ..before.health, exclusion, frozen_run }
-    and if before.latest is some(last) and last.value == after.latest?.value {
+    and if before.latest is some(last) and last.raw == reading.value {
       stillness.has_repeated(before.stillness, after.stillness, reading.at)
     } else {
       stillness.has_begun(after.stillness, reading.at)
