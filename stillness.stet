@@ -1,13 +1,14 @@
 // Tells whether the other sensors have moved while one has kept to the same value.
 import ./overlap { Quantity }
 
-// The latest reading of a sensor that supports the fused value.
-pub data Witness { name: Text, at: Moment, value: Quantity }
+// The latest reading of a sensor that supports the fused value, before and after its correction.
+pub data Witness { name: Text, at: Moment, raw: Quantity, value: Quantity }
 
 // Lasts for as long as one sensor repeats one value.
 pub type Stillness {
   since: Moment,
-  // The nearest that each of the other sensors has been seen to the value during this time.
+  // The nearest that each of the other sensors has been seen to the value during this time. These
+  // are raw values, so that a new correction isn't taken for movement.
   baselines: Map<Text, Quantity> = Map(),
 }
 
@@ -48,22 +49,25 @@ pub fn Stillness.observe(
     others += 1
 
     if edit @baselines.get(witness.name) is some(baseline) {
+      gap = difference(witness.value, value)
+      travel = difference(witness.raw, baseline)
+
       // Coming nearer isn't movement, since this sensor may just have got there first.
-      if distance(witness.value, value) < distance(baseline, value) {
-        baseline = witness.value
-      } else if distance(witness.value, baseline) > movement.units {
+      if gap.abs() < (gap - travel).abs() {
+        baseline = witness.raw
+      } else if travel.abs() > movement.units {
         moved += 1
       }
     } else if witness.at >= @since {
       // An earlier reading is no baseline, since this sensor may just have seen a change first.
-      @baselines[witness.name] = witness.value
+      @baselines[witness.name] = witness.raw
     }
   }
 
   moved > others - moved
 }
 
-fn distance(a: Quantity, b: Quantity) -> i128 { i128(max(a, b).units) - i128(min(a, b).units) }
+fn difference(a: Quantity, b: Quantity) -> i128 { i128(a.units) - i128(b.units) }
 
 // The rules that these changes are proved to keep.
 
@@ -111,11 +115,13 @@ pub spec fn has_moved(
 ) -> Bool {
   stillness.baselines.get(witness.name) is some(baseline)
     and not is_nearer(witness, baseline, value)
-    and (witness.value.units - baseline.units).abs() > movement.units
+    and (witness.raw.units - baseline.units).abs() > movement.units
 }
 
+// The baseline is viewed with the same correction as the witness's reading.
 spec fn is_nearer(witness: Witness, baseline: Quantity, value: Quantity) -> Bool {
-  (witness.value.units - value.units).abs() < (baseline.units - value.units).abs()
+  correction = witness.value.units - witness.raw.units
+  (witness.value.units - value.units).abs() < (baseline.units + correction - value.units).abs()
 }
 
 // Each of the others' baselines starts as its first reading as a witness that is no older than the
@@ -141,7 +147,7 @@ pub spec fn has_observed(
 
 spec fn next_baseline(stillness: Stillness, value: Quantity, witness: Witness) -> Quantity? {
   match stillness.baselines.get(witness.name) {
-    some(baseline) => if is_nearer(witness, baseline, value) { witness.value } else { baseline }
-    none => if witness.at >= stillness.since { witness.value } else { none }
+    some(baseline) => if is_nearer(witness, baseline, value) { witness.raw } else { baseline }
+    none => if witness.at >= stillness.since { witness.raw } else { none }
   }
 }

@@ -119,7 +119,7 @@ fn provisional_course(range: Range, sensors: [Sensor], policy: Policy, now: Mome
 fn witness(sensor: Sensor, fused: Quantity, policy: Policy, now: Moment) -> Witness? {
   sample = try ballot(sensor, policy, now)
   if not sample.range.has(fused) { return none }
-  Witness { name: sensor.name, at: sample.at, value: sample.value }
+  Witness { name: sensor.name, at: sample.at, raw: sample.raw, value: sample.value }
 }
 
 // Without this, no sensor could ever return once too few were trusted to give a value. Discredited
@@ -462,7 +462,7 @@ spec fn readings_behind(
 ) -> [Witness] {
   sensors.filter_map(sensor => {
     if backs(sensor, point, policy, now) and sensor.latest is some(sample) {
-      Witness { name: sensor.name, at: sample.at, value: sample.value }
+      Witness { name: sensor.name, at: sample.at, raw: sample.raw, value: sample.value }
     } else {
       none
     }
