@@ -6,15 +6,21 @@ import sensorvote { Reading, ReadingError, Reason, ServiceError, Verdict, Voter 
 
 data Track {
   name: Text,
+  // The readings as they were corrected, and the values that they were given with.
   readings: List<Reading> = [],
+  raw_values: List<Quantity> = [],
   readings_judged: Int = 0,
   // How many of the readings came before it was last put back.
   readings_retired: Int = 0,
   // The supporters' readings, from each fused vote that judged the present value. Each supporter's
   // begin with its first that wasn't then older than that value.
-  sightings: List<(Text, Reading)> = [],
+  sightings: List<Sighting> = [],
   health: Health = Health {},
 }
+
+// The target is what the supporter would have had to read to match the repeated value, once both
+// were corrected.
+data Sighting { name: Text, raw: i128, target: i128 }
 
 data Model { policy: Policy, tracks: List<Track>, now: Moment = Moment.epoch() }
 
@@ -50,6 +56,8 @@ fn Model.fresh(self) -> List<Track> {
 fn Model.track(self, name: Str) -> read Track? { @tracks.first_where(each => each.name == name) }
 
 fn Track.latest(self) -> Reading { @readings.last() else panic("it has a reading") }
+
+fn Track.latest_raw(self) -> Quantity { @raw_values.last() else panic("it has a reading") }
 
 fn largest_camps(tracks: [Track]) -> List<Camp> {
   var camps = List<Camp>()
@@ -102,24 +110,37 @@ fn Model.camp_to_agree_with(self) -> Camp? {
 }
 
 fn Track.is_frozen(edit self, supporters: [Track], movement: Quantity) -> Bool {
-  last_other = @readings.find_last_where(reading => reading.value != @latest().value) else -1
+  last_other = @raw_values.find_last_where(raw => raw != @latest_raw()) else -1
   repeats = @readings[max(last_other + 1, @readings_retired)..]
   others = supporters.filter(track => track.name != @name)
   compared = others.filter(track => {
     repeats.any(reading => reading.at <= track.latest().at)
-      or @sightings.any(((name, _)) => name == track.name)
+      or @sightings.any(each => each.name == track.name)
   })
 
-  @sightings.extend(compared.map(track => (track.name, track.latest())))
-  moved = others.count(track => {
-    seen = @sightings.filter(((name, _)) => name == track.name).map(((_, reading)) => reading.value)
+  for track in compared {
+    raw = wide(track.latest_raw())
+    correction = wide(track.latest().value) - raw
+    @sightings.push(Sighting { name: track.name, raw, target: wide(@latest().value) - correction })
+  }
 
-    // On a tie, min_by gives the earliest.
-    seen.min_by(value => gap(value, @latest().value)) is some(nearest)
-      and gap(nearest, track.latest().value) > wide(movement)
+  moved = others.count(track => {
+    nearest_raw(@sightings.filter(each => each.name == track.name)) is some(nearest)
+      and (nearest - wide(track.latest_raw())).abs() > wide(movement)
   })
 
   2 * moved > others.size
+}
+
+// Each sighting is compared with the nearest before it, by its own target. On a tie, the earlier
+// stays.
+fn nearest_raw(sightings: [Sighting]) -> i128? {
+  var nearest = (try sightings.first()).raw
+  for each in sightings {
+    if (each.raw - each.target).abs() < (nearest - each.target).abs() { nearest = each.raw }
+  }
+
+  nearest
 }
 
 // Whether the reading lies within the extremes of the range and of this sensor's readings, from its
@@ -192,7 +213,8 @@ fn Model.vote(edit self) -> Verdict {
 fn Model.record(edit self, name: Str, reading: Reading) -> ReadingError? {
   edit track = @tracks.first_where(each => each.name == name) else return :unknown_sensor
   if reading.tolerance < 0 { return :negative_tolerance }
-  room = [Int.min_value(), Int.max_value()].map(limit => gap(reading.value, Quantity.units(limit)))
+  value = wide(reading.value) + wide(track.health.correction)
+  room = [value - i128(Int.min_value()), i128(Int.max_value()) - value]
   if room.any(distance => distance < wide(reading.tolerance)) { return :out_of_range }
   if reading.at > @now { return :from_the_future }
   if track.readings.last() is some(last) and last.at >= reading.at and last.at <= @now {
@@ -202,12 +224,20 @@ fn Model.record(edit self, name: Str, reading: Reading) -> ReadingError? {
   if track.health.is_out_of_service { return none }
   goes_back = track.readings.last() is some(last) and last.at > @now
   if goes_back and edit track.health.exclusion is some(out) { out.agreeing_run = 0 }
-  if track.readings.last()?.value != reading.value {
+  if track.raw_values.last() != reading.value {
     track.sightings = []
     track.health.frozen_run = 0
   }
 
-  track.readings.push(reading)
+  track.readings.push(Reading { ..reading, value: Quantity.units(Int(value)) })
+  track.raw_values.push(reading.value)
+  none
+}
+
+// Returns why the call was refused, if it was.
+fn Model.correct(edit self, name: Str, correction: Quantity) -> ServiceError? {
+  edit track = @tracks.first_where(each => each.name == name) else return :unknown_sensor
+  track.health.correction = correction
   none
 }
 
@@ -237,7 +267,7 @@ fn Model.serve(edit self, service: Service, name: Str) -> ServiceError? {
     :remove => _ = @tracks.remove(at)
   }
 
-  for edit track in @tracks { track.sightings.retain(((seen, _)) => seen != name) }
+  for edit track in @tracks { track.sightings.retain(each => each.name != name) }
   none
 }
 
@@ -270,6 +300,7 @@ data Run {
   verdicts: List<Verdict> = [],
   refusals: List<ReadingError> = [],
   services: List<(Service, ServiceError?)> = [],
+  corrections: List<ServiceError?> = [],
 }
 
 type Timing = steady | set_back_at_times
@@ -327,6 +358,29 @@ fn serve(edit voter: Voter, service: Service, name: Str) {
   }
 }
 
+type Calibrator = absent | at_work
+
+// Now and then corrects a sensor, in both the voter and the model. Most corrections are small, or
+// there would seldom be a value.
+fn Calibrator.visit(
+  self,
+  names: [Text],
+  scale: Scale,
+  edit voter: Voter,
+  edit model: Model,
+  edit run: Run,
+  edit rng: random.Rng,
+) {
+  if self == :absent or rng.below(2 * names.size) != 0 { return }
+  name = names[rng.below(names.size)]
+  correction = scale.steps(if rng.below(8) == 0 { rng.below(13) - 6 } else { rng.below(3) - 1 })
+  var refusal: ServiceError? = none
+  voter.correct(name, correction) catch problem { refusal = problem }
+  expect refusal == model.correct(name, correction)
+  for each in names { expect voter.health(each) == model.track(each)?.health }
+  run.corrections.push(refusal)
+}
+
 // Plays rounds in which the quantity wanders, and sensors break and are mended at random.
 fn compare(
   seed: Int,
@@ -334,6 +388,7 @@ fn compare(
   scale: Scale,
   timing: Timing,
   operator: Operator = :absent,
+  calibrator: Calibrator = :absent,
 ) -> Run {
   var rng = random.new(seed)
   names = List.filled_by(1 + rng.below(5), n => "s{n}")
@@ -354,10 +409,11 @@ fn compare(
     truth = (truth + rng.below(3) - 1).clamp(-6, 6)
     for at, name in names {
       operator.visit(names, edit voter, edit model, edit run, edit rng)
+      calibrator.visit(names, scale, edit voter, edit model, edit run, edit rng)
       if rng.below(5) == 0 { faults[at] = Fault.all.get(rng.below(7)) }
       value = match faults[at] {
         none => scale.value(truth)
-        some(:stuck) => model.track(name)?.readings.last()?.value else scale.value(-6)
+        some(:stuck) => model.track(name)?.raw_values.last() else scale.value(-6)
         some(:strayed) => scale.value(rng.below(13) - 6)
         some(:silent) => continue
       }
@@ -373,6 +429,7 @@ fn compare(
 
     for _ in 0..rng.below(3) {
       operator.visit(names, edit voter, edit model, edit run, edit rng)
+      calibrator.visit(names, scale, edit voter, edit model, edit run, edit rng)
       model.now -= timing.jump_back(edit rng)
       verdict = voter.vote(model.now)
       expect verdict == model.vote()
@@ -425,4 +482,29 @@ test "long runs with an operator agree with the model, and reach every call, ref
   for cause in Cause.all {
     expect left_out.count(each => each.reason == :set_aside(cause, 1)) > 10
   }
+}
+
+test "the voter agrees with the model while sensors are corrected" (seed: u32) {
+  _ = compare(seed, 30, each(Scale.all), :set_back_at_times, each(Operator.all), :at_work)
+}
+
+test "long runs with corrections agree with the model, and reach every cause and both refusals" {
+  scale = each(Scale.all)
+  timing = each(Timing.all)
+  runs = List.filled_by(30, seed => {
+    compare(seed, 150, scale, timing, Operator.all[seed % 2], :at_work)
+  })
+
+  corrections = runs.flat_map(run => run.corrections)
+  expect corrections.count(refusal => refusal is none) > 1000
+  expect corrections.count(refusal => refusal == :unknown_sensor) > 10
+  verdicts = runs.flat_map(run => run.verdicts)
+  expect verdicts.count(verdict => verdict.outcome is :fused(..)) > 500
+  left_out = verdicts.flat_map(verdict => verdict.left_out)
+  for cause in Cause.all {
+    expect left_out.count(each => each.reason == :set_aside(cause, 1)) > 10
+  }
+
+  refusals = runs.flat_map(run => run.refusals)
+  expect refusals.has(:out_of_range) == (scale is :at_the_top | :at_the_bottom | :end_to_end)
 }
