@@ -22,6 +22,11 @@ fn calls_as_b_reads(values: [Quantity]) -> List<Call> {
   calls
 }
 
+// None of the sensors is corrected.
+fn a_holds_20(names: [Text]) -> Goal {
+  Goal { holder: "a", raw: 20, settings: names.map(name => Setting { name, correction: 0 }) }
+}
+
 test "it takes more than the policy's movement to make a sensor stuck" {
   still = voter_after(["a", "b"], policy, calls_as_b_reads([20, 20.25, 20.25, 20.25]))
   expect still.health("a") == Health {}
@@ -65,7 +70,8 @@ test "good rounds bring back a sensor that was put back, while another is out of
 
 test "a sensor isn't stuck while another closes in on it from both sides" {
   var voter = voter_after(["a", "b"], policy, [:record("a", reading_at(-1, 20), Moment.epoch())])
-  _ = catch_up(edit voter, 0, 20, calls_as_b_reads([18.5, 19, 19, 20.5, 20, 20]))
+  calls = calls_as_b_reads([18.5, 19, 19, 20.5, 20, 20])
+  _ = catch_up(edit voter, 0, a_holds_20(["a", "b"]), calls)
   expect voter.health("a") == Health {}
 }
 
@@ -74,7 +80,7 @@ test "a sensor isn't stuck while another closes in on it, and a third is removed
     voter_after(["z", "a", "b"], policy, [:record("a", reading_at(-1, 20), Moment.epoch())])
   var calls = calls_as_b_reads([18.5, 19, 19.5, 20, 20])
   calls.insert(6, :serve("z", :remove))
-  expect catch_up(edit voter, 1, 20, calls) == 0
+  expect catch_up(edit voter, 1, a_holds_20(["z", "a", "b"]), calls) == 0
   expect voter.health("a") == Health {}
 }
 
@@ -93,4 +99,34 @@ test "a sensor that is put back or replaced has a say after a whole run, and no 
   calls = calls_as_b_reads(List.filled(rounds, 20))
   last = vote_on_trial(edit voter, "b", service, calls, Moment.epoch() + 1s * (rounds - 1))
   expect last.supporters.has("b") == (rounds == 3)
+}
+
+test "a correction alone doesn't make a sensor stuck" {
+  var calls = calls_as_b_reads([20, 20, 20, 20, 20])
+  calls.insert(3, :correct("b", 1))
+  expect voter_after(["a", "b"], policy, calls).health("a") == Health {}
+}
+
+test "a sensor isn't stuck while another closes in on it, and both are corrected" {
+  var voter = voter_after(["a", "b"], policy, [:record("a", reading_at(-1, 20), Moment.epoch())])
+  var calls = calls_as_b_reads([18.5, 19, 19.5, 20, 20]), goal = a_holds_20(["a", "b"])
+  for each in [Setting { name: "a", correction: 0.4 }, Setting { name: "b", correction: -0.5 }] {
+    calls.insert(6, :correct(each.name, each.correction))
+    goal.settings.push(each)
+  }
+
+  _ = catch_up(edit voter, 0, goal, calls)
+  expect voter.health("a") == Health { correction: 0.4 }
+}
+
+test "good rounds bring back a sensor whose readings are right once they're corrected" {
+  var voter = voter_after(["a", "b"], policy, [:serve("b", :replace), :correct("b", -5)])
+  rounds = List.filled_by(3, n => {
+    truth = Quantity(20 + n)
+    readings: List<Reading> = [reading_at(n, truth), reading_at(n, truth + 5)]
+    Round { last: Sweep { now: readings[0].at, truth, readings } }
+  })
+
+  recover(edit voter, rounds)
+  expect voter.vote(rounds[2].last.now).supporters == ["a", "b"]
 }

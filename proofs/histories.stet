@@ -8,8 +8,9 @@ type Call =
   | record(name: Text, reading: Reading, now: Moment)
   | vote(now: Moment)
   | serve(name: Text, service: Service)
+  | correct(name: Text, correction: Quantity)
 
-// Makes one of the operator's calls.
+// Makes one of the five calls that service a sensor.
 fn serve(edit voter: Voter, name: Str, service: Service) fails ServiceError {
   claim voter.policy == old voter.policy
   claim if fails { identical(voter, old voter) }
@@ -26,6 +27,21 @@ fn serve(edit voter: Voter, name: Str, service: Service) fails ServiceError {
         sensor.has_nothing_to_judge(each)
       } else {
         any before in old voter.sensors { sensor.has_only_forgotten(before, each, name) }
+      }
+    }
+  }
+
+  // Only a take-out or a put-back leaves the sensor its correction.
+  claim if succeeds {
+    every each in voter.sensors {
+      if each.name == name {
+        if service is :take_out | :put_back {
+          any before in old voter.sensors {
+            before.name == name and before.health.correction == each.health.correction
+          }
+        } else {
+          each.health.correction == 0
+        }
       }
     }
   }
@@ -57,7 +73,8 @@ fn serve(edit voter: Voter, name: Str, service: Service) fails ServiceError {
 // so a history that has one ends like the history without it.
 fn voter_after(names: [Text], policy: Policy, calls: [Call]) -> Voter
     fails SetupError | ServiceError {
-  // A sensor is never found frozen or stuck unless another one has really moved.
+  // A sensor is never found frozen or stuck unless another one has really moved, whatever their
+  // corrections are.
   claim if succeeds {
     every each in result.sensors { is_frozen_only_by_movement(each, calls, policy) }
   }
@@ -71,6 +88,7 @@ fn voter_after(names: [Text], policy: Policy, calls: [Call]) -> Voter
       :record(name, reading, now) => voter.record(name, reading, now) catch _ {}
       :vote(now) => vote_in_history(edit voter, now, calls, done)
       :serve(name, service) => serve(edit voter, name, service)
+      :correct(name, correction) => voter.correct(name, correction)
     }
   }
 
@@ -91,7 +109,7 @@ fn vote_in_history(edit voter: Voter, now: Moment, calls: [Call], done: Size) {
   spec before = voter.sensors
   spec standard = verdict.benchmark(voter.sensors, voter.policy, now)
   prove if standard is :fused(_, _, witnesses) {
-    every witness in witnesses { was_read(witness.name, witness.value, calls, done) }
+    every witness in witnesses { was_read(witness.name, witness.raw, calls, done) }
   }
 
   prove every each in before {
@@ -104,12 +122,12 @@ fn vote_in_history(edit voter: Voter, now: Moment, calls: [Call], done: Size) {
 
   _ = voter.vote(now)
 
-  // A baseline only ever changes to a witness's value.
+  // A baseline only ever changes to a witness's raw value.
   prove every at, each in voter.sensors {
     every other: Text {
       each.baseline(other) == before[at].baseline(other)
         or (standard is :fused(_, _, witnesses) and any witness in witnesses {
-          witness.name == other and each.baseline(other) == witness.value
+          witness.name == other and each.baseline(other) == witness.raw
         })
     }
   }
@@ -126,7 +144,7 @@ proof fn freezing_takes_movement(
 ) {
   require remembers_only(each, calls, done)
   require if standard is :fused(_, _, witnesses) {
-    every witness in witnesses { was_read(witness.name, witness.value, calls, done) }
+    every witness in witnesses { was_read(witness.name, witness.raw, calls, done) }
   }
 
   claim if sensor.freezes(each, standard, policy, now) {
@@ -158,7 +176,7 @@ spec fn has_another_moved(name: Str, calls: [Call], policy: Policy) -> Bool {
 
 // Whether the values that a sensor's record holds for a vote were all given in the calls so far.
 spec fn remembers_only(each: Sensor, calls: [Call], done: Int) -> Bool {
-  (if each.latest is some(sample) { was_read(each.name, sample.value, calls, done) })
+  (if each.latest is some(sample) { was_read(each.name, sample.raw, calls, done) })
     and every other: Text {
       if each.baseline(other) is some(value) { was_read(other, value, calls, done) }
     }

@@ -11,7 +11,7 @@ data Round { earlier: List<Sweep> = [], last: Sweep }
 
 fn recover(edit voter: Voter, rounds: [Round]) fails ReadingError {
   proved require can_recover(voter)
-  proved require every round in rounds { is_good_round(round, voter.sensors.size, voter.policy) }
+  proved require every round in rounds { is_good_round(round, voter.sensors, voter.policy) }
 
   // Each round ends on a value that is a change for that sensor, so that none of them can be
   // frozen.
@@ -34,6 +34,7 @@ fn recover(edit voter: Voter, rounds: [Round]) fails ReadingError {
   for done, round in rounds {
     // Each round adds one to every run, and no sensor waits past the end of its run.
     invariant every each in voter.sensors { has_run_of(each, done) }
+    invariant keep_corrections(old voter.sensors, voter.sensors)
 
     play_round(
       edit voter,
@@ -46,14 +47,14 @@ fn recover(edit voter: Voter, rounds: [Round]) fails ReadingError {
 
 fn play_round(edit voter: Voter, round: Round, done: Int, start: Moment) fails ReadingError {
   proved require done >= 0, can_recover(voter)
-  proved require is_good_round(round, voter.sensors.size, voter.policy),
+  proved require is_good_round(round, voter.sensors, voter.policy),
     changes_every_value(round.last, voter.sensors)
   proved require every each in voter.sensors { has_run_of(each, done) }
   proved require if done > 0 {
     were_read_by(voter.sensors, start) and runs_on_from(round, start)
   }
 
-  claim voter.policy == old voter.policy and voter.sensors.size == old voter.sensors.size
+  claim voter.policy == old voter.policy and keep_corrections(old voter.sensors, voter.sensors)
   claim if succeeds {
     can_recover(voter) and were_read_by(voter.sensors, round.last.now)
   }
@@ -61,11 +62,12 @@ fn play_round(edit voter: Voter, round: Round, done: Int, start: Moment) fails R
   claim if succeeds {
     every at, each in voter.sensors {
       has_run_of(each, done + 1)
-        and if is_in_service(each) { each.latest?.value == round.last.readings[at].value }
+        and if is_in_service(each) { each.latest?.raw == round.last.readings[at].value }
     }
   }
 
   for at, sweep in round.earlier {
+    invariant keep_corrections(old voter.sensors, voter.sensors)
     invariant every i, each in voter.sensors { is_on_course((old voter.sensors)[i], each, done) }
     invariant if done > 0 {
       keep_together(voter.sensors)
@@ -93,7 +95,7 @@ fn vote_on(edit voter: Voter, sweep: Sweep, done: Int) {
     }
   }
 
-  claim voter.policy == old voter.policy and voter.sensors.size == old voter.sensors.size
+  claim voter.policy == old voter.policy and keep_corrections(old voter.sensors, voter.sensors)
   claim can_recover(voter)
   claim every at, each in voter.sensors {
     has_run_of(each, done + 1)
@@ -115,8 +117,8 @@ fn vote_on(edit voter: Voter, sweep: Sweep, done: Int) {
 }
 
 fn record_sweep(edit voter: Voter, sweep: Sweep) fails ReadingError {
-  proved require is_good(sweep, voter.sensors.size, voter.policy)
-  claim voter.policy == old voter.policy and voter.sensors.size == old voter.sensors.size
+  proved require is_good(sweep, voter.sensors, voter.policy)
+  claim voter.policy == old voter.policy and keep_corrections(old voter.sensors, voter.sensors)
   claim if succeeds {
     every at, each in voter.sensors {
       has_swept((old voter.sensors)[at], each, sweep.readings[at], sweep.now)
@@ -141,22 +143,28 @@ spec fn has_swept(before: Sensor, after: Sensor, reading: Reading, now: Moment) 
     and if before.latest is some(last) and last.at <= now { last.at < reading.at }
 }
 
-spec fn is_good_round(round: Round, sensors: Int, policy: Policy) -> Bool {
+spec fn is_good_round(round: Round, sensors: [Sensor], policy: Policy) -> Bool {
   is_good(round.last, sensors, policy)
     and every sweep in round.earlier { is_good(sweep, sensors, policy) }
 }
 
-// Whether every sensor has a reading that is fresh and right.
-spec fn is_good(sweep: Sweep, sensors: Int, policy: Policy) -> Bool {
-  sweep.readings.size == sensors and every reading in sweep.readings {
+// Whether every sensor has a reading that is fresh, and right once it's corrected.
+spec fn is_good(sweep: Sweep, sensors: [Sensor], policy: Policy) -> Bool {
+  sweep.readings.size == sensors.size and every at, reading in sweep.readings {
     0s <= sweep.now - reading.at <= policy.max_age
-      and (reading.value.units - sweep.truth.units).abs() <= reading.tolerance.units
+      and (sensor.corrected(reading, sensors[at]) - sweep.truth.units).abs()
+        <= reading.tolerance.units
   }
+}
+
+spec fn keep_corrections(before: [Sensor], after: [Sensor]) -> Bool {
+  after.size == before.size
+    and every at, each in after { each.health.correction == before[at].health.correction }
 }
 
 spec fn changes_every_value(sweep: Sweep, sensors: [Sensor]) -> Bool {
   sweep.readings.size == sensors.size and every at, each in sensors {
-    if is_in_service(each) { sensor.last_kept(each)?.value != sweep.readings[at].value }
+    if is_in_service(each) { sensor.last_kept(each)?.raw != sweep.readings[at].value }
   }
 }
 
@@ -188,7 +196,7 @@ spec fn is_on_course(before: Sensor, after: Sensor, done: Int) -> Bool {
   is_in_service(after)
     and is_in_good_repute(after) == is_in_good_repute(before)
     and (if after.health.exclusion is some(out) { out.agreeing_run >= done })
-    and (sensor.last_kept(after)?.value == sensor.last_kept(before)?.value or has_new_value(after))
+    and (sensor.last_kept(after)?.raw == sensor.last_kept(before)?.raw or has_new_value(after))
 }
 
 // Whether no vote has seen its present value.

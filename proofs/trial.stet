@@ -2,7 +2,8 @@
 // real calls, and that only proofs and tests use.
 part of sensorvote
 
-// Makes one of the operator's calls, then any calls in any order with any clock, and then votes.
+// Puts back, replaces or adds a sensor, makes any calls in any order with any clock, and then
+// votes.
 fn vote_on_trial(
   edit voter: Voter,
   name: Str,
@@ -28,6 +29,7 @@ fn vote_on_trial(
       :record(reader, reading, time) => voter.record(reader, reading, time) catch _ {}
       :vote(time) => _ = voter.vote(time)
       :serve(served, again) => serve(edit voter, served, again) catch _ {}
+      :correct(corrected, correction) => voter.correct(corrected, correction) catch _ {}
     }
   }
 
