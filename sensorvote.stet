@@ -12,7 +12,7 @@ import ./overlap
 import ./sensor { Sensor }
 import ./verdict
 
-part proofs/catching_up, proofs/histories, proofs/recovery, proofs/trial
+part proofs/catching_up, proofs/histories, proofs/recovery, proofs/stuck, proofs/trial
 
 pub type Quantity = overlap.Quantity
 pub type Range = overlap.Range

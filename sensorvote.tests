@@ -130,3 +130,12 @@ test "good rounds bring back a sensor whose readings are right once they're corr
   recover(edit voter, rounds)
   expect voter.vote(rounds[2].last.now).supporters == ["a", "b"]
 }
+
+test "a stuck sensor stays stuck though it's corrected to agree, and is taken out and put back" {
+  calls = calls_as_b_reads([20, 21, 21, 21, 21, 21, 21, 21])
+  var voter = voter_after(["a", "b"], policy, calls[..12])
+  var later: List<Call> = [:correct("a", 1), :serve("a", :take_out), :serve("a", :put_back)]
+  later.extend(calls[12..])
+  last = vote_while_stuck(edit voter, "a", 20, later, Moment.epoch() + 7s)
+  expect last.left_out[0] == LeftOut { sensor: "a", reason: :set_aside(:stuck, 3) }
+}
