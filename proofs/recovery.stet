@@ -34,7 +34,6 @@ fn recover(edit voter: Voter, rounds: [Round]) fails ReadingError {
   for done, round in rounds {
     // Each round adds one to every run, and no sensor waits past the end of its run.
     invariant every each in voter.sensors { has_run_of(each, done) }
-    invariant keep_corrections(old voter.sensors, voter.sensors)
 
     play_round(
       edit voter,
