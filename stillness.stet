@@ -34,7 +34,7 @@ pub fn Stillness.observe(
   witnesses: [Witness],
   movement: Quantity,
 ) -> Bool {
-  proved require are_distinct(witnesses)
+  proved require are_distinct(witnesses), movement >= 0
   claim result == most_have_moved(old self, name, value, witnesses, movement)
   claim has_observed(old self, self, name, value, witnesses)
 
@@ -49,6 +49,8 @@ pub fn Stillness.observe(
     others += 1
 
     if edit @baselines.get(witness.name) is some(baseline) {
+      // Holding still is the usual case, and needs no sums.
+      if witness.raw == baseline { continue }
       gap = difference(witness.value, value)
       travel = difference(witness.raw, baseline)
 
