@@ -40,16 +40,17 @@ three thermometers through each kind of fault, and handles a refused reading.
 | Call | What it does |
 |-|-|
 | `Voter.new(names, policy)` | Starts with every sensor trusted. Fails if a name is repeated, or there are fewer than the quorum. |
-| `record(name, reading, now)` | Stores a reading. Fails if the sensor is unknown, the tolerance is negative, the range doesn't fit in a `Quantity`, or the reading is dated after `now` or is no newer than the last. |
+| `record(name, reading, now)` | Adds the sensor's correction to a reading, and stores it. Fails if the sensor is unknown, the tolerance is negative, the corrected range doesn't fit in a `Quantity`, or the reading is dated after `now` or is no newer than the last. |
 | `vote(now)` | Updates each sensor's record, and returns a `Verdict`. The value is the middle of the agreed range. |
-| `health(name)` | Returns a sensor's counts of disagreeing and frozen readings, whether it's set aside, and whether it's out of service. |
+| `health(name)` | Returns a sensor's counts of disagreeing and frozen readings, whether it's set aside, whether it's out of service, and its correction. |
 | `take_out(name)` | Leaves a sensor out of every vote, and throws its readings away. Fails with `already_out_of_service` if it's out. |
-| `put_back(name)` | Returns it to service, set aside with the whole run to give. It keeps its counts and any cause, and otherwise is *untried*. Fails with `not_out_of_service` if it isn't out. |
-| `replace(name)` | Forgets a sensor's readings, counts and cause, and sets it aside as untried. It keeps its place, and stays out of service if it was. |
+| `put_back(name)` | Returns it to service, set aside with the whole run to give. It keeps its counts, its correction and any cause, and otherwise is *untried*. Fails with `not_out_of_service` if it isn't out. |
+| `replace(name)` | Forgets a sensor's readings, counts, cause and correction, and sets it aside as untried. It keeps its place, and stays out of service if it was. |
 | `add(name)` | Adds an untried sensor after the others. Fails with `name_in_use` if a sensor has that name. |
 | `remove(name)` | Forgets a sensor. Fails with `too_few_sensors` if that would leave fewer than the quorum, counting those out of service. |
+| `correct(name, correction)` | Sets what is added to the value of each reading that is recorded for a sensor from then on, in place of its last correction. Every sensor starts with 0, and may be corrected in service or out. |
 
-The last five act at once, and fail with a `ServiceError`. All of them but `add` fail with
+The last six act at once, and fail with a `ServiceError`. All of them but `add` fail with
 `unknown_sensor` if there is no sensor of that name.
 
 A `Quantity` is an exact decimal with six places, up to about ±9 trillion, in any unit. To make one
@@ -130,6 +131,9 @@ The bath adds nothing to its counts, and the change from 20.4 to 20 isn't taken 
 - A reading is thrown away if its sensor is out when you record it, whatever its date. So record any
   that are still on their way before you call `put_back` or `replace`.
 
+If a sound probe reads a steady 0.9 high, call `voter.correct("right", -0.9)`, and go on recording
+just what it reads. A new correction isn't taken for movement, or for a stuck sensor's recovery.
+
 ## What's proved
 
 The verdict:
@@ -146,9 +150,10 @@ The verdict:
 Each sensor's record:
 
 - A list of names or a reading is refused only for the reasons above, and a refused reading changes
-  nothing. One that is accepted in service keeps its time, value and range, and touches no other
-  sensor. It adds to no count. A new value ends the frozen run, and an earlier date starts the
-  agreeing run again.
+  nothing. One that is accepted in service keeps its time and tolerance, has its own sensor's
+  present correction added once to its value, and touches no other sensor. It adds to no count. A
+  new value from the instrument ends the frozen run, and an earlier date starts the agreeing run
+  again.
 - A vote judges new readings against the fused range of the sensors that were trusted when it began.
   If they give none, it uses the one best range of the fresh sensors that haven't stuck or strayed,
   exactly when there is such a range and a quorum of fresh sensors overlaps it.
@@ -166,8 +171,10 @@ Each sensor's record:
 
 Servicing:
 
-- Each of the five calls is refused exactly when the table says, with the error that it names, and
+- Each of the six calls is refused exactly when the table says, with the error that it names, and
   then changes nothing. Otherwise it does what the table says, and changes no other sensor's health.
+- `correct` changes nothing but that sensor's correction: no count, no standing, and no reading that
+  is already recorded. Only `correct`, `replace` and `remove` change or forget a correction.
 - A reading from a sensor that is out of service changes nothing at all in the voter, so it can't
   affect any later call. That sensor has no reading for a vote to use, and a vote leaves its health
   alone and gives *out of service* as its reason.
@@ -185,22 +192,28 @@ What can't happen:
 - While every fresh sensor is right, no reading is counted as disagreeing and no sensor strays.
 - Whatever calls are made, and whatever the clock does, no sensor is called frozen or stuck unless
   another has given two values that are more than `movement` apart, and wasn't serviced in between.
+  Those are the values as they were given, so a correction alone never does it.
+- A stuck sensor stays set aside for as long as its instrument keeps to the value that it stuck at,
+  however it's corrected, unless it's replaced or removed.
 - If a sensor holds a value, and from the first vote on it each of the others only holds still or
   comes nearer, no repeat is frozen and the sensor doesn't become stuck. That's so however the
-  readings and votes are ordered, whatever the clock does, and however the others are serviced. One
-  that is far ahead can still stray.
+  readings and votes are ordered, whatever the clock does, and however the others are serviced. Nearer
+  is by the corrected values. One that is far ahead can still stray.
 - If a quorum of sensors is in service, all of those are working, and one of them isn't set aside as
   stuck or strayed, none is locked out. They're all trusted after `recovery_run` good rounds, however
   fast the quantity moves. In a good round they're all read together, once or more, and every reading
-  is fresh, right and accepted. Each ends it on a changed value, and the clock isn't set back.
+  is fresh, right and accepted. Each ends it on a changed value, the clock isn't set back, and no
+  correction changes.
 
 ### Where the proofs stop
 
 - They're about calls that return. That the counts don't overflow, and that a `Policy` is valid, are
   checked at run time.
-- A sensor is *right* if its latest range holds the true value at the time of the vote, so a late
-  reading can be wrong though it was right when it was taken. Nothing is promised about the truth
-  when a quorum is wrong.
+- A sensor is *right* if its latest range, as corrected, holds the true value at the time of the
+  vote, so a late reading can be wrong though it was right when it was taken. Nothing is promised
+  about the truth when a quorum is wrong, as it can be if you correct it wrongly.
+- If a correction changes while the others catch up with a sensor, the proof needs them to come
+  nearer by both the old and the new one. Other cases are only tested.
 - A sensor that really sticks ahead of the others looks just like a fast one, until they move away
   from it. Until then it can only be found to have strayed, and it may return while they're near it.
 - The proof that another sensor has moved counts any two of its values, even two that were
@@ -218,8 +231,8 @@ What can't happen:
 Examples cover which error a refused reading or list of names gives, the wording of messages, and the
 demo. Long runs with random faults also compare every verdict, count and refusal with a slow model.
 They use whole numbers, negative values, fractions and amounts at both limits of a `Quantity`, with a
-steady clock and with one that is set back, and with and without an operator who makes the five calls
-at random. That sensors which are read at different rates return, while the quantity keeps rising or
-falling, is tested on random runs. So is that thermometers with different lags all support the value
-after a change of set point, and that one which sticks ahead of the others is set aside once they
-leave it. Speed and memory were measured by hand, and have no test.
+steady clock and with one that is set back, and with and without an operator who services and
+corrects sensors at random. That sensors which are read at different rates return, while the quantity
+keeps rising or falling, is tested on random runs. So is that thermometers with different lags all
+support the value after a change of set point, and that one which sticks ahead of the others is set
+aside once they leave it. Speed and memory were measured by hand, and have no test.
