@@ -136,6 +136,10 @@ just what it reads. A new correction isn't taken for movement, or for a stuck se
 
 ## What's proved
 
+A sensor is *trusted* unless it's set aside. It's *right* if its latest range, as corrected, holds the
+true value at the time of the vote. Its *run* is the agreeing readings in a row that it has given
+while set aside.
+
 The verdict:
 
 - There is a value exactly when a quorum of fresh, trusted sensors overlaps and no separate range has
@@ -144,7 +148,7 @@ The verdict:
 - There is a conflict exactly when separate ranges tie for the most support. It lists each of them
   once, and each camp names just the fresh, trusted sensors that hold its range.
 - If fewer than a quorum of the fresh, trusted sensors are wrong, the value is within the range of
-  one that is right. It doesn't matter what the others say.
+  one that is right. A wrong one can still pull it aside, so the agreed range may miss the truth.
 - Every sensor is either a supporter or left out with a reason that matches its record.
 
 Each sensor's record:
@@ -163,11 +167,13 @@ Each sensor's record:
 - A vote sets a sensor aside exactly when it reaches the stuck limit or the stray limit, or its
   latest reading isn't fresh.
 - A sensor that was set aside has no say until its run is complete, and returns in the vote that
-  completes it. The run starts at 0. A vote adds one exactly when the latest reading is new and
-  fresh, overlaps the range that it's judged against, and is neither frozen nor a repeat from a
-  sensor that is still stuck. Silence, or a new reading that fails that test, starts it again. So
-  does a reading that was replaced before the vote, exactly when it lies where too few of the
-  sensors have been, as [NOTES.md](NOTES.md) measures that.
+  completes it.
+- A run starts at 0. A vote adds one exactly when the latest reading is new and fresh, overlaps the
+  range that it's judged against, and is neither frozen nor a repeat from a sensor that is still
+  stuck. Silence, or a new reading that fails that test, starts the run again.
+- If a sensor gives several readings between two votes, the earlier ones never add to its run. They
+  start it again exactly when they lie where too few sensors have been since the last vote, as
+  [NOTES.md](NOTES.md) measures that.
 
 Servicing:
 
@@ -184,47 +190,49 @@ Servicing:
   whatever the clock does, it stays set aside at least until it has been given `recovery_run`
   readings since. Only those that agree add to its run, as above.
 
-What can't happen:
+Safeguards:
 
-- No sensor returns on its own word, unless one is a quorum. To add to its run, a sensor that is
-  untried or only fell silent has to overlap a quorum of fresh sensors, counting itself. One that
-  stuck or strayed has to overlap a fresh one that didn't.
+- No sensor returns on its own word, unless the quorum is 1. To add to its run, a sensor that is
+  untried or only fell silent has to overlap a quorum of fresh sensors, counting itself and any that
+  are set aside. One that stuck or strayed has to overlap a fresh one that didn't.
 - While every fresh sensor is right, no reading is counted as disagreeing and no sensor strays.
-- Whatever calls are made, and whatever the clock does, no sensor is called frozen or stuck unless
-  another has given two values that are more than `movement` apart, and wasn't serviced in between.
-  Those are the values as they were given, so a correction alone never does it.
+- No sensor is called frozen or stuck unless another has at some time given two values that are more
+  than `movement` apart before any correction, and wasn't serviced in between. So if no instrument
+  has ever moved that far, no correction gets a sensor called stuck.
 - A stuck sensor stays set aside for as long as its instrument keeps to the value that it stuck at,
-  however it's corrected, unless it's replaced or removed.
-- If a sensor holds a value, and from the first vote on it each of the others only holds still or
-  comes nearer, no repeat is frozen and the sensor doesn't become stuck. That's so however the
-  readings and votes are ordered, whatever the clock does, and however the others are serviced. Nearer
-  is by the corrected values. One that is far ahead can still stray.
-- If a quorum of sensors is in service, all of those are working, and one of them isn't set aside as
-  stuck or strayed, none is locked out. They're all trusted after `recovery_run` good rounds, however
-  fast the quantity moves. In a good round they're all read together, once or more, and every reading
-  is fresh, right and accepted. Each ends it on a changed value, the clock isn't set back, and no
-  correction changes.
+  however it's corrected, unless it's replaced or removed. One reading of any other value, even a
+  wild one, ends that guarantee.
+- A sensor isn't called frozen or stuck for getting to a value first, so long as from the first vote
+  on that value each of the others only holds still or comes nearer. Nearer is by the corrected
+  values, and a change of correction is an exception (see below). One that is far ahead can still
+  stray.
+- After `recovery_run` good rounds in a row, every sensor in service is trusted. That needs a quorum
+  in service, at least one of which isn't set aside as stuck or strayed. In a good round:
+  - They're all read together, once or more, and every reading is fresh, right and accepted.
+  - Each sensor ends on a different value from the round before, by however much.
+  - The clock isn't set back, and no correction changes.
 
 ### Where the proofs stop
 
 - They're about calls that return. That the counts don't overflow, and that a `Policy` is valid, are
   checked at run time.
-- A sensor is *right* if its latest range, as corrected, holds the true value at the time of the
-  vote, so a late reading can be wrong though it was right when it was taken. Nothing is promised
-  about the truth when a quorum is wrong, as it can be if you correct it wrongly.
-- If a correction changes while the others catch up with a sensor, the proof needs them to come
-  nearer by both the old and the new one. Other cases are only tested.
+- A late reading can be wrong at the vote, though it was right when it was taken. Nothing is promised
+  about the truth when a quorum is wrong, which wrong corrections can bring about.
+- If a correction changes while the others catch up with a sensor, it's only safe if they come nearer
+  by both the old and the new correction. Otherwise it can be called stuck.
+- A working sensor can stay set aside. One that was called stuck stays so while its reading holds
+  steady. One that delivers its readings in batches may not return while the quantity moves fast. And
+  if every sensor that hasn't stuck or strayed stays silent, or they stay in conflict, the rest never
+  return unless an operator steps in.
 - A sensor that really sticks ahead of the others looks just like a fast one, until they move away
   from it. Until then it can only be found to have strayed, and it may return while they're near it.
-- The proof that another sensor has moved counts any two of its values, even two that were
-  refused or thrown away.
 - A sensor is only found to have stuck or strayed while there is a value, and its own vote can
-  prevent one. If every sensor that hasn't stuck or strayed stays silent, or they stay in conflict,
-  the rest never return unless an operator steps in.
-- A reading is whatever `record` accepts. If the clock is set back and you then feed in the same
-  readings again, they count as new ones, though never twice in one agreeing run. That last point
-  follows from the proved rule on earlier dates, but over a whole history it's only tested. A reading
-  that you feed in again after replacing its sensor counts as a new one too.
+  prevent one.
+- The safeguard that another sensor must have moved counts any two of its values, even two from long
+  before the repeats, or that were refused or thrown away.
+- If you feed in the same readings again after the clock is set back, or after replacing their
+  sensor, they count as new ones. That none counts twice in one run is only tested, though it follows
+  from the proved rule on earlier dates.
 
 ## What's only tested
 
@@ -232,7 +240,13 @@ Examples cover which error a refused reading or list of names gives, the wording
 demo. Long runs with random faults also compare every verdict, count and refusal with a slow model.
 They use whole numbers, negative values, fractions and amounts at both limits of a `Quantity`, with a
 steady clock and with one that is set back, and with and without an operator who services and
-corrects sensors at random. That sensors which are read at different rates return, while the quantity
-keeps rising or falling, is tested on random runs. So is that thermometers with different lags all
-support the value after a change of set point, and that one which sticks ahead of the others is set
-aside once they leave it. Speed and memory were measured by hand, and have no test.
+corrects sensors at random.
+
+Random runs also test that:
+
+- Sensors that are read at different rates return while the quantity keeps rising or falling, if
+  they're all read just before each vote.
+- Thermometers with different lags all support the value after a change of set point.
+- One that sticks ahead of the others is set aside once they leave it.
+
+Speed and memory were measured by hand, and have no test.
