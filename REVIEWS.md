@@ -45,3 +45,67 @@ that you accepted in earlier tickets. The notation and the policy are those of T
    replacing a whole quorum.
 6. **A clock that steps back a millisecond between the readings and the vote silences every
    sensor.** That vote and the next two give no quorum.
+
+## 2027-01-07, at 5e737e1: one bug found
+
+### Bug: a program that votes can't be released
+**Input.** Follow README.md in a new program, with PACKAGE as this folder:
+
+```sh
+stet new app tool && cd app
+rm -r src/main.tests src/rules.stet test
+stet add PACKAGE local/sensorvote
+# Put README.md's first example in src/main.stet, and then:
+stet release
+```
+
+**Right answer.** It writes out/main. SPEC.md asks for a package that other programs import, a
+release is how they ship, and this is README.md's own example, with no claims of its own.
+
+**What it did.** It built nothing, and exited with 1:
+
+```text
+release: FAILED: 2 claims aren't proved (deps/local.sensorvote/proofs/overlap.stet:6, deps/local.sensorvote/sensor.stet:234).
+```
+
+- The caller's `stet prove` fails too, with or without `--thorough`.
+- Every caller that I tried which calls `vote` failed: both examples, a copy of the demo, one that
+  only calls `new` and `vote`, and a JavaScript library. One that only calls `new` and `health` is
+  released. The line in sensor.stet is 185 for some callers.
+- The caller's `stet run`, `stet build` and `stet prove deps` all pass. So do `stet prove --thorough`,
+  `stet release` and `stet release demo/main.stet` in this folder, so the gate doesn't see it.
+
+### What else I tried
+None of this found a bug.
+- Changed one thing at a time in 1,500 random histories, and compared the verdicts and final counts:
+  the order of the sensors or of their readings, the sign, scale and zero of the values, the scale
+  and start of time, every vote or reading given twice, a bias that a correction cancels, and a spare
+  sensor that is out of service.
+- Simulated 6,300 tanks of known temperature, with 2 to 5 sensors, and one of them sound, stuck,
+  offset, drifting, wild or silent. With three or more, no sound one was ever set aside.
+- Compared the native build with the development, JavaScript and WebAssembly ones.
+- Ran 10 million rounds while sensors were removed and added, and memory stayed at 13 MB. With 2,000
+  steady sensors it's 305 MB, or 1.2 GB if their names are 245 bytes long.
+- Converted floats as README.md says, and voted on a copy of a voter.
+
+### For the owner to decide
+As before, these follow NOTES.md but could hurt, and the notation and policy are TICKET.md's.
+
+7. **One sensor that drifts during a calibration can lock out both of the right ones.** (20, 20, 20),
+   take c out, (20, 20.3, –), (20, 20.6, –), (20, 20.9, –). Sensor b alone is "most of the others", so
+   a, which is right, is stuck. Put c back, and raise the tank 0.1 a round, with a and c exact and b
+   2 high. All 3,600 votes give no quorum, and b is the only one trusted, with a clean record. It's
+   the same if c was only silent. Taking b out or replacing a ends it, but the verdict points away
+   from b. You accepted each of these rules, but together they need just one fault. Should one other
+   sensor be enough to get a sensor called stuck?
+8. **The order of polling can hide a stuck sensor.** (20, 20, 20), and (20, 20.9, 20.9) 100 times. If
+   a's readings are dated with the others', or a millisecond before, a is stuck and the value is 20.9.
+   If they're dated a millisecond after, a has no frozen reading and the value is 20.45, since b's and
+   c's readings of 20 are too old to measure from.
+9. **A dead sensor whose last digit flickers is never called stuck.** (20, 20, 20),
+   (20.01, 20.3, 20.3), (20, 20.6, 20.6), and then b and c read 20.9 for 100 rounds while a goes
+   between 20.01 and 20. It has no frozen reading, and holds the value at about 20.45. Should a change
+   of value have a least size?
+10. **Two sensors that return together can end the value.** With a fourth sensor, (20, 20, 20, 20),
+    and take c and d out and put them back. (20, 20, 19.2, 20.8) gives 20 twice. Both overlap the fused
+    range, so both return in the third round, and from then on it's a conflict with nobody blamed.
