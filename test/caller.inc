@@ -31,3 +31,30 @@ expect_release() {
     exit 1
   fi
 }
+
+all_calls='record vote health take_out put_back replace add remove correct'
+
+# Prints a program that makes a voter, and then these calls.
+program_with() {
+  echo 'import local/sensorvote'
+  echo
+  echo 'fn main() {'
+  echo '  policy = sensorvote.Policy { quorum: 2, max_age: 5s, movement: 0.2 }'
+  echo '  var voter = sensorvote.Voter.new(["a", "b", "c"], policy)'
+  for call in "$@"; do
+    case $call in
+      record) echo '  voter.record("a", sensorvote.Reading { at: Moment.epoch(), value: 20, tolerance: 1 }, Clock.now())' ;;
+      vote) echo '  _ = voter.vote(Clock.now())' ;;
+      health) echo '  _ = voter.health("a")' ;;
+      take_out) echo '  voter.take_out("a")' ;;
+      put_back) echo '  voter.put_back("a") catch :not_out_of_service {}' ;;
+      replace) echo '  voter.replace("b")' ;;
+      add) echo '  voter.add("d")' ;;
+      remove) echo '  voter.remove("c")' ;;
+      correct) echo '  voter.correct("a", 0.5)' ;;
+    esac
+  done
+  echo '  _ = voter'
+  echo '  Console.print("done")'
+  echo '}'
+}
