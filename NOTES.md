@@ -31,6 +31,7 @@
     A voter that is given no correction takes every reading as it's given.
 11. Correcting a sensor changes no count, sets no sensor aside and brings none back. If it's refused,
     it changes nothing.
+12. A program that imports the package can be released, whichever of its calls it uses.
 
 ## Other rules
 - Ranges include their ends, so two that only touch agree. The middle is rounded down to a millionth.

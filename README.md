@@ -249,4 +249,8 @@ Random runs also test that:
 - Thermometers with different lags all support the value after a change of set point.
 - One that sticks ahead of the others is set aside once they leave it.
 
+Scripts add the package to a new program, and release it. `stet test --scripts` does that for the
+first example and for a program that uses all ten calls. [slow/every_call.sh](slow/every_call.sh)
+also proves and releases the second example, and a program for each call.
+
 Speed and memory were measured by hand, and have no test.

@@ -1,32 +1,38 @@
 // Why it's enough to look for the best overlaps at the low ends of the ranges.
 part of overlap
 
-// The highest low end of the ranges that hold the point.
+// A proof's numbers have no limit, and `Range.has` only takes one that fits in a Quantity. An
+// importing program can't always prove that a point fits, so no proof here may rely on that.
+spec fn holds(range: Range, point: Quantity) -> Bool { range.low <= point <= range.high }
+
+// The highest low end of the ranges that hold the point, or the point itself if none does.
 spec fn start_below(ranges: [Range], point: Quantity) -> Quantity {
   claim result <= point
   claim every range in ranges {
-    if range.has(point) { range.low <= result }
+    if holds(range, point) { range.low <= result }
   }
 
   claim if depth(ranges, point) > 0 {
-    any range in ranges { range.has(point) and range.low == result }
+    any range in ranges { holds(range, point) and range.low == result }
   } else {
-    result.units == Int.min_value()
+    result == point
   }
 
-  last = ranges.last() else return Quantity.units(Int.min_value())
-  earlier = start_below(ranges[..ranges.size - 1], point)
-  if last.has(point) { max(earlier, last.low) } else { earlier }
+  last = ranges.last() else return point
+  rest = ranges[..ranges.size - 1]
+  earlier = start_below(rest, point)
+  if not holds(last, point) { return earlier }
+  if depth(rest, point) > 0 { max(earlier, last.low) } else { last.low }
 }
 
 proof fn depth_grows(ranges: [Range], from: Quantity, to: Quantity) {
   require every range in ranges {
-    if range.has(from) { range.has(to) }
+    if holds(range, from) { holds(range, to) }
   }
 
   claim depth(ranges, from) <= depth(ranges, to)
   claim every range in ranges {
-    if range.has(to) and not range.has(from) { depth(ranges, from) < depth(ranges, to) }
+    if holds(range, to) and not holds(range, from) { depth(ranges, from) < depth(ranges, to) }
   }
 }
 
@@ -43,5 +49,5 @@ proof fn peak_has_start(ranges: [Range], point: Quantity) {
 
   spec start = start_below(ranges, point)
   claim is_peak(ranges, start)
-  claim every range in ranges { range.has(start) == range.has(point) }
+  claim every range in ranges { holds(range, start) == holds(range, point) }
 }
