@@ -1,0 +1,83 @@
+// Two sensors can't show which of them is wrong, so one's movement doesn't freeze the other.
+import sensorvote { Exclusion, Health, Policy, Quantity, Verdict }
+import ./rig { Rig, gives, reason, thermometers }
+
+const all_three: List<Text> = ["a", "b", "c"]
+
+// Sensor b leaves a behind, while c is out of service.
+fn after_b_moves_alone() -> Rig {
+  var rig = thermometers()
+  _ = rig.round([20, 20, 20])
+  rig.voter.take_out("c")
+  expect gives(rig.round([20, 20.3, none]), 20.15, ["a", "b"])
+  expect gives(rig.round([20, 20.6, none]), 20.3, ["a", "b"])
+  expect gives(rig.round([20, 20.9, none]), 20.45, ["a", "b"])
+  rig
+}
+
+fn splits_a_from_b(verdict: Verdict) -> Bool {
+  verdict.outcome is :conflict([low, high]) and low.sensors == ["a"] and high.sensors == ["b"]
+}
+
+test "a sensor that drifts during a calibration is outvoted once the third is back" {
+  var rig = after_b_moves_alone()
+  rig.voter.put_back("c")
+  expect splits_a_from_b(rig.round([20.1, 22.1, 20.1]))
+  expect splits_a_from_b(rig.round([20.2, 22.2, 20.2]))
+  settled = rig.round([20.3, 22.3, 20.3])
+  expect gives(settled, 20.3, ["a", "c"]) and reason(settled, "b") == :outvoted
+
+  for tank in [Quantity(20.4), 20.5, 20.6] { _ = rig.round([tank, tank + 2, tank]) }
+  expect rig.health("b").exclusion?.cause == :strayed
+  for name in all_three { expect rig.health(name).frozen == 0 }
+}
+
+test "a sensor that sticks during a calibration strays once the third is back" {
+  var rig = after_b_moves_alone()
+  expect splits_a_from_b(rig.round([20, 21.2, none]))
+  rig.voter.put_back("c")
+  for _ in 0..2 { expect splits_a_from_b(rig.round([20, 21.2, 21.2])) }
+  for _ in 0..4 { expect gives(rig.round([20, 21.2, 21.2]), 21.2, ["b", "c"]) }
+  expect rig.health("a")
+    == Health { exclusion: Exclusion { cause: :strayed }, disagreements: 3, disagreeing_run: 3 }
+}
+
+fn rig_of(sensors: Size, quorum: Int) -> Rig {
+  Rig.new(sensors, Policy { quorum, max_age: 5s, movement: 0.2 }, 0.5)
+}
+
+// Only a and b are read. Returns the last verdict.
+fn move_b_from_a(edit rig: Rig) -> Verdict {
+  for b in [Quantity(20), 20.3, 20.6] { _ = rig.round([20, b]) }
+  rig.round([20, 20.9])
+}
+
+test "one other sensor is enough if the voter has only two" {
+  var rig = rig_of(2, quorum: 2)
+  last = move_b_from_a(edit rig)
+  expect last.outcome == :no_quorum and reason(last, "a") == :set_aside(:stuck, 3)
+}
+
+test "one other sensor is enough if the quorum is 1" {
+  var rig = rig_of(3, quorum: 1)
+  last = move_b_from_a(edit rig)
+  expect gives(last, 20.9, ["b"]) and reason(last, "a") == :set_aside(:stuck, 3)
+}
+
+test "one other sensor isn't enough if there is a third, even one that has never been read" {
+  var rig = rig_of(3, quorum: 2)
+  expect gives(move_b_from_a(edit rig), 20.45, ["a", "b"])
+  for name in all_three { expect rig.health(name).frozen == 0 }
+}
+
+test "the sensors are counted at each vote, and movement is measured whatever their number" {
+  var rig = rig_of(3, quorum: 2)
+  _ = move_b_from_a(edit rig)
+  rig.voter.remove("c")
+  _ = rig.round([20, 20.9])
+  expect rig.health("a").frozen == 1
+
+  rig.voter.add("c")
+  _ = rig.round([20, 20.9])
+  expect rig.health("a").frozen == 1
+}
