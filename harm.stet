@@ -44,6 +44,31 @@ pub spec fn spares_the_right(
   }
 }
 
+// Two sensors can't show which of them is wrong. So if there is a third, and one sensor's word
+// isn't enough for a value, it isn't enough to count a reading as frozen either.
+pub spec fn takes_two_to_freeze(
+  before: Sensor,
+  after: Sensor,
+  sensors: [Sensor],
+  policy: Policy,
+  now: Moment,
+) -> Bool {
+  if sensors.size >= 3 and policy.quorum > 1 and after.health.frozen != before.health.frozen {
+    sensors.count(other => speaks_against(other, before, policy, now)) >= 2
+  }
+}
+
+// Whether it's another sensor, which has a say and is more than `movement` from a reading that the
+// judged one saw it give.
+pub spec fn speaks_against(other: Sensor, judged: Sensor, policy: Policy, now: Moment) -> Bool {
+  other.name != judged.name
+    and other.health.exclusion is none
+    and is_fresh(other, policy, now)
+    and other.latest is some(sample)
+    and judged.baseline(other.name) is some(earlier)
+    and (sample.raw.units - earlier.units).abs() > policy.movement.units
+}
+
 // Sensors that are all right aren't locked out. Unless it's frozen or stuck, each one's new reading
 // brings it back or leaves it with a run, which is one longer if its new readings all lie where the
 // fresh sensors have been.

@@ -155,6 +155,10 @@ pub fn Voter.vote(edit self, now: Moment) -> Verdict {
   }
 
   claim every at, after in @sensors {
+    harm.takes_two_to_freeze((old @sensors)[at], after, old @sensors, @policy, now)
+  }
+
+  claim every at, after in @sensors {
     harm.lets_the_right_return((old @sensors)[at], after, old @sensors, @policy, now)
   } by {
     prove every truth: Quantity {

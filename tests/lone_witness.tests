@@ -1,4 +1,5 @@
 // Two sensors can't show which of them is wrong, so one's movement doesn't freeze the other.
+import random
 import sensorvote { Exclusion, Health, Policy, Quantity, Verdict }
 import ./rig { Rig, gives, reason, thermometers }
 
@@ -80,4 +81,24 @@ test "the sensors are counted at each vote, and movement is measured whatever th
   rig.voter.add("c")
   _ = rig.round([20, 20.9])
   expect rig.health("a").frozen == 1
+}
+
+type Absence = taken_out | silent
+
+test "whatever one sensor reads while a third is away, the right two give the value after" (
+  seed: u32,
+) {
+  absence = each(Absence.all)
+  var rng = random.new(seed), rig = thermometers()
+  _ = rig.round([20, 20, 20])
+  if absence == :taken_out { rig.voter.take_out("c") }
+  var faulty = Quantity(20)
+  for _ in 0..rng.below(30) {
+    faulty += Quantity(0.1) * (rng.below(9) - 4)
+    _ = rig.round([20, faulty, none])
+  }
+
+  if absence == :taken_out { rig.voter.put_back("c") }
+  expect gives(rig.rounds(3, [20, 25, 20]), 20, ["a", "c"])
+  expect rig.health("a") == Health {}
 }
