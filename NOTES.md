@@ -15,8 +15,8 @@
    all of them different.
 4. Every sensor either supports the value or is left out with a reason, and never both.
 5. A sensor in service that sticks, strays or falls silent is set aside. It's stuck after
-   `stuck_limit` repeats at which most of the other supporters are more than `movement` from their
-   nearest reading. If the others have only held still or come nearer to its value since it first
+   `stuck_limit` repeats at which most of the other supporters, and as many as rule 13 asks, are more
+   than `movement` from their nearest reading. If the others have only held still or come nearer to its value since it first
    read that value, none of its repeats is frozen. So a steady one isn't called stuck unless the
    others have moved. Movement is never measured across a take-out, a replacement or a removal. A
    correction is neither movement nor a change of value.
@@ -32,6 +32,8 @@
 11. Correcting a sensor changes no count, sets no sensor aside and brings none back. If it's refused,
     it changes nothing.
 12. A program that imports the package can be released, whichever of its calls it uses.
+13. With three or more sensors and a quorum above 1, no reading is counted as frozen on the word of
+    one other sensor. At least two other supporters have to have moved.
 
 ## Other rules
 - Ranges include their ends, so two that only touch agree. The middle is rounded down to a millionth.
@@ -67,6 +69,9 @@
   of its readings can agree.
 - A repeat is frozen only if most of the other supporters have moved. So two stuck sensors outvote a
   working one. The caller says how far a move is, in `Policy.movement`, which has no default.
+- One other supporter's movement is enough if the quorum is 1, or the voter has just two sensors at
+  that vote, counting those out of service. Movement is measured even while too few have moved, so
+  it counts as soon as a second supporter moves, or a removal leaves two sensors.
 - Each other supporter's movement is first measured from its first supporting reading that is no
   older than the repeated value. Its later readings are compared with that one whatever their dates,
   even after the clock is set back.

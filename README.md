@@ -61,7 +61,7 @@ doesn't fit. The package reads no clock and does no input or output.
 |-|-|-|
 | `quorum` | How many fresh, trusted sensors have to overlap. | |
 | `max_age` | How long a reading is fresh. A sensor is **silent** if a vote finds its latest one older, so leave room for a late reading. | |
-| `movement` | A repeated value is *frozen* if most of the other supporters are more than this from the nearest that they have come to it since it was first read. So catching up with it isn't movement, but passing it or turning back is. Set it above the sensors' noise, the coarsest one's step and the offsets between them. | |
+| `movement` | A repeated value is *frozen* if most of the other supporters are more than this from the nearest that they have come to it since it was first read. That takes at least two of them, unless the quorum is 1 or the voter has only two sensors. Catching up with it isn't movement, but passing it or turning back is. Set it above the sensors' noise, the coarsest one's step and the offsets between them. | |
 | `stuck_limit` | A sensor is **stuck** after this many frozen readings without a change of value. | 3 |
 | `stray_limit` | A sensor has **strayed** after this many readings in a row miss the fused range. | 3 |
 | `recovery_run` | A sensor that was set aside returns after this many agreeing readings in a row. | 3 |
@@ -74,6 +74,11 @@ outvoted by the others' older readings. A vote judges only each sensor's latest 
 sensor's counts grow by at most one a vote. And a vote can't see through a quorum that fails
 together: two sensors stuck at one value outvote a third that works. [NOTES.md](NOTES.md) has the
 finer rules.
+
+Two sensors can't show which of them is wrong. So a sensor that sticks beside just one other, as
+while the third is silent or out of service, keeps its say. It pulls the value aside until the two
+end in a conflict, for a third to settle. The exceptions are a voter with a quorum of 1 or with only
+two sensors, where one that drifts can get the right one called stuck.
 
 A round takes a microsecond or two for 3 sensors, and about 0.5 ms for 100. Time and memory grow with
 the square of the number of sensors, and memory doesn't grow with the number of readings.
@@ -163,7 +168,8 @@ Each sensor's record:
   exactly when there is such a range and a quorum of fresh sensors overlaps it.
 - A sensor's latest reading, if it's new and fresh, adds one to its disagreements exactly when it
   misses a fused range. It adds one to its frozen readings exactly when most of the other supporters
-  have moved, as [NOTES.md](NOTES.md) measures that. Voting again counts no reading twice.
+  have moved, as [NOTES.md](NOTES.md) measures that, and at least two have. One is enough if the
+  quorum is 1, or the voter has only two sensors. Voting again counts no reading twice.
 - A vote sets a sensor aside exactly when it reaches the stuck limit or the stray limit, or its
   latest reading isn't fresh.
 - A sensor that was set aside has no say until its run is complete, and returns in the vote that
@@ -196,6 +202,8 @@ Safeguards:
   untried or only fell silent has to overlap a quorum of fresh sensors, counting itself and any that
   are set aside. One that stuck or strayed has to overlap a fresh one that didn't.
 - While every fresh sensor is right, no reading is counted as disagreeing and no sensor strays.
+- With three or more sensors, in service or out, and a quorum above 1, no reading is counted as
+  frozen unless two other sensors that are fresh and trusted have each moved more than `movement`.
 - No sensor is called frozen or stuck unless another has at some time given two values that are more
   than `movement` apart before any correction, and wasn't serviced in between. So if no instrument
   has ever moved that far, no correction gets a sensor called stuck.
@@ -248,6 +256,8 @@ Random runs also test that:
   they're all read just before each vote.
 - Thermometers with different lags all support the value after a change of set point.
 - One that sticks ahead of the others is set aside once they leave it.
+- Whatever one of three sensors reads while another is away from a steady tank, the two that are
+  right give the value once it's back.
 
 Scripts add the package to a new program, and release it. `stet test --scripts` does that for the
 first example and for a program that uses all ten calls. [slow/every_call.sh](slow/every_call.sh)

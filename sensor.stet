@@ -8,8 +8,9 @@ pub data Policy {
   // A reading is fresh up to and including this age. A sensor whose latest one isn't is silent.
   max_age: Duration where it >= 0s,
   // A repeated value is frozen if most of the others are more than this from the nearest that they
-  // have come to it since it was first read. Set it above the sensors' noise, the coarsest one's
-  // step, and the offsets between them.
+  // have come to it since it was first read. That takes at least two of them, unless the quorum is
+  // 1 or there are only two sensors. Set it above the sensors' noise, the coarsest one's step, and
+  // the offsets between them.
   movement: Quantity where it >= 0,
   // A sensor is set aside once it has given this many frozen readings without a change of value.
   stuck_limit: Int where it >= 1 = 3,
@@ -223,7 +224,8 @@ pub fn Sensor.is_discredited(self) -> Bool {
 
 // What a vote's new readings are compared with.
 pub type Benchmark =
-  | fused(range: Range, course: Course, supporters: List<Witness>)
+  // A repeat is only frozen if at least `movers_needed` of the other supporters have moved.
+  | fused(range: Range, course: Course, supporters: List<Witness>, movers_needed: Int)
   // There's no fused value to blame a sensor by, but one that is set aside can agree with this.
   | provisional(range: Range, course: Course)
   | absent
@@ -243,12 +245,12 @@ pub fn Sensor.judge(edit self, benchmark: Benchmark, policy: Policy, now: Moment
   sample = @fresh_sample(policy, now) else return @health.note_silence()
   batch = unjudged else return
   (range, is_borne_out) = match benchmark {
-    :fused(range, course, _) | :provisional(range, course) => (range, course.bears_out(batch))
+    :fused(range, course, ..) | :provisional(range, course) => (range, course.bears_out(batch))
     :absent => return @health.break_run()
   }
 
-  is_frozen = benchmark is :fused(_, _, supporters)
-    and @stillness.observe(@name, sample.value, supporters, policy.movement)
+  is_frozen = benchmark is :fused(_, _, supporters, movers_needed)
+    and @stillness.observe(@name, sample.value, supporters, movers_needed, policy.movement)
   agrees = sample.range.overlaps(range)
 
   // Only the latest reading can count against a sensor, since the quantity may have moved since
@@ -442,7 +444,7 @@ pub spec fn is_fairly_judged(
 }
 
 pub spec fn has_distinct_witnesses(benchmark: Benchmark) -> Bool {
-  if benchmark is :fused(_, _, supporters) { stillness.are_distinct(supporters) }
+  if benchmark is :fused(_, _, supporters, _) { stillness.are_distinct(supporters) }
 }
 
 // A new reading adds one to the disagreements if it misses the fused range, and one to the frozen
@@ -465,7 +467,7 @@ pub spec fn is_rightly_counted(
       })
     and after.health.frozen == before.health.frozen + froze
     and after.health.frozen_run == before.health.frozen_run + froze
-    and if has_new_reading(before, policy, now) and benchmark is :fused(_, _, supporters) {
+    and if has_new_reading(before, policy, now) and benchmark is :fused(_, _, supporters, _) {
       before.latest is some(sample)
         and stillness.has_observed(
           before.stillness, after.stillness, before.name, sample.value, supporters,
@@ -495,20 +497,20 @@ pub spec fn misses(sensor: Sensor, benchmark: Benchmark, policy: Policy, now: Mo
     and not hits(sensor, benchmark, policy, now)
 }
 
-// Whether it has a new reading, and most of the other supporters have moved from the nearest that
+// Whether it has a new reading, and enough of the other supporters have moved from the nearest that
 // they have come to its value.
 pub spec fn freezes(sensor: Sensor, benchmark: Benchmark, policy: Policy, now: Moment) -> Bool {
   has_new_reading(sensor, policy, now)
-    and benchmark is :fused(_, _, supporters)
+    and benchmark is :fused(_, _, supporters, movers_needed)
     and sensor.latest is some(sample)
-    and stillness.most_have_moved(
-      sensor.stillness, sensor.name, sample.value, supporters, policy.movement,
+    and stillness.enough_have_moved(
+      sensor.stillness, sensor.name, sample.value, supporters, movers_needed, policy.movement,
     )
 }
 
 pub spec fn range_of(benchmark: Benchmark) -> Range? {
   match benchmark {
-    :fused(range, _, _) | :provisional(range, _) => range
+    :fused(range, ..) | :provisional(range, _) => range
     :absent => none
   }
 }
@@ -586,7 +588,7 @@ spec fn longest_run(sensor: Sensor, run: Int, benchmark: Benchmark) -> Int {
 // Whether its new readings keep to enough of the benchmark's trails.
 pub spec fn keeps_to_course(sensor: Sensor, benchmark: Benchmark) -> Bool {
   match benchmark {
-    :fused(_, course, _) | :provisional(_, course) => {
+    :fused(_, course, ..) | :provisional(_, course) => {
       course.trails.count(trail => sensor.keeps_to(trail)) >= course.needed
     }
     :absent => false

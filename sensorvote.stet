@@ -156,6 +156,8 @@ pub fn Voter.vote(edit self, now: Moment) -> Verdict {
 
   claim every at, after in @sensors {
     harm.takes_two_to_freeze((old @sensors)[at], after, old @sensors, @policy, now)
+  } by {
+    verdict.freezing_takes_two(standard, old @sensors, (old @sensors)[at], @policy, now)
   }
 
   claim every at, after in @sensors {

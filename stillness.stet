@@ -25,17 +25,18 @@ pub fn Stillness.forget(edit self, other: Str) {
 }
 
 // Returns whether most of the others are now more than `movement` from their baselines, and no
-// nearer to the repeated value. It takes a majority so that one drifting sensor can't get two
-// steady ones called stuck.
+// nearer to the repeated value, and there are at least `movers_needed` of them. It takes a majority
+// so that a few drifting sensors can't get the steady ones called stuck.
 pub fn Stillness.observe(
   edit self,
   name: Str,
   value: Quantity,
   witnesses: [Witness],
+  movers_needed: Int,
   movement: Quantity,
 ) -> Bool {
   proved require are_distinct(witnesses), movement >= 0
-  claim result == most_have_moved(old self, name, value, witnesses, movement)
+  claim result == enough_have_moved(old self, name, value, witnesses, movers_needed, movement)
   claim has_observed(old self, self, name, value, witnesses)
 
   var others = 0, moved = 0
@@ -66,7 +67,7 @@ pub fn Stillness.observe(
     }
   }
 
-  moved > others - moved
+  moved > others - moved and moved >= movers_needed
 }
 
 fn difference(a: Quantity, b: Quantity) -> i128 { i128(a.units) - i128(b.units) }
@@ -97,16 +98,19 @@ pub spec fn are_distinct(witnesses: [Witness]) -> Bool {
   }
 }
 
-// Whether more than half of the witnesses have moved, not counting the named sensor itself.
-pub spec fn most_have_moved(
+// Whether more than half of the witnesses have moved, and no fewer than are needed, not counting
+// the named sensor itself.
+pub spec fn enough_have_moved(
   stillness: Stillness,
   name: Str,
   value: Quantity,
   witnesses: [Witness],
+  movers_needed: Int,
   movement: Quantity,
 ) -> Bool {
-  2 * witnesses.count(each => each.name != name and has_moved(stillness, value, each, movement))
-    > witnesses.count(each => each.name != name)
+  movers =
+    witnesses.count(each => each.name != name and has_moved(stillness, value, each, movement))
+  2 * movers > witnesses.count(each => each.name != name) and movers >= movers_needed
 }
 
 pub spec fn has_moved(

@@ -85,11 +85,18 @@ pub fn benchmark(sensors: [Sensor], policy: Policy, now: Moment) -> Benchmark {
     prove every sensor in sensors { (sensor.trail is none) == (sensor.latest is none) }
     prove trails.size == backing(sensors, value, policy, now)
     witnesses = sensors.filter_map(sensor => witness(sensor, value, policy, now))
-    return :fused(range, Course { trails, needed: policy.quorum }, witnesses)
+    course = Course { trails, needed: policy.quorum }
+    return :fused(range, course, witnesses, movers_needed(sensors.size, policy))
   }
 
   range = provisional_range(sensors, policy, now) else return :absent
   :provisional(range, provisional_course(range, sensors, policy, now))
+}
+
+// Two sensors can't show which of them is wrong. So one's word is only taken if there is no third
+// to settle it, or if one is enough for a value.
+fn movers_needed(sensors: Size, policy: Policy) -> Int {
+  if sensors <= 2 or policy.quorum == 1 { 1 } else { 2 }
 }
 
 // If the credible sensors are too few for a quorum, it takes every sensor that helps to make one
@@ -434,13 +441,14 @@ pub spec fn is_right_benchmark(
   has_value = has_no_tie(sensors, policy, now)
     and any point: Quantity { backing(sensors, point, policy, now) >= policy.quorum }
   match benchmark {
-    :fused(range, course, supporters) => is_fused_range(range, sensors, policy, now)
+    :fused(range, course, supporters, movers) => is_fused_range(range, sensors, policy, now)
       and course.needed == policy.quorum
       and course.trails.size >= course.needed
       and course.trails == sensors.filter_map(sensor => {
         if backs(sensor, range.low, policy, now) { sensor.trail } else { none }
       })
       and supporters == readings_behind(sensors, range.low, policy, now)
+      and movers == (if sensors.size >= 3 and policy.quorum > 1 { 2 } else { 1 })
     :provisional(range, course) => not has_value
       and is_provisional_range(range, sensors, policy, now)
       and is_provisional_course(course, range, sensors, policy, now)

@@ -79,7 +79,7 @@ fn vote_on_repeat(edit voter: Voter, holder: Size, goal: Goal, now: Moment) {
 
   spec before = voter.sensors
   spec standard = verdict.benchmark(voter.sensors, voter.policy, now)
-  prove if standard is :fused(_, _, witnesses) {
+  prove if standard is :fused(_, _, witnesses, _) {
     every witness in witnesses {
       any each in before {
         each.name == witness.name

@@ -108,7 +108,7 @@ fn vote_in_history(edit voter: Voter, now: Moment, calls: [Call], done: Size) {
 
   spec before = voter.sensors
   spec standard = verdict.benchmark(voter.sensors, voter.policy, now)
-  prove if standard is :fused(_, _, witnesses) {
+  prove if standard is :fused(_, _, witnesses, _) {
     every witness in witnesses { was_read(witness.name, witness.raw, calls, done) }
   }
 
@@ -126,7 +126,7 @@ fn vote_in_history(edit voter: Voter, now: Moment, calls: [Call], done: Size) {
   prove every at, each in voter.sensors {
     every other: Text {
       each.baseline(other) == before[at].baseline(other)
-        or (standard is :fused(_, _, witnesses) and any witness in witnesses {
+        or (standard is :fused(_, _, witnesses, _) and any witness in witnesses {
           witness.name == other and each.baseline(other) == witness.raw
         })
     }
@@ -143,7 +143,7 @@ proof fn freezing_takes_movement(
   done: Int,
 ) {
   require remembers_only(each, calls, done)
-  require if standard is :fused(_, _, witnesses) {
+  require if standard is :fused(_, _, witnesses, _) {
     every witness in witnesses { was_read(witness.name, witness.raw, calls, done) }
   }
 

@@ -31,6 +31,52 @@ pub proof fn benchmark_has_backers(
   }
 }
 
+// Each witness that has moved is a different sensor with a say.
+pub proof fn freezing_takes_two(
+  benchmark: Benchmark,
+  sensors: [Sensor],
+  judged: Sensor,
+  policy: Policy,
+  now: Moment,
+) {
+  require is_right_benchmark(benchmark, sensors, policy, now)
+  claim if sensors.size >= 3
+      and policy.quorum > 1
+      and sensor.freezes(judged, benchmark, policy, now) {
+    sensors.count(other => harm.speaks_against(other, judged, policy, now)) >= 2
+  }
+
+  if benchmark is :fused(range, _, witnesses, needed) {
+    prove if sensor.freezes(judged, benchmark, policy, now) {
+      witnesses.count(each => has_left_baseline(each, judged, policy)) >= needed
+    }
+
+    movers_speak_against(sensors, range.low, judged, policy, now)
+  }
+}
+
+proof fn movers_speak_against(
+  sensors: [Sensor],
+  point: Quantity,
+  judged: Sensor,
+  policy: Policy,
+  now: Moment,
+) {
+  spec witnesses = readings_behind(sensors, point, policy, now)
+  claim witnesses.count(each => has_left_baseline(each, judged, policy))
+    <= sensors.count(other => harm.speaks_against(other, judged, policy, now))
+
+  if sensors.size > 0 {
+    movers_speak_against(sensors[..sensors.size - 1], point, judged, policy, now)
+  }
+}
+
+spec fn has_left_baseline(each: Witness, judged: Sensor, policy: Policy) -> Bool {
+  each.name != judged.name
+    and judged.baseline(each.name) is some(baseline)
+    and (each.raw.units - baseline.units).abs() > policy.movement.units
+}
+
 // A course never needs more trails than it has, and each takes in a fresh sensor's.
 pub proof fn course_is_of_fresh_trails(
   benchmark: Benchmark,
@@ -44,7 +90,7 @@ pub proof fn course_is_of_fresh_trails(
     sensor.keeps_to_course(judged, benchmark)
   }
 
-  if benchmark is :fused(_, course, _) | :provisional(_, course)
+  if benchmark is :fused(_, course, ..) | :provisional(_, course)
       and harm.keeps_with_others(judged, sensors, policy, now) {
     prove every trail in course.trails { judged.keeps_to(trail) }
   }

@@ -109,7 +109,7 @@ fn Model.camp_to_agree_with(self) -> Camp? {
   if backers >= @policy.quorum { camp } else { none }
 }
 
-fn Track.is_frozen(edit self, supporters: [Track], movement: Quantity) -> Bool {
+fn Track.is_frozen(edit self, supporters: [Track], sensors: Int, policy: Policy) -> Bool {
   last_other = @raw_values.find_last_where(raw => raw != @latest_raw()) else -1
   repeats = @readings[max(last_other + 1, @readings_retired)..]
   others = supporters.filter(track => track.name != @name)
@@ -126,10 +126,11 @@ fn Track.is_frozen(edit self, supporters: [Track], movement: Quantity) -> Bool {
 
   moved = others.count(track => {
     nearest_raw(@sightings.filter(each => each.name == track.name)) is some(nearest)
-      and (nearest - wide(track.latest_raw())).abs() > wide(movement)
+      and (nearest - wide(track.latest_raw())).abs() > wide(policy.movement)
   })
 
-  2 * moved > others.size
+  is_one_enough = policy.quorum == 1 or sensors == 2
+  2 * moved > others.size and (moved >= 2 or is_one_enough)
 }
 
 // Each sighting is compared with the nearest before it, by its own target. On a tie, the earlier
@@ -152,9 +153,16 @@ fn Track.has_passed_through(self, reading: Reading, range: Range) -> Bool {
 }
 
 // With no supporters, the range is provisional.
-fn Track.judge(edit self, camp: Camp, fresh: [Track], supporters: [Track], policy: Policy) {
+fn Track.judge(
+  edit self,
+  camp: Camp,
+  fresh: [Track],
+  supporters: [Track],
+  sensors: Int,
+  policy: Policy,
+) {
   range = camp.range
-  is_frozen = @is_frozen(supporters, policy.movement)
+  is_frozen = @is_frozen(supporters, sensors, policy)
   agrees = meets(@latest(), range)
   disagrees = not agrees and not supporters.is_empty()
   doubters = fresh.filter(other => {
@@ -193,12 +201,13 @@ fn Model.vote(edit self) -> Verdict {
 
   target = @camp_to_agree_with()
   fresh_tracks = @fresh()
+  sensors = @tracks.size
   names = @verdict().supporters
   supporters = @tracks.filter(track => names.has(track.name))
   for edit track in @tracks {
     if track.health.is_out_of_service or track.readings_judged == track.readings.size { continue }
     if fresh.has(track.name) and target is some(camp) {
-      track.judge(camp, fresh_tracks, supporters, @policy)
+      track.judge(camp, fresh_tracks, supporters, sensors, @policy)
     } else if edit track.health.exclusion is some(out) {
       out.agreeing_run = 0
     }
