@@ -33,6 +33,9 @@ test "movement isn't measured from the last sensor that had a name" {
   _ = rig.round([20, 20, none])
   rig.voter.remove("a")
   rig.voter.add("a")
+
+  // With c gone, a's movement alone would be enough.
+  rig.voter.remove("c")
   expect gives(rig.rounds(6, [20.4, 20, none]), 20.2, ["b", "a"])
   expect rig.health("b").frozen == 0
 }

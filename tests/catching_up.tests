@@ -72,7 +72,8 @@ test "a jump across the value to somewhere just as far is movement" {
 }
 
 test "one of two that leaves isn't most, when the other comes nearer" {
-  var rig = thermometers()
+  // With a quorum of 1, it's only the lack of a majority that spares a.
+  var rig = thermometers(quorum: each(1, 2))
   _ = rig.round([21, 20.6, 21])
   expect gives(rig.rounds(3, [21, 21, 21.3]), 21.15, all_three)
   expect frozen_counts(rig) == [0, 0, 0]

@@ -41,12 +41,12 @@ test "correcting the others doesn't get a steady sensor called stuck" {
 }
 
 test "nor does a correction that falls between a reading and its vote" {
-  var rig = thermometers()
+  var rig = thermometers(sensors: 2)
   for name in ["a", "b"] { rig.read(name, 20) }
   rig.voter.correct("b", 0.4)
   _ = rig.voter.vote(rig.now)
-  expect gives(rig.rounds(5, [20, 20, none]), 20.2, ["a", "b"])
-  for name in all_three { expect rig.health(name).frozen == 0 }
+  expect gives(rig.rounds(5, [20, 20]), 20.2, ["a", "b"])
+  for name in ["a", "b"] { expect rig.health(name).frozen == 0 }
 }
 
 test "real movement is measured across corrections, however often they change" {

@@ -1,6 +1,6 @@
 // Two sensors can't show which of them is wrong, so one's movement doesn't freeze the other.
 import random
-import sensorvote { Exclusion, Health, Policy, Quantity, Verdict }
+import sensorvote { Exclusion, Health, Quantity, Verdict }
 import ./rig { Rig, gives, reason, thermometers }
 
 const all_three: List<Text> = ["a", "b", "c"]
@@ -43,10 +43,6 @@ test "a sensor that sticks during a calibration strays once the third is back" {
     == Health { exclusion: Exclusion { cause: :strayed }, disagreements: 3, disagreeing_run: 3 }
 }
 
-fn rig_of(sensors: Size, quorum: Int) -> Rig {
-  Rig.new(sensors, Policy { quorum, max_age: 5s, movement: 0.2 }, 0.5)
-}
-
 // Only a and b are read. Returns the last verdict.
 fn move_b_from_a(edit rig: Rig) -> Verdict {
   for b in [Quantity(20), 20.3, 20.6] { _ = rig.round([20, b]) }
@@ -54,25 +50,25 @@ fn move_b_from_a(edit rig: Rig) -> Verdict {
 }
 
 test "one other sensor is enough if the voter has only two" {
-  var rig = rig_of(2, quorum: 2)
+  var rig = thermometers(sensors: 2)
   last = move_b_from_a(edit rig)
   expect last.outcome == :no_quorum and reason(last, "a") == :set_aside(:stuck, 3)
 }
 
 test "one other sensor is enough if the quorum is 1" {
-  var rig = rig_of(3, quorum: 1)
+  var rig = thermometers(quorum: 1)
   last = move_b_from_a(edit rig)
   expect gives(last, 20.9, ["b"]) and reason(last, "a") == :set_aside(:stuck, 3)
 }
 
 test "one other sensor isn't enough if there is a third, even one that has never been read" {
-  var rig = rig_of(3, quorum: 2)
+  var rig = thermometers()
   expect gives(move_b_from_a(edit rig), 20.45, ["a", "b"])
   for name in all_three { expect rig.health(name).frozen == 0 }
 }
 
 test "the sensors are counted at each vote, and movement is measured whatever their number" {
-  var rig = rig_of(3, quorum: 2)
+  var rig = thermometers()
   _ = move_b_from_a(edit rig)
   rig.voter.remove("c")
   _ = rig.round([20, 20.9])

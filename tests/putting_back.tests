@@ -44,12 +44,12 @@ test "a sensor that was part way through its run keeps its cause, and starts the
 }
 
 test "recalibrating isn't movement" {
-  var rig = thermometers()
-  _ = rig.round([20, 20, none])
+  var rig = thermometers(sensors: 2)
+  _ = rig.round([20, 20])
   rig.take_out_and_put_back("a")
-  for _ in 0..2 { expect rig.round([20.4, 20, none]).outcome == :no_quorum }
-  for _ in 0..4 { expect gives(rig.round([20.4, 20, none]), 20.2, ["a", "b"]) }
-  for name in all_three { expect rig.health(name).frozen == 0 }
+  for _ in 0..2 { expect rig.round([20.4, 20]).outcome == :no_quorum }
+  for _ in 0..4 { expect gives(rig.round([20.4, 20]), 20.2, ["a", "b"]) }
+  for name in ["a", "b"] { expect rig.health(name).frozen == 0 }
 }
 
 test "a sensor isn't frozen because the tank moved while it was out" {

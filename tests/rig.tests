@@ -12,9 +12,10 @@ pub fn Rig.new(sensors: Size, policy: Policy = usual, tolerance: Quantity = 1) -
   Rig { voter: Voter.new(names[..sensors], policy), now: Moment.epoch(), tolerance }
 }
 
-// Three sensors whose readings stay fresh for several rounds.
-pub fn thermometers() -> Rig {
-  Rig.new(3, Policy { quorum: 2, max_age: 5s, movement: 0.2 }, 0.5)
+// Sensors whose readings stay fresh for several rounds. It takes two to freeze another's reading,
+// unless there are only two or the quorum is 1.
+pub fn thermometers(sensors: Size = 3, quorum: Int = 2) -> Rig {
+  Rig.new(sensors, Policy { quorum, max_age: 5s, movement: 0.2 }, 0.5)
 }
 
 // Records a reading that is taken now, with the rig's tolerance.

@@ -28,9 +28,20 @@ test "a steady tank makes nobody stuck" {
 }
 
 test "one drifting sensor doesn't make two steady ones stuck" {
-  var rig = Rig.new(3)
+  // With a quorum of 1, it's only the lack of a majority that spares them.
+  var rig = Rig.new(3, Policy { ..usual, quorum: each(1, 2) })
   for n in 0..9 { _ = rig.round([20, 20, 20 + usual.movement * (2 * n)]) }
   expect rig.health("a") == Health {} and rig.health("c").exclusion?.cause == :strayed
+}
+
+test "two drifting sensors don't make three steady ones stuck" {
+  var rig = Rig.new(5)
+  for n in 0..9 {
+    drift = 20 + usual.movement * (2 * n)
+    _ = rig.round([20, 20, 20, drift, drift])
+  }
+
+  expect rig.health("a") == Health {} and rig.health("e").exclusion?.cause == :strayed
 }
 
 test "the end of a wild reading isn't movement" {
