@@ -1,0 +1,90 @@
+// Until it's trusted again, a sensor can't begin a run with the value at which it was last found
+// stuck.
+import sensorvote { Quantity, Verdict }
+import ./rig { Rig, gives, reason, thermometers }
+
+const all_three: List<Text> = ["a", "b", "c"]
+
+// Sensor a is stuck at 20, and the tank is at 20.9.
+fn with_a_stuck() -> Rig {
+  var rig = thermometers()
+  for others in [Quantity(20), 20.3, 20.6, 20.9] { _ = rig.round([20, others, others]) }
+  rig
+}
+
+// Plays rounds in which the others hold still, and returns the last verdict.
+fn a_reads(edit rig: Rig, value: Quantity, times: Int = 1) -> Verdict {
+  rig.rounds(times, [value, 20.9, 20.9])
+}
+
+test "one wild reading doesn't let a stuck sensor return" {
+  var rig = with_a_stuck()
+  for value in [Quantity(85), 20, 20, 20, 20] {
+    verdict = a_reads(edit rig, value)
+    expect gives(verdict, 20.9, ["b", "c"]) and reason(verdict, "a") == :set_aside(:stuck, 3)
+  }
+
+  expect rig.health("a").disagreements == 1 and rig.health("a").frozen == 3
+
+  // A run that began with another value may go on with this one.
+  expect reason(a_reads(edit rig, 20.1), "a") == :set_aside(:stuck, 2)
+  expect reason(a_reads(edit rig, 20), "a") == :set_aside(:stuck, 1)
+  expect gives(a_reads(edit rig, 20), 20.45, all_three)
+}
+
+test "the stuck value outlasts a new cause, a take-out and a correction, but not a new instrument" {
+  var rig = with_a_stuck()
+  expect reason(a_reads(edit rig, 85, times: 3), "a") == :set_aside(:strayed, 3)
+  rig.voter.take_out("a")
+  rig.voter.correct("a", 0.9)
+  rig.voter.put_back("a")
+  expect reason(a_reads(edit rig, 20, times: 3), "a") == :set_aside(:strayed, 3)
+
+  rig.voter.replace("a")
+  expect reason(a_reads(edit rig, 20, times: 2), "a") == :set_aside(:untried, 1)
+  expect gives(a_reads(edit rig, 20), 20.45, all_three)
+}
+
+test "removing a sensor forgets its stuck value" {
+  var rig = with_a_stuck()
+  rig.voter.remove("a")
+  rig.voter.add("a")
+  expect gives(a_reads(edit rig, 20, times: 3), 20.45, ["b", "c", "a"])
+}
+
+test "the stuck value begins no run until the sensor is trusted, and is then forgotten" {
+  var rig = with_a_stuck()
+  expect reason(a_reads(edit rig, 20.9), "a") == :set_aside(:stuck, 2)
+  _ = a_reads(edit rig, 85)
+  expect reason(a_reads(edit rig, 20, times: 3), "a") == :set_aside(:stuck, 3)
+  expect reason(a_reads(edit rig, 20.9, times: 2), "a") == :set_aside(:stuck, 1)
+  expect gives(a_reads(edit rig, 20.9), 20.9, all_three)
+
+  rig.take_out_and_put_back("a")
+  expect reason(a_reads(edit rig, 20, times: 2), "a") == :set_aside(:untried, 1)
+  expect gives(a_reads(edit rig, 20), 20.45, all_three)
+}
+
+test "another value that no vote sees doesn't begin a run" {
+  var rig = with_a_stuck()
+  rig.now += 1ms
+  rig.read("a", each(Quantity(85), 20.9))
+  expect reason(a_reads(edit rig, 20, times: 3), "a") == :set_aside(:stuck, 3)
+}
+
+test "a run that a wild reading between votes starts again can't begin with the stuck value" {
+  var rig = with_a_stuck()
+  expect reason(a_reads(edit rig, 20.9), "a") == :set_aside(:stuck, 2)
+  rig.now += 1ms
+  rig.read("a", 85)
+  expect reason(a_reads(edit rig, 20), "a") == :set_aside(:stuck, 3)
+}
+
+test "only the value at which it was last found stuck is barred" {
+  var rig = with_a_stuck()
+  for others in [Quantity(20.9), 20.6, 20.3, 20] { _ = rig.round([21, others, others]) }
+  expect rig.health("a").frozen == 6
+  _ = rig.round([85, 20, 20])
+  expect reason(rig.rounds(3, [21, 20, 20]), "a") == :set_aside(:stuck, 3)
+  expect gives(rig.rounds(3, [20, 20, 20]), 20, all_three)
+}
