@@ -139,3 +139,12 @@ test "a stuck sensor stays stuck though it's corrected to agree, and is taken ou
   last = vote_while_stuck(edit voter, "a", 20, later, Moment.epoch() + 7s)
   expect last.left_out[0] == LeftOut { sensor: "a", reason: :set_aside(:stuck, 3) }
 }
+
+test "a stuck sensor that leaves its value and goes back only returns if the other one agreed" {
+  other = each(Quantity(20.5), 85)
+  calls = calls_as_b_reads([20, 21, 21, 21, 21, 21, 21, 21])
+  var voter = voter_after(["a", "b"], policy, calls[..12]), later = copy calls[12..]
+  later[0] = :record("a", reading_at(4, other), Moment.epoch() + 4s)
+  _ = play_after_sticking(edit voter, "a", 20, later)
+  expect (voter.health("a")?.exclusion is none) == (other == 20.5)
+}

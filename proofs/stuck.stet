@@ -1,5 +1,5 @@
-// The rule that no correction can clear a stuck sensor. It's a claim on a function that makes the
-// real calls, and that only proofs and tests use.
+// The rules that neither a correction nor a wild reading can clear a stuck sensor. Each is a claim
+// on a function that makes the real calls, and that only proofs and tests use.
 part of sensorvote
 
 // The named sensor is stuck, and its instrument goes on reading `raw`. The calls come in any order
@@ -31,6 +31,55 @@ fn vote_while_stuck(
   voter.vote(now)
 }
 
+// The named sensor is stuck at `raw`, and goes on to read anything at all. The calls come in any
+// order with any clock, but don't replace or remove it. Returns whether a reading of another value
+// has agreed since it was last found stuck.
+fn play_after_sticking(
+  edit voter: Voter,
+  name: Str,
+  raw: Quantity,
+  calls: [Call],
+) -> ProofOnly<Bool> {
+  proved require is_stuck_at(voter, name, raw)
+  proved require every call in calls { keeps_instrument(call, name) }
+
+  claim result or (voter.health(name) is some(health) and health.exclusion is not none)
+
+  spec var stuck_value = raw
+  spec var has_agreed = false
+  for call in calls {
+    match call {
+      :record(reader, reading, time) => voter.record(reader, reading, time) catch _ {}
+      :vote(time) => {
+        spec standard = verdict.benchmark(voter.sensors, voter.policy, time)
+        spec agrees = any each in voter.sensors {
+          each.name == name
+            and each.latest?.raw != stuck_value
+            and sensor.hits(each, standard, voter.policy, time)
+        }
+
+        _ = voter.vote(time)
+        spec found = value_if_stuck(voter, name)
+        spec stuck_value = found else stuck_value
+        spec has_agreed = found is none and (has_agreed or agrees)
+      }
+      :serve(served, service) => serve(edit voter, served, service) catch _ {}
+      :correct(corrected, correction) => voter.correct(corrected, correction) catch _ {}
+    }
+  }
+
+  proof_only(has_agreed)
+}
+
+spec fn value_if_stuck(voter: Voter, name: Str) -> Quantity? {
+  each = try voter.sensors.first_where(other => other.name == name)
+  if each.health.frozen_run >= voter.policy.stuck_limit {
+    sensor.last_kept(each)?.raw
+  } else {
+    none
+  }
+}
+
 spec fn is_stuck_at(voter: Voter, name: Str, raw: Quantity) -> Bool {
   voter.health(name) is not none and every each in voter.sensors {
     if each.name == name {
@@ -40,9 +89,10 @@ spec fn is_stuck_at(voter: Voter, name: Str, raw: Quantity) -> Bool {
 }
 
 spec fn leaves_stuck(call: Call, name: Str, raw: Quantity) -> Bool {
-  match call {
-    :record(reader, reading, _) => reader != name or reading.value == raw
-    :serve(served, :replace | :remove) => served != name
-    else => true
-  }
+  keeps_instrument(call, name)
+    and if call is :record(reader, reading, _) { reader != name or reading.value == raw }
+}
+
+spec fn keeps_instrument(call: Call, name: Str) -> Bool {
+  if call is :serve(served, :replace | :remove) { served != name }
 }
