@@ -5,6 +5,9 @@
   reading, and doesn't mention sticking. If it counted, correcting a stuck sensor would let it
   return, and correcting the others would get a steady one called stuck. Both break rule 5, so for
   now it's neither.
+- Should every value at which a sensor was found stuck be barred, until it's trusted again? The rule
+  bars only the last. So one that sticks at 20, is then found stuck at 85, and goes back to 20 can
+  return on 20 alone. For now, rule 14's "another value" means other than the last.
 
 ## Rules that must always hold
 1. I get a value only when a quorum of fresh, trusted sensors overlaps, and it lies within the range
@@ -34,6 +37,8 @@
 12. A program that imports the package can be released, whichever of its calls it uses.
 13. With three or more sensors and a quorum above 1, no reading is counted as frozen on the word of
     one other sensor. At least two other supporters have to have moved.
+14. A sensor that was found stuck, and isn't replaced or removed, doesn't return until a reading of
+    another value has agreed.
 
 ## Other rules
 - Ranges include their ends, so two that only touch agree. The middle is rounded down to a millionth.
@@ -65,8 +70,11 @@
   that gave the range. If fewer gave it, it takes every fresh sensor that overlaps it. A trail spans
   the range and a sensor's readings, starting with the one that was its latest at the last vote. So
   a swing that too few sensors were read in time to see does start a run again.
-- Silence or a frozen reading starts a run again. A stuck sensor has to change its value before any
-  of its readings can agree.
+- Silence or a frozen reading starts a run again.
+- Until it's trusted again, a sensor that was found stuck can't begin a run with its stuck value,
+  which is what the instrument read when it was last found stuck, before any correction. That lasts
+  even if its cause changes, or it's taken out and put back. A run that began with another value may
+  go on with this one, but not if it's started again. A reading that no vote saw begins no run.
 - A repeat is frozen only if most of the other supporters have moved. So two stuck sensors outvote a
   working one. The caller says how far a move is, in `Policy.movement`, which has no default.
 - One other supporter's movement is enough if the quorum is 1, or the voter has just two sensors at
@@ -101,14 +109,14 @@
 - What matters is whether the sensor is in service when a reading is recorded, and not the reading's
   date. So one that arrives after the sensor is put back counts, whenever it was taken.
 - A sensor that is put back is set aside, with the whole run to give. It keeps its cause if it had
-  one, and otherwise it's untried. It keeps its counts, its correction, and its runs of
-  disagreeing and frozen readings.
+  one, and otherwise it's untried. It keeps its counts, its correction, its stuck value, and its
+  runs of disagreeing and frozen readings.
 - Its readings from before it was taken out play no part in any vote, even if they're fresh and no
   vote has seen them. The last of them still decides whether a reading is newer, and whether its
   value has changed. So a stuck sensor is still stuck.
-- Replacing a sensor forgets its readings, counts, cause and correction, and leaves it untried. It
-  keeps its place in the order, and stays out of service if it was. Its next reading is a new one,
-  even if it was given before.
+- Replacing a sensor forgets its readings, counts, cause, stuck value and correction, and leaves it
+  untried. It keeps its place in the order, and stays out of service if it was. Its next reading is
+  a new one, even if it was given before.
 - A sensor that is added goes last, in service and untried. One that is removed is forgotten, and its
   name may be added again. A removal is refused if it would leave fewer sensors than the quorum,
   counting those out of service. An unknown name is refused as that, however few sensors there are.

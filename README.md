@@ -44,8 +44,8 @@ three thermometers through each kind of fault, and handles a refused reading.
 | `vote(now)` | Updates each sensor's record, and returns a `Verdict`. The value is the middle of the agreed range. |
 | `health(name)` | Returns a sensor's counts of disagreeing and frozen readings, whether it's set aside, whether it's out of service, and its correction. |
 | `take_out(name)` | Leaves a sensor out of every vote, and throws its readings away. Fails with `already_out_of_service` if it's out. |
-| `put_back(name)` | Returns it to service, set aside with the whole run to give. It keeps its counts, its correction and any cause, and otherwise is *untried*. Fails with `not_out_of_service` if it isn't out. |
-| `replace(name)` | Forgets a sensor's readings, counts, cause and correction, and sets it aside as untried. It keeps its place, and stays out of service if it was. |
+| `put_back(name)` | Returns it to service, set aside with the whole run to give. It keeps its counts, its correction, any stuck value and any cause, and otherwise is *untried*. Fails with `not_out_of_service` if it isn't out. |
+| `replace(name)` | Forgets a sensor's readings, counts, cause, stuck value and correction, and sets it aside as untried. It keeps its place, and stays out of service if it was. |
 | `add(name)` | Adds an untried sensor after the others. Fails with `name_in_use` if a sensor has that name. |
 | `remove(name)` | Forgets a sensor. Fails with `too_few_sensors` if that would leave fewer than the quorum, counting those out of service. |
 | `correct(name, correction)` | Sets what is added to the value of each reading that is recorded for a sensor from then on, in place of its last correction. Every sensor starts with 0, and may be corrected in service or out. |
@@ -62,9 +62,9 @@ doesn't fit. The package reads no clock and does no input or output.
 | `quorum` | How many fresh, trusted sensors have to overlap. | |
 | `max_age` | How long a reading is fresh. A sensor is **silent** if a vote finds its latest one older, so leave room for a late reading. | |
 | `movement` | A repeated value is *frozen* if most of the other supporters are more than this from the nearest that they have come to it since it was first read. That takes at least two of them, unless the quorum is 1 or the voter has only two sensors. Catching up with it isn't movement, but passing it or turning back is. Set it above the sensors' noise, the coarsest one's step and the offsets between them. | |
-| `stuck_limit` | A sensor is **stuck** after this many frozen readings without a change of value. | 3 |
+| `stuck_limit` | A sensor is **stuck** after this many frozen readings without a change of value. What the instrument read when it was last found stuck is its *stuck value*, until it's trusted again. | 3 |
 | `stray_limit` | A sensor has **strayed** after this many readings in a row miss the fused range. | 3 |
-| `recovery_run` | A sensor that was set aside returns after this many agreeing readings in a row. | 3 |
+| `recovery_run` | A sensor that was set aside returns after this many agreeing readings in a row. They can't begin with its stuck value. | 3 |
 
 The counts have to be at least 1, and the other two can't be negative. Building a `Policy` that
 breaks this panics.
@@ -175,8 +175,9 @@ Each sensor's record:
 - A sensor that was set aside has no say until its run is complete, and returns in the vote that
   completes it.
 - A run starts at 0. A vote adds one exactly when the latest reading is new and fresh, overlaps the
-  range that it's judged against, and is neither frozen nor a repeat from a sensor that is still
-  stuck. Silence, or a new reading that fails that test, starts the run again.
+  range that it's judged against, and isn't frozen, unless that would begin the run with the
+  sensor's stuck value. Silence, or a new reading that fails that test, starts the run again.
+- A sensor keeps its stuck value until it's trusted, found stuck again, replaced or removed.
 - If a sensor gives several readings between two votes, the earlier ones never add to its run. They
   start it again exactly when they lie where too few sensors have been since the last vote, as
   [NOTES.md](NOTES.md) measures that.
@@ -207,15 +208,16 @@ Safeguards:
 - No sensor is called frozen or stuck unless another has at some time given two values that are more
   than `movement` apart before any correction, and wasn't serviced in between. So if no instrument
   has ever moved that far, no correction gets a sensor called stuck.
-- A stuck sensor stays set aside for as long as its instrument keeps to the value that it stuck at,
-  however it's corrected, unless it's replaced or removed. One reading of any other value, even a
-  wild one, ends that guarantee.
+- A sensor that was found stuck, and isn't replaced or removed, stays set aside until a vote has
+  found a reading other than its stuck value to agree. That holds whatever else it reads, however
+  it's corrected, and if it's taken out and put back.
 - A sensor isn't called frozen or stuck for getting to a value first, so long as from the first vote
   on that value each of the others only holds still or comes nearer. Nearer is by the corrected
   values, and a change of correction is an exception (see below). One that is far ahead can still
   stray.
-- After `recovery_run` good rounds in a row, every sensor in service is trusted. That needs a quorum
-  in service, at least one of which isn't set aside as stuck or strayed. In a good round:
+- After `recovery_run` good rounds in a row, every sensor in service is trusted. One whose first
+  round ends on its stuck value may take a round more. That needs a quorum in service, at least one
+  of which isn't set aside as stuck or strayed. In a good round:
   - They're all read together, once or more, and every reading is fresh, right and accepted.
   - Each sensor ends on a different value from the round before, by however much.
   - The clock isn't set back, and no correction changes.
@@ -228,12 +230,14 @@ Safeguards:
   about the truth when a quorum is wrong, which wrong corrections can bring about.
 - If a correction changes while the others catch up with a sensor, it's only safe if they come nearer
   by both the old and the new correction. Otherwise it can be called stuck.
-- A working sensor can stay set aside. One that was called stuck stays so while its reading holds
-  steady. One that delivers its readings in batches may not return while the quantity moves fast. And
+- A working sensor can stay set aside. One that was called stuck stays so while it reads its stuck
+  value. One that delivers its readings in batches may not return while the quantity moves fast. And
   if every sensor that hasn't stuck or strayed stays silent, or they stay in conflict, the rest never
   return unless an operator steps in.
 - A sensor that really sticks ahead of the others looks just like a fast one, until they move away
   from it. Until then it can only be found to have strayed, and it may return while they're near it.
+- Only the last stuck value is barred. A sensor that is found stuck at a second value can return on
+  the first.
 - A sensor is only found to have stuck or strayed while there is a value, and its own vote can
   prevent one.
 - The safeguard that another sensor must have moved counts any two of its values, even two from long

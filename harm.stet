@@ -71,7 +71,7 @@ pub spec fn speaks_against(other: Sensor, judged: Sensor, policy: Policy, now: M
 
 // Sensors that are all right aren't locked out. Unless it's frozen or stuck, each one's new reading
 // brings it back or leaves it with a run, which is one longer if its new readings all lie where the
-// fresh sensors have been.
+// fresh sensors have been. The value at which it was found stuck can only add to a run.
 pub spec fn lets_the_right_return(
   before: Sensor,
   after: Sensor,
@@ -85,10 +85,12 @@ pub spec fn lets_the_right_return(
       and has_new_reading(before, policy, now)
       and after.health.frozen == before.health.frozen
       and after.health.frozen_run < policy.stuck_limit {
-    out.agreeing_run >= 1
-      and if keeps_with_others(before, sensors, policy, now) {
-        out.agreeing_run == was.agreeing_run + 1
-      }
+    can_begin = before.latest?.raw != before.stuck_value
+    (if can_begin { out.agreeing_run >= 1 })
+      and if keeps_with_others(before, sensors, policy, now)
+          and (can_begin or was.agreeing_run > 0) {
+            out.agreeing_run == was.agreeing_run + 1
+          }
   }
 }
 

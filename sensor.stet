@@ -101,6 +101,8 @@ pub type Sensor {
   // Taking the sensor out of service moves its latest reading here, where no vote looks.
   pub readonly withdrawn: Sample? = none,
   pub readonly health: Health = Health {},
+  // The raw value at which it was last found stuck, until it's trusted again.
+  pub readonly stuck_value: Quantity? = none,
   // The ground that its readings have covered, from the one that was its latest at the last vote.
   pub readonly trail: Range? = none,
   // The readings since the last vote, if there are any.
@@ -123,6 +125,9 @@ pub type Sensor {
 
   // A sensor that is out of service has no reading for a vote to use.
   claim if @health.is_out_of_service { has_nothing_to_judge(self) }
+
+  // Nothing is held against a sensor once it's trusted.
+  claim if @health.exclusion is none { @stuck_value is none }
 
 pub fn Sensor.new(name: Str) -> Sensor { Sensor { name } }
 
@@ -178,6 +183,7 @@ pub fn Sensor.take_out(edit self) {
     name: @name,
     withdrawn: @latest else @withdrawn,
     health: Health { ..@health, is_out_of_service: true },
+    stuck_value: @stuck_value,
   }
 }
 
@@ -234,10 +240,12 @@ pub type Benchmark =
 // unless an earlier vote has seen that reading.
 pub fn Sensor.judge(edit self, benchmark: Benchmark, policy: Policy, now: Moment) {
   proved require has_distinct_witnesses(benchmark), is_within_limits(@health, policy)
+  proved require knows_stuck_value(self, policy)
   claim is_fairly_judged(old self, self, benchmark, policy, now)
   claim is_rightly_counted(old self, self, benchmark, policy, now)
   claim has_right_standing(old self, self, benchmark, policy, now)
-  claim is_within_limits(@health, policy)
+  claim has_right_stuck_value(old self, self, benchmark, policy, now)
+  claim is_within_limits(@health, policy) and knows_stuck_value(self, policy)
 
   latest = @latest else return
   @trail = latest.range
@@ -257,11 +265,14 @@ pub fn Sensor.judge(edit self, benchmark: Benchmark, policy: Policy, now: Moment
   // the others. But one that lies where the quantity hasn't been still breaks a run.
   if not agrees or not is_borne_out { @health.break_run() }
   if is_frozen { @health.count_frozen(policy) }
+  if @health.is_stuck(policy) { @stuck_value = sample.raw }
   if agrees {
     @health.disagreeing_run = 0
 
-    // A stuck sensor is right now and then by chance, so it has to change before it can agree.
-    if not is_frozen and not @health.is_stuck(policy) { @health.extend_run(policy) }
+    // A stuck sensor is right now and then by chance, so it takes another value to begin its run.
+    is_barred = @stuck_value == sample.raw and @health.exclusion?.agreeing_run == 0
+    if not is_frozen and not is_barred { @health.extend_run(policy) }
+    if @health.exclusion is none { @stuck_value = none }
   } else if benchmark is :fused(..) {
     @health.count_disagreement(policy)
   }
@@ -350,6 +361,7 @@ spec fn counts_nothing(before: Sensor, after: Sensor, reading: Reading) -> Bool 
 
   frozen_run = if last_kept(before)?.raw == reading.value { before.health.frozen_run } else { 0 }
   after.health == Health { ..before.health, exclusion, frozen_run }
+    and after.stuck_value == before.stuck_value
     and if before.latest is some(last) and last.raw == reading.value {
       stillness.has_repeated(before.stillness, after.stillness, reading.at)
     } else {
@@ -365,6 +377,7 @@ pub spec fn is_later(reading: Reading, sensor: Sensor) -> Bool {
 pub spec fn was_taken_out(before: Sensor, after: Sensor) -> Bool {
   after.name == before.name
     and after.health == Health { ..before.health, is_out_of_service: true }
+    and after.stuck_value == before.stuck_value
     and after.withdrawn == last_kept(before)
     and has_nothing_to_judge(after)
 }
@@ -374,6 +387,7 @@ pub spec fn was_put_back(before: Sensor, after: Sensor) -> Bool {
   exclusion = Exclusion { cause: before.health.exclusion?.cause else :untried, agreeing_run: 0 }
   after.name == before.name
     and after.health == Health { ..before.health, exclusion, is_out_of_service: false }
+    and after.stuck_value == before.stuck_value
     and after.withdrawn == before.withdrawn
     and has_nothing_to_judge(after)
 }
@@ -393,6 +407,7 @@ pub spec fn is_brand_new(sensor: Sensor, name: Str) -> Bool {
   exclusion = Exclusion { cause: :untried, agreeing_run: 0 }
   sensor.name == name
     and sensor.health == Health { exclusion, is_out_of_service: sensor.health.is_out_of_service }
+    and sensor.stuck_value is none
     and sensor.withdrawn is none
     and has_nothing_to_judge(sensor)
 }
@@ -409,6 +424,7 @@ pub spec fn has_nothing_to_judge(sensor: Sensor) -> Bool {
 pub spec fn has_only_forgotten(before: Sensor, after: Sensor, name: Str) -> Bool {
   after.name == before.name
     and after.health == before.health
+    and after.stuck_value == before.stuck_value
     and after.latest == before.latest
     and after.withdrawn == before.withdrawn
     and after.trail == before.trail
@@ -525,6 +541,32 @@ pub spec fn is_within_limits(health: Health, policy: Policy) -> Bool {
     and if health.exclusion is some(out) { out.agreeing_run < policy.recovery_run }
 }
 
+// A sensor that is still repeating the value that it was found stuck at has that as its stuck
+// value.
+pub spec fn knows_stuck_value(sensor: Sensor, policy: Policy) -> Bool {
+  if sensor.health.frozen_run >= policy.stuck_limit {
+    last_kept(sensor) is some(last) and sensor.stuck_value == last.raw
+  }
+}
+
+// A sensor keeps its stuck value until it's trusted, or is found stuck again.
+pub spec fn has_right_stuck_value(
+  before: Sensor,
+  after: Sensor,
+  benchmark: Benchmark,
+  policy: Policy,
+  now: Moment,
+) -> Bool {
+  if after.health.exclusion is none {
+    after.stuck_value is none
+  } else if freezes(before, benchmark, policy, now)
+      and after.health.frozen_run >= policy.stuck_limit {
+    after.stuck_value == before.latest?.raw
+  } else {
+    after.stuck_value == before.stuck_value
+  }
+}
+
 // Says just when a sensor is set aside, for which cause, and when it returns.
 pub spec fn has_right_standing(
   before: Sensor,
@@ -582,7 +624,8 @@ spec fn longest_run(sensor: Sensor, run: Int, benchmark: Benchmark) -> Int {
   sample = sensor.latest else return run
   range = range_of(benchmark) else return 0
   if not meet(sample.range, range) { return 0 }
-  if keeps_to_course(sensor, benchmark) { run + 1 } else { 1 }
+  if run > 0 and keeps_to_course(sensor, benchmark) { return run + 1 }
+  if sensor.stuck_value == sample.raw { 0 } else { 1 }
 }
 
 // Whether its new readings keep to enough of the benchmark's trails.

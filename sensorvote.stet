@@ -65,6 +65,7 @@ pub type Voter { policy: Policy, sensors: List<Sensor> }
   claim @sensors.size >= @policy.quorum
   // No sensor keeps its say past a limit, or waits past the end of its run.
   claim every each in @sensors { sensor.is_within_limits(each.health, @policy) }
+  claim every each in @sensors { sensor.knows_stuck_value(each, @policy) }
   // No sensor measures the movement of one that is out of service, or gone.
   claim every each in @sensors { measures_only(each, @sensors) }
 
@@ -134,6 +135,10 @@ pub fn Voter.vote(edit self, now: Moment) -> Verdict {
 
   claim every at, after in @sensors {
     sensor.has_right_standing((old @sensors)[at], after, standard, @policy, now)
+  }
+
+  claim every at, after in @sensors {
+    sensor.has_right_stuck_value((old @sensors)[at], after, standard, @policy, now)
   }
 
   claim every at, after in @sensors {
@@ -239,9 +244,9 @@ pub fn Voter.put_back(edit self, name: Str) fails ServiceError {
   found.put_back()
 }
 
-// Forgets the sensor's readings, counts, cause and correction, and sets it aside as untried. This
-// takes the caller's word that the instrument has been changed or repaired. If it's out of service,
-// it stays out.
+// Forgets the sensor's readings, counts, cause, stuck value and correction, and sets it aside as
+// untried. This takes the caller's word that the instrument has been changed or repaired. If it's
+// out of service, it stays out.
 pub fn Voter.replace(edit self, name: Str) fails ServiceError {
   claim if (old self).health(name) is none { fails :unknown_sensor } else { succeeds }
   claim if fails { identical(self, old self) }

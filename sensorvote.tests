@@ -148,3 +148,18 @@ test "a stuck sensor that leaves its value and goes back only returns if the oth
   _ = play_after_sticking(edit voter, "a", 20, later)
   expect (voter.health("a")?.exclusion is none) == (other == 20.5)
 }
+
+test "good rounds take one more to bring back a sensor if the first is at its stuck value" {
+  first = each(20, 21)
+  count = each(3, 4)
+  var voter = voter_after(["a", "b"], policy, calls_as_b_reads([20, 21, 21, 21]))
+  voter.record("a", reading_at(4, 85), Moment.epoch() + 4s)
+  voter.record("b", reading_at(4, 85), Moment.epoch() + 4s)
+  rounds = List.filled_by(count, n => {
+    reading = reading_at(5 + n, Quantity(first + n))
+    Round { last: Sweep { now: reading.at, truth: reading.value, readings: [reading, reading] } }
+  })
+
+  recover(edit voter, rounds)
+  expect (voter.health("a")?.exclusion is none) == (first == 21 or count == 4)
+}

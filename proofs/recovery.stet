@@ -25,15 +25,25 @@ fn recover(edit voter: Voter, rounds: [Round]) fails ReadingError {
   // The clock may have been set back before the first vote, but not after it.
   proved require every k in 1..rounds.size { runs_on_from(rounds[k], rounds[k - 1].last.now) }
 
-  claim if succeeds and rounds.size >= voter.policy.recovery_run {
-    every each in voter.sensors {
-      if is_in_service(each) { each.health.exclusion is none }
+  claim voter.sensors.size == old voter.sensors.size
+  claim if succeeds {
+    every at, each in voter.sensors {
+      if is_in_service(each)
+          and rounds.size >= voter.policy.recovery_run + delay(old voter.sensors, at, rounds) {
+        each.health.exclusion is none
+      }
     }
   }
 
   for done, round in rounds {
-    // Each round adds one to every run, and no sensor waits past the end of its run.
-    invariant every each in voter.sensors { has_run_of(each, done) }
+    // Each round but a lost one adds one to every run, and no sensor waits past the end of its run.
+    invariant voter.sensors.size == old voter.sensors.size
+    invariant every at, each in voter.sensors {
+      if is_in_service(each) and each.health.exclusion is some(out) {
+        out.agreeing_run >= done - delay(old voter.sensors, at, rounds)
+          and each.stuck_value == (old voter.sensors)[at].stuck_value
+      }
+    }
 
     play_round(
       edit voter,
@@ -48,19 +58,18 @@ fn play_round(edit voter: Voter, round: Round, done: Int, start: Moment) fails R
   proved require done >= 0, can_recover(voter)
   proved require is_good_round(round, voter.sensors, voter.policy),
     changes_every_value(round.last, voter.sensors)
-  proved require every each in voter.sensors { has_run_of(each, done) }
   proved require if done > 0 {
-    were_read_by(voter.sensors, start) and runs_on_from(round, start)
+    were_read_by(voter.sensors, start) and are_judged(voter.sensors) and runs_on_from(round, start)
   }
 
   claim voter.policy == old voter.policy and keep_corrections(old voter.sensors, voter.sensors)
   claim if succeeds {
-    can_recover(voter) and were_read_by(voter.sensors, round.last.now)
+    can_recover(voter) and were_read_by(voter.sensors, round.last.now) and are_judged(voter.sensors)
   }
 
   claim if succeeds {
     every at, each in voter.sensors {
-      has_run_of(each, done + 1)
+      has_advanced((old voter.sensors)[at], each, done)
         and if is_in_service(each) { each.latest?.raw == round.last.readings[at].value }
     }
   }
@@ -88,16 +97,14 @@ fn vote_on(edit voter: Voter, sweep: Sweep, done: Int) {
   proved require if done > 0 { keep_together(voter.sensors) }
   proved require every each in voter.sensors {
     if is_in_service(each) {
-      sensor.has_new_reading(each, voter.policy, sweep.now)
-        and has_new_value(each)
-        and if each.health.exclusion is some(out) { out.agreeing_run >= done }
+      sensor.has_new_reading(each, voter.policy, sweep.now) and has_new_value(each)
     }
   }
 
   claim voter.policy == old voter.policy and keep_corrections(old voter.sensors, voter.sensors)
-  claim can_recover(voter)
+  claim can_recover(voter) and are_judged(voter.sensors)
   claim every at, each in voter.sensors {
-    has_run_of(each, done + 1)
+    has_advanced((old voter.sensors)[at], each, done)
       and each.latest == (old voter.sensors)[at].latest
       and is_in_service(each) == is_in_service((old voter.sensors)[at])
   }
@@ -194,7 +201,9 @@ spec fn is_on_course(before: Sensor, after: Sensor, done: Int) -> Bool {
   if not is_in_service(before) { return not is_in_service(after) }
   is_in_service(after)
     and is_in_good_repute(after) == is_in_good_repute(before)
-    and (if after.health.exclusion is some(out) { out.agreeing_run >= done })
+    and after.stuck_value == before.stuck_value
+    and (if done > 0 { after.health.exclusion == before.health.exclusion })
+    and (after.health.exclusion is none) == (before.health.exclusion is none)
     and (sensor.last_kept(after)?.raw == sensor.last_kept(before)?.raw or has_new_value(after))
 }
 
@@ -215,9 +224,23 @@ spec fn is_in_good_repute(each: Sensor) -> Bool {
   if each.health.exclusion is some(out) { out.cause is :silent | :untried }
 }
 
-// Whether it's trusted or has a run at least this long, with no reading left over from the run.
-spec fn has_run_of(each: Sensor, length: Int) -> Bool {
-  if not is_in_service(each) { return true }
-  (if each.health.exclusion is some(out) { out.agreeing_run >= length })
-    and if length > 0 { each.is_judged() }
+// A sensor loses the first round if that ends on the value at which it was found stuck.
+spec fn delay(sensors: [Sensor], at: Int, rounds: [Round]) -> Int {
+  reading = rounds.first()?.last.readings.get(at) else return 0
+  if sensors.get(at)?.stuck_value == reading.value { 1 } else { 0 }
+}
+
+// Whether it's trusted, or the round has added to its run, or would have begun that with its stuck
+// value. The first round may start a run again.
+spec fn has_advanced(before: Sensor, after: Sensor, done: Int) -> Bool {
+  if not is_in_service(before) { return not is_in_service(after) }
+  out = after.health.exclusion else return true
+  was = before.health.exclusion else return false
+  run = if done > 0 { was.agreeing_run } else { 0 }
+  after.stuck_value == before.stuck_value
+    and (out.agreeing_run > run or (run == 0 and after.latest?.raw == before.stuck_value))
+}
+
+spec fn are_judged(sensors: [Sensor]) -> Bool {
+  every each in sensors { each.is_judged() }
 }

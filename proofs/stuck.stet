@@ -48,6 +48,9 @@ fn play_after_sticking(
   spec var stuck_value = raw
   spec var has_agreed = false
   for call in calls {
+    invariant voter.health(name) is not none
+    invariant has_agreed or is_barred(voter, name, stuck_value)
+
     match call {
       :record(reader, reading, time) => voter.record(reader, reading, time) catch _ {}
       :vote(time) => {
@@ -77,6 +80,15 @@ spec fn value_if_stuck(voter: Voter, name: Str) -> Quantity? {
     sensor.last_kept(each)?.raw
   } else {
     none
+  }
+}
+
+// Whether it's set aside with no run, and can't begin one with this value.
+spec fn is_barred(voter: Voter, name: Str, raw: Quantity) -> Bool {
+  every each in voter.sensors {
+    if each.name == name {
+      each.stuck_value == raw and each.health.exclusion?.agreeing_run == 0
+    }
   }
 }
 

@@ -15,6 +15,8 @@ data Track {
   // The supporters' readings, from each fused vote that judged the present value. Each supporter's
   // begin with its first that wasn't then older than that value.
   sightings: List<Sighting> = [],
+  // The raw value at each vote that found it stuck, since it was last trusted.
+  stuck_values: List<Quantity> = [],
   health: Health = Health {},
 }
 
@@ -175,6 +177,7 @@ fn Track.judge(
     not doubters.any(other => meets(other.latest(), range))
   }
 
+  raw = @latest_raw()
   edit health = @health
   health.frozen += Int(is_frozen)
   health.frozen_run += Int(is_frozen)
@@ -182,12 +185,24 @@ fn Track.judge(
   health.disagreeing_run = if agrees { 0 } else { health.disagreeing_run + Int(disagrees) }
   if health.frozen_run >= policy.stuck_limit {
     health.exclusion = Exclusion { cause: :stuck }
+    if is_frozen { @stuck_values.push(raw) }
   } else if disagrees and health.disagreeing_run >= policy.stray_limit {
     health.exclusion = Exclusion { cause: :strayed }
   } else if health.exclusion is some(out) {
-    run = if is_frozen or not agrees { 0 } else if is_unbroken { out.agreeing_run + 1 } else { 1 }
+    var run = if is_frozen or not agrees {
+      0
+    } else if is_unbroken {
+      out.agreeing_run + 1
+    } else {
+      1
+    }
+
+    if run == 1 and @stuck_values.last() == raw { run = 0 }
     health.exclusion = Exclusion { cause: out.cause, agreeing_run: run }
-    if run == policy.recovery_run { health.exclusion = none }
+    if run == policy.recovery_run {
+      health.exclusion = none
+      @stuck_values = []
+    }
   }
 }
 
