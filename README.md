@@ -69,6 +69,12 @@ doesn't fit. The package reads no clock and does no input or output.
 The counts have to be at least 1, and the other two can't be negative. Building a `Policy` that
 breaks this panics.
 
+Read the clock once a round, and use that one time for the round's recording and its vote, as the
+example does. A clock that steps back between the two, even by a millisecond, silences every sensor,
+and there is no value until they have given a whole run. And a stuck sensor whose readings are dated
+just after the others' can't measure from their readings of the round in which it stuck, so it isn't
+found if they move once in the next round and then hold still.
+
 Vote once a round, and not after each reading, or the first sensor to see a sudden change will be
 outvoted by the others' older readings. A vote judges only each sensor's latest reading, so a
 sensor's counts grow by at most one a vote. And a vote can't see through a quorum that fails
@@ -76,9 +82,9 @@ together: two sensors stuck at one value outvote a third that works. [NOTES.md](
 finer rules.
 
 Two sensors can't show which of them is wrong. So a sensor that sticks beside just one other, as
-while the third is silent or out of service, keeps its say. It pulls the value aside until the two
-end in a conflict, for a third to settle. The exceptions are a voter with a quorum of 1 or with only
-two sensors, where one that drifts can get the right one called stuck.
+while the third is silent or out of service, keeps its say. It can pull the value aside until the
+two end in a conflict, for a third to settle. The exceptions are a voter with a quorum of 1 or with
+only two sensors, where one that drifts can get the right one called stuck.
 
 A round takes a microsecond or two for 3 sensors, and about 0.5 ms for 100. Time and memory grow with
 the square of the number of sensors, and memory doesn't grow with the number of readings.
@@ -204,7 +210,8 @@ Safeguards:
   are set aside. One that stuck or strayed has to overlap a fresh one that didn't.
 - While every fresh sensor is right, no reading is counted as disagreeing and no sensor strays.
 - With three or more sensors, in service or out, and a quorum above 1, no reading is counted as
-  frozen unless two other sensors that are fresh and trusted have each moved more than `movement`.
+  frozen unless two other sensors, which are fresh and were trusted when the vote began, have each
+  moved more than `movement`.
 - No sensor is called frozen or stuck unless another has at some time given two values that are more
   than `movement` apart before any correction, and wasn't serviced in between. So if no instrument
   has ever moved that far, no correction gets a sensor called stuck.
@@ -230,6 +237,13 @@ Safeguards:
   about the truth when a quorum is wrong, which wrong corrections can bring about.
 - If a correction changes while the others catch up with a sensor, it's only safe if they come nearer
   by both the old and the new correction. Otherwise it can be called stuck.
+- A correction can hide a sensor that has nearly been found stuck, which then agrees and keeps its
+  say until the quantity moves again.
+- A dead sensor whose last digit flickers is never called stuck, since any change of value counts.
+- A sensor that stuck or strayed can make up the quorum for one wrong sensor that is untried or fell
+  silent, so while the right one is away the two can return together and then outvote it.
+- Two sensors that each overlap the fused range, but not one another, can return together and turn
+  the value into a conflict for which nobody is blamed.
 - A working sensor can stay set aside. One that was called stuck stays so while it reads its stuck
   value. One that delivers its readings in batches may not return while the quantity moves fast. And
   if every sensor that hasn't stuck or strayed stays silent, or they stay in conflict, the rest never
@@ -248,11 +262,11 @@ Safeguards:
 
 ## What's only tested
 
-Examples cover which error a refused reading or list of names gives, the wording of messages, and the
-demo. Long runs with random faults also compare every verdict, count and refusal with a slow model.
-They use whole numbers, negative values, fractions and amounts at both limits of a `Quantity`, with a
-steady clock and with one that is set back, and with and without an operator who services and
-corrects sensors at random.
+Examples cover which error a refused reading or list of names gives, the wording of messages, the
+demo and most of the limits above. Long runs with random faults also compare every verdict, count and
+refusal with a slow model. They use whole numbers, negative values, fractions and amounts at both
+limits of a `Quantity`, with a steady clock and with one that is set back, and with and without an
+operator who services and corrects sensors at random.
 
 Random runs also test that:
 
