@@ -1,10 +1,6 @@
 # Notes
 
 ## Open questions about the spec
-- Should a new correction count as a change of value, or as movement? The ticket adds it to every
-  reading, and doesn't mention sticking. If it counted, correcting a stuck sensor would let it
-  return, and correcting the others would get a steady one called stuck. Both break rule 5, so for
-  now it's neither.
 - Should every value at which a sensor was found stuck be barred, until it's trusted again? The rule
   bars only the last. So one that sticks at 20, is then found stuck at 85, and goes back to 20 can
   return on 20 alone. For now, rule 14's "another value" means other than the last.
@@ -18,11 +14,12 @@
    all of them different.
 4. Every sensor either supports the value or is left out with a reason, and never both.
 5. A sensor in service that sticks, strays or falls silent is set aside. It's stuck after
-   `stuck_limit` repeats at which most of the other supporters, and as many as rule 13 asks, are more
-   than `movement` from their nearest reading. If the others have only held still or come nearer to its value since it first
-   read that value, none of its repeats is frozen. So a steady one isn't called stuck unless the
-   others have moved. Movement is never measured across a take-out, a replacement or a removal. A
-   correction is neither movement nor a change of value.
+   `stuck_limit` repeats at which most of the other supporters, and as many as rule 13 asks, are
+   more than `movement` from their nearest reading. If the others have only held still or come
+   nearer to its value since it first read that value, none of its repeats is frozen. So a steady
+   one isn't called stuck unless the others have moved. Coming nearer is judged by the latest
+   corrections, which are applied to the earlier reading too. Movement is never measured across a
+   take-out, a replacement or a removal. A correction is neither movement nor a change of value.
 6. No reading counts twice, however often I vote, and a reading that is refused changes nothing.
 7. Nothing that a sensor reads while it's out of service changes any verdict, count or refusal, then
    or later.
