@@ -44,7 +44,7 @@ three thermometers through each kind of fault, and handles a refused reading.
 | `vote(now)` | Updates each sensor's record, and returns a `Verdict`. The value is the middle of the agreed range. |
 | `health(name)` | Returns a sensor's counts of disagreeing and frozen readings, whether it's set aside, whether it's out of service, and its correction. |
 | `take_out(name)` | Leaves a sensor out of every vote, and throws its readings away. Fails with `already_out_of_service` if it's out. |
-| `put_back(name)` | Returns it to service, set aside with the whole run to give. It keeps its counts, its correction, any stuck value and any cause, and otherwise is *untried*. Fails with `not_out_of_service` if it isn't out. |
+| `put_back(name)` | Returns it to service, set aside with the whole run to give. It keeps its counts, its runs of disagreeing and frozen readings, its correction, any stuck value and any cause, and otherwise is *untried*. Fails with `not_out_of_service` if it isn't out. |
 | `replace(name)` | Forgets a sensor's readings, counts, cause, stuck value and correction, and sets it aside as untried. It keeps its place, and stays out of service if it was. |
 | `add(name)` | Adds an untried sensor after the others. Fails with `name_in_use` if a sensor has that name. |
 | `remove(name)` | Forgets a sensor. Fails with `too_few_sensors` if that would leave fewer than the quorum, counting those out of service. |
@@ -148,14 +148,15 @@ just what it reads. A new correction isn't taken for movement, or for a stuck se
 ## What's proved
 
 A sensor is *trusted* unless it's set aside. It's *right* if its latest range, as corrected, holds the
-true value at the time of the vote. Its *run* is the agreeing readings in a row that it has given
-while set aside.
+true value at the time of the vote. A reading *agrees* if its range overlaps the fused range, though
+it needn't hold the value. A sensor's *run* is the agreeing readings in a row that it has given while
+set aside.
 
 The verdict:
 
 - There is a value exactly when a quorum of fresh, trusted sensors overlaps and no separate range has
-  as much support. It's the middle of their common range, rounded down. It lies within every
-  supporter's range, and no point has more support.
+  as much support. It's the middle of their common range, rounded down to a millionth. It lies
+  within every supporter's range, and no point has more support.
 - There is a conflict exactly when separate ranges tie for the most support. It lists each of them
   once, and each camp names just the fresh, trusted sensors that hold its range.
 - If fewer than a quorum of the fresh, trusted sensors are wrong, the value is within the range of
@@ -233,8 +234,8 @@ Safeguards:
 
 - They're about calls that return. That the counts don't overflow, and that a `Policy` is valid, are
   checked at run time.
-- A late reading can be wrong at the vote, though it was right when it was taken. Nothing is promised
-  about the truth when a quorum is wrong, which wrong corrections can bring about.
+- A late reading can be wrong at the vote, and blamed, though it was right when it was taken. Nothing
+  is promised about the truth when a quorum is wrong, which wrong corrections can bring about.
 - If a correction changes while the others catch up with a sensor, it's only safe if they come nearer
   by both the old and the new correction. Otherwise it can be called stuck.
 - A correction can hide a sensor that has nearly been found stuck, which then agrees and keeps its
@@ -247,7 +248,8 @@ Safeguards:
 - A working sensor can stay set aside. One that was called stuck stays so while it reads its stuck
   value. One that delivers its readings in batches may not return while the quantity moves fast. And
   if every sensor that hasn't stuck or strayed stays silent, or they stay in conflict, the rest never
-  return unless an operator steps in.
+  return unless an operator steps in, as by taking out the one that is wrong or replacing one that
+  was repaired.
 - A sensor that really sticks ahead of the others looks just like a fast one, until they move away
   from it. Until then it can only be found to have strayed, and it may return while they're near it.
 - Only the last stuck value is barred. A sensor that is found stuck at a second value can return on
