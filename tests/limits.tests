@@ -89,3 +89,18 @@ test "two sensors that return together can end the value" {
     expect rig.round([20, 20, 19.2, 20.8]).outcome is :conflict(_)
   }
 }
+
+test "two sensors that stick together outvote one that works" {
+  var rig = thermometers()
+  expect gives(rig.round([20, 20, 20]), 20, all_three)
+  expect gives(rig.round([20, 20, 20.5]), 20.25, all_three)
+  expect gives(rig.round([20, 20, 21]), 20.5, all_three)
+  for tank in [Quantity(21.5), 22] {
+    verdict = rig.round([20, 20, tank])
+    expect gives(verdict, 20, ["a", "b"]) and reason(verdict, "c") == :outvoted
+  }
+
+  last = rig.round([20, 20, 22.5])
+  expect gives(last, 20, ["a", "b"]) and reason(last, "c") == :set_aside(:strayed, 3)
+  for name in all_three { expect rig.health(name).frozen == 0 }
+}

@@ -1,6 +1,6 @@
 // Until it's trusted again, a sensor can't begin a run with the value at which it was last found
 // stuck.
-import sensorvote { Quantity, Verdict }
+import sensorvote { Policy, Quantity, Verdict }
 import ./rig { Rig, gives, reason, thermometers }
 
 const all_three: List<Text> = ["a", "b", "c"]
@@ -87,4 +87,43 @@ test "only the value at which it was last found stuck is barred" {
   _ = rig.round([85, 20, 20])
   expect reason(rig.rounds(3, [21, 20, 20]), "a") == :set_aside(:stuck, 3)
   expect gives(rig.rounds(3, [20, 20, 20]), 20, all_three)
+}
+
+test "the stuck value outlasts silence" {
+  var rig = with_a_stuck()
+  steps: List<(Quantity?, Int)> = [(85, 1), (none, 6), (20, 3)]
+  for (value, times) in steps {
+    for _ in 0..times {
+      verdict = rig.round([value, 20.9, 20.9])
+      expect gives(verdict, 20.9, ["b", "c"]) and reason(verdict, "a") == :set_aside(:stuck, 3)
+    }
+  }
+
+  expect gives(a_reads(edit rig, 20.9, times: 3), 20.9, all_three)
+}
+
+test "with every limit at 1, one reading sets a sensor aside and one brings it back" {
+  policy = Policy {
+    quorum: 2,
+    max_age: 5s,
+    movement: 0.2,
+    stuck_limit: 1,
+    stray_limit: 1,
+    recovery_run: 1,
+  }
+
+  var rig = Rig.new(3, policy, 0.5)
+  _ = rig.round([20, 20, 20])
+  for _ in 0..2 {
+    verdict = rig.round([20, 20.3, 20.3])
+    expect gives(verdict, 20.3, ["b", "c"]) and reason(verdict, "a") == :set_aside(:stuck, 1)
+  }
+
+  expect gives(rig.round([20.3, 20.3, 20.3]), 20.3, all_three)
+  wild = rig.round([25, 20.3, 20.3])
+  expect gives(wild, 20.3, ["b", "c"]) and reason(wild, "a") == :set_aside(:strayed, 1)
+
+  // It has been trusted since it stuck, so 20 is no longer barred.
+  expect gives(rig.round([20, 20.3, 20.3]), 20.15, all_three)
+  expect rig.health("a").disagreements == 1 and rig.health("a").frozen == 2
 }

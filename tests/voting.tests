@@ -1,5 +1,5 @@
-import sensorvote { Camp, LeftOut, Policy, Quantity, Range, Reading, Verdict, Voter }
-import ./rig { Rig, reason, usual }
+import sensorvote { Camp, Health, LeftOut, Policy, Quantity, Range, Reading, Verdict, Voter }
+import ./rig { Rig, reason, thermometers, usual }
 
 test "two sensors outvote a third" {
   var rig = Rig.new(3)
@@ -75,4 +75,82 @@ test "a clock that is set back doesn't shut the sensors out" {
   _ = rig.round([20, 20])
   rig.now -= 24h
   expect rig.round([30, 30]).outcome is :fused(30, _)
+}
+
+// Waits a second, records a value and a tolerance for each of a, b and c, and votes.
+fn round_with_tolerances(edit rig: Rig, readings: [(Quantity, Quantity)]) -> Verdict {
+  rig.now += 1s
+  for at, name in ["a", "b", "c"] {
+    (value, tolerance) = readings[at]
+    rig.voter.record(name, Reading { at: rig.now, value, tolerance }, rig.now)
+  }
+
+  rig.voter.vote(rig.now)
+}
+
+test "each of three unlike instruments votes with its own tolerance" {
+  var rig = thermometers()
+  first = round_with_tolerances(edit rig, [(20, 2), (20.4, 0.1), (20.45, 0.1)])
+  expect first.outcome == :fused(20.425, Range { low: 20.35, high: 20.5 })
+  expect first.supporters == ["a", "b", "c"]
+
+  second = round_with_tolerances(edit rig, [(20.1, 2), (20.4, 0.1), (20.7, 0.1)])
+  expect second.outcome == :conflict([
+    Camp { range: Range { low: 20.3, high: 20.5 }, sensors: ["a", "b"] },
+    Camp { range: Range { low: 20.6, high: 20.8 }, sensors: ["a", "c"] },
+  ])
+
+  third = round_with_tolerances(edit rig, [(20, 2), (20.5, 0), (20.6, 0.1)])
+  expect third.outcome == :fused(20.5, Range { low: 20.5, high: 20.5 })
+  expect third.supporters == ["a", "b", "c"]
+  for name in ["a", "b", "c"] { expect rig.health(name) == Health {} }
+}
+
+test "three sensors that are all apart are three camps, from the lowest up" {
+  var rig = thermometers()
+  expect rig.round([30, 10, 20]).outcome == :conflict([
+    Camp { range: Range { low: 9.5, high: 10.5 }, sensors: ["b"] },
+    Camp { range: Range { low: 19.5, high: 20.5 }, sensors: ["c"] },
+    Camp { range: Range { low: 29.5, high: 30.5 }, sensors: ["a"] },
+  ])
+
+  for name in ["a", "b", "c"] { expect rig.health(name).disagreements == 0 }
+}
+
+test "a reading with several things wrong is refused for the first of them" {
+  var rig = thermometers()
+  rig.read("a", 20)
+  top = Quantity.units(Int.max_value())
+  var reading = Reading { at: rig.now + 1s, value: top, tolerance: -0.5 }
+  expect refusal_of(edit rig, "z", reading) == "there is no sensor of that name"
+  expect refusal_of(edit rig, "a", reading) == "the tolerance is negative"
+  reading.tolerance = 0.5
+  expect refusal_of(edit rig, "a", reading)
+    == "the value, give or take its tolerance, doesn't fit in a Quantity"
+  reading.value = 20
+  expect refusal_of(edit rig, "a", reading) == "the reading is dated in the future"
+  reading.at = rig.now
+  expect refusal_of(edit rig, "a", reading) == "the reading is no newer than the sensor's last one"
+
+  verdict = rig.voter.vote(rig.now)
+  expect verdict.outcome == :no_quorum
+  expect verdict.left_out.map(each => "{each.sensor} {each.reason}")
+    == ["a has no agreement to support", "b has given no reading", "c has given no reading"]
+}
+
+// Returns the message with which the reading is refused, if it is.
+fn refusal_of(edit rig: Rig, name: Str, reading: Reading) -> Text? {
+  rig.voter.record(name, reading, rig.now) catch problem { return "{problem}" }
+  none
+}
+
+test "a list of names with two things wrong is refused first for being too short" {
+  expect setup_refusal(["a", "a"], quorum: 3) == "there are fewer sensors than the quorum"
+  expect setup_refusal(["a", "a"], quorum: 2) == "two sensors are named a"
+}
+
+// Returns the message with which the names are refused, if they are.
+fn setup_refusal(names: [Text], quorum: Int = 2) -> Text? {
+  _ = Voter.new(names, Policy { ..usual, quorum }) catch problem { return "{problem}" }
+  none
 }
