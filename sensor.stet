@@ -1,6 +1,9 @@
-// The record that is kept of one sensor, and the rules for changing it.
+// The record that is kept of one sensor, and the calls that change it. Their claims are written in
+// the terms of rules/.
 import ./overlap { Quantity, Range }
 import ./stillness { Stillness, Witness }
+
+part rules/judging, rules/recording, rules/servicing, rules/terms
 
 pub data Policy {
   // How many fresh, trusted sensors have to overlap for there to be a value.
@@ -309,350 +312,3 @@ fn Health.count_disagreement(edit self, policy: Policy) {
     @exclusion = Exclusion { cause: :strayed }
   }
 }
-
-// The rules that these changes are proved to keep.
-
-pub spec fn is_acceptable(reading: Reading, sensor: Sensor, now: Moment) -> Bool {
-  reading.tolerance >= 0
-    and corrected(reading, sensor) - reading.tolerance.units >= Int.min_value()
-    and corrected(reading, sensor) + reading.tolerance.units <= Int.max_value()
-    and reading.at <= now
-    and if last_kept(sensor) is some(last) { last.at < reading.at or last.at > now }
-}
-
-// The reading's value with the sensor's present correction, in millionths.
-pub spec fn corrected(reading: Reading, sensor: Sensor) -> Int {
-  reading.value.units + sensor.health.correction.units
-}
-
-// The last reading that it gave in service, even if it has been taken out since.
-pub spec fn last_kept(sensor: Sensor) -> Sample? { sensor.latest else sensor.withdrawn }
-
-// The reading becomes the latest, and joins those that the next vote will judge.
-pub spec fn has_recorded(before: Sensor, after: Sensor, reading: Reading) -> Bool {
-  after.name == before.name
-    and counts_nothing(before, after, reading)
-    and after.latest is some(sample)
-    and sample.at == reading.at
-    and sample.raw == reading.value
-    and sample.value.units == corrected(reading, before)
-    and sample.range.low.units == corrected(reading, before) - reading.tolerance.units
-    and sample.range.high.units == corrected(reading, before) + reading.tolerance.units
-    and after.trail is some(trail)
-    and trail.low == min(sample.range.low, (before.trail else sample.range).low)
-    and trail.high == max(sample.range.high, (before.trail else sample.range).high)
-    and after.unjudged is some(batch)
-    and every range: Range {
-      batch.all_overlap(range)
-        == (meet(sample.range, range)
-          and if before.unjudged is some(earlier) { earlier.all_overlap(range) })
-    }
-}
-
-// Only a vote counts a reading. All that recording one can do is to end a frozen run, if the raw
-// value has changed, and to start an agreeing run again, if the date has gone back.
-spec fn counts_nothing(before: Sensor, after: Sensor, reading: Reading) -> Bool {
-  exclusion: Exclusion? = if before.health.exclusion is some(out)
-      and not is_later(reading, before) {
-    Exclusion { cause: out.cause }
-  } else {
-    before.health.exclusion
-  }
-
-  frozen_run = if last_kept(before)?.raw == reading.value { before.health.frozen_run } else { 0 }
-  after.health == Health { ..before.health, exclusion, frozen_run }
-    and after.stuck_value == before.stuck_value
-    and if before.latest is some(last) and last.raw == reading.value {
-      stillness.has_repeated(before.stillness, after.stillness, reading.at)
-    } else {
-      stillness.has_begun(after.stillness, reading.at)
-    }
-}
-
-pub spec fn is_later(reading: Reading, sensor: Sensor) -> Bool {
-  if last_kept(sensor) is some(last) { reading.at > last.at }
-}
-
-// It keeps its health, and of its readings just the last, which no vote will see.
-pub spec fn was_taken_out(before: Sensor, after: Sensor) -> Bool {
-  after.name == before.name
-    and after.health == Health { ..before.health, is_out_of_service: true }
-    and after.stuck_value == before.stuck_value
-    and after.withdrawn == last_kept(before)
-    and has_nothing_to_judge(after)
-}
-
-// It's set aside with the whole run to give, and keeps its counts and any cause.
-pub spec fn was_put_back(before: Sensor, after: Sensor) -> Bool {
-  exclusion = Exclusion { cause: before.health.exclusion?.cause else :untried, agreeing_run: 0 }
-  after.name == before.name
-    and after.health == Health { ..before.health, exclusion, is_out_of_service: false }
-    and after.stuck_value == before.stuck_value
-    and after.withdrawn == before.withdrawn
-    and has_nothing_to_judge(after)
-}
-
-pub spec fn was_replaced(before: Sensor, after: Sensor) -> Bool {
-  is_brand_new(after, before.name)
-    and after.health.is_out_of_service == before.health.is_out_of_service
-}
-
-// Nothing changes but its correction, not even a reading that no vote has seen.
-pub spec fn was_corrected(before: Sensor, after: Sensor, correction: Quantity) -> Bool {
-  identical(after, Sensor { ..before, health: Health { ..before.health, correction } })
-}
-
-// Whether it has no readings, counts or correction, and is untried with the whole run to give.
-pub spec fn is_brand_new(sensor: Sensor, name: Str) -> Bool {
-  exclusion = Exclusion { cause: :untried, agreeing_run: 0 }
-  sensor.name == name
-    and sensor.health == Health { exclusion, is_out_of_service: sensor.health.is_out_of_service }
-    and sensor.stuck_value is none
-    and sensor.withdrawn is none
-    and has_nothing_to_judge(sensor)
-}
-
-// Whether it has no reading for a vote to use, and measures no other sensor's movement.
-pub spec fn has_nothing_to_judge(sensor: Sensor) -> Bool {
-  sensor.latest is none
-    and sensor.trail is none
-    and sensor.unjudged is none
-    and every other: Text { sensor.baseline(other) is none }
-}
-
-// It will measure the named sensor's movement afresh, and nothing else about it has changed.
-pub spec fn has_only_forgotten(before: Sensor, after: Sensor, name: Str) -> Bool {
-  after.name == before.name
-    and after.health == before.health
-    and after.stuck_value == before.stuck_value
-    and after.latest == before.latest
-    and after.withdrawn == before.withdrawn
-    and after.trail == before.trail
-    and after.unjudged == before.unjudged
-    and stillness.has_forgotten(before.stillness, after.stillness, name)
-}
-
-pub spec fn is_fairly_judged(
-  before: Sensor,
-  after: Sensor,
-  benchmark: Benchmark,
-  policy: Policy,
-  now: Moment,
-) -> Bool {
-  is_silent = before.latest is not none and not is_fresh(before, policy, now)
-  after.name == before.name
-    and after.latest == before.latest
-    and after.withdrawn == before.withdrawn
-    and after.health.is_out_of_service == before.health.is_out_of_service
-    and after.health.correction == before.health.correction
-    and after.trail == before.latest?.range
-    // A silent sensor is set aside, with no run to its credit.
-    and (if is_silent { after.health.exclusion?.agreeing_run == 0 })
-    // No reading counts twice.
-    and after.unjudged is none
-    and (if before.unjudged is none and not is_silent { after.health == before.health })
-    // Nothing counts against a sensor unless there is a fused value.
-    and (if benchmark is not :fused(..) {
-      after.health.disagreements == before.health.disagreements
-        and after.health.frozen == before.health.frozen
-    })
-    and keeps_run_honest(before, after, benchmark, policy)
-}
-
-pub spec fn has_distinct_witnesses(benchmark: Benchmark) -> Bool {
-  if benchmark is :fused(_, _, supporters, _) { stillness.are_distinct(supporters) }
-}
-
-// A new reading adds one to the disagreements if it misses the fused range, and one to the frozen
-// readings if the others have moved. One that overlaps the benchmark ends a run of disagreements.
-pub spec fn is_rightly_counted(
-  before: Sensor,
-  after: Sensor,
-  benchmark: Benchmark,
-  policy: Policy,
-  now: Moment,
-) -> Bool {
-  missed = if misses(before, benchmark, policy, now) { 1 } else { 0 }
-  froze = if freezes(before, benchmark, policy, now) { 1 } else { 0 }
-  after.health.disagreements == before.health.disagreements + missed
-    and after.health.disagreeing_run
-      == (if hits(before, benchmark, policy, now) {
-        0
-      } else {
-        before.health.disagreeing_run + missed
-      })
-    and after.health.frozen == before.health.frozen + froze
-    and after.health.frozen_run == before.health.frozen_run + froze
-    and if has_new_reading(before, policy, now) and benchmark is :fused(_, _, supporters, _) {
-      before.latest is some(sample)
-        and stillness.has_observed(
-          before.stillness, after.stillness, before.name, sample.value, supporters,
-        )
-    } else {
-      identical(after.stillness, before.stillness)
-    }
-}
-
-// Whether its latest reading is fresh, and no vote has seen it.
-pub spec fn has_new_reading(sensor: Sensor, policy: Policy, now: Moment) -> Bool {
-  sensor.unjudged is not none and is_fresh(sensor, policy, now)
-}
-
-// Whether it has a new reading that overlaps the benchmark's range.
-pub spec fn hits(sensor: Sensor, benchmark: Benchmark, policy: Policy, now: Moment) -> Bool {
-  has_new_reading(sensor, policy, now)
-    and sensor.latest is some(sample)
-    and range_of(benchmark) is some(range)
-    and meet(sample.range, range)
-}
-
-// Whether there is a fused range, and the sensor has a new reading that doesn't overlap it.
-pub spec fn misses(sensor: Sensor, benchmark: Benchmark, policy: Policy, now: Moment) -> Bool {
-  has_new_reading(sensor, policy, now)
-    and benchmark is :fused(..)
-    and not hits(sensor, benchmark, policy, now)
-}
-
-// Whether it has a new reading, and enough of the other supporters have moved from the nearest that
-// they have come to its value.
-pub spec fn freezes(sensor: Sensor, benchmark: Benchmark, policy: Policy, now: Moment) -> Bool {
-  has_new_reading(sensor, policy, now)
-    and benchmark is :fused(_, _, supporters, movers_needed)
-    and sensor.latest is some(sample)
-    and stillness.enough_have_moved(
-      sensor.stillness, sensor.name, sample.value, supporters, movers_needed, policy.movement,
-    )
-}
-
-pub spec fn range_of(benchmark: Benchmark) -> Range? {
-  match benchmark {
-    :fused(range, ..) | :provisional(range, _) => range
-    :absent => none
-  }
-}
-
-// A sensor that has reached a limit is set aside with no run to its credit, and one that has
-// completed its run isn't set aside.
-pub spec fn is_within_limits(health: Health, policy: Policy) -> Bool {
-  (if health.frozen_run >= policy.stuck_limit { health.exclusion == Exclusion { cause: :stuck } })
-    and (if health.disagreeing_run >= policy.stray_limit {
-      health.exclusion is some(out) and out.cause is :stuck | :strayed and out.agreeing_run == 0
-    })
-    and if health.exclusion is some(out) { out.agreeing_run < policy.recovery_run }
-}
-
-// A sensor that is still repeating the value that it was found stuck at has that as its stuck
-// value.
-pub spec fn knows_stuck_value(sensor: Sensor, policy: Policy) -> Bool {
-  if sensor.health.frozen_run >= policy.stuck_limit {
-    last_kept(sensor) is some(last) and sensor.stuck_value == last.raw
-  }
-}
-
-// A sensor keeps its stuck value until it's trusted, or is found stuck again.
-pub spec fn has_right_stuck_value(
-  before: Sensor,
-  after: Sensor,
-  benchmark: Benchmark,
-  policy: Policy,
-  now: Moment,
-) -> Bool {
-  if after.health.exclusion is none {
-    after.stuck_value is none
-  } else if freezes(before, benchmark, policy, now)
-      and after.health.frozen_run >= policy.stuck_limit {
-    after.stuck_value == before.latest?.raw
-  } else {
-    after.stuck_value == before.stuck_value
-  }
-}
-
-// Says just when a sensor is set aside, for which cause, and when it returns.
-pub spec fn has_right_standing(
-  before: Sensor,
-  after: Sensor,
-  benchmark: Benchmark,
-  policy: Policy,
-  now: Moment,
-) -> Bool {
-  standing = after.health.exclusion
-  if after.health.frozen_run >= policy.stuck_limit {
-    return standing == Exclusion { cause: :stuck }
-  }
-
-  if misses(before, benchmark, policy, now) and after.health.disagreeing_run >= policy.stray_limit {
-    return standing == Exclusion { cause: :strayed }
-  }
-
-  if before.latest is not none and not is_fresh(before, policy, now) {
-    return standing == Exclusion { cause: before.health.exclusion?.cause else :silent }
-  }
-
-  was = before.health.exclusion else return standing is none
-  run = if freezes(before, benchmark, policy, now) {
-    0
-  } else {
-    longest_run(before, was.agreeing_run, benchmark)
-  }
-
-  match standing {
-    some(out) => out.cause == was.cause and out.agreeing_run == run and run < policy.recovery_run
-    none => run == policy.recovery_run
-  }
-}
-
-// A run starts at nothing, grows by one only on a new reading that agrees, and starts again after
-// one that doesn't. The sensor returns only when the run is long enough.
-spec fn keeps_run_honest(
-  before: Sensor,
-  after: Sensor,
-  benchmark: Benchmark,
-  policy: Policy,
-) -> Bool {
-  run_after = after.health.exclusion?.agreeing_run
-  exclusion = before.health.exclusion else return run_after is none or run_after == 0
-  longest = longest_run(before, exclusion.agreeing_run, benchmark)
-  match run_after {
-    some(run) => run <= longest
-    none => before.unjudged is not none and longest >= policy.recovery_run
-  }
-}
-
-// How long a run can be once the sensor's new readings are taken into account.
-spec fn longest_run(sensor: Sensor, run: Int, benchmark: Benchmark) -> Int {
-  if sensor.unjudged is none { return run }
-  sample = sensor.latest else return run
-  range = range_of(benchmark) else return 0
-  if not meet(sample.range, range) { return 0 }
-  if run > 0 and keeps_to_course(sensor, benchmark) { return run + 1 }
-  if sensor.stuck_value == sample.raw { 0 } else { 1 }
-}
-
-// Whether its new readings keep to enough of the benchmark's trails.
-pub spec fn keeps_to_course(sensor: Sensor, benchmark: Benchmark) -> Bool {
-  match benchmark {
-    :fused(_, course, ..) | :provisional(_, course) => {
-      course.trails.count(trail => sensor.keeps_to(trail)) >= course.needed
-    }
-    :absent => false
-  }
-}
-
-// Whether each of its new readings overlaps the range.
-pub spec fn Sensor.keeps_to(self, range: Range) -> Bool {
-  if @unjudged is some(batch) { batch.all_overlap(range) }
-}
-
-pub spec fn Sensor.is_judged(self) -> Bool { @unjudged is none }
-
-pub spec fn Sensor.baseline(self, other: Str) -> Quantity? { @stillness.baseline(other) }
-
-pub spec fn is_fresh(sensor: Sensor, policy: Policy, now: Moment) -> Bool {
-  sensor.latest is some(sample) and 0s <= now - sample.at <= policy.max_age
-}
-
-pub spec fn covers(outer: Range, inner: Range) -> Bool {
-  outer.low <= inner.low and inner.high <= outer.high
-}
-
-pub spec fn meet(a: Range, b: Range) -> Bool { max(a.low, b.low) <= min(a.high, b.high) }
