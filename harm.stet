@@ -1,7 +1,8 @@
 // What a vote must never do to its users. These are worded in terms of the readings alone, so that
 // they would catch a mistake in the rules for choosing a benchmark.
+import ./inputs { Policy }
 import ./overlap { Quantity }
-import ./sensor { Policy, Sensor, has_new_reading, is_fresh }
+import ./sensor { Sensor, has_new_reading, is_fresh }
 import ./verdict { is_credible, reaches }
 
 // No sensor gets closer to returning on its own word. One that is untried or only fell silent has

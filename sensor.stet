@@ -1,49 +1,11 @@
 // The record that is kept of one sensor, and the calls that change it. Their claims are written in
 // the terms of rules/.
+import ./benchmark { Batch, Benchmark, joined }
+import ./inputs { Policy, Reading, ReadingError }
 import ./overlap { Quantity, Range }
-import ./stillness { Stillness, Witness }
+import ./stillness { Stillness }
 
 part rules/judging, rules/recording, rules/servicing, rules/terms
-
-pub data Policy {
-  // How many fresh, trusted sensors have to overlap for there to be a value.
-  quorum: Int where it >= 1,
-  // A reading is fresh up to and including this age. A sensor whose latest one isn't is silent.
-  max_age: Duration where it >= 0s,
-  // A repeated value is frozen if most of the others are more than this from the nearest that they
-  // have come to it since it was first read. That takes at least two of them, unless the quorum is
-  // 1 or there are only two sensors. Set it above the sensors' noise, the coarsest one's step, and
-  // the offsets between them.
-  movement: Quantity where it >= 0,
-  // A sensor is set aside once it has given this many frozen readings without a change of value.
-  stuck_limit: Int where it >= 1 = 3,
-  // A sensor is set aside once this many of its readings in a row have missed the fused range.
-  stray_limit: Int where it >= 1 = 3,
-  // A sensor that was set aside returns after this many agreeing readings in a row.
-  recovery_run: Int where it >= 1 = 3,
-}
-
-// Says that at the time `at`, the quantity was within `tolerance` of `value`.
-pub data Reading { at: Moment, value: Quantity, tolerance: Quantity }
-
-pub type ReadingError =
-  | unknown_sensor
-  | negative_tolerance
-  | out_of_range
-  | from_the_future
-  | not_newer
-
-ReadingError is Shown {
-  fn text(self) -> Text {
-    match self {
-      :unknown_sensor => "there is no sensor of that name"
-      :negative_tolerance => "the tolerance is negative"
-      :out_of_range => "the value, give or take its tolerance, doesn't fit in a Quantity"
-      :from_the_future => "the reading is dated in the future"
-      :not_newer => "the reading is no newer than the sensor's last one"
-    }
-  }
-}
 
 // A reading that was accepted. The value and the range are corrected, and `raw` is the value that
 // the instrument gave.
@@ -73,29 +35,6 @@ pub data Health {
   is_out_of_service: Bool = false,
   // This is added to the value of each reading as it's recorded.
   correction: Quantity = 0,
-}
-
-// Sums up any number of ranges, well enough to tell whether every one of them overlaps another.
-data Batch { highest_low: Quantity, lowest_high: Quantity }
-
-fn joined(batch: Batch?, range: Range) -> Batch {
-  earlier = batch else return Batch { highest_low: range.low, lowest_high: range.high }
-  Batch {
-    highest_low: max(earlier.highest_low, range.low),
-    lowest_high: min(earlier.lowest_high, range.high),
-  }
-}
-
-fn Batch.all_overlap(self, range: Range) -> Bool {
-  @highest_low <= range.high and range.low <= @lowest_high
-}
-
-// Where the quantity has been since the last vote, by the trails of some of the sensors. It takes
-// `needed` of them to bear out a batch.
-pub data Course { trails: List<Range>, needed: Int }
-
-fn Course.bears_out(self, batch: Batch) -> Bool {
-  @trails.count(trail => batch.all_overlap(trail)) >= @needed
 }
 
 pub type Sensor {
@@ -230,14 +169,6 @@ pub fn Sensor.is_trusted(self) -> Bool { @health.exclusion is none }
 pub fn Sensor.is_discredited(self) -> Bool {
   @health.exclusion is some(exclusion) and exclusion.cause is :stuck | :strayed
 }
-
-// What a vote's new readings are compared with.
-pub type Benchmark =
-  // A repeat is only frozen if at least `movers_needed` of the other supporters have moved.
-  | fused(range: Range, course: Course, supporters: List<Witness>, movers_needed: Int)
-  // There's no fused value to blame a sensor by, but one that is set aside can agree with this.
-  | provisional(range: Range, course: Course)
-  | absent
 
 // Sets the sensor aside if it's silent. Otherwise compares its latest reading with the benchmark,
 // unless an earlier vote has seen that reading.

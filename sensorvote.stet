@@ -7,7 +7,9 @@ pub module
 
 must only panic explicitly
 
+import ./benchmark { Benchmark }
 import ./harm
+import ./inputs
 import ./overlap
 import ./sensor { Sensor }
 import ./verdict
@@ -16,9 +18,9 @@ part proofs/catching_up, proofs/histories, proofs/recovery, proofs/stuck, proofs
 
 pub type Quantity = overlap.Quantity
 pub type Range = overlap.Range
-pub type Policy = sensor.Policy
-pub type Reading = sensor.Reading
-pub type ReadingError = sensor.ReadingError
+pub type Policy = inputs.Policy
+pub type Reading = inputs.Reading
+pub type ReadingError = inputs.ReadingError
 pub type Health = sensor.Health
 pub type Exclusion = sensor.Exclusion
 pub type Cause = sensor.Cause
@@ -123,7 +125,7 @@ pub fn Voter.vote(edit self, now: Moment) -> Verdict {
   claim @policy == old @policy and @sensors.size == old @sensors.size
 
   // Each sensor is judged against a benchmark that comes from the sensors as they were.
-  spec standard = verdict.benchmark(old @sensors, old @policy, now)
+  spec standard = verdict.choose_benchmark(old @sensors, old @policy, now)
   claim verdict.is_right_benchmark(standard, old @sensors, @policy, now)
   claim every at, after in @sensors {
     sensor.is_fairly_judged((old @sensors)[at], after, standard, @policy, now)
@@ -182,7 +184,7 @@ pub fn Voter.vote(edit self, now: Moment) -> Verdict {
     verdict.course_is_of_fresh_trails(standard, old @sensors, (old @sensors)[at], @policy, now)
   }
 
-  benchmark = verdict.benchmark(@sensors, @policy, now)
+  benchmark = verdict.choose_benchmark(@sensors, @policy, now)
   for edit each in @sensors { each.judge(benchmark, @policy, now) }
   verdict.decide(@sensors, @policy, now)
 }

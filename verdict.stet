@@ -1,8 +1,9 @@
 // Works out what the sensors say as they stand, without changing any of them.
+import ./benchmark { Benchmark, Course }
 import ./harm
+import ./inputs { Policy }
 import ./overlap { Quantity, Range, best_overlaps }
-import ./sensor { Benchmark, Cause, Course, Policy, Sample, Sensor }
-import ./sensor { has_distinct_witnesses, is_fresh, meet }
+import ./sensor { Cause, Sample, Sensor, has_distinct_witnesses, is_fresh, meet }
 import ./stillness { Witness }
 
 part proofs/verdict
@@ -72,7 +73,7 @@ pub fn decide(sensors: [Sensor], policy: Policy, now: Moment) -> Verdict {
 }
 
 // Chooses what new readings are judged against, which is the fused range if there is one.
-pub fn benchmark(sensors: [Sensor], policy: Policy, now: Moment) -> Benchmark {
+pub fn choose_benchmark(sensors: [Sensor], policy: Policy, now: Moment) -> Benchmark {
   claim is_right_benchmark(result, sensors, policy, now)
   claim if have_distinct_names(sensors) { has_distinct_witnesses(result) }
   claim if harm.could_agree(sensors, policy, now) { result is not :absent }

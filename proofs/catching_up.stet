@@ -78,7 +78,7 @@ fn vote_on_repeat(edit voter: Voter, holder: Size, goal: Goal, now: Moment) {
   claim have_closed_in(voter.sensors, holder, goal)
 
   spec before = voter.sensors
-  spec standard = verdict.benchmark(voter.sensors, voter.policy, now)
+  spec standard = verdict.choose_benchmark(voter.sensors, voter.policy, now)
   prove if standard is :fused(_, _, witnesses, _) {
     every witness in witnesses {
       any each in before {

@@ -107,7 +107,7 @@ fn vote_in_history(edit voter: Voter, now: Moment, calls: [Call], done: Size) {
   claim every each in voter.sensors { is_frozen_only_by_movement(each, calls, voter.policy) }
 
   spec before = voter.sensors
-  spec standard = verdict.benchmark(voter.sensors, voter.policy, now)
+  spec standard = verdict.choose_benchmark(voter.sensors, voter.policy, now)
   prove if standard is :fused(_, _, witnesses, _) {
     every witness in witnesses { was_read(witness.name, witness.raw, calls, done) }
   }
@@ -136,7 +136,7 @@ fn vote_in_history(edit voter: Voter, now: Moment, calls: [Call], done: Size) {
 // A witness that has moved gave both its baseline and its present value since it was last serviced.
 proof fn freezing_takes_movement(
   each: Sensor,
-  standard: sensor.Benchmark,
+  standard: Benchmark,
   policy: Policy,
   now: Moment,
   calls: [Call],

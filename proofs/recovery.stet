@@ -110,7 +110,7 @@ fn vote_on(edit voter: Voter, sweep: Sweep, done: Int) {
   }
 
   spec before = voter.sensors
-  spec standard = verdict.benchmark(voter.sensors, voter.policy, sweep.now)
+  spec standard = verdict.choose_benchmark(voter.sensors, voter.policy, sweep.now)
   prove every each in before { not sensor.freezes(each, standard, voter.policy, sweep.now) }
   prove harm.could_agree(before, voter.policy, sweep.now)
   prove every each in before {
