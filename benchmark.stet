@@ -1,13 +1,16 @@
 // What a vote's new readings are compared with. verdict.stet chooses it.
 import ./overlap { Quantity, Range }
-import ./stillness { Witness }
+import ./stillness { Panel }
 
 pub type Benchmark =
-  // A repeat is only frozen if at least `movers_needed` of the other supporters have moved.
-  | fused(range: Range, course: Course, supporters: List<Witness>, movers_needed: Int)
+  // The target is the fused range, and the panel is its supporters.
+  | fused(Target, Panel)
   // There's no fused value to blame a sensor by, but one that is set aside can agree with this.
-  | provisional(range: Range, course: Course)
+  | provisional(Target)
   | absent
+
+// A sensor's latest reading has to overlap the range, and its earlier ones to keep to the course.
+pub data Target { range: Range, course: Course }
 
 // Sums up any number of ranges, well enough to tell whether every one of them overlaps another.
 pub data Batch { highest_low: Quantity, lowest_high: Quantity }

@@ -187,12 +187,12 @@ pub fn Sensor.judge(edit self, benchmark: Benchmark, policy: Policy, now: Moment
   sample = @fresh_sample(policy, now) else return @health.note_silence()
   batch = unjudged else return
   (range, is_borne_out) = match benchmark {
-    :fused(range, course, ..) | :provisional(range, course) => (range, course.bears_out(batch))
+    :fused(target, _) | :provisional(target) => (target.range, target.course.bears_out(batch))
     :absent => return @health.break_run()
   }
 
-  is_frozen = benchmark is :fused(_, _, supporters, movers_needed)
-    and @stillness.observe(@name, sample.value, supporters, movers_needed, policy.movement)
+  is_frozen = benchmark is :fused(_, panel)
+    and @stillness.observe(@name, sample.value, panel, policy.movement)
   agrees = sample.range.overlaps(range)
 
   // Only the latest reading can count against a sensor, since the quantity may have moved since

@@ -4,6 +4,9 @@ import ./overlap { Quantity }
 // The latest reading of a sensor that supports the fused value, before and after its correction.
 pub data Witness { name: Text, at: Moment, raw: Quantity, value: Quantity }
 
+// The supporters of a fused value. A repeat is only frozen if at least `movers_needed` have moved.
+pub data Panel { witnesses: List<Witness>, movers_needed: Int }
+
 // Lasts for as long as one sensor repeats one value.
 pub type Stillness {
   since: Moment,
@@ -25,20 +28,20 @@ pub fn Stillness.forget(edit self, other: Str) {
 }
 
 // Returns whether most of the others are now more than `movement` from their baselines, and no
-// nearer to the repeated value, and there are at least `movers_needed` of them. It takes a majority
+// nearer to the repeated value, and there are as many as the panel needs. It takes a majority
 // so that a few drifting sensors can't get the steady ones called stuck.
 pub fn Stillness.observe(
   edit self,
   name: Str,
   value: Quantity,
-  witnesses: [Witness],
-  movers_needed: Int,
+  panel: Panel,
   movement: Quantity,
 ) -> Bool {
-  proved require are_distinct(witnesses), movement >= 0
-  claim result == enough_have_moved(old self, name, value, witnesses, movers_needed, movement)
-  claim has_observed(old self, self, name, value, witnesses)
+  proved require are_distinct(panel.witnesses), movement >= 0
+  claim result == enough_have_moved(old self, name, value, panel, movement)
+  claim has_observed(old self, self, name, value, panel.witnesses)
 
+  witnesses = panel.witnesses
   var others = 0, moved = 0
   for at, witness in witnesses {
     invariant has_observed(old self, self, name, value, witnesses[..at])
@@ -67,7 +70,7 @@ pub fn Stillness.observe(
     }
   }
 
-  moved > others - moved and moved >= movers_needed
+  moved > others - moved and moved >= panel.movers_needed
 }
 
 fn difference(a: Quantity, b: Quantity) -> i128 { i128(a.units) - i128(b.units) }
@@ -104,13 +107,13 @@ pub spec fn enough_have_moved(
   stillness: Stillness,
   name: Str,
   value: Quantity,
-  witnesses: [Witness],
-  movers_needed: Int,
+  panel: Panel,
   movement: Quantity,
 ) -> Bool {
+  witnesses = panel.witnesses
   movers =
     witnesses.count(each => each.name != name and has_moved(stillness, value, each, movement))
-  2 * movers > witnesses.count(each => each.name != name) and movers >= movers_needed
+  2 * movers > witnesses.count(each => each.name != name) and movers >= panel.movers_needed
 }
 
 pub spec fn has_moved(

@@ -1,10 +1,10 @@
 // Works out what the sensors say as they stand, without changing any of them.
-import ./benchmark { Benchmark, Course }
+import ./benchmark { Benchmark, Course, Target }
 import ./harm
 import ./inputs { Policy }
 import ./overlap { Quantity, Range, best_overlaps }
 import ./sensor { Cause, Sample, Sensor, has_distinct_witnesses, is_fresh, meet }
-import ./stillness { Witness }
+import ./stillness { Panel, Witness }
 
 part proofs/verdict
 
@@ -87,11 +87,12 @@ pub fn choose_benchmark(sensors: [Sensor], policy: Policy, now: Moment) -> Bench
     prove trails.size == backing(sensors, value, policy, now)
     witnesses = sensors.filter_map(sensor => witness(sensor, value, policy, now))
     course = Course { trails, needed: policy.quorum }
-    return :fused(range, course, witnesses, movers_needed(sensors.size, policy))
+    panel = Panel { witnesses, movers_needed: movers_needed(sensors.size, policy) }
+    return :fused(Target { range, course }, panel)
   }
 
   range = provisional_range(sensors, policy, now) else return :absent
-  :provisional(range, provisional_course(range, sensors, policy, now))
+  :provisional(Target { range, course: provisional_course(range, sensors, policy, now) })
 }
 
 // Two sensors can't show which of them is wrong. So one's word is only taken if there is no third
@@ -442,15 +443,15 @@ pub spec fn is_right_benchmark(
   has_value = has_no_tie(sensors, policy, now)
     and any point: Quantity { backing(sensors, point, policy, now) >= policy.quorum }
   match benchmark {
-    :fused(range, course, supporters, movers) => is_fused_range(range, sensors, policy, now)
+    :fused(Target { range, course }, panel) => is_fused_range(range, sensors, policy, now)
       and course.needed == policy.quorum
       and course.trails.size >= course.needed
       and course.trails == sensors.filter_map(sensor => {
         if backs(sensor, range.low, policy, now) { sensor.trail } else { none }
       })
-      and supporters == readings_behind(sensors, range.low, policy, now)
-      and movers == (if sensors.size >= 3 and policy.quorum > 1 { 2 } else { 1 })
-    :provisional(range, course) => not has_value
+      and panel.witnesses == readings_behind(sensors, range.low, policy, now)
+      and panel.movers_needed == (if sensors.size >= 3 and policy.quorum > 1 { 2 } else { 1 })
+    :provisional(Target { range, course }) => not has_value
       and is_provisional_range(range, sensors, policy, now)
       and is_provisional_course(course, range, sensors, policy, now)
     :absent => not has_value and has_no_provisional_range(sensors, policy, now)

@@ -79,8 +79,8 @@ fn vote_on_repeat(edit voter: Voter, holder: Size, goal: Goal, now: Moment) {
 
   spec before = voter.sensors
   spec standard = verdict.choose_benchmark(voter.sensors, voter.policy, now)
-  prove if standard is :fused(_, _, witnesses, _) {
-    every witness in witnesses {
+  prove if standard is :fused(_, panel) {
+    every witness in panel.witnesses {
       any each in before {
         each.name == witness.name
           and each.latest?.raw == witness.raw

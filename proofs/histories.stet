@@ -108,8 +108,8 @@ fn vote_in_history(edit voter: Voter, now: Moment, calls: [Call], done: Size) {
 
   spec before = voter.sensors
   spec standard = verdict.choose_benchmark(voter.sensors, voter.policy, now)
-  prove if standard is :fused(_, _, witnesses, _) {
-    every witness in witnesses { was_read(witness.name, witness.raw, calls, done) }
+  prove if standard is :fused(_, panel) {
+    every witness in panel.witnesses { was_read(witness.name, witness.raw, calls, done) }
   }
 
   prove every each in before {
@@ -126,7 +126,7 @@ fn vote_in_history(edit voter: Voter, now: Moment, calls: [Call], done: Size) {
   prove every at, each in voter.sensors {
     every other: Text {
       each.baseline(other) == before[at].baseline(other)
-        or (standard is :fused(_, _, witnesses, _) and any witness in witnesses {
+        or (standard is :fused(_, panel) and any witness in panel.witnesses {
           witness.name == other and each.baseline(other) == witness.raw
         })
     }
@@ -143,8 +143,8 @@ proof fn freezing_takes_movement(
   done: Int,
 ) {
   require remembers_only(each, calls, done)
-  require if standard is :fused(_, _, witnesses, _) {
-    every witness in witnesses { was_read(witness.name, witness.raw, calls, done) }
+  require if standard is :fused(_, panel) {
+    every witness in panel.witnesses { was_read(witness.name, witness.raw, calls, done) }
   }
 
   claim if sensor.freezes(each, standard, policy, now) {

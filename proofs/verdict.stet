@@ -46,12 +46,12 @@ pub proof fn freezing_takes_two(
     sensors.count(other => harm.speaks_against(other, judged, policy, now)) >= 2
   }
 
-  if benchmark is :fused(range, _, witnesses, needed) {
+  if benchmark is :fused(target, panel) {
     prove if sensor.freezes(judged, benchmark, policy, now) {
-      witnesses.count(each => has_left_baseline(each, judged, policy)) >= needed
+      panel.witnesses.count(each => has_left_baseline(each, judged, policy)) >= panel.movers_needed
     }
 
-    movers_speak_against(sensors, range.low, judged, policy, now)
+    movers_speak_against(sensors, target.range.low, judged, policy, now)
   }
 }
 
@@ -90,9 +90,9 @@ pub proof fn course_is_of_fresh_trails(
     sensor.keeps_to_course(judged, benchmark)
   }
 
-  if benchmark is :fused(_, course, ..) | :provisional(_, course)
+  if benchmark is :fused(target, _) | :provisional(target)
       and harm.keeps_with_others(judged, sensors, policy, now) {
-    prove every trail in course.trails { judged.keeps_to(trail) }
+    prove every trail in target.course.trails { judged.keeps_to(trail) }
   }
 }
 

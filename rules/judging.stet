@@ -29,7 +29,7 @@ pub spec fn is_fairly_judged(
 }
 
 pub spec fn has_distinct_witnesses(benchmark: Benchmark) -> Bool {
-  if benchmark is :fused(_, _, supporters, _) { stillness.are_distinct(supporters) }
+  if benchmark is :fused(_, panel) { stillness.are_distinct(panel.witnesses) }
 }
 
 // A new reading adds one to the disagreements if it misses the fused range, and one to the frozen
@@ -52,10 +52,10 @@ pub spec fn is_rightly_counted(
       })
     and after.health.frozen == before.health.frozen + froze
     and after.health.frozen_run == before.health.frozen_run + froze
-    and if has_new_reading(before, policy, now) and benchmark is :fused(_, _, supporters, _) {
+    and if has_new_reading(before, policy, now) and benchmark is :fused(_, panel) {
       before.latest is some(sample)
         and stillness.has_observed(
-          before.stillness, after.stillness, before.name, sample.value, supporters,
+          before.stillness, after.stillness, before.name, sample.value, panel.witnesses,
         )
     } else {
       identical(after.stillness, before.stillness)
@@ -86,16 +86,16 @@ pub spec fn misses(sensor: Sensor, benchmark: Benchmark, policy: Policy, now: Mo
 // they have come to its value.
 pub spec fn freezes(sensor: Sensor, benchmark: Benchmark, policy: Policy, now: Moment) -> Bool {
   has_new_reading(sensor, policy, now)
-    and benchmark is :fused(_, _, supporters, movers_needed)
+    and benchmark is :fused(_, panel)
     and sensor.latest is some(sample)
     and stillness.enough_have_moved(
-      sensor.stillness, sensor.name, sample.value, supporters, movers_needed, policy.movement,
+      sensor.stillness, sensor.name, sample.value, panel, policy.movement,
     )
 }
 
 pub spec fn range_of(benchmark: Benchmark) -> Range? {
   match benchmark {
-    :fused(range, ..) | :provisional(range, _) => range
+    :fused(target, _) | :provisional(target) => target.range
     :absent => none
   }
 }
@@ -200,8 +200,8 @@ spec fn longest_run(sensor: Sensor, run: Int, benchmark: Benchmark) -> Int {
 // Whether its new readings keep to enough of the benchmark's trails.
 pub spec fn keeps_to_course(sensor: Sensor, benchmark: Benchmark) -> Bool {
   match benchmark {
-    :fused(_, course, ..) | :provisional(_, course) => {
-      course.trails.count(trail => sensor.keeps_to(trail)) >= course.needed
+    :fused(target, _) | :provisional(target) => {
+      target.course.trails.count(trail => sensor.keeps_to(trail)) >= target.course.needed
     }
     :absent => false
   }
