@@ -14,8 +14,8 @@ pub spec fn is_confirmed_by_others(
   policy: Policy,
   now: Moment,
 ) -> Bool {
-  was = before.health.exclusion else return true
-  if after.health.exclusion is some(out) and out.agreeing_run <= was.agreeing_run { return true }
+  was = before.health().exclusion else return true
+  if after.health().exclusion is some(out) and out.agreeing_run <= was.agreeing_run { return true }
   sample = before.latest else return false
   if was.cause is :silent | :untried {
     sensors.count(other => reaches(other, sample.range, policy, now)) >= policy.quorum
@@ -36,10 +36,10 @@ pub spec fn spares_the_right(
 ) -> Bool {
   every truth: Quantity {
     if all_are_right(sensors, truth, policy, now) {
-      after.health.disagreements == before.health.disagreements
-        and after.health.disagreeing_run <= before.health.disagreeing_run
-        and if after.health.exclusion?.cause == :strayed {
-          before.health.exclusion?.cause == :strayed
+      after.health().disagreements == before.health().disagreements
+        and after.health().disagreeing_run <= before.health().disagreeing_run
+        and if after.health().exclusion?.cause == :strayed {
+          before.health().exclusion?.cause == :strayed
         }
     }
   }
@@ -54,7 +54,7 @@ pub spec fn takes_two_to_freeze(
   policy: Policy,
   now: Moment,
 ) -> Bool {
-  if sensors.size >= 3 and policy.quorum > 1 and after.health.frozen != before.health.frozen {
+  if sensors.size >= 3 and policy.quorum > 1 and after.health().frozen != before.health().frozen {
     sensors.count(other => speaks_against(other, before, policy, now)) >= 2
   }
 }
@@ -63,7 +63,7 @@ pub spec fn takes_two_to_freeze(
 // judged one saw it give.
 pub spec fn speaks_against(other: Sensor, judged: Sensor, policy: Policy, now: Moment) -> Bool {
   other.name != judged.name
-    and other.health.exclusion is none
+    and other.health().exclusion is none
     and is_fresh(other, policy, now)
     and other.latest is some(sample)
     and judged.baseline(other.name) is some(earlier)
@@ -80,13 +80,13 @@ pub spec fn lets_the_right_return(
   policy: Policy,
   now: Moment,
 ) -> Bool {
-  was = before.health.exclusion else return true
-  out = after.health.exclusion else return true
+  was = before.health().exclusion else return true
+  out = after.health().exclusion else return true
   if could_agree(sensors, policy, now)
       and has_new_reading(before, policy, now)
-      and after.health.frozen == before.health.frozen
-      and after.health.frozen_run < policy.stuck_limit {
-    can_begin = before.latest?.raw != before.stuck_value
+      and after.health().frozen == before.health().frozen
+      and after.health().frozen_run < policy.stuck_limit {
+    can_begin = before.latest?.raw != before.standing.stuck_value
     (if can_begin { out.agreeing_run >= 1 })
       and if keeps_with_others(before, sensors, policy, now)
           and (can_begin or was.agreeing_run > 0) {

@@ -12,6 +12,7 @@ import ./harm
 import ./inputs
 import ./overlap
 import ./sensor { Sensor }
+import ./standing
 import ./verdict
 
 part proofs/catching_up, proofs/histories, proofs/recovery, proofs/stuck, proofs/trial
@@ -21,9 +22,9 @@ pub type Range = overlap.Range
 pub type Policy = inputs.Policy
 pub type Reading = inputs.Reading
 pub type ReadingError = inputs.ReadingError
-pub type Health = sensor.Health
-pub type Exclusion = sensor.Exclusion
-pub type Cause = sensor.Cause
+pub type Health = standing.Health
+pub type Exclusion = standing.Exclusion
+pub type Cause = standing.Cause
 pub type Verdict = verdict.Verdict
 pub type Outcome = verdict.Outcome
 pub type Camp = verdict.Camp
@@ -66,7 +67,7 @@ pub type Voter { policy: Policy, sensors: List<Sensor> }
   claim verdict.have_distinct_names(@sensors)
   claim @sensors.size >= @policy.quorum
   // No sensor keeps its say past a limit, or waits past the end of its run.
-  claim every each in @sensors { sensor.is_within_limits(each.health, @policy) }
+  claim every each in @sensors { sensor.is_within_limits(each.health(), @policy) }
   claim every each in @sensors { sensor.knows_stuck_value(each, @policy) }
   // No sensor measures the movement of one that is out of service, or gone.
   claim every each in @sensors { measures_only(each, @sensors) }
@@ -80,7 +81,7 @@ pub fn Voter.new(names: [Text], policy: Policy) -> Voter fails SetupError {
   claim if succeeds {
     result.policy == policy
       and result.sensors.map(each => each.name) == names
-      and every each in result.sensors { each.latest is none and each.health == Health {} }
+      and every each in result.sensors { each.latest is none and each.health() == Health {} }
   }
 
   if names.size < policy.quorum { fail :too_few_sensors }
@@ -101,7 +102,7 @@ pub fn Voter.record(edit self, name: Str, reading: Reading, now: Moment) fails R
   claim if fails { identical(self, old self) }
   claim @policy == old @policy and @sensors.size == old @sensors.size
   claim every at, before in old @sensors {
-    if succeeds and before.name == name and not before.health.is_out_of_service {
+    if succeeds and before.name == name and not before.health().is_out_of_service {
       sensor.has_recorded(before, @sensors[at], reading)
     } else {
       identical(@sensors[at], before)
@@ -193,10 +194,10 @@ pub fn Voter.vote(edit self, now: Moment) -> Verdict {
 pub fn Voter.health(self, name: Str) -> Health? {
   claim (result is not none) == any each in @sensors { each.name == name }
   claim every each in @sensors {
-    if each.name == name { result == each.health }
+    if each.name == name { result == each.health() }
   }
 
-  @sensors.first_where(each => each.name == name)?.health
+  @sensors.first_where(each => each.name == name)?.standing.health
 }
 
 // Leaves the sensor out of every vote, and throws its readings away, until it's put back.
@@ -219,7 +220,7 @@ pub fn Voter.take_out(edit self, name: Str) fails ServiceError {
   }
 
   edit found = @sensors.first_where(each => each.name == name) else fail :unknown_sensor
-  if found.health.is_out_of_service { fail :already_out_of_service }
+  if found.standing.health.is_out_of_service { fail :already_out_of_service }
   found.take_out()
   forget_movement_of(name, edit @sensors)
 }
@@ -242,7 +243,7 @@ pub fn Voter.put_back(edit self, name: Str) fails ServiceError {
   }
 
   edit found = @sensors.first_where(each => each.name == name) else fail :unknown_sensor
-  if not found.health.is_out_of_service { fail :not_out_of_service }
+  if not found.standing.health.is_out_of_service { fail :not_out_of_service }
   found.put_back()
 }
 
@@ -279,7 +280,7 @@ pub fn Voter.add(edit self, name: Str) fails ServiceError {
     @sensors.size == size + 1
       and identical(@sensors[..size], old @sensors)
       and sensor.is_brand_new(@sensors[size], name)
-      and not @sensors[size].health.is_out_of_service
+      and not @sensors[size].health().is_out_of_service
   }
 
   if @sensors.any(each => each.name == name) { fail :name_in_use }

@@ -3,7 +3,8 @@ import ./benchmark { Benchmark, Course, Target }
 import ./harm
 import ./inputs { Policy }
 import ./overlap { Quantity, Range, best_overlaps }
-import ./sensor { Cause, Sample, Sensor, has_distinct_witnesses, is_fresh, meet }
+import ./sensor { Sample, Sensor, has_distinct_witnesses, is_fresh, meet }
+import ./standing { Cause }
 import ./stillness { Panel, Witness }
 
 part proofs/verdict
@@ -189,7 +190,7 @@ fn credible_ranges(sensors: [Sensor], policy: Policy, now: Moment) -> List<Range
 }
 
 fn credible_range(sensor: Sensor, policy: Policy, now: Moment) -> Range? {
-  if sensor.is_discredited() { none } else { sensor.fresh_sample(policy, now)?.range }
+  if sensor.standing.is_discredited() { none } else { sensor.fresh_sample(policy, now)?.range }
 }
 
 fn tally(sensors: [Sensor], policy: Policy, now: Moment) -> Outcome {
@@ -234,7 +235,7 @@ fn ballot_ranges(sensors: [Sensor], policy: Policy, now: Moment) -> List<Range> 
 
 // The reading that a sensor votes with, if it has a vote.
 fn ballot(sensor: Sensor, policy: Policy, now: Moment) -> Sample? {
-  if sensor.is_trusted() { sensor.fresh_sample(policy, now) } else { none }
+  if sensor.standing.is_trusted() { sensor.fresh_sample(policy, now) } else { none }
 }
 
 fn votes_for(sensor: Sensor, point: Quantity, policy: Policy, now: Moment) -> Bool {
@@ -253,8 +254,9 @@ fn camp_at(range: Range, sensors: [Sensor], policy: Policy, now: Moment) -> Camp
 }
 
 fn reason_to_leave_out(sensor: Sensor, outcome: Outcome, policy: Policy, now: Moment) -> Reason? {
-  if sensor.health.is_out_of_service { return :out_of_service }
-  if sensor.health.exclusion is some(exclusion) {
+  health = sensor.standing.health
+  if health.is_out_of_service { return :out_of_service }
+  if health.exclusion is some(exclusion) {
     return :set_aside(exclusion.cause, policy.recovery_run - exclusion.agreeing_run)
   }
 
@@ -267,7 +269,7 @@ fn reason_to_leave_out(sensor: Sensor, outcome: Outcome, policy: Policy, now: Mo
 
 // Whether the sensor is trusted and fresh, and its range holds the point.
 pub spec fn backs(sensor: Sensor, point: Quantity, policy: Policy, now: Moment) -> Bool {
-  sensor.health.exclusion is none
+  sensor.health().exclusion is none
     and sensor.latest is some(sample)
     and 0s <= now - sample.at <= policy.max_age
     and sample.range.low <= point <= sample.range.high
@@ -382,7 +384,7 @@ pub spec fn resists_faults(
 
 // Whether it has a say, and its range misses the truth.
 spec fn is_wrong(sensor: Sensor, truth: Quantity, policy: Policy, now: Moment) -> Bool {
-  sensor.health.exclusion is none
+  sensor.health().exclusion is none
     and is_fresh(sensor, policy, now)
     and not backs(sensor, truth, policy, now)
 }
@@ -417,14 +419,14 @@ pub spec fn gives_true_reasons(verdict: Verdict, sensors: [Sensor], policy: Poli
 }
 
 spec fn is_true_of(reason: Reason, sensor: Sensor, outcome: Outcome, policy: Policy) -> Bool {
-  is_in_service = not sensor.health.is_out_of_service
-  is_trusted = is_in_service and sensor.health.exclusion is none
+  is_in_service = not sensor.health().is_out_of_service
+  is_trusted = is_in_service and sensor.health().exclusion is none
   could_vote = is_trusted and sensor.latest is not none
   match reason {
     :out_of_service => not is_in_service
     :no_reading => is_trusted and sensor.latest is none
     :set_aside(cause, needed) => is_in_service
-      and sensor.health.exclusion is some(exclusion)
+      and sensor.health().exclusion is some(exclusion)
       and exclusion.cause == cause
       and exclusion.agreeing_run + needed == policy.recovery_run
     :outvoted => could_vote and outcome is :fused(..)
@@ -531,7 +533,7 @@ spec fn has_no_provisional_range(sensors: [Sensor], policy: Policy, now: Moment)
 // Whether the sensor is fresh, and is trusted, is untried or has only been silent.
 pub spec fn is_credible(sensor: Sensor, policy: Policy, now: Moment) -> Bool {
   is_fresh(sensor, policy, now)
-    and if sensor.health.exclusion is some(exclusion) { exclusion.cause is :silent | :untried }
+    and if sensor.health().exclusion is some(exclusion) { exclusion.cause is :silent | :untried }
 }
 
 spec fn vouches_for(sensor: Sensor, point: Quantity, policy: Policy, now: Moment) -> Bool {

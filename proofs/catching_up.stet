@@ -66,7 +66,7 @@ fn vote_on_repeat(edit voter: Voter, holder: Size, goal: Goal, now: Moment) {
   proved require holder < voter.sensors.size
   proved require holds(voter.sensors[holder], goal)
   proved require every each in voter.sensors { has_listed_corrections(each, goal) }
-  proved require voter.sensors[holder].health.frozen_run == 0
+  proved require voter.sensors[holder].health().frozen_run == 0
   proved require have_closed_in(voter.sensors, holder, goal)
 
   claim keep_corrections(old voter.sensors, voter.sensors)
@@ -95,9 +95,9 @@ fn vote_on_repeat(edit voter: Voter, holder: Size, goal: Goal, now: Moment) {
 
 // Whether it has been given no frozen reading, and hasn't come to be called stuck.
 spec fn is_spared(before: Sensor, after: Sensor) -> Bool {
-  after.health.frozen == before.health.frozen
-    and after.health.frozen_run == 0
-    and if after.health.exclusion?.cause == :stuck { before.health.exclusion?.cause == :stuck }
+  after.health().frozen == before.health().frozen
+    and after.health().frozen_run == 0
+    and if after.health().exclusion?.cause == :stuck { before.health().exclusion?.cause == :stuck }
 }
 
 spec fn holds(each: Sensor, goal: Goal) -> Bool {
@@ -111,7 +111,7 @@ spec fn is_listed(name: Str, correction: Int, goal: Goal) -> Bool {
 
 // Whether the goal lists its present correction, and the one that its latest reading was given.
 spec fn has_listed_corrections(each: Sensor, goal: Goal) -> Bool {
-  is_listed(each.name, each.health.correction.units, goal)
+  is_listed(each.name, each.health().correction.units, goal)
     and if each.latest is some(last) {
       is_listed(each.name, last.value.units - last.raw.units, goal)
     }

@@ -37,10 +37,10 @@ fn serve(edit voter: Voter, name: Str, service: Service) fails ServiceError {
       if each.name == name {
         if service is :take_out | :put_back {
           any before in old voter.sensors {
-            before.name == name and before.health.correction == each.health.correction
+            before.name == name and before.health().correction == each.health().correction
           }
         } else {
-          each.health.correction == 0
+          each.health().correction == 0
         }
       }
     }
@@ -52,9 +52,9 @@ fn serve(edit voter: Voter, name: Str, service: Service) fails ServiceError {
     every each in voter.sensors {
       if each.name == name {
         if service == :take_out {
-          each.health.exclusion == (old voter).health(name)?.exclusion
+          each.health().exclusion == (old voter).health(name)?.exclusion
         } else {
-          each.health.exclusion?.agreeing_run == 0
+          each.health().exclusion?.agreeing_run == 0
         }
       }
     }
@@ -154,9 +154,9 @@ proof fn freezing_takes_movement(
 
 spec fn is_frozen_only_by_movement(each: Sensor, calls: [Call], policy: Policy) -> Bool {
   has_another_moved(each.name, calls, policy)
-    or (each.health.frozen == 0
-      and each.health.frozen_run == 0
-      and each.health.exclusion?.cause != :stuck)
+    or (each.health().frozen == 0
+      and each.health().frozen_run == 0
+      and each.health().exclusion?.cause != :stuck)
 }
 
 // Whether some other sensor gave two values that are more than the policy's movement apart, and

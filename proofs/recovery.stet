@@ -30,7 +30,7 @@ fn recover(edit voter: Voter, rounds: [Round]) fails ReadingError {
     every at, each in voter.sensors {
       if is_in_service(each)
           and rounds.size >= voter.policy.recovery_run + delay(old voter.sensors, at, rounds) {
-        each.health.exclusion is none
+        each.health().exclusion is none
       }
     }
   }
@@ -39,9 +39,9 @@ fn recover(edit voter: Voter, rounds: [Round]) fails ReadingError {
     // Each round but a lost one adds one to every run, and no sensor waits past the end of its run.
     invariant voter.sensors.size == old voter.sensors.size
     invariant every at, each in voter.sensors {
-      if is_in_service(each) and each.health.exclusion is some(out) {
+      if is_in_service(each) and each.health().exclusion is some(out) {
         out.agreeing_run >= done - delay(old voter.sensors, at, rounds)
-          and each.stuck_value == (old voter.sensors)[at].stuck_value
+          and each.standing.stuck_value == (old voter.sensors)[at].standing.stuck_value
       }
     }
 
@@ -138,7 +138,7 @@ fn record_sweep(edit voter: Voter, sweep: Sweep) fails ReadingError {
       identical(voter.sensors[i], (old voter.sensors)[i])
     }
 
-    if voter.sensors[at].health.is_out_of_service { continue }
+    if voter.sensors[at].standing.health.is_out_of_service { continue }
     voter.record(voter.sensors[at].name, reading, sweep.now)
   }
 }
@@ -165,7 +165,7 @@ spec fn is_good(sweep: Sweep, sensors: [Sensor], policy: Policy) -> Bool {
 
 spec fn keep_corrections(before: [Sensor], after: [Sensor]) -> Bool {
   after.size == before.size
-    and every at, each in after { each.health.correction == before[at].health.correction }
+    and every at, each in after { each.health().correction == before[at].health().correction }
 }
 
 spec fn changes_every_value(sweep: Sweep, sensors: [Sensor]) -> Bool {
@@ -201,15 +201,15 @@ spec fn is_on_course(before: Sensor, after: Sensor, done: Int) -> Bool {
   if not is_in_service(before) { return not is_in_service(after) }
   is_in_service(after)
     and is_in_good_repute(after) == is_in_good_repute(before)
-    and after.stuck_value == before.stuck_value
-    and (if done > 0 { after.health.exclusion == before.health.exclusion })
-    and (after.health.exclusion is none) == (before.health.exclusion is none)
+    and after.standing.stuck_value == before.standing.stuck_value
+    and (if done > 0 { after.health().exclusion == before.health().exclusion })
+    and (after.health().exclusion is none) == (before.health().exclusion is none)
     and (sensor.last_kept(after)?.raw == sensor.last_kept(before)?.raw or has_new_value(after))
 }
 
 // Whether no vote has seen its present value.
 spec fn has_new_value(each: Sensor) -> Bool {
-  each.health.frozen_run == 0 and every other: Text { each.baseline(other) is none }
+  each.health().frozen_run == 0 and every other: Text { each.baseline(other) is none }
 }
 
 // Whether a quorum is in service, and one of them isn't set aside as stuck or strayed.
@@ -218,27 +218,27 @@ spec fn can_recover(voter: Voter) -> Bool {
     and any each in voter.sensors { is_in_service(each) and is_in_good_repute(each) }
 }
 
-spec fn is_in_service(each: Sensor) -> Bool { not each.health.is_out_of_service }
+spec fn is_in_service(each: Sensor) -> Bool { not each.health().is_out_of_service }
 
 spec fn is_in_good_repute(each: Sensor) -> Bool {
-  if each.health.exclusion is some(out) { out.cause is :silent | :untried }
+  if each.health().exclusion is some(out) { out.cause is :silent | :untried }
 }
 
 // A sensor loses the first round if that ends on the value at which it was found stuck.
 spec fn delay(sensors: [Sensor], at: Int, rounds: [Round]) -> Int {
   reading = rounds.first()?.last.readings.get(at) else return 0
-  if sensors.get(at)?.stuck_value == reading.value { 1 } else { 0 }
+  if sensors.get(at)?.standing.stuck_value == reading.value { 1 } else { 0 }
 }
 
 // Whether it's trusted, or the round has added to its run, or would have begun that with its stuck
 // value. The first round may start a run again.
 spec fn has_advanced(before: Sensor, after: Sensor, done: Int) -> Bool {
   if not is_in_service(before) { return not is_in_service(after) }
-  out = after.health.exclusion else return true
-  was = before.health.exclusion else return false
+  out = after.health().exclusion else return true
+  was = before.health().exclusion else return false
   run = if done > 0 { was.agreeing_run } else { 0 }
-  after.stuck_value == before.stuck_value
-    and (out.agreeing_run > run or (run == 0 and after.latest?.raw == before.stuck_value))
+  after.standing.stuck_value == before.standing.stuck_value
+    and (out.agreeing_run > run or (run == 0 and after.latest?.raw == before.standing.stuck_value))
 }
 
 spec fn are_judged(sensors: [Sensor]) -> Bool {

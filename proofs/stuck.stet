@@ -76,7 +76,7 @@ fn play_after_sticking(
 
 spec fn value_if_stuck(voter: Voter, name: Str) -> Quantity? {
   each = try voter.sensors.first_where(other => other.name == name)
-  if each.health.frozen_run >= voter.policy.stuck_limit {
+  if each.health().frozen_run >= voter.policy.stuck_limit {
     sensor.last_kept(each)?.raw
   } else {
     none
@@ -87,7 +87,7 @@ spec fn value_if_stuck(voter: Voter, name: Str) -> Quantity? {
 spec fn is_barred(voter: Voter, name: Str, raw: Quantity) -> Bool {
   every each in voter.sensors {
     if each.name == name {
-      each.stuck_value == raw and each.health.exclusion?.agreeing_run == 0
+      each.standing.stuck_value == raw and each.health().exclusion?.agreeing_run == 0
     }
   }
 }
@@ -95,7 +95,7 @@ spec fn is_barred(voter: Voter, name: Str, raw: Quantity) -> Bool {
 spec fn is_stuck_at(voter: Voter, name: Str, raw: Quantity) -> Bool {
   voter.health(name) is not none and every each in voter.sensors {
     if each.name == name {
-      each.health.frozen_run >= voter.policy.stuck_limit and sensor.last_kept(each)?.raw == raw
+      each.health().frozen_run >= voter.policy.stuck_limit and sensor.last_kept(each)?.raw == raw
     }
   }
 }

@@ -44,7 +44,7 @@ spec fn readings_of(name: Str, calls: [Call]) -> Int {
 spec fn is_on_trial(sensors: [Sensor], name: Str, longest: Int) -> Bool {
   every each in sensors {
     if each.name == name {
-      each.health.exclusion is some(out)
+      each.health().exclusion is some(out)
         and out.agreeing_run + (if each.is_judged() { 0 } else { 1 }) <= longest
     }
   }

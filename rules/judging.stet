@@ -12,18 +12,18 @@ pub spec fn is_fairly_judged(
   after.name == before.name
     and after.latest == before.latest
     and after.withdrawn == before.withdrawn
-    and after.health.is_out_of_service == before.health.is_out_of_service
-    and after.health.correction == before.health.correction
+    and after.health().is_out_of_service == before.health().is_out_of_service
+    and after.health().correction == before.health().correction
     and after.trail == before.latest?.range
     // A silent sensor is set aside, with no run to its credit.
-    and (if is_silent { after.health.exclusion?.agreeing_run == 0 })
+    and (if is_silent { after.health().exclusion?.agreeing_run == 0 })
     // No reading counts twice.
     and after.unjudged is none
-    and (if before.unjudged is none and not is_silent { after.health == before.health })
+    and (if before.unjudged is none and not is_silent { after.health() == before.health() })
     // Nothing counts against a sensor unless there is a fused value.
     and (if benchmark is not :fused(..) {
-      after.health.disagreements == before.health.disagreements
-        and after.health.frozen == before.health.frozen
+      after.health().disagreements == before.health().disagreements
+        and after.health().frozen == before.health().frozen
     })
     and keeps_run_honest(before, after, benchmark, policy)
 }
@@ -43,15 +43,15 @@ pub spec fn is_rightly_counted(
 ) -> Bool {
   missed = if misses(before, benchmark, policy, now) { 1 } else { 0 }
   froze = if freezes(before, benchmark, policy, now) { 1 } else { 0 }
-  after.health.disagreements == before.health.disagreements + missed
-    and after.health.disagreeing_run
+  after.health().disagreements == before.health().disagreements + missed
+    and after.health().disagreeing_run
       == (if hits(before, benchmark, policy, now) {
         0
       } else {
-        before.health.disagreeing_run + missed
+        before.health().disagreeing_run + missed
       })
-    and after.health.frozen == before.health.frozen + froze
-    and after.health.frozen_run == before.health.frozen_run + froze
+    and after.health().frozen == before.health().frozen + froze
+    and after.health().frozen_run == before.health().frozen_run + froze
     and if has_new_reading(before, policy, now) and benchmark is :fused(_, panel) {
       before.latest is some(sample)
         and stillness.has_observed(
@@ -113,8 +113,8 @@ pub spec fn is_within_limits(health: Health, policy: Policy) -> Bool {
 // A sensor that is still repeating the value that it was found stuck at has that as its stuck
 // value.
 pub spec fn knows_stuck_value(sensor: Sensor, policy: Policy) -> Bool {
-  if sensor.health.frozen_run >= policy.stuck_limit {
-    last_kept(sensor) is some(last) and sensor.stuck_value == last.raw
+  if sensor.health().frozen_run >= policy.stuck_limit {
+    last_kept(sensor) is some(last) and sensor.standing.stuck_value == last.raw
   }
 }
 
@@ -126,13 +126,13 @@ pub spec fn has_right_stuck_value(
   policy: Policy,
   now: Moment,
 ) -> Bool {
-  if after.health.exclusion is none {
-    after.stuck_value is none
+  if after.health().exclusion is none {
+    after.standing.stuck_value is none
   } else if freezes(before, benchmark, policy, now)
-      and after.health.frozen_run >= policy.stuck_limit {
-    after.stuck_value == before.latest?.raw
+      and after.health().frozen_run >= policy.stuck_limit {
+    after.standing.stuck_value == before.latest?.raw
   } else {
-    after.stuck_value == before.stuck_value
+    after.standing.stuck_value == before.standing.stuck_value
   }
 }
 
@@ -144,20 +144,21 @@ pub spec fn has_right_standing(
   policy: Policy,
   now: Moment,
 ) -> Bool {
-  standing = after.health.exclusion
-  if after.health.frozen_run >= policy.stuck_limit {
+  standing = after.health().exclusion
+  if after.health().frozen_run >= policy.stuck_limit {
     return standing == Exclusion { cause: :stuck }
   }
 
-  if misses(before, benchmark, policy, now) and after.health.disagreeing_run >= policy.stray_limit {
+  if misses(before, benchmark, policy, now)
+      and after.health().disagreeing_run >= policy.stray_limit {
     return standing == Exclusion { cause: :strayed }
   }
 
   if before.latest is not none and not is_fresh(before, policy, now) {
-    return standing == Exclusion { cause: before.health.exclusion?.cause else :silent }
+    return standing == Exclusion { cause: before.health().exclusion?.cause else :silent }
   }
 
-  was = before.health.exclusion else return standing is none
+  was = before.health().exclusion else return standing is none
   run = if freezes(before, benchmark, policy, now) {
     0
   } else {
@@ -178,8 +179,8 @@ spec fn keeps_run_honest(
   benchmark: Benchmark,
   policy: Policy,
 ) -> Bool {
-  run_after = after.health.exclusion?.agreeing_run
-  exclusion = before.health.exclusion else return run_after is none or run_after == 0
+  run_after = after.health().exclusion?.agreeing_run
+  exclusion = before.health().exclusion else return run_after is none or run_after == 0
   longest = longest_run(before, exclusion.agreeing_run, benchmark)
   match run_after {
     some(run) => run <= longest
@@ -194,7 +195,7 @@ spec fn longest_run(sensor: Sensor, run: Int, benchmark: Benchmark) -> Int {
   range = range_of(benchmark) else return 0
   if not meet(sample.range, range) { return 0 }
   if run > 0 and keeps_to_course(sensor, benchmark) { return run + 1 }
-  if sensor.stuck_value == sample.raw { 0 } else { 1 }
+  if sensor.standing.stuck_value == sample.raw { 0 } else { 1 }
 }
 
 // Whether its new readings keep to enough of the benchmark's trails.

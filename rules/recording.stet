@@ -11,7 +11,7 @@ pub spec fn is_acceptable(reading: Reading, sensor: Sensor, now: Moment) -> Bool
 
 // The reading's value with the sensor's present correction, in millionths.
 pub spec fn corrected(reading: Reading, sensor: Sensor) -> Int {
-  reading.value.units + sensor.health.correction.units
+  reading.value.units + sensor.health().correction.units
 }
 
 // The reading becomes the latest, and joins those that the next vote will judge.
@@ -38,16 +38,16 @@ pub spec fn has_recorded(before: Sensor, after: Sensor, reading: Reading) -> Boo
 // Only a vote counts a reading. All that recording one can do is to end a frozen run, if the raw
 // value has changed, and to start an agreeing run again, if the date has gone back.
 spec fn counts_nothing(before: Sensor, after: Sensor, reading: Reading) -> Bool {
-  exclusion: Exclusion? = if before.health.exclusion is some(out)
+  exclusion: Exclusion? = if before.health().exclusion is some(out)
       and not is_later(reading, before) {
     Exclusion { cause: out.cause }
   } else {
-    before.health.exclusion
+    before.health().exclusion
   }
 
-  frozen_run = if last_kept(before)?.raw == reading.value { before.health.frozen_run } else { 0 }
-  after.health == Health { ..before.health, exclusion, frozen_run }
-    and after.stuck_value == before.stuck_value
+  frozen_run = if last_kept(before)?.raw == reading.value { before.health().frozen_run } else { 0 }
+  after.health() == Health { ..before.health(), exclusion, frozen_run }
+    and after.standing.stuck_value == before.standing.stuck_value
     and if before.latest is some(last) and last.raw == reading.value {
       stillness.has_repeated(before.stillness, after.stillness, reading.at)
     } else {

@@ -1,6 +1,8 @@
 // The terms that the other files in this folder share.
 part of sensor
 
+pub spec fn Sensor.health(self) -> Health { @standing.health }
+
 // The last reading that it gave in service, even if it has been taken out since.
 pub spec fn last_kept(sensor: Sensor) -> Sample? { sensor.latest else sensor.withdrawn }
 
