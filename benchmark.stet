@@ -9,6 +9,13 @@ pub type Benchmark =
   | provisional(Target)
   | absent
 
+pub fn Benchmark.target(self) -> read Target? {
+  match self {
+    :fused(target, _) | :provisional(target) => target
+    :absent => none
+  }
+}
+
 // A sensor's latest reading has to overlap the range, and its earlier ones to keep to the course.
 pub data Target { range: Range, course: Course }
 

@@ -3,7 +3,7 @@
 import ./benchmark { Batch, Benchmark, joined }
 import ./inputs { Policy, Reading, ReadingError }
 import ./overlap { Quantity, Range }
-import ./standing { Exclusion, Health, Standing }
+import ./standing { Exclusion, Finding, Health, Standing }
 import ./stillness { Stillness }
 
 part rules/judging, rules/recording, rules/servicing, rules/terms
@@ -139,27 +139,41 @@ pub fn Sensor.judge(edit self, benchmark: Benchmark, policy: Policy, now: Moment
   claim is_within_limits(@health(), policy) and knows_stuck_value(self, policy)
 
   latest = @latest else return
+
+  // The readings are used up before anything can return, so that no later vote counts them.
   @trail = latest.range
   unjudged = @unjudged.take()
+
+  // Silence comes next, since a sensor falls silent whether or not it has a new reading.
   sample = @fresh_sample(policy, now) else return @standing.note_silence()
   batch = unjudged else return
-  (range, is_borne_out) = match benchmark {
-    :fused(target, _) | :provisional(target) => (target.range, target.course.bears_out(batch))
-    :absent => return @standing.break_run()
-  }
 
-  is_frozen = benchmark is :fused(_, panel)
-    and @stillness.observe(@name, sample.value, panel, policy.movement)
+  // With nothing to agree with, a new reading can only end a run.
+  target = benchmark.target() else return @standing.break_run()
+
+  // Only the latest reading can count against a sensor, since the quantity may have moved since the
+  // others. But one that lies where the quantity hasn't been still ends a run. That comes before
+  // the latest is counted, which may then begin the next.
+  if @standing.has_run() and not target.course.bears_out(batch) { @standing.break_run() }
+  finding = @examine(sample, target.range, benchmark, policy)
+  @standing.note_finding(finding, policy)
+}
+
+// Compares the latest reading with the benchmark's range. This edits the sensor only to note where
+// the supporters of a fused value are.
+fn Sensor.examine(
+  edit self,
+  sample: Sample,
+  range: Range,
+  benchmark: Benchmark,
+  policy: Policy,
+) -> Finding {
+  proved require @latest == sample, has_distinct_witnesses(benchmark)
+
   agrees = sample.range.overlaps(range)
+  :fused(_, panel) = benchmark
+    else return Finding { raw: sample.raw, fit: if agrees { :agrees } else { :unconfirmed } }
 
-  // Only the latest reading can count against a sensor, since the quantity may have moved since
-  // the others. But one that lies where the quantity hasn't been still breaks a run.
-  if not agrees or not is_borne_out { @standing.break_run() }
-  if is_frozen { @standing.count_frozen(sample.raw, policy) }
-  if agrees {
-    @standing.note_agreement()
-    if not is_frozen { @standing.extend_run(sample.raw, policy) }
-  } else if benchmark is :fused(..) {
-    @standing.count_disagreement(policy)
-  }
+  is_frozen = @stillness.observe(@name, sample.value, panel, policy.movement)
+  Finding { raw: sample.raw, fit: if agrees { :agrees } else { :disagrees }, is_frozen }
 }

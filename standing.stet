@@ -44,6 +44,15 @@ pub type Standing {
   // Nothing is held against a sensor once it's trusted.
   claim if @health.exclusion is none { @stuck_value is none }
 
+// What a vote finds of a sensor's latest reading, in which the instrument gave `raw`.
+pub data Finding { raw: Quantity, fit: Fit, is_frozen: Bool = false }
+
+pub type Fit =
+  | agrees
+  | disagrees
+  // It doesn't agree, but there is no fused value to blame it by.
+  | unconfirmed
+
 pub fn Standing.trusted() -> Standing { Standing {} }
 
 pub fn Standing.untried() -> Standing {
@@ -55,6 +64,10 @@ pub fn Standing.is_trusted(self) -> Bool { @health.exclusion is none }
 // Whether it's set aside for what it said, and not just for saying nothing or being untried.
 pub fn Standing.is_discredited(self) -> Bool {
   @health.exclusion is some(exclusion) and exclusion.cause is :stuck | :strayed
+}
+
+pub fn Standing.has_run(self) -> Bool {
+  @health.exclusion is some(exclusion) and exclusion.agreeing_run > 0
 }
 
 pub fn Standing.take_out(edit self) { @health.is_out_of_service = true }
@@ -74,10 +87,23 @@ pub fn Standing.break_run(edit self) {
   if edit @health.exclusion is some(exclusion) { exclusion.agreeing_run = 0 }
 }
 
-pub fn Standing.count_frozen(edit self, raw: Quantity, policy: Policy) {
+pub fn Standing.note_finding(edit self, finding: Finding, policy: Policy) {
+  if finding.fit == :agrees { @health.disagreeing_run = 0 }
+
+  // Freezing is counted before disagreement, which has to know whether the sensor is now stuck.
+  if finding.is_frozen { @count_frozen(finding.raw, policy) }
+  if finding.fit == :disagrees { @count_disagreement(policy) }
+
+  if finding.fit == :agrees and not finding.is_frozen {
+    @extend_run(finding.raw, policy)
+  } else {
+    @break_run()
+  }
+}
+
+fn Standing.count_frozen(edit self, raw: Quantity, policy: Policy) {
   @health.frozen += 1
   @health.frozen_run += 1
-  @break_run()
   if @has_reached_stuck_limit(policy) {
     @health.exclusion = Exclusion { cause: :stuck }
     @stuck_value = raw
@@ -85,7 +111,7 @@ pub fn Standing.count_frozen(edit self, raw: Quantity, policy: Policy) {
 }
 
 // A stuck sensor soon strays too, but being stuck says more about what's wrong with it.
-pub fn Standing.count_disagreement(edit self, policy: Policy) {
+fn Standing.count_disagreement(edit self, policy: Policy) {
   @health.disagreements += 1
   @health.disagreeing_run += 1
   if @health.disagreeing_run >= policy.stray_limit and not @has_reached_stuck_limit(policy) {
@@ -93,9 +119,7 @@ pub fn Standing.count_disagreement(edit self, policy: Policy) {
   }
 }
 
-pub fn Standing.note_agreement(edit self) { @health.disagreeing_run = 0 }
-
-pub fn Standing.extend_run(edit self, raw: Quantity, policy: Policy) {
+fn Standing.extend_run(edit self, raw: Quantity, policy: Policy) {
   edit exclusion = @health.exclusion else return
 
   // A stuck sensor is right now and then by chance, so it takes another value to begin its run.
