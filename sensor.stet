@@ -132,10 +132,7 @@ pub fn Sensor.fresh_sample(self, policy: Policy, now: Moment) -> Sample? {
 pub fn Sensor.judge(edit self, benchmark: Benchmark, policy: Policy, now: Moment) {
   proved require has_distinct_witnesses(benchmark), is_within_limits(@health(), policy)
   proved require knows_stuck_value(self, policy)
-  claim is_fairly_judged(old self, self, benchmark, policy, now)
-  claim is_rightly_counted(old self, self, benchmark, policy, now)
-  claim has_right_standing(old self, self, benchmark, policy, now)
-  claim has_right_stuck_value(old self, self, benchmark, policy, now)
+  claim is_rightly_judged(old self, self, benchmark, policy, now)
   claim is_within_limits(@health(), policy) and knows_stuck_value(self, policy)
 
   latest = @latest else return

@@ -129,19 +129,7 @@ pub fn Voter.vote(edit self, now: Moment) -> Verdict {
   spec standard = verdict.choose_benchmark(old @sensors, old @policy, now)
   claim verdict.is_right_benchmark(standard, old @sensors, @policy, now)
   claim every at, after in @sensors {
-    sensor.is_fairly_judged((old @sensors)[at], after, standard, @policy, now)
-  }
-
-  claim every at, after in @sensors {
-    sensor.is_rightly_counted((old @sensors)[at], after, standard, @policy, now)
-  }
-
-  claim every at, after in @sensors {
-    sensor.has_right_standing((old @sensors)[at], after, standard, @policy, now)
-  }
-
-  claim every at, after in @sensors {
-    sensor.has_right_stuck_value((old @sensors)[at], after, standard, @policy, now)
+    sensor.is_rightly_judged((old @sensors)[at], after, standard, @policy, now)
   }
 
   claim every at, after in @sensors {
