@@ -1,13 +1,30 @@
 // What a vote must never do to its users. These are worded in terms of the readings alone, so that
 // they would catch a mistake in the rules for choosing a benchmark.
+import ./benchmark { Benchmark }
 import ./inputs { Policy }
 import ./overlap { Quantity }
 import ./sensor { Sensor, has_new_reading, is_fresh }
 import ./verdict { is_credible, reaches }
 
+part proofs/harm
+
+// `sensors` are all of the voter's, as they were when the vote began.
+pub spec fn is_unharmed(
+  before: Sensor,
+  after: Sensor,
+  sensors: [Sensor],
+  policy: Policy,
+  now: Moment,
+) -> Bool {
+  is_confirmed_by_others(before, after, sensors, policy, now)
+    and spares_the_right(before, after, sensors, policy, now)
+    and takes_two_to_freeze(before, after, sensors, policy, now)
+    and lets_the_right_return(before, after, sensors, policy, now)
+}
+
 // No sensor gets closer to returning on its own word. One that is untried or only fell silent has
 // to overlap a quorum of fresh sensors, counting itself. Any other has to overlap a credible one.
-pub spec fn is_confirmed_by_others(
+spec fn is_confirmed_by_others(
   before: Sensor,
   after: Sensor,
   sensors: [Sensor],
@@ -27,7 +44,7 @@ pub spec fn is_confirmed_by_others(
 }
 
 // While every fresh sensor is right, none of them is blamed.
-pub spec fn spares_the_right(
+spec fn spares_the_right(
   before: Sensor,
   after: Sensor,
   sensors: [Sensor],
@@ -47,7 +64,7 @@ pub spec fn spares_the_right(
 
 // Two sensors can't show which of them is wrong. So if there is a third, and one sensor's word
 // isn't enough for a value, it isn't enough to count a reading as frozen either.
-pub spec fn takes_two_to_freeze(
+spec fn takes_two_to_freeze(
   before: Sensor,
   after: Sensor,
   sensors: [Sensor],
@@ -73,7 +90,7 @@ pub spec fn speaks_against(other: Sensor, judged: Sensor, policy: Policy, now: M
 // Sensors that are all right aren't locked out. Unless it's frozen or stuck, each one's new reading
 // brings it back or leaves it with a run, which is one longer if its new readings all lie where the
 // fresh sensors have been. The value at which it was found stuck can only add to a run.
-pub spec fn lets_the_right_return(
+spec fn lets_the_right_return(
   before: Sensor,
   after: Sensor,
   sensors: [Sensor],

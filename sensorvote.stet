@@ -116,61 +116,28 @@ pub fn Voter.record(edit self, name: Str, reading: Reading, now: Moment) fails R
 // Brings each sensor's record up to date, and fuses the latest readings of those that are then
 // fresh and trusted. A reading is counted by the first vote that sees it, and by no later one.
 pub fn Voter.vote(edit self, now: Moment) -> Verdict {
-  claim verdict.is_right_outcome(result.outcome, @sensors, @policy, now)
-  claim verdict.accounts_for_all(result, @sensors, @policy, now)
-  claim verdict.gives_true_reasons(result, @sensors, @policy)
+  spec before = old @sensors
+  spec old_benchmark = verdict.choose_benchmark(before, old @policy, now)
+  claim @policy == old @policy and @sensors.size == before.size
+
+  // The verdict is right for the sensors as the vote leaves them.
+  claim verdict.is_right_verdict(result, @sensors, @policy, now)
+
+  // Each sensor is judged by the rules, against a benchmark from the sensors as they were.
+  claim verdict.is_right_benchmark(old_benchmark, before, @policy, now)
+  claim every at, after in @sensors {
+    sensor.is_rightly_judged(before[at], after, old_benchmark, @policy, now)
+  }
+
+  // Neither the value nor any sensor comes to harm.
   claim if result.outcome is :fused(value, _) {
     verdict.resists_faults(value, @sensors, @policy, now)
   }
 
-  claim @policy == old @policy and @sensors.size == old @sensors.size
-
-  // Each sensor is judged against a benchmark that comes from the sensors as they were.
-  spec standard = verdict.choose_benchmark(old @sensors, old @policy, now)
-  claim verdict.is_right_benchmark(standard, old @sensors, @policy, now)
   claim every at, after in @sensors {
-    sensor.is_rightly_judged((old @sensors)[at], after, standard, @policy, now)
-  }
-
-  claim every at, after in @sensors {
-    harm.is_confirmed_by_others((old @sensors)[at], after, old @sensors, @policy, now)
+    harm.is_unharmed(before[at], after, before, @policy, now)
   } by {
-    verdict.benchmark_has_backers(standard, old @sensors, (old @sensors)[at], @policy, now)
-  }
-
-  claim every at, after in @sensors {
-    harm.spares_the_right((old @sensors)[at], after, old @sensors, @policy, now)
-  } by {
-    prove every truth: Quantity {
-      if harm.all_are_right(old @sensors, truth, @policy, now) {
-        not sensor.misses((old @sensors)[at], standard, @policy, now)
-      }
-    } by {
-      verdict.benchmark_holds_truth(standard, old @sensors, truth, @policy, now)
-    }
-  }
-
-  claim every at, after in @sensors {
-    harm.takes_two_to_freeze((old @sensors)[at], after, old @sensors, @policy, now)
-  } by {
-    verdict.freezing_takes_two(standard, old @sensors, (old @sensors)[at], @policy, now)
-  }
-
-  claim every at, after in @sensors {
-    harm.lets_the_right_return((old @sensors)[at], after, old @sensors, @policy, now)
-  } by {
-    prove every truth: Quantity {
-      if harm.all_are_right(old @sensors, truth, @policy, now)
-          and sensor.has_new_reading((old @sensors)[at], @policy, now)
-          and standard is not :absent {
-        sensor.hits((old @sensors)[at], standard, @policy, now)
-      }
-    } by {
-      // The benchmark holds the truth, so every right reading overlaps it.
-      verdict.benchmark_holds_truth(standard, old @sensors, truth, @policy, now)
-    }
-
-    verdict.course_is_of_fresh_trails(standard, old @sensors, (old @sensors)[at], @policy, now)
+    harm.judging_does_no_harm(before[at], @sensors[at], old_benchmark, before, @policy, now)
   }
 
   benchmark = verdict.choose_benchmark(@sensors, @policy, now)

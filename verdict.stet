@@ -50,9 +50,7 @@ Reason is Shown {
 }
 
 pub fn decide(sensors: [Sensor], policy: Policy, now: Moment) -> Verdict {
-  claim is_right_outcome(result.outcome, sensors, policy, now)
-  claim accounts_for_all(result, sensors, policy, now)
-  claim gives_true_reasons(result, sensors, policy)
+  claim is_right_verdict(result, sensors, policy, now)
 
   outcome = tally(sensors, policy, now)
   var supporters = List<Text>(), left_out = List<LeftOut>()
@@ -267,6 +265,17 @@ fn reason_to_leave_out(sensor: Sensor, outcome: Outcome, policy: Policy, now: Mo
 
 // The rules that a verdict is proved to keep. They call none of the code above.
 
+pub spec fn is_right_verdict(
+  verdict: Verdict,
+  sensors: [Sensor],
+  policy: Policy,
+  now: Moment,
+) -> Bool {
+  is_right_outcome(verdict.outcome, sensors, policy, now)
+    and accounts_for_all(verdict, sensors, policy, now)
+    and gives_true_reasons(verdict, sensors, policy)
+}
+
 // Whether the sensor is trusted and fresh, and its range holds the point.
 pub spec fn backs(sensor: Sensor, point: Quantity, policy: Policy, now: Moment) -> Bool {
   sensor.health().exclusion is none
@@ -286,12 +295,7 @@ pub spec fn leads(sensors: [Sensor], point: Quantity, policy: Policy, now: Momen
   }
 }
 
-pub spec fn is_right_outcome(
-  outcome: Outcome,
-  sensors: [Sensor],
-  policy: Policy,
-  now: Moment,
-) -> Bool {
+spec fn is_right_outcome(outcome: Outcome, sensors: [Sensor], policy: Policy, now: Moment) -> Bool {
   match outcome {
     :fused(value, range) => is_fused_range(range, sensors, policy, now)
       and range.low <= value <= range.high
@@ -394,12 +398,7 @@ pub spec fn supports(sensor: Sensor, outcome: Outcome, policy: Policy, now: Mome
 }
 
 // Whether the supporters are just the sensors that back the value, and the rest are left out.
-pub spec fn accounts_for_all(
-  verdict: Verdict,
-  sensors: [Sensor],
-  policy: Policy,
-  now: Moment,
-) -> Bool {
+spec fn accounts_for_all(verdict: Verdict, sensors: [Sensor], policy: Policy, now: Moment) -> Bool {
   verdict.supporters
       == sensors
         .filter(sensor => supports(sensor, verdict.outcome, policy, now))
@@ -410,7 +409,7 @@ pub spec fn accounts_for_all(
         .map(sensor => sensor.name)
 }
 
-pub spec fn gives_true_reasons(verdict: Verdict, sensors: [Sensor], policy: Policy) -> Bool {
+spec fn gives_true_reasons(verdict: Verdict, sensors: [Sensor], policy: Policy) -> Bool {
   every entry in verdict.left_out {
     any sensor in sensors {
       sensor.name == entry.sensor and is_true_of(entry.reason, sensor, verdict.outcome, policy)
