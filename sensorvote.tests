@@ -28,15 +28,15 @@ fn a_holds_20(names: [Text]) -> Goal {
 }
 
 test "it takes more than the policy's movement to make a sensor stuck" {
-  still = voter_after(["a", "b"], policy, calls_as_b_reads([20, 20.25, 20.25, 20.25]))
+  still = play_from_new(["a", "b"], policy, calls_as_b_reads([20, 20.25, 20.25, 20.25]))
   expect still.health("a") == Health {}
-  moved = voter_after(["a", "b"], policy, calls_as_b_reads([20, 20.250001, 20.250001, 20.250001]))
+  moved = play_from_new(["a", "b"], policy, calls_as_b_reads([20, 20.250001, 20.250001, 20.250001]))
   expect moved.health("a")?.exclusion == Exclusion { cause: :stuck }
 }
 
 test "good rounds bring back a stuck sensor and a silent one, though there is no value" {
   calls = calls_as_b_reads([20, 21, 21, 21]) + [:vote(Moment.epoch() + 5s)]
-  var voter = voter_after(["a", "b"], policy, calls)
+  var voter = play_from_new(["a", "b"], policy, calls)
   expect voter.health("a")?.exclusion?.cause == :stuck
   expect voter.health("b")?.exclusion?.cause == :silent
   sweeps = List.filled_by(6, n => {
@@ -69,7 +69,7 @@ test "good rounds bring back a sensor that was put back, while another is out of
 }
 
 test "a sensor isn't stuck while another closes in on it from both sides" {
-  var voter = voter_after(["a", "b"], policy, [:record("a", reading_at(-1, 20), Moment.epoch())])
+  var voter = play_from_new(["a", "b"], policy, [:record("a", reading_at(-1, 20), Moment.epoch())])
   calls = calls_as_b_reads([18.5, 19, 19, 20.5, 20, 20])
   _ = catch_up(edit voter, 0, a_holds_20(["a", "b"]), calls)
   expect voter.health("a") == Health {}
@@ -77,7 +77,7 @@ test "a sensor isn't stuck while another closes in on it from both sides" {
 
 test "a sensor isn't stuck while another closes in on it, and a third is removed" {
   var voter =
-    voter_after(["z", "a", "b"], policy, [:record("a", reading_at(-1, 20), Moment.epoch())])
+    play_from_new(["z", "a", "b"], policy, [:record("a", reading_at(-1, 20), Moment.epoch())])
   var calls = calls_as_b_reads([18.5, 19, 19.5, 20, 20])
   calls.insert(6, :serve("z", :remove))
   expect catch_up(edit voter, 1, a_holds_20(["z", "a", "b"]), calls) == 0
@@ -87,7 +87,7 @@ test "a sensor isn't stuck while another closes in on it, and a third is removed
 test "values on either side of a replacement don't make a sensor stuck" {
   var calls = calls_as_b_reads([20, 21, 21, 21, 21, 21, 21])
   calls.insert(3, :serve("b", :replace))
-  voter = voter_after(["a", "b"], policy, calls)
+  voter = play_from_new(["a", "b"], policy, calls)
   expect voter.health("a") == Health {} and voter.health("b") == Health {}
 }
 
@@ -95,7 +95,7 @@ test "a sensor that is put back or replaced has a say after a whole run, and no 
   service = each(Service.put_back, :replace)
   start: List<Call> = if service == :put_back { [:serve("b", :take_out)] } else { [] }
   rounds = each(2, 3)
-  var voter = voter_after(["a", "b"], policy, start)
+  var voter = play_from_new(["a", "b"], policy, start)
   calls = calls_as_b_reads(List.filled(rounds, 20))
   last = vote_on_trial(edit voter, "b", service, calls, Moment.epoch() + 1s * (rounds - 1))
   expect last.supporters.has("b") == (rounds == 3)
@@ -104,11 +104,11 @@ test "a sensor that is put back or replaced has a say after a whole run, and no 
 test "a correction alone doesn't make a sensor stuck" {
   var calls = calls_as_b_reads([20, 20, 20, 20, 20])
   calls.insert(3, :correct("b", 1))
-  expect voter_after(["a", "b"], policy, calls).health("a") == Health {}
+  expect play_from_new(["a", "b"], policy, calls).health("a") == Health {}
 }
 
 test "a sensor isn't stuck while another closes in on it, and both are corrected" {
-  var voter = voter_after(["a", "b"], policy, [:record("a", reading_at(-1, 20), Moment.epoch())])
+  var voter = play_from_new(["a", "b"], policy, [:record("a", reading_at(-1, 20), Moment.epoch())])
   var calls = calls_as_b_reads([18.5, 19, 19.5, 20, 20]), goal = a_holds_20(["a", "b"])
   for each in [Setting { name: "a", correction: 0.4 }, Setting { name: "b", correction: -0.5 }] {
     calls.insert(6, :correct(each.name, each.correction))
@@ -120,7 +120,7 @@ test "a sensor isn't stuck while another closes in on it, and both are corrected
 }
 
 test "good rounds bring back a sensor whose readings are right once they're corrected" {
-  var voter = voter_after(["a", "b"], policy, [:serve("b", :replace), :correct("b", -5)])
+  var voter = play_from_new(["a", "b"], policy, [:serve("b", :replace), :correct("b", -5)])
   rounds = List.filled_by(3, n => {
     truth = Quantity(20 + n)
     readings: List<Reading> = [reading_at(n, truth), reading_at(n, truth + 5)]
@@ -133,7 +133,7 @@ test "good rounds bring back a sensor whose readings are right once they're corr
 
 test "a stuck sensor stays stuck though it's corrected to agree, and is taken out and put back" {
   calls = calls_as_b_reads([20, 21, 21, 21, 21, 21, 21, 21])
-  var voter = voter_after(["a", "b"], policy, calls[..12])
+  var voter = play_from_new(["a", "b"], policy, calls[..12])
   var later: List<Call> = [:correct("a", 1), :serve("a", :take_out), :serve("a", :put_back)]
   later.extend(calls[12..])
   last = vote_while_stuck(edit voter, "a", 20, later, Moment.epoch() + 7s)
@@ -143,7 +143,7 @@ test "a stuck sensor stays stuck though it's corrected to agree, and is taken ou
 test "a stuck sensor that leaves its value and goes back only returns if the other one agreed" {
   other = each(Quantity(20.5), 85)
   calls = calls_as_b_reads([20, 21, 21, 21, 21, 21, 21, 21])
-  var voter = voter_after(["a", "b"], policy, calls[..12]), later = copy calls[12..]
+  var voter = play_from_new(["a", "b"], policy, calls[..12]), later = copy calls[12..]
   later[0] = :record("a", reading_at(4, other), Moment.epoch() + 4s)
   _ = play_after_sticking(edit voter, "a", 20, later)
   expect (voter.health("a")?.exclusion is none) == (other == 20.5)
@@ -152,7 +152,7 @@ test "a stuck sensor that leaves its value and goes back only returns if the oth
 test "good rounds take one more to bring back a sensor if the first is at its stuck value" {
   first = each(20, 21)
   count = each(3, 4)
-  var voter = voter_after(["a", "b"], policy, calls_as_b_reads([20, 21, 21, 21]))
+  var voter = play_from_new(["a", "b"], policy, calls_as_b_reads([20, 21, 21, 21]))
   voter.record("a", reading_at(4, 85), Moment.epoch() + 4s)
   voter.record("b", reading_at(4, 85), Moment.epoch() + 4s)
   rounds = List.filled_by(count, n => {

@@ -14,7 +14,8 @@ data Goal { holder: Text, raw: Quantity, settings: List<Setting> }
 // those may be serviced, and any sensor may be corrected.
 fn catch_up(edit voter: Voter, holder: Size, goal: Goal, calls: [Call]) -> Size {
   proved require holder < voter.sensors.size
-  proved require holds(voter.sensors[holder], goal), has_new_value(voter.sensors[holder])
+  proved require is_holder_at_goal(voter.sensors[holder], goal),
+    has_new_value(voter.sensors[holder])
   proved require every each in voter.sensors { has_listed_corrections(each, goal) }
   proved require every call in calls { leaves_listed_correction(call, goal) }
   proved require is_left_alone(voter.sensors[holder].name, calls, 0, calls.size)
@@ -33,14 +34,14 @@ fn catch_up(edit voter: Voter, holder: Size, goal: Goal, calls: [Call]) -> Size 
   claim is_spared(first, voter.sensors[result])
 
   var place = holder
-  for done, call in calls {
+  for calls_made, call in calls {
     invariant place < voter.sensors.size and voter.sensors[place].name == first.name
     invariant is_spared(first, voter.sensors[place])
-    invariant holds(voter.sensors[place], goal)
+    invariant is_holder_at_goal(voter.sensors[place], goal)
     invariant every each in voter.sensors { has_listed_corrections(each, goal) }
     invariant have_closed_in(voter.sensors, place, goal)
     invariant every each in voter.sensors {
-      every j in done..calls.size {
+      every j in calls_made..calls.size {
         if each.latest is some(last) { closes_in_from(each.name, last.raw, calls[j], goal) }
       }
     }
@@ -64,7 +65,7 @@ fn catch_up(edit voter: Voter, holder: Size, goal: Goal, calls: [Call]) -> Size 
 // This is apart from the loop so that its proof stays small.
 fn vote_on_repeat(edit voter: Voter, holder: Size, goal: Goal, now: Moment) {
   proved require holder < voter.sensors.size
-  proved require holds(voter.sensors[holder], goal)
+  proved require is_holder_at_goal(voter.sensors[holder], goal)
   proved require every each in voter.sensors { has_listed_corrections(each, goal) }
   proved require voter.sensors[holder].health().frozen_run == 0
   proved require have_closed_in(voter.sensors, holder, goal)
@@ -78,8 +79,8 @@ fn vote_on_repeat(edit voter: Voter, holder: Size, goal: Goal, now: Moment) {
   claim have_closed_in(voter.sensors, holder, goal)
 
   spec before = voter.sensors
-  spec standard = verdict.choose_benchmark(voter.sensors, voter.policy, now)
-  prove if standard is :fused(_, panel) {
+  spec benchmark = verdict.choose_benchmark(voter.sensors, voter.policy, now)
+  prove if benchmark is :fused(_, panel) {
     every witness in panel.witnesses {
       any each in before {
         each.name == witness.name
@@ -89,7 +90,7 @@ fn vote_on_repeat(edit voter: Voter, holder: Size, goal: Goal, now: Moment) {
     }
   }
 
-  prove not sensor.freezes(before[holder], standard, voter.policy, now)
+  prove not sensor.freezes(before[holder], benchmark, voter.policy, now)
   _ = voter.vote(now)
 }
 
@@ -100,7 +101,7 @@ spec fn is_spared(before: Sensor, after: Sensor) -> Bool {
     and if after.health().exclusion?.cause == :stuck { before.health().exclusion?.cause == :stuck }
 }
 
-spec fn holds(each: Sensor, goal: Goal) -> Bool {
+spec fn is_holder_at_goal(each: Sensor, goal: Goal) -> Bool {
   each.name == goal.holder and each.latest?.raw == goal.raw
 }
 

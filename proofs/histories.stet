@@ -71,7 +71,7 @@ fn serve(edit voter: Voter, name: Str, service: Service) fails ServiceError {
 
 // Makes any calls in any order, with any clock. An operator's call that is refused changes nothing,
 // so a history that has one ends like the history without it.
-fn voter_after(names: [Text], policy: Policy, calls: [Call]) -> Voter
+fn play_from_new(names: [Text], policy: Policy, calls: [Call]) -> Voter
     fails SetupError | ServiceError {
   // A sensor is never found frozen or stuck unless another one has really moved, whatever their
   // corrections are.
@@ -80,13 +80,13 @@ fn voter_after(names: [Text], policy: Policy, calls: [Call]) -> Voter
   }
 
   var voter = Voter.new(names, policy)
-  for done, call in calls {
-    invariant every each in voter.sensors { remembers_only(each, calls, done) }
+  for calls_made, call in calls {
+    invariant every each in voter.sensors { remembers_only(each, calls, calls_made) }
     invariant every each in voter.sensors { is_frozen_only_by_movement(each, calls, policy) }
 
     match call {
       :record(name, reading, now) => voter.record(name, reading, now) catch _ {}
-      :vote(now) => vote_in_history(edit voter, now, calls, done)
+      :vote(now) => vote_in_history(edit voter, now, calls, calls_made)
       :serve(name, service) => serve(edit voter, name, service)
       :correct(name, correction) => voter.correct(name, correction)
     }
@@ -96,28 +96,28 @@ fn voter_after(names: [Text], policy: Policy, calls: [Call]) -> Voter
 }
 
 // This is apart from the loop so that its proof stays small.
-fn vote_in_history(edit voter: Voter, now: Moment, calls: [Call], done: Size) {
-  proved require every each in voter.sensors { remembers_only(each, calls, done) }
+fn vote_in_history(edit voter: Voter, now: Moment, calls: [Call], calls_made: Size) {
+  proved require every each in voter.sensors { remembers_only(each, calls, calls_made) }
   proved require every each in voter.sensors {
     is_frozen_only_by_movement(each, calls, voter.policy)
   }
 
   claim voter.policy == old voter.policy
-  claim every each in voter.sensors { remembers_only(each, calls, done) }
+  claim every each in voter.sensors { remembers_only(each, calls, calls_made) }
   claim every each in voter.sensors { is_frozen_only_by_movement(each, calls, voter.policy) }
 
   spec before = voter.sensors
-  spec standard = verdict.choose_benchmark(voter.sensors, voter.policy, now)
-  prove if standard is :fused(_, panel) {
-    every witness in panel.witnesses { was_read(witness.name, witness.raw, calls, done) }
+  spec benchmark = verdict.choose_benchmark(voter.sensors, voter.policy, now)
+  prove if benchmark is :fused(_, panel) {
+    every witness in panel.witnesses { was_read(witness.name, witness.raw, calls, calls_made) }
   }
 
   prove every each in before {
-    if sensor.freezes(each, standard, voter.policy, now) {
+    if sensor.freezes(each, benchmark, voter.policy, now) {
       has_another_moved(each.name, calls, voter.policy)
     }
   } by {
-    freezing_takes_movement(each, standard, voter.policy, now, calls, done)
+    freezing_takes_movement(each, benchmark, voter.policy, now, calls, calls_made)
   }
 
   _ = voter.vote(now)
@@ -126,7 +126,7 @@ fn vote_in_history(edit voter: Voter, now: Moment, calls: [Call], done: Size) {
   prove every at, each in voter.sensors {
     every other: Text {
       each.baseline(other) == before[at].baseline(other)
-        or (standard is :fused(_, panel) and any witness in panel.witnesses {
+        or (benchmark is :fused(_, panel) and any witness in panel.witnesses {
           witness.name == other and each.baseline(other) == witness.raw
         })
     }
@@ -136,18 +136,18 @@ fn vote_in_history(edit voter: Voter, now: Moment, calls: [Call], done: Size) {
 // A witness that has moved gave both its baseline and its present value since it was last serviced.
 proof fn freezing_takes_movement(
   each: Sensor,
-  standard: Benchmark,
+  benchmark: Benchmark,
   policy: Policy,
   now: Moment,
   calls: [Call],
-  done: Int,
+  calls_made: Int,
 ) {
-  require remembers_only(each, calls, done)
-  require if standard is :fused(_, panel) {
-    every witness in panel.witnesses { was_read(witness.name, witness.raw, calls, done) }
+  require remembers_only(each, calls, calls_made)
+  require if benchmark is :fused(_, panel) {
+    every witness in panel.witnesses { was_read(witness.name, witness.raw, calls, calls_made) }
   }
 
-  claim if sensor.freezes(each, standard, policy, now) {
+  claim if sensor.freezes(each, benchmark, policy, now) {
     has_another_moved(each.name, calls, policy)
   }
 }
@@ -175,20 +175,20 @@ spec fn has_another_moved(name: Str, calls: [Call], policy: Policy) -> Bool {
 }
 
 // Whether the values that a sensor's record holds for a vote were all given in the calls so far.
-spec fn remembers_only(each: Sensor, calls: [Call], done: Int) -> Bool {
-  (if each.latest is some(sample) { was_read(each.name, sample.raw, calls, done) })
+spec fn remembers_only(each: Sensor, calls: [Call], calls_made: Int) -> Bool {
+  (if each.latest is some(sample) { was_read(each.name, sample.raw, calls, calls_made) })
     and every other: Text {
-      if each.baseline(other) is some(value) { was_read(other, value, calls, done) }
+      if each.baseline(other) is some(value) { was_read(other, value, calls, calls_made) }
     }
 }
 
 // Whether the sensor has given this value since it was last serviced.
-spec fn was_read(name: Str, value: Quantity, calls: [Call], done: Int) -> Bool {
-  any at in 0..min(done, calls.size) {
+spec fn was_read(name: Str, value: Quantity, calls: [Call], calls_made: Int) -> Bool {
+  any at in 0..min(calls_made, calls.size) {
     calls[at] is :record(reader, reading, _)
       and reader == name
       and reading.value == value
-      and is_left_alone(name, calls, at, done)
+      and is_left_alone(name, calls, at, calls_made)
   }
 }
 

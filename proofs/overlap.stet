@@ -3,17 +3,17 @@ part of overlap
 
 // A proof's numbers have no limit, and `Range.has` only takes one that fits in a Quantity. An
 // importing program can't always prove that a point fits, so no proof here may rely on that.
-spec fn holds(range: Range, point: Quantity) -> Bool { range.low <= point <= range.high }
+spec fn has_point(range: Range, point: Quantity) -> Bool { range.low <= point <= range.high }
 
 // The highest low end of the ranges that hold the point, or the point itself if none does.
 spec fn start_below(ranges: [Range], point: Quantity) -> Quantity {
   claim result <= point
   claim every range in ranges {
-    if holds(range, point) { range.low <= result }
+    if has_point(range, point) { range.low <= result }
   }
 
   claim if depth(ranges, point) > 0 {
-    any range in ranges { holds(range, point) and range.low == result }
+    any range in ranges { has_point(range, point) and range.low == result }
   } else {
     result == point
   }
@@ -21,18 +21,20 @@ spec fn start_below(ranges: [Range], point: Quantity) -> Quantity {
   last = ranges.last() else return point
   rest = ranges[..ranges.size - 1]
   earlier = start_below(rest, point)
-  if not holds(last, point) { return earlier }
+  if not has_point(last, point) { return earlier }
   if depth(rest, point) > 0 { max(earlier, last.low) } else { last.low }
 }
 
 proof fn depth_grows(ranges: [Range], from: Quantity, to: Quantity) {
   require every range in ranges {
-    if holds(range, from) { holds(range, to) }
+    if has_point(range, from) { has_point(range, to) }
   }
 
   claim depth(ranges, from) <= depth(ranges, to)
   claim every range in ranges {
-    if holds(range, to) and not holds(range, from) { depth(ranges, from) < depth(ranges, to) }
+    if has_point(range, to) and not has_point(range, from) {
+      depth(ranges, from) < depth(ranges, to)
+    }
   }
 }
 
@@ -49,5 +51,5 @@ proof fn peak_has_start(ranges: [Range], point: Quantity) {
 
   spec start = start_below(ranges, point)
   claim is_peak(ranges, start)
-  claim every range in ranges { holds(range, start) == holds(range, point) }
+  claim every range in ranges { has_point(range, start) == has_point(range, point) }
 }

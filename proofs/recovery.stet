@@ -29,18 +29,19 @@ fn recover(edit voter: Voter, rounds: [Round]) fails ReadingError {
   claim if succeeds {
     every at, each in voter.sensors {
       if is_in_service(each)
-          and rounds.size >= voter.policy.recovery_run + delay(old voter.sensors, at, rounds) {
+          and rounds.size
+            >= voter.policy.recovery_run + rounds_lost(old voter.sensors, at, rounds) {
         each.health().exclusion is none
       }
     }
   }
 
-  for done, round in rounds {
+  for rounds_played, round in rounds {
     // Each round but a lost one adds one to every run, and no sensor waits past the end of its run.
     invariant voter.sensors.size == old voter.sensors.size
     invariant every at, each in voter.sensors {
       if is_in_service(each) and each.health().exclusion is some(out) {
-        out.agreeing_run >= done - delay(old voter.sensors, at, rounds)
+        out.agreeing_run >= rounds_played - rounds_lost(old voter.sensors, at, rounds)
           and each.standing.stuck_value == (old voter.sensors)[at].standing.stuck_value
       }
     }
@@ -48,17 +49,18 @@ fn recover(edit voter: Voter, rounds: [Round]) fails ReadingError {
     play_round(
       edit voter,
       round,
-      done,
-      if done > 0 { rounds[done - 1].last.now } else { Moment.epoch() },
+      rounds_played,
+      if rounds_played > 0 { rounds[rounds_played - 1].last.now } else { Moment.epoch() },
     )
   }
 }
 
-fn play_round(edit voter: Voter, round: Round, done: Int, start: Moment) fails ReadingError {
-  proved require done >= 0, can_recover(voter)
+fn play_round(edit voter: Voter, round: Round, rounds_played: Int, start: Moment)
+    fails ReadingError {
+  proved require rounds_played >= 0, can_recover(voter)
   proved require is_good_round(round, voter.sensors, voter.policy),
     changes_every_value(round.last, voter.sensors)
-  proved require if done > 0 {
+  proved require if rounds_played > 0 {
     were_read_by(voter.sensors, start) and are_judged(voter.sensors) and runs_on_from(round, start)
   }
 
@@ -69,15 +71,18 @@ fn play_round(edit voter: Voter, round: Round, done: Int, start: Moment) fails R
 
   claim if succeeds {
     every at, each in voter.sensors {
-      has_advanced((old voter.sensors)[at], each, done)
+      has_advanced((old voter.sensors)[at], each, rounds_played)
         and if is_in_service(each) { each.latest?.raw == round.last.readings[at].value }
     }
   }
 
   for at, sweep in round.earlier {
     invariant keep_corrections(old voter.sensors, voter.sensors)
-    invariant every i, each in voter.sensors { is_on_course((old voter.sensors)[i], each, done) }
-    invariant if done > 0 {
+    invariant every i, each in voter.sensors {
+      is_on_course((old voter.sensors)[i], each, rounds_played)
+    }
+
+    invariant if rounds_played > 0 {
       keep_together(voter.sensors)
         and were_read_by(voter.sensors, if at == 0 { start } else { round.earlier[at - 1].now })
     }
@@ -86,15 +91,15 @@ fn play_round(edit voter: Voter, round: Round, done: Int, start: Moment) fails R
   }
 
   record_sweep(edit voter, round.last)
-  prove every i, each in voter.sensors { is_on_course((old voter.sensors)[i], each, done) }
-  vote_on(edit voter, round.last, done)
+  prove every i, each in voter.sensors { is_on_course((old voter.sensors)[i], each, rounds_played) }
+  vote_on_good_readings(edit voter, round.last, rounds_played)
 }
 
 // This is apart from the readings so that its proof stays small.
-fn vote_on(edit voter: Voter, sweep: Sweep, done: Int) {
-  proved require done >= 0, can_recover(voter)
+fn vote_on_good_readings(edit voter: Voter, sweep: Sweep, rounds_played: Int) {
+  proved require rounds_played >= 0, can_recover(voter)
   proved require harm.all_are_right(voter.sensors, sweep.truth, voter.policy, sweep.now)
-  proved require if done > 0 { keep_together(voter.sensors) }
+  proved require if rounds_played > 0 { keep_together(voter.sensors) }
   proved require every each in voter.sensors {
     if is_in_service(each) {
       sensor.has_new_reading(each, voter.policy, sweep.now) and has_new_value(each)
@@ -104,17 +109,17 @@ fn vote_on(edit voter: Voter, sweep: Sweep, done: Int) {
   claim voter.policy == old voter.policy and keep_corrections(old voter.sensors, voter.sensors)
   claim can_recover(voter) and are_judged(voter.sensors)
   claim every at, each in voter.sensors {
-    has_advanced((old voter.sensors)[at], each, done)
+    has_advanced((old voter.sensors)[at], each, rounds_played)
       and each.latest == (old voter.sensors)[at].latest
       and is_in_service(each) == is_in_service((old voter.sensors)[at])
   }
 
   spec before = voter.sensors
-  spec standard = verdict.choose_benchmark(voter.sensors, voter.policy, sweep.now)
-  prove every each in before { not sensor.freezes(each, standard, voter.policy, sweep.now) }
+  spec benchmark = verdict.choose_benchmark(voter.sensors, voter.policy, sweep.now)
+  prove every each in before { not sensor.freezes(each, benchmark, voter.policy, sweep.now) }
   prove harm.could_agree(before, voter.policy, sweep.now)
   prove every each in before {
-    if done > 0 {
+    if rounds_played > 0 {
       harm.keeps_with_others(each, before, voter.policy, sweep.now)
     }
   }
@@ -197,12 +202,12 @@ spec fn keep_together(sensors: [Sensor]) -> Bool {
 }
 
 // Whether the round's readings so far have cost it nothing.
-spec fn is_on_course(before: Sensor, after: Sensor, done: Int) -> Bool {
+spec fn is_on_course(before: Sensor, after: Sensor, rounds_played: Int) -> Bool {
   if not is_in_service(before) { return not is_in_service(after) }
   is_in_service(after)
     and is_in_good_repute(after) == is_in_good_repute(before)
     and after.standing.stuck_value == before.standing.stuck_value
-    and (if done > 0 { after.health().exclusion == before.health().exclusion })
+    and (if rounds_played > 0 { after.health().exclusion == before.health().exclusion })
     and (after.health().exclusion is none) == (before.health().exclusion is none)
     and (sensor.last_kept(after)?.raw == sensor.last_kept(before)?.raw or has_new_value(after))
 }
@@ -225,18 +230,18 @@ spec fn is_in_good_repute(each: Sensor) -> Bool {
 }
 
 // A sensor loses the first round if that ends on the value at which it was found stuck.
-spec fn delay(sensors: [Sensor], at: Int, rounds: [Round]) -> Int {
+spec fn rounds_lost(sensors: [Sensor], at: Int, rounds: [Round]) -> Int {
   reading = rounds.first()?.last.readings.get(at) else return 0
   if sensors.get(at)?.standing.stuck_value == reading.value { 1 } else { 0 }
 }
 
 // Whether it's trusted, or the round has added to its run, or would have begun that with its stuck
 // value. The first round may start a run again.
-spec fn has_advanced(before: Sensor, after: Sensor, done: Int) -> Bool {
+spec fn has_advanced(before: Sensor, after: Sensor, rounds_played: Int) -> Bool {
   if not is_in_service(before) { return not is_in_service(after) }
   out = after.health().exclusion else return true
   was = before.health().exclusion else return false
-  run = if done > 0 { was.agreeing_run } else { 0 }
+  run = if rounds_played > 0 { was.agreeing_run } else { 0 }
   after.standing.stuck_value == before.standing.stuck_value
     and (out.agreeing_run > run or (run == 0 and after.latest?.raw == before.standing.stuck_value))
 }

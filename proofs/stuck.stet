@@ -54,11 +54,11 @@ fn play_after_sticking(
     match call {
       :record(reader, reading, time) => voter.record(reader, reading, time) catch _ {}
       :vote(time) => {
-        spec standard = verdict.choose_benchmark(voter.sensors, voter.policy, time)
+        spec benchmark = verdict.choose_benchmark(voter.sensors, voter.policy, time)
         spec agrees = any each in voter.sensors {
           each.name == name
             and each.latest?.raw != stuck_value
-            and sensor.hits(each, standard, voter.policy, time)
+            and sensor.hits(each, benchmark, voter.policy, time)
         }
 
         _ = voter.vote(time)

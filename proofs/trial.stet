@@ -19,10 +19,10 @@ fn vote_on_trial(
   }
 
   serve(edit voter, name, service)
-  for done, call in calls {
+  for calls_made, call in calls {
     invariant voter.policy == old voter.policy
-    invariant if readings_of(name, calls[..done]) < voter.policy.recovery_run {
-      is_on_trial(voter.sensors, name, readings_of(name, calls[..done]))
+    invariant if readings_of(name, calls[..calls_made]) < voter.policy.recovery_run {
+      is_on_trial(voter.sensors, name, readings_of(name, calls[..calls_made]))
     }
 
     match call {
