@@ -15,7 +15,7 @@ import ./sensor { Sensor }
 import ./standing
 import ./verdict
 
-part proofs/catching_up, proofs/histories, proofs/recovery, proofs/stuck, proofs/trial
+part proofs/calls, proofs/catching_up, proofs/histories, proofs/recovery, proofs/stuck, proofs/trial
 
 pub type Quantity = overlap.Quantity
 pub type Range = overlap.Range

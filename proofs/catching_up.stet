@@ -47,7 +47,6 @@ fn catch_up(edit voter: Voter, holder: Size, goal: Goal, calls: [Call]) -> Size 
     }
 
     match call {
-      :record(name, reading, now) => voter.record(name, reading, now) catch _ {}
       :vote(now) => vote_on_repeat(edit voter, place, goal, now)
       :serve(name, service) => {
         holder_name = copy voter.sensors[place].name
@@ -55,7 +54,7 @@ fn catch_up(edit voter: Voter, holder: Size, goal: Goal, calls: [Call]) -> Size 
         place =
           voter.sensors.find_where(each => each.name == holder_name) else panic("it wasn't removed")
       }
-      :correct(name, correction) => voter.correct(name, correction) catch _ {}
+      else => make_call(edit voter, call) catch _ {}
     }
   }
 

@@ -20,12 +20,7 @@ fn vote_while_stuck(
   for call in calls {
     invariant is_stuck_at(voter, name, raw)
 
-    match call {
-      :record(reader, reading, time) => voter.record(reader, reading, time) catch _ {}
-      :vote(time) => _ = voter.vote(time)
-      :serve(served, service) => serve(edit voter, served, service) catch _ {}
-      :correct(corrected, correction) => voter.correct(corrected, correction) catch _ {}
-    }
+    make_call(edit voter, call) catch _ {}
   }
 
   voter.vote(now)
@@ -52,7 +47,6 @@ fn play_after_sticking(
     invariant has_agreed or is_barred(voter, name, stuck_value)
 
     match call {
-      :record(reader, reading, time) => voter.record(reader, reading, time) catch _ {}
       :vote(time) => {
         spec benchmark = verdict.choose_benchmark(voter.sensors, voter.policy, time)
         spec agrees = any each in voter.sensors {
@@ -66,8 +60,7 @@ fn play_after_sticking(
         spec stuck_value = found else stuck_value
         spec has_agreed = found is none and (has_agreed or agrees)
       }
-      :serve(served, service) => serve(edit voter, served, service) catch _ {}
-      :correct(corrected, correction) => voter.correct(corrected, correction) catch _ {}
+      else => make_call(edit voter, call) catch _ {}
     }
   }
 

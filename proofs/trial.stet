@@ -25,12 +25,7 @@ fn vote_on_trial(
       is_on_trial(voter.sensors, name, readings_of(name, calls[..calls_made]))
     }
 
-    match call {
-      :record(reader, reading, time) => voter.record(reader, reading, time) catch _ {}
-      :vote(time) => _ = voter.vote(time)
-      :serve(served, again) => serve(edit voter, served, again) catch _ {}
-      :correct(corrected, correction) => voter.correct(corrected, correction) catch _ {}
-    }
+    make_call(edit voter, call) catch _ {}
   }
 
   voter.vote(now)
