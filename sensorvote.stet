@@ -7,15 +7,12 @@ pub module
 
 must only panic explicitly
 
-import ./benchmark { Benchmark }
 import ./harm
 import ./inputs
 import ./overlap
 import ./sensor { Sensor }
 import ./standing
 import ./verdict
-
-part proofs/calls, proofs/catching_up, proofs/histories, proofs/recovery, proofs/stuck, proofs/trial
 
 pub type Quantity = overlap.Quantity
 pub type Range = overlap.Range
@@ -62,7 +59,8 @@ ServiceError is Shown {
   }
 }
 
-pub type Voter { policy: Policy, sensors: List<Sensor> }
+// The fields can be read inside the package, for the claims in proofs/.
+pub type Voter { internal readonly policy: Policy, internal readonly sensors: List<Sensor> }
   // No sensor is counted twice toward a quorum.
   claim verdict.have_distinct_names(@sensors)
   claim @sensors.size >= @policy.quorum

@@ -1,9 +1,10 @@
 // A voter's calls as data, so that a claim can be about any history of them.
-part of sensorvote
+import ../sensor
+import ../sensorvote { Quantity, Reading, ServiceError, Voter }
 
-type Service = take_out | put_back | replace | add | remove
+pub type Service = take_out | put_back | replace | add | remove
 
-type Call =
+pub type Call =
   | record(name: Text, reading: Reading, now: Moment)
   | vote(now: Moment)
   | serve(name: Text, service: Service)
@@ -11,7 +12,7 @@ type Call =
 
 // A reading that is refused is passed over, since it changes nothing. This has no claims of its
 // own, and is inline so that each proof sees those of the real call.
-inline fn make_call(edit voter: Voter, call: Call) fails ServiceError {
+pub inline fn make_call(edit voter: Voter, call: Call) fails ServiceError {
   match call {
     :record(name, reading, now) => voter.record(name, reading, now) catch _ {}
     :vote(now) => _ = voter.vote(now)
@@ -21,7 +22,7 @@ inline fn make_call(edit voter: Voter, call: Call) fails ServiceError {
 }
 
 // Makes one of the five calls that service a sensor.
-fn serve(edit voter: Voter, name: Str, service: Service) fails ServiceError {
+pub fn serve(edit voter: Voter, name: Str, service: Service) fails ServiceError {
   claim voter.policy == old voter.policy
   claim if fails { identical(voter, old voter) }
 
@@ -80,7 +81,7 @@ fn serve(edit voter: Voter, name: Str, service: Service) fails ServiceError {
 }
 
 // Whether none of the calls from `from` up to `to` services the named sensor.
-spec fn is_left_alone(name: Str, calls: [Call], from: Int, to: Int) -> Bool {
+pub spec fn is_left_alone(name: Str, calls: [Call], from: Int, to: Int) -> Bool {
   every at in 0..calls.size {
     if from <= at < to and calls[at] is :serve(served, _) { served != name }
   }

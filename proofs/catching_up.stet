@@ -1,18 +1,22 @@
 // The rule that a sensor isn't blamed for getting to a value first. It's a claim on a function that
 // makes the real calls, and that only proofs and tests use.
-part of sensorvote
+import ../sensor { Sensor }
+import ../sensorvote { Quantity, Voter }
+import ../verdict
+import ./calls { Call, is_left_alone, make_call, serve }
+import ./terms { has_new_value, keep_corrections }
 
 // A correction that the named sensor has at some time.
-data Setting { name: Text, correction: Quantity }
+pub data Setting { name: Text, correction: Quantity }
 
 // The sensor that holds a value, that value before any correction, and every correction that plays
 // a part. If nobody is corrected, that's 0 for each sensor.
-data Goal { holder: Text, raw: Quantity, settings: List<Setting> }
+pub data Goal { holder: Text, raw: Quantity, settings: List<Setting> }
 
 // The sensor at `holder` has just read the goal's value, and keeps to it. The calls come in any
 // order, with any clock, but each of the other sensors only holds still or comes nearer. Any of
 // those may be serviced, and any sensor may be corrected.
-fn catch_up(edit voter: Voter, holder: Size, goal: Goal, calls: [Call]) -> Size {
+pub fn catch_up(edit voter: Voter, holder: Size, goal: Goal, calls: [Call]) -> Size {
   proved require holder < voter.sensors.size
   proved require is_holder_at_goal(voter.sensors[holder], goal),
     has_new_value(voter.sensors[holder])
@@ -100,6 +104,7 @@ spec fn is_spared(before: Sensor, after: Sensor) -> Bool {
     and if after.health().exclusion?.cause == :stuck { before.health().exclusion?.cause == :stuck }
 }
 
+// Whether it's the goal's holder, and its instrument last read the goal's value.
 spec fn is_holder_at_goal(each: Sensor, goal: Goal) -> Bool {
   each.name == goal.holder and each.latest?.raw == goal.raw
 }

@@ -1,8 +1,9 @@
 // Why it's enough to look for the best overlaps at the low ends of the ranges.
 part of overlap
 
-// A proof's numbers have no limit, and `Range.has` only takes one that fits in a Quantity. An
-// importing program can't always prove that a point fits, so no proof here may rely on that.
+// The prover needs this copy of `Range.has`. A proof's numbers have no limit, and that method only
+// takes one that fits in a Quantity. An importing program can't always prove that a point fits, so
+// no proof here may rely on that.
 spec fn has_point(range: Range, point: Quantity) -> Bool { range.low <= point <= range.high }
 
 // The highest low end of the ranges that hold the point, or the point itself if none does.

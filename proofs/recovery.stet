@@ -1,15 +1,19 @@
 // The rule that good sensors do return, however they came to be set aside. It's a claim on a
 // function that makes the real calls, and that only proofs and tests use.
-part of sensorvote
+import ../harm
+import ../sensor { Sensor }
+import ../sensorvote { Policy, Quantity, Reading, ReadingError, Voter }
+import ../verdict
+import ./terms { has_new_value, keep_corrections }
 
 // A reading for each sensor, in the voter's order. Those of sensors that are out of service aren't
 // used, since `record` throws away whatever they read.
-data Sweep { now: Moment, truth: Quantity, readings: List<Reading> }
+pub data Sweep { now: Moment, truth: Quantity, readings: List<Reading> }
 
 // The sensors are all read once or more, and then there is a vote.
-data Round { earlier: List<Sweep> = [], last: Sweep }
+pub data Round { earlier: List<Sweep> = [], last: Sweep }
 
-fn recover(edit voter: Voter, rounds: [Round]) fails ReadingError {
+pub fn recover(edit voter: Voter, rounds: [Round]) fails ReadingError {
   proved require can_recover(voter)
   proved require every round in rounds { is_good_round(round, voter.sensors, voter.policy) }
 
@@ -168,11 +172,6 @@ spec fn is_good(sweep: Sweep, sensors: [Sensor], policy: Policy) -> Bool {
   }
 }
 
-spec fn keep_corrections(before: [Sensor], after: [Sensor]) -> Bool {
-  after.size == before.size
-    and every at, each in after { each.health().correction == before[at].health().correction }
-}
-
 spec fn changes_every_value(sweep: Sweep, sensors: [Sensor]) -> Bool {
   sweep.readings.size == sensors.size and every at, each in sensors {
     if is_in_service(each) { sensor.last_kept(each)?.raw != sweep.readings[at].value }
@@ -212,11 +211,6 @@ spec fn is_on_course(before: Sensor, after: Sensor, rounds_played: Int) -> Bool 
     and (sensor.last_kept(after)?.raw == sensor.last_kept(before)?.raw or has_new_value(after))
 }
 
-// Whether no vote has seen its present value.
-spec fn has_new_value(each: Sensor) -> Bool {
-  each.health().frozen_run == 0 and every other: Text { each.baseline(other) is none }
-}
-
 // Whether a quorum is in service, and one of them isn't set aside as stuck or strayed.
 spec fn can_recover(voter: Voter) -> Bool {
   voter.sensors.count(each => is_in_service(each)) >= voter.policy.quorum
@@ -225,6 +219,7 @@ spec fn can_recover(voter: Voter) -> Bool {
 
 spec fn is_in_service(each: Sensor) -> Bool { not each.health().is_out_of_service }
 
+// This is `verdict.is_credible` without the test for freshness, so that it needs no time.
 spec fn is_in_good_repute(each: Sensor) -> Bool {
   if each.health().exclusion is some(out) { out.cause is :silent | :untried }
 }

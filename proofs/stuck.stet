@@ -1,10 +1,13 @@
 // The rules that neither a correction nor a wild reading can clear a stuck sensor. Each is a claim
 // on a function that makes the real calls, and that only proofs and tests use.
-part of sensorvote
+import ../sensor
+import ../sensorvote { Exclusion, Quantity, Verdict, Voter }
+import ../verdict
+import ./calls { Call, make_call }
 
 // The named sensor is stuck, and its instrument goes on reading `raw`. The calls come in any order
 // with any clock, but don't replace or remove it. Then there is a vote.
-fn vote_while_stuck(
+pub fn vote_while_stuck(
   edit voter: Voter,
   name: Str,
   raw: Quantity,
@@ -29,7 +32,7 @@ fn vote_while_stuck(
 // The named sensor is stuck at `raw`, and goes on to read anything at all. The calls come in any
 // order with any clock, but don't replace or remove it. Returns whether a reading of another value
 // has agreed since it was last found stuck.
-fn play_after_sticking(
+pub fn play_after_sticking(
   edit voter: Voter,
   name: Str,
   raw: Quantity,

@@ -1,10 +1,12 @@
 // The rule that an operator can't give a sensor a say. It's a claim on a function that makes the
 // real calls, and that only proofs and tests use.
-part of sensorvote
+import ../sensor { Sensor }
+import ../sensorvote { ServiceError, Verdict, Voter }
+import ./calls { Call, Service, make_call, serve }
 
 // Puts back, replaces or adds a sensor, makes any calls in any order with any clock, and then
 // votes.
-fn vote_on_trial(
+pub fn vote_on_trial(
   edit voter: Voter,
   name: Str,
   service: Service,

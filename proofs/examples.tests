@@ -1,5 +1,12 @@
-// The rules in proofs/ about a voter's histories are proved. These tests show that such histories
-// can happen.
+// The rules in this folder about a voter's histories are proved. These tests show that such
+// histories can happen.
+import ../sensorvote { Exclusion, Health, LeftOut, Policy, Quantity, Reading, Voter }
+import ./calls { Call, Service }
+import ./catching_up { Goal, Setting, catch_up }
+import ./movement { play_from_new }
+import ./recovery { Round, Sweep, recover }
+import ./stuck { play_after_sticking, vote_while_stuck }
+import ./trial { vote_on_trial }
 
 const policy = Policy { quorum: 2, max_age: 500ms, movement: 0.25 }
 

@@ -1,10 +1,14 @@
-// Rules about a voter's whole life. Each is a claim on a function that makes the real calls, and
-// that only proofs and tests use.
-part of sensorvote
+// The rule that no sensor is called frozen or stuck unless another has moved. It's a claim on a
+// function that makes the real calls, and that only proofs and tests use.
+import ../benchmark { Benchmark }
+import ../sensor { Sensor }
+import ../sensorvote { Policy, Quantity, ServiceError, SetupError, Voter }
+import ../verdict
+import ./calls { Call, is_left_alone, make_call }
 
-// Makes any calls in any order, with any clock. An operator's call that is refused changes nothing,
-// so a history that has one ends like the history without it.
-fn play_from_new(names: [Text], policy: Policy, calls: [Call]) -> Voter
+// Makes a new voter, and then any calls in any order, with any clock. An operator's call that is
+// refused changes nothing, so a history that has one ends like the history without it.
+pub fn play_from_new(names: [Text], policy: Policy, calls: [Call]) -> Voter
     fails SetupError | ServiceError {
   // A sensor is never found frozen or stuck unless another one has really moved, whatever their
   // corrections are.
@@ -53,14 +57,31 @@ fn vote_in_history(edit voter: Voter, now: Moment, calls: [Call], calls_made: Si
 
   _ = voter.vote(now)
 
-  // A baseline only ever changes to a witness's raw value.
   prove every at, each in voter.sensors {
-    every other: Text {
-      each.baseline(other) == before[at].baseline(other)
-        or (benchmark is :fused(_, panel) and any witness in panel.witnesses {
-          witness.name == other and each.baseline(other) == witness.raw
-        })
-    }
+    has_witnessed_baselines(before[at], each, benchmark)
+  } by {
+    baselines_come_from_witnesses(before[at], voter.sensors[at], benchmark, voter.policy, now)
+  }
+}
+
+proof fn baselines_come_from_witnesses(
+  before: Sensor,
+  after: Sensor,
+  benchmark: Benchmark,
+  policy: Policy,
+  now: Moment,
+) {
+  require sensor.is_rightly_judged(before, after, benchmark, policy, now)
+  claim has_witnessed_baselines(before, after, benchmark)
+}
+
+// Whether each baseline that has changed is now a witness's raw value.
+spec fn has_witnessed_baselines(before: Sensor, after: Sensor, benchmark: Benchmark) -> Bool {
+  every other: Text {
+    after.baseline(other) == before.baseline(other)
+      or (benchmark is :fused(_, panel) and any witness in panel.witnesses {
+        witness.name == other and after.baseline(other) == witness.raw
+      })
   }
 }
 
