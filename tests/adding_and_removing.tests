@@ -1,8 +1,8 @@
 import sensorvote { Health, ServiceError }
-import ./rig { Rig, gives, reason, thermometers }
+import ./rig { Rig, all_three, gives, reason }
 
 test "a sensor that is added goes last, and has to earn its say" {
-  var rig = thermometers()
+  var rig = Rig.new()
   _ = rig.round([20, 20, 20])
   rig.voter.add("d")
   expect reason(rig.round([20, 20, 20, none]), "d") == :set_aside(:untried, 3)
@@ -16,7 +16,7 @@ test "a sensor that is added goes last, and has to earn its say" {
 }
 
 test "a sensor that is removed is forgotten, in service or not" {
-  var rig = thermometers()
+  var rig = Rig.new()
   _ = rig.rounds(3, [29, 20, 20])
   if each(false, true) { rig.voter.take_out("a") }
   rig.voter.remove("a")
@@ -29,7 +29,7 @@ test "a sensor that is removed is forgotten, in service or not" {
 }
 
 test "movement isn't measured from the last sensor that had a name" {
-  var rig = thermometers()
+  var rig = Rig.new()
   _ = rig.round([20, 20, none])
   rig.voter.remove("a")
   rig.voter.add("a")
@@ -41,7 +41,7 @@ test "movement isn't measured from the last sensor that had a name" {
 }
 
 test "sensors that are out of service count toward those that a removal has to leave" {
-  var rig = Rig.new(3)
+  var rig = Rig.new()
   for name in ["a", "b"] { rig.voter.take_out(name) }
   expect rig.voter.remove("c") succeeds
   expect rig.voter.remove("a") fails :too_few_sensors
@@ -49,7 +49,7 @@ test "sensors that are out of service count toward those that a removal has to l
 }
 
 test "calls that are refused cost no sensor its say" {
-  var rig = thermometers()
+  var rig = Rig.new()
   _ = rig.round([20, 20, 20])
   expect rig.voter.put_back("a") fails :not_out_of_service
   expect rig.voter.add("a") fails :name_in_use
@@ -57,7 +57,7 @@ test "calls that are refused cost no sensor its say" {
   expect rig.voter.put_back("z") fails :unknown_sensor
   expect rig.voter.replace("z") fails :unknown_sensor
   expect rig.voter.remove("z") fails :unknown_sensor
-  expect gives(rig.round([20, 20, 20]), 20, ["a", "b", "c"])
+  expect gives(rig.round([20, 20, 20]), 20, all_three)
 
   rig.voter.take_out("a")
   expect rig.voter.take_out("a") fails :already_out_of_service

@@ -1,15 +1,12 @@
 // Coming nearer to a repeated value isn't movement.
 import random
-import sensorvote { Exclusion, Health, Policy, Quantity }
-import ./rig { Rig, gives, reason, thermometers }
-
-const names: List<Text> = ["a", "b", "c", "d", "e"]
-const all_three: List<Text> = ["a", "b", "c"]
+import sensorvote { Exclusion, Health, Quantity }
+import ./rig { Rig, all_three, gives, names, reason }
 
 fn frozen_counts(rig: Rig) -> List<Int> { all_three.map(name => Int(rig.health(name).frozen)) }
 
 test "thermometers that respond at different speeds all support the new value" {
-  var rig = thermometers()
+  var rig = Rig.new()
   warming: List<List<Quantity?>> = [
     [20, 20, 20],
     [21, 20.5, 20.2],
@@ -26,7 +23,7 @@ test "thermometers that respond at different speeds all support the new value" {
 }
 
 test "a sensor is stuck if the others catch up and then turn back" {
-  var rig = thermometers()
+  var rig = Rig.new()
   _ = rig.round([20, 20, 20])
   _ = rig.round([21, 20.2, 20.2])
   _ = rig.round([21, 20.6, 20.6])
@@ -44,7 +41,7 @@ test "a sensor is stuck if the others catch up and then turn back" {
 }
 
 test "a sensor is stuck if the others pass it" {
-  var rig = thermometers()
+  var rig = Rig.new()
   steps: List<(Quantity, Int)> = [(20.2, 0), (20.6, 0), (21, 0), (21.3, 1), (21.6, 2)]
   for (others, frozen) in steps {
     _ = rig.round([21, others, others])
@@ -57,14 +54,14 @@ test "a sensor is stuck if the others pass it" {
 }
 
 test "a jump across the value to somewhere nearer isn't movement" {
-  var rig = thermometers()
+  var rig = Rig.new()
   _ = rig.round([21, 20.6, 20.6])
   expect gives(rig.rounds(3, [21, 21.3, 21.3]), 21.15, all_three)
   expect rig.health("a").frozen == 0
 }
 
 test "a jump across the value to somewhere just as far is movement" {
-  var rig = thermometers()
+  var rig = Rig.new()
   _ = rig.round([21, 20.6, 20.6])
   last = rig.rounds(3, [21, 21.4, 21.4])
   expect gives(last, 21.4, ["b", "c"]) and reason(last, "a") == :set_aside(:stuck, 3)
@@ -73,14 +70,14 @@ test "a jump across the value to somewhere just as far is movement" {
 
 test "one of two that leaves isn't most, when the other comes nearer" {
   // With a quorum of 1, it's only the lack of a majority that spares a.
-  var rig = thermometers(quorum: each(1, 2))
+  var rig = Rig.new(quorum: each(1, 2))
   _ = rig.round([21, 20.6, 21])
   expect gives(rig.rounds(3, [21, 21, 21.3]), 21.15, all_three)
   expect frozen_counts(rig) == [0, 0, 0]
 }
 
 test "a sensor that is far ahead strays, and returns when the others arrive" {
-  var rig = thermometers()
+  var rig = Rig.new()
   _ = rig.round([25, 20, 20])
   expect reason(rig.round([25, 21, 21]), "a") == :outvoted
   expect reason(rig.round([25, 22, 22]), "a") == :set_aside(:strayed, 3)
@@ -91,7 +88,7 @@ test "a sensor that is far ahead strays, and returns when the others arrive" {
 }
 
 test "a sensor that was called stuck stays so when the others come back to it" {
-  var rig = thermometers()
+  var rig = Rig.new()
   _ = rig.round([20, 20, 20])
   _ = rig.round([20, 20.3, 20.3])
   _ = rig.round([20, 20.6, 20.6])
@@ -106,7 +103,7 @@ test "a sensor that was called stuck stays so when the others come back to it" {
 }
 
 test "a repeat while the others come nearer doesn't end a frozen run" {
-  var rig = thermometers()
+  var rig = Rig.new()
   _ = rig.round([21, 20.6, 20.6])
   _ = rig.rounds(2, [21, 20.3, 20.3])
   _ = rig.round([21, 21, 21])
@@ -115,7 +112,7 @@ test "a repeat while the others come nearer doesn't end a frozen run" {
 }
 
 test "a nearer reading counts though it's dated before the value, after the clock is set back" {
-  var rig = thermometers()
+  var rig = Rig.new()
   _ = rig.round([21, 20.6, 20.6])
   rig.now -= 24h
   rig.read("b", 21)
@@ -137,8 +134,9 @@ fn close_in(edit rng: random.Rng, offset: Int) -> Int {
 test "no repeat is frozen while the others hold still or come nearer" (seed: u32) {
   var rng = random.new(seed)
   sensors = 2 + rng.below(4)
-  policy = Policy { quorum: 1 + rng.below(sensors), max_age: 5s, movement: tenths(rng.below(3)) }
-  var rig = Rig.new(sensors, policy, tenths(rng.below(30)))
+  quorum = 1 + rng.below(sensors)
+  movement = tenths(rng.below(3))
+  var rig = Rig.new(sensors, quorum, movement: movement, tolerance: tenths(rng.below(30)))
   held = rng.below(201) - 100
   var offsets = List.filled_by(sensors, at => if at == 0 { 0 } else { rng.below(81) - 40 })
   for _ in 0..40 {
@@ -160,11 +158,16 @@ test "a sensor that sticks ahead of the others is set aside once they leave it" 
   sensors = 2 + rng.below(4)
   movement = rng.below(3)
   stuck_limit = 1 + rng.below(4)
-  policy = Policy { quorum: 2, max_age: 1h, movement: tenths(movement), stuck_limit }
 
   // The others have to stay supporters. So the tolerance is too wide for them to stray, and they
   // hold still by giving no new reading, which could be frozen.
-  var rig = Rig.new(sensors, policy, 100)
+  var rig = Rig.new(
+    sensors,
+    max_age: 1h,
+    movement: tenths(movement),
+    stuck_limit: stuck_limit,
+    tolerance: 100,
+  )
   var offsets = List.filled_by(sensors, at => if at == 0 { 0 } else { rng.below(81) - 40 })
   _ = rig.round(offsets.map(offset => some(tenths(offset))))
   for _ in 0..rng.below(9) {
@@ -192,7 +195,7 @@ test "a sensor that sticks ahead of the others is set aside once they leave it" 
 }
 
 test "lagging thermometers all support the value once a new set point is reached" (seed: u32) {
-  var rng = random.new(seed), rig = thermometers()
+  var rng = random.new(seed), rig = Rig.new()
   lags = [2.0, 6.0, 12.0]
   offsets = List.filled_by(3, _ => 0.2 * rng.float() - 0.1)
   set_point = 15.0 + 10.0 * rng.float()

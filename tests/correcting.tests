@@ -1,10 +1,8 @@
 import sensorvote { Health, Quantity, Range, Reading }
-import ./rig { gives, reason, thermometers }
-
-const all_three: List<Text> = ["a", "b", "c"]
+import ./rig { Rig, all_three, gives, reason }
 
 test "correcting a sensor that reads high ends a conflict" {
-  var rig = thermometers()
+  var rig = Rig.new()
   expect rig.round([19.8, 20.1, 20.9]).outcome is :conflict(_)
   rig.voter.correct("c", -0.9)
   expect rig.health("c") == Health { correction: -0.9 }
@@ -14,7 +12,7 @@ test "correcting a sensor that reads high ends a conflict" {
 }
 
 test "a reading that is already recorded stays as it was" {
-  var rig = thermometers()
+  var rig = Rig.new()
   rig.voter.correct("b", 0.1)
   for name in ["a", "b"] { rig.read(name, 20) }
   rig.voter.correct("a", 0.4)
@@ -26,7 +24,7 @@ test "a reading that is already recorded stays as it was" {
 }
 
 test "a new correction takes the place of the old one" {
-  var rig = thermometers()
+  var rig = Rig.new()
   rig.voter.correct("a", 1)
   rig.voter.correct("a", 0.4)
   expect gives(rig.round([20, 20, none]), 20.2, ["a", "b"])
@@ -35,7 +33,7 @@ test "a new correction takes the place of the old one" {
 }
 
 test "a sensor that had strayed still has the whole run to give once it's corrected" {
-  var rig = thermometers()
+  var rig = Rig.new()
   for tank in [Quantity(20), 20.1, 20.2] { _ = rig.round([tank, tank, tank + 3]) }
   before = rig.health("c")
   expect before.exclusion?.cause == :strayed
@@ -48,7 +46,7 @@ test "a sensor that had strayed still has the whole run to give once it's correc
 }
 
 test "a correction with the wrong sign makes a sensor stray" {
-  var rig = thermometers()
+  var rig = Rig.new()
   rig.voter.correct("c", 0.8)
   expect reason(rig.round([20, 20, 20.8]), "c") == :outvoted
   expect reason(rig.round([20.1, 20.1, 20.9]), "c") == :outvoted
@@ -56,7 +54,7 @@ test "a correction with the wrong sign makes a sensor stray" {
 }
 
 test "a correction is kept across a take-out, and forgotten by a replacement or a removal" {
-  var rig = thermometers()
+  var rig = Rig.new()
   rig.voter.take_out("a")
   rig.voter.correct("a", -2)
   rig.voter.put_back("a")
@@ -77,7 +75,7 @@ test "a correction is kept across a take-out, and forgotten by a replacement or 
 }
 
 test "an unknown sensor can't be corrected, and a corrected value has to fit" {
-  var rig = thermometers()
+  var rig = Rig.new()
   expect rig.voter.correct("z", 1) fails :unknown_sensor
   rig.voter.correct("a", 9_000_000_000_000)
   expect rig.read("a", 1_000_000_000_000) fails :out_of_range
@@ -87,7 +85,7 @@ test "an unknown sensor can't be corrected, and a corrected value has to fit" {
 }
 
 test "it's the corrected range that has to fit, in service or out" {
-  var rig = thermometers()
+  var rig = Rig.new()
   if each(false, true) { rig.voter.take_out("a") }
   (limit, inward) = each(
     (Quantity.units(Int.max_value()), Quantity(-0.5)),
@@ -101,7 +99,7 @@ test "it's the corrected range that has to fit, in service or out" {
 }
 
 test "a reading is corrected by when it's recorded, and not by its date" {
-  var rig = thermometers()
+  var rig = Rig.new()
   rig.voter.correct("a", 0.4)
   rig.voter.record("a", Reading { at: rig.now - 1s, value: 20, tolerance: 0.5 }, rig.now)
   rig.read("b", 20)

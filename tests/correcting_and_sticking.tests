@@ -1,12 +1,10 @@
 // A correction changes what a reading says, but neither the instrument nor the quantity has moved.
 import sensorvote { Quantity }
-import ./rig { Rig, gives, reason, thermometers }
-
-const all_three: List<Text> = ["a", "b", "c"]
+import ./rig { Rig, all_three, gives, reason }
 
 // Sensor a stays at 20, and the others give each of these values.
 fn as_others_read(values: [Quantity]) -> Rig {
-  var rig = thermometers()
+  var rig = Rig.new()
   for others in values { _ = rig.round([20, others, others]) }
   rig
 }
@@ -41,7 +39,7 @@ test "correcting the others doesn't get a steady sensor called stuck" {
 }
 
 test "nor does a correction that falls between a reading and its vote" {
-  var rig = thermometers(sensors: 2)
+  var rig = Rig.new(sensors: 2)
   for name in ["a", "b"] { rig.read(name, 20) }
   rig.voter.correct("b", 0.4)
   _ = rig.voter.vote(rig.now)
@@ -67,7 +65,7 @@ test "others whose drift is corrected back to a steady sensor's value have come 
 }
 
 test "coming nearer goes by the corrected values, whichever sensors are corrected" {
-  var rig = thermometers()
+  var rig = Rig.new()
   own = each(Quantity(0), 3, -3)
   others = each(Quantity(0), 3, -3)
   rig.voter.correct("a", -own)

@@ -1,11 +1,9 @@
 // The limits that README.md gives, and that the owner has accepted.
-import sensorvote { Policy, Quantity, Reading }
-import ./rig { Rig, gives, reason, thermometers }
-
-const all_three: List<Text> = ["a", "b", "c"]
+import sensorvote { Quantity, Reading }
+import ./rig { Rig, all_three, gives, reason }
 
 test "a sensor that delivers batches doesn't return while the tank keeps rising" {
-  var rig = Rig.new(3, Policy { quorum: 2, max_age: 15s, movement: 0.2 }, 0.5)
+  var rig = Rig.new(max_age: 15s)
   _ = rig.round([20, 20, 20])
   rig.take_out_and_put_back("c")
   var batch = List<Reading>()
@@ -24,14 +22,14 @@ test "a sensor that delivers batches doesn't return while the tank keeps rising"
 }
 
 test "coming nearer is judged by the latest corrections, which can make it movement" {
-  var rig = thermometers()
+  var rig = Rig.new()
   _ = rig.round([20, 19.2, 19.2])
   for name in ["b", "c"] { rig.voter.correct(name, 0.7) }
   expect reason(rig.rounds(3, [20, 19.5, 19.5]), "a") == :set_aside(:stuck, 3)
 }
 
 test "a correction can hide a sensor that has nearly been found stuck" {
-  var rig = thermometers()
+  var rig = Rig.new()
   for others in [Quantity(20), 20.3, 20.6] { _ = rig.round([20, others, others]) }
   rig.voter.correct("a", 0.6)
   expect gives(rig.rounds(100, [20, 20.6, 20.6]), 20.6, all_three)
@@ -39,7 +37,7 @@ test "a correction can hide a sensor that has nearly been found stuck" {
 }
 
 test "a sensor that strayed can make up the quorum for one wrong sensor" {
-  var rig = thermometers()
+  var rig = Rig.new()
   _ = rig.rounds(3, [20, 20, 29])
   _ = rig.rounds(6, [])
   expect gives(rig.rounds(3, [29, none, 29]), 29, ["a", "c"])
@@ -47,7 +45,7 @@ test "a sensor that strayed can make up the quorum for one wrong sensor" {
 }
 
 test "a clock that steps back between the readings and the vote silences every sensor" {
-  var rig = thermometers()
+  var rig = Rig.new()
   for name in all_three { rig.read(name, 20) }
   expect rig.voter.vote(rig.now - 1ms).outcome == :no_quorum
   expect rig.rounds(2, [20, 20, 20]).outcome == :no_quorum
@@ -55,7 +53,7 @@ test "a clock that steps back between the readings and the vote silences every s
 }
 
 test "a stuck sensor that is dated after the others misses their first step" {
-  var rig = thermometers()
+  var rig = Rig.new()
   for round in 0..100 {
     rig.now += 1s
     for name in ["b", "c"] {
@@ -71,7 +69,7 @@ test "a stuck sensor that is dated after the others misses their first step" {
 }
 
 test "a dead sensor whose last digit flickers is never called stuck" {
-  var rig = thermometers()
+  var rig = Rig.new()
   for round in 0..100 {
     others = 20 + Quantity(0.3) * min(round, 3)
     expect rig.round([20 + Quantity(0.01) * (round % 2), others, others]).supporters == all_three
@@ -81,7 +79,7 @@ test "a dead sensor whose last digit flickers is never called stuck" {
 }
 
 test "two sensors that return together can end the value" {
-  var rig = thermometers(sensors: 4)
+  var rig = Rig.new(sensors: 4)
   _ = rig.round([20, 20, 20, 20])
   for name in ["c", "d"] { rig.take_out_and_put_back(name) }
   expect gives(rig.rounds(2, [20, 20, 19.2, 20.8]), 20, ["a", "b"])
@@ -91,7 +89,7 @@ test "two sensors that return together can end the value" {
 }
 
 test "two sensors that stick together outvote one that works" {
-  var rig = thermometers()
+  var rig = Rig.new()
   expect gives(rig.round([20, 20, 20]), 20, all_three)
   expect gives(rig.round([20, 20, 20.5]), 20.25, all_three)
   expect gives(rig.round([20, 20, 21]), 20.5, all_three)

@@ -1,13 +1,11 @@
 // Two sensors can't show which of them is wrong, so one's movement doesn't freeze the other.
 import random
 import sensorvote { Exclusion, Health, Quantity, Verdict }
-import ./rig { Rig, gives, reason, thermometers }
-
-const all_three: List<Text> = ["a", "b", "c"]
+import ./rig { Rig, all_three, gives, reason }
 
 // Sensor b leaves a behind, while c is out of service.
 fn after_b_moves_alone() -> Rig {
-  var rig = thermometers()
+  var rig = Rig.new()
   _ = rig.round([20, 20, 20])
   rig.voter.take_out("c")
   expect gives(rig.round([20, 20.3, none]), 20.15, ["a", "b"])
@@ -50,25 +48,25 @@ fn move_b_from_a(edit rig: Rig) -> Verdict {
 }
 
 test "one other sensor is enough if the voter has only two" {
-  var rig = thermometers(sensors: 2)
+  var rig = Rig.new(sensors: 2)
   last = move_b_from_a(edit rig)
   expect last.outcome == :no_quorum and reason(last, "a") == :set_aside(:stuck, 3)
 }
 
 test "one other sensor is enough if the quorum is 1" {
-  var rig = thermometers(quorum: 1)
+  var rig = Rig.new(quorum: 1)
   last = move_b_from_a(edit rig)
   expect gives(last, 20.9, ["b"]) and reason(last, "a") == :set_aside(:stuck, 3)
 }
 
 test "one other sensor isn't enough if there is a third, even one that has never been read" {
-  var rig = thermometers()
+  var rig = Rig.new()
   expect gives(move_b_from_a(edit rig), 20.45, ["a", "b"])
   for name in all_three { expect rig.health(name).frozen == 0 }
 }
 
 test "the sensors are counted at each vote, and movement is measured whatever their number" {
-  var rig = thermometers()
+  var rig = Rig.new()
   _ = move_b_from_a(edit rig)
   rig.voter.remove("c")
   _ = rig.round([20, 20.9])
@@ -85,7 +83,7 @@ test "whatever one sensor reads while a third is away, the right two give the va
   seed: u32,
 ) {
   absence = each(Absence.all)
-  var rng = random.new(seed), rig = thermometers()
+  var rng = random.new(seed), rig = Rig.new()
   _ = rig.round([20, 20, 20])
   if absence == :taken_out { rig.voter.take_out("c") }
   var faulty = Quantity(20)

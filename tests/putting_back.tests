@@ -1,10 +1,8 @@
 import sensorvote { Exclusion, Health, Quantity, Reading }
-import ./rig { Rig, gives, reason, thermometers }
-
-const all_three: List<Text> = ["a", "b", "c"]
+import ./rig { Rig, all_three, gives, reason, under_a_round }
 
 test "a probe that is calibrated in a bath comes back untried, with a clean record" {
-  var rig = thermometers()
+  var rig = Rig.new()
   _ = rig.round([20, 20, 20])
   rig.voter.take_out("a")
   for _ in 0..7 {
@@ -22,7 +20,7 @@ test "a probe that is calibrated in a bath comes back untried, with a clean reco
 }
 
 test "a stuck sensor is still stuck after going out and back" {
-  var rig = thermometers()
+  var rig = Rig.new()
   for others in [Quantity(20), 20.3, 20.6, 20.9] { _ = rig.round([20, others, others]) }
   rig.voter.take_out("a")
   _ = rig.round([0, 20, 20])
@@ -36,7 +34,7 @@ test "a stuck sensor is still stuck after going out and back" {
 }
 
 test "a sensor that was part way through its run keeps its cause, and starts the run again" {
-  var rig = thermometers()
+  var rig = Rig.new()
   _ = rig.rounds(3, [20, 20, 29])
   _ = rig.rounds(2, [20, 20, 20])
   rig.take_out_and_put_back("c")
@@ -44,7 +42,7 @@ test "a sensor that was part way through its run keeps its cause, and starts the
 }
 
 test "recalibrating isn't movement" {
-  var rig = thermometers(sensors: 2)
+  var rig = Rig.new(sensors: 2)
   _ = rig.round([20, 20])
   rig.take_out_and_put_back("a")
   for _ in 0..2 { expect rig.round([20.4, 20]).outcome == :no_quorum }
@@ -53,7 +51,7 @@ test "recalibrating isn't movement" {
 }
 
 test "a sensor isn't frozen because the tank moved while it was out" {
-  var rig = thermometers()
+  var rig = Rig.new()
   _ = rig.round([20, 20, 20])
   rig.voter.take_out("a")
   _ = rig.round([none, 20.4, 20.4])
@@ -63,7 +61,7 @@ test "a sensor isn't frozen because the tank moved while it was out" {
 }
 
 test "a sensor that comes back repeating its value doesn't measure from readings before that" {
-  var rig = thermometers()
+  var rig = Rig.new()
   _ = rig.rounds(2, [20, 20, 20])
   rig.take_out_and_put_back("a")
   _ = rig.round([20, none, none])
@@ -72,7 +70,7 @@ test "a sensor that comes back repeating its value doesn't measure from readings
 }
 
 test "a sensor that comes back repeating its value keeps its frozen run, and can become stuck" {
-  var rig = thermometers()
+  var rig = Rig.new()
   for others in [Quantity(20), 20.3, 20.6] { _ = rig.round([20, others, others]) }
   rig.take_out_and_put_back("a")
   expect reason(rig.round([20, 20.3, 20.3]), "a") == :set_aside(:untried, 2)
@@ -81,7 +79,7 @@ test "a sensor that comes back repeating its value keeps its frozen run, and can
 }
 
 test "after a shutdown, untried sensors confirm one another but not themselves" {
-  var rig = thermometers()
+  var rig = Rig.new()
   _ = rig.round([20, 20, 20])
   for name in all_three { rig.voter.take_out(name) }
   stopped = rig.round([])
@@ -100,14 +98,14 @@ test "after a shutdown, untried sensors confirm one another but not themselves" 
 }
 
 test "a reading from before the take-out adds nothing to a run, though no vote has seen it" {
-  var rig = thermometers()
+  var rig = Rig.new()
   rig.read("a", 20)
   rig.take_out_and_put_back("a")
   expect reason(rig.round([none, 20, 20]), "a") == :set_aside(:untried, 3)
 }
 
 test "silence leaves a sensor untried, and it can stray" {
-  var rig = Rig.new(3)
+  var rig = Rig.new(max_age: under_a_round)
   rig.take_out_and_put_back("a")
   _ = rig.round([20, 20, 20])
   expect reason(rig.round([none, 20, 20]), "a") == :set_aside(:untried, 3)
@@ -115,7 +113,7 @@ test "silence leaves a sensor untried, and it can stray" {
 }
 
 test "the last reading from before the take-out decides which are newer" {
-  var rig = thermometers()
+  var rig = Rig.new()
   _ = rig.round([20, 20, 20])
   rig.voter.take_out("a")
   last = Reading { at: rig.now, value: 20, tolerance: 0.5 }
@@ -129,7 +127,7 @@ test "the last reading from before the take-out decides which are newer" {
 }
 
 test "only a sensor that is out of service can be put back" {
-  var rig = thermometers()
+  var rig = Rig.new()
   _ = rig.round([20, 20, 20])
   expect rig.voter.put_back("a") fails :not_out_of_service
   expect rig.voter.put_back("z") fails :unknown_sensor

@@ -1,11 +1,10 @@
 import sensorvote { Exclusion, Health, Quantity }
-import ./rig { gives, reason, thermometers }
+import ./rig { Rig, all_three, gives, reason }
 
-const all_three: List<Text> = ["a", "b", "c"]
 const untried = Health { exclusion: Exclusion { cause: :untried } }
 
 test "replacing a sensor that has strayed ends a conflict between the others" {
-  var rig = thermometers()
+  var rig = Rig.new()
   _ = rig.rounds(3, [20, 20, 29])
   _ = rig.rounds(4, [50, 20, 20])
   rig.voter.replace("c")
@@ -16,7 +15,7 @@ test "replacing a sensor that has strayed ends a conflict between the others" {
 }
 
 test "a stuck sensor that is replaced while out of service stays out, and returns in its place" {
-  var rig = thermometers()
+  var rig = Rig.new()
   for others in [Quantity(20), 20.3, 20.6, 20.9] { _ = rig.round([20, others, others]) }
   rig.voter.take_out("a")
   _ = rig.round([0, 20, 20])
@@ -37,7 +36,7 @@ test "a stuck sensor that is replaced while out of service stays out, and return
 }
 
 test "a new instrument that reads a little differently isn't movement" {
-  var rig = thermometers(sensors: 2)
+  var rig = Rig.new(sensors: 2)
   _ = rig.round([20, 20])
   rig.voter.replace("a")
   for _ in 0..2 { expect rig.round([20.4, 20]).outcome == :no_quorum }
@@ -46,7 +45,7 @@ test "a new instrument that reads a little differently isn't movement" {
 }
 
 test "a sensor that is replaced loses its say and its readings at once" {
-  var rig = thermometers()
+  var rig = Rig.new()
   _ = rig.round([20, 20, 20])
   rig.voter.replace("a")
   expect rig.health("a") == untried
@@ -57,6 +56,6 @@ test "a sensor that is replaced loses its say and its readings at once" {
 }
 
 test "an unknown sensor can't be replaced" {
-  var rig = thermometers()
+  var rig = Rig.new()
   expect rig.voter.replace("z") fails :unknown_sensor
 }

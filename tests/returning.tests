@@ -1,18 +1,17 @@
 // Says when a sensor may return in terms of the true quantity, and not of the package's rules.
 import random
-import sensorvote { Policy, Quantity }
-import ./rig { Rig, usual }
-
-const names: List<Text> = ["a", "b", "c", "d", "e"]
+import sensorvote { Quantity }
+import ./rig { Rig, all_three, names, under_a_round, usual }
 
 // Sets aside the last sensor, and any of the others. At least one hasn't strayed.
-fn after_trouble(edit rng: random.Rng, sensors: Size, policy: Policy) -> Rig {
-  var rig = Rig.new(sensors, policy)
+fn after_trouble(edit rng: random.Rng, sensors: Size, quorum: Int, recovery_run: Int) -> Rig {
+  var rig =
+    Rig.new(sensors, quorum, max_age: under_a_round, recovery_run: recovery_run, tolerance: 1)
   var values = List<Quantity?>.filled(sensors, 0)
   _ = rig.round(values)
-  if sensors > max(policy.quorum, 2) and rng.below(2) == 0 {
+  if sensors > max(quorum, 2) and rng.below(2) == 0 {
     values[sensors - 1] = 50
-    _ = rig.rounds(policy.stray_limit, values)
+    _ = rig.rounds(usual.stray_limit, values)
   }
 
   _ = rig.round(List.filled_by(sensors, at => {
@@ -22,7 +21,7 @@ fn after_trouble(edit rng: random.Rng, sensors: Size, policy: Policy) -> Rig {
   rig
 }
 
-// A value that is within the rig's tolerance of the truth. The time is in its last digits, so that
+// A value that is within 1 of the truth. The time is in its last digits, so that
 // it's never a repeat.
 fn measure(edit rng: random.Rng, truth: Int, rig: Rig) -> Quantity {
   Quantity.units(truth * 1_000_000 + (rng.below(19) - 9) * 100_000 + rig.now.ms())
@@ -35,9 +34,10 @@ test "sensors that are all right return after their run, however often they're r
   pace = each(Pace.all)
   var rng = random.new(seed)
   sensors = 1 + rng.below(5)
-  policy = Policy { ..usual, quorum: 1 + rng.below(sensors), recovery_run: 1 + rng.below(4) }
-  var rig = after_trouble(edit rng, sensors, policy), truth = 0
-  for round in 1..=policy.recovery_run {
+  quorum = 1 + rng.below(sensors)
+  recovery_run = 1 + rng.below(4)
+  var rig = after_trouble(edit rng, sensors, quorum, recovery_run), truth = 0
+  for round in 1..=recovery_run {
     for still_to_come in reverse 0..1 + rng.below(6) {
       rig.now += 100ms
       truth += match pace {
@@ -53,7 +53,7 @@ test "sensors that are all right return after their run, however often they're r
       }
     }
 
-    expect rig.voter.vote(rig.now).left_out.is_empty() == (round == policy.recovery_run)
+    expect rig.voter.vote(rig.now).left_out.is_empty() == (round == recovery_run)
   }
 }
 
@@ -62,7 +62,8 @@ test "a wild reading starts a run again, even if a minority shares it" (seed: u3
   quorum = 1 + rng.below(3)
   sensors = quorum + 1 + rng.below(2)
   last = names[sensors - 1]
-  var rig = Rig.new(sensors, Policy { ..usual, quorum, recovery_run: 9 }), truth = 0
+  var rig = Rig.new(sensors, quorum, max_age: under_a_round, recovery_run: 9, tolerance: 1)
+  var truth = 0
   _ = rig.round(List<Quantity?>.filled(sensors, 0))
   _ = rig.round(List<Quantity?>.filled(sensors - 1, 0))
   for round in 0..3 {
@@ -87,7 +88,7 @@ test "a wild reading starts a run again, even if a minority shares it" (seed: u3
 test "a wild reading starts a run again after an outage, whoever is left" (seed: u32) {
   var rng = random.new(seed)
   quorum = 2 + rng.below(2)
-  var rig = Rig.new(5, Policy { ..usual, quorum, recovery_run: 9 }), truth = 0
+  var rig = Rig.new(5, quorum, max_age: under_a_round, recovery_run: 9, tolerance: 1), truth = 0
   _ = rig.rounds(3, [0, 0, 0, 50, 50])
   _ = rig.round([])
 
@@ -116,21 +117,21 @@ test "a wild reading starts a run again after an outage, whoever is left" (seed:
 
 test "a run is made of different readings, however a log is played" (seed: u32) {
   var rng = random.new(seed)
-  policy = Policy { ..usual, recovery_run: 2 + rng.below(4) }
-  var rig = Rig.new(3, policy)
+  recovery_run = 2 + rng.below(4)
+  var rig = Rig.new(max_age: under_a_round, recovery_run: recovery_run)
   _ = rig.round([20, 20, 20])
   _ = rig.rounds(3, [20, 20, each(some(30), none)])
   start = rig.now
 
   // The log is one round too short for a run. Its rounds come in any order, any number of times.
   for _ in 0..40 {
-    rig.now = start + 1s * (1 + rng.below(policy.recovery_run - 1))
-    for name in names[..3] {
+    rig.now = start + 1s * (1 + rng.below(recovery_run - 1))
+    for name in all_three {
       rig.read(name, 20) catch :not_newer {}
     }
 
     for _ in 0..rng.below(3) { expect not rig.voter.vote(rig.now).supporters.has("c") }
   }
 
-  expect rig.rounds(policy.recovery_run, [20, 20, 20]).supporters.has("c")
+  expect rig.rounds(recovery_run, [20, 20, 20]).supporters.has("c")
 }

@@ -1,21 +1,29 @@
 // A voter and a clock, for tests that go a round at a time.
 import sensorvote { Health, Policy, Quantity, Reading, Reason, Verdict, Voter }
 
-const names: List<Text> = ["a", "b", "c", "d", "e"]
+pub const names: List<Text> = ["a", "b", "c", "d", "e"]
+pub const all_three: List<Text> = ["a", "b", "c"]
 
-// A reading is fresh only in its own round.
-pub const usual = Policy { quorum: 2, max_age: 500ms, movement: 0.25 }
+pub const usual = Policy { quorum: 2, max_age: 5s, movement: 0.2 }
+
+// With this as `max_age`, a sensor is silent as soon as it misses a round.
+pub const under_a_round = 500ms
 
 pub data Rig { voter: Voter, now: Moment, tolerance: Quantity }
 
-pub fn Rig.new(sensors: Size, policy: Policy = usual, tolerance: Quantity = 1) -> Rig {
+// These are the only defaults, so a test passes just what it needs to be different.
+pub fn Rig.new(
+  sensors: Size = 3,
+  quorum: Int = usual.quorum,
+  max_age: Duration = usual.max_age,
+  movement: Quantity = usual.movement,
+  stuck_limit: Int = usual.stuck_limit,
+  stray_limit: Int = usual.stray_limit,
+  recovery_run: Int = usual.recovery_run,
+  tolerance: Quantity = 0.5,
+) -> Rig {
+  policy = Policy { quorum, max_age, movement, stuck_limit, stray_limit, recovery_run }
   Rig { voter: Voter.new(names[..sensors], policy), now: Moment.epoch(), tolerance }
-}
-
-// Sensors whose readings stay fresh for several rounds. It takes two to freeze another's reading,
-// unless there are only two or the quorum is 1.
-pub fn thermometers(sensors: Size = 3, quorum: Int = 2) -> Rig {
-  Rig.new(sensors, Policy { quorum, max_age: 5s, movement: 0.2 }, 0.5)
 }
 
 // Records a reading that is taken now, with the rig's tolerance.

@@ -1,14 +1,14 @@
-import sensorvote { Health, Policy }
-import ./rig { Rig, reason, usual }
+import sensorvote { Health }
+import ./rig { Rig, reason }
 
 fn with_c_strayed() -> Rig {
-  var rig = Rig.new(3)
+  var rig = Rig.new()
   _ = rig.rounds(3, [20, 20, 30])
   rig
 }
 
 test "a sensor is set aside at its third disagreement in a row" {
-  var rig = Rig.new(3)
+  var rig = Rig.new()
   expect reason(rig.rounds(2, [20, 20, 30]), "c") == :outvoted
   expect reason(rig.round([20, 20, 30]), "c") == :set_aside(:strayed, 3)
   expect rig.health("a") == Health {}
@@ -16,7 +16,7 @@ test "a sensor is set aside at its third disagreement in a row" {
 }
 
 test "an agreeing reading ends the run of disagreements, but the total stays" {
-  var rig = Rig.new(3)
+  var rig = Rig.new()
   _ = rig.rounds(2, [20, 20, 30])
   _ = rig.round([20, 20, 20])
   _ = rig.rounds(2, [20, 20, 30])
@@ -24,16 +24,16 @@ test "an agreeing reading ends the run of disagreements, but the total stays" {
 }
 
 test "nobody is blamed for a conflict" {
-  var rig = Rig.new(2)
+  var rig = Rig.new(sensors: 2)
   _ = rig.rounds(9, [20, 30])
   expect rig.health("a") == Health {} and rig.health("b") == Health {}
 }
 
 test "a sensor has no say until the reading that completes its run" {
   var rig = with_c_strayed()
-  verdict = rig.rounds(2, [20, 20, 21])
+  verdict = rig.rounds(2, [20, 20, 20.4])
   expect verdict.outcome is :fused(20, _) and reason(verdict, "c") == :set_aside(:strayed, 1)
-  expect rig.round([20, 20, 21]).outcome is :fused(20.5, _)
+  expect rig.round([20, 20, 20.4]).outcome is :fused(20.2, _)
 }
 
 test "a sensor that is set aside can't break a tie" {
@@ -56,7 +56,7 @@ test "a bad reading between two votes starts the run again" {
 }
 
 test "voting again counts no reading twice" {
-  var rig = if each(true, false) { with_c_strayed() } else { Rig.new(3) }
+  var rig = if each(true, false) { with_c_strayed() } else { Rig.new() }
   verdict = rig.round([20, 20, each(20, 30)])
   health = rig.health("c")
   for _ in 0..9 { expect rig.voter.vote(rig.now) == verdict }
@@ -64,7 +64,7 @@ test "voting again counts no reading twice" {
 }
 
 test "the policy sets both limits" {
-  var rig = Rig.new(3, Policy { ..usual, stray_limit: 1, recovery_run: 5 })
+  var rig = Rig.new(stray_limit: 1, recovery_run: 5)
   expect reason(rig.round([20, 20, 30]), "c") == :set_aside(:strayed, 5)
   expect reason(rig.rounds(4, [20, 20, 20]), "c") == :set_aside(:strayed, 1)
   expect reason(rig.round([20, 20, 20]), "c") is none

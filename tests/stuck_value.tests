@@ -1,13 +1,11 @@
 // Until it's trusted again, a sensor can't begin a run with the value at which it was last found
 // stuck.
-import sensorvote { Policy, Quantity, Verdict }
-import ./rig { Rig, gives, reason, thermometers }
-
-const all_three: List<Text> = ["a", "b", "c"]
+import sensorvote { Quantity, Verdict }
+import ./rig { Rig, all_three, gives, reason }
 
 // Sensor a is stuck at 20, and the tank is at 20.9.
 fn with_a_stuck() -> Rig {
-  var rig = thermometers()
+  var rig = Rig.new()
   for others in [Quantity(20), 20.3, 20.6, 20.9] { _ = rig.round([20, others, others]) }
   rig
 }
@@ -103,16 +101,7 @@ test "the stuck value outlasts silence" {
 }
 
 test "with every limit at 1, one reading sets a sensor aside and one brings it back" {
-  policy = Policy {
-    quorum: 2,
-    max_age: 5s,
-    movement: 0.2,
-    stuck_limit: 1,
-    stray_limit: 1,
-    recovery_run: 1,
-  }
-
-  var rig = Rig.new(3, policy, 0.5)
+  var rig = Rig.new(stuck_limit: 1, stray_limit: 1, recovery_run: 1)
   _ = rig.round([20, 20, 20])
   for _ in 0..2 {
     verdict = rig.round([20, 20.3, 20.3])

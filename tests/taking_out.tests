@@ -1,8 +1,8 @@
 import sensorvote { Exclusion, Health, Quantity, Reading, Reason }
-import ./rig { Rig, gives, reason, thermometers }
+import ./rig { Rig, gives, reason, under_a_round }
 
 test "a sensor that is out of service isn't blamed for what it reads, or for silence" {
-  var rig = thermometers()
+  var rig = Rig.new()
   _ = rig.round([20, 20, 20])
   rig.voter.take_out("a")
   value: Quantity? = each(some(0), some(20), none)
@@ -16,7 +16,7 @@ test "a sensor that is out of service isn't blamed for what it reads, or for sil
 }
 
 test "taking out a sensor that has failed ends a conflict" {
-  var rig = thermometers()
+  var rig = Rig.new()
   expect reason(rig.rounds(3, [20, 20, 29]), "c") == :set_aside(:strayed, 3)
   for _ in 0..4 {
     expect rig.round([50, 20, 20]).outcome is :conflict([low, high])
@@ -31,7 +31,7 @@ test "taking out a sensor that has failed ends a conflict" {
 }
 
 test "out of service is given in place of any other reason, and the rest of the health is kept" {
-  var rig = Rig.new(4)
+  var rig = Rig.new(sensors: 4, max_age: under_a_round)
   _ = rig.rounds(3, [20, 20, 29])
   _ = rig.round([20, 20, 20])
   before = rig.health("c")
@@ -43,7 +43,7 @@ test "out of service is given in place of any other reason, and the rest of the 
 }
 
 test "a sensor that is out of service can't confirm another, even with a fresh reading" {
-  var rig = thermometers()
+  var rig = Rig.new()
   _ = rig.rounds(3, [20, 20, 29])
   for name in ["a", "b"] { rig.voter.take_out(name) }
   verdict = rig.rounds(3, [20, 20, 20])
@@ -51,7 +51,7 @@ test "a sensor that is out of service can't confirm another, even with a fresh r
 }
 
 test "a reading is refused for the usual reasons while its sensor is out of service" {
-  var rig = thermometers()
+  var rig = Rig.new()
   _ = rig.round([20, 20, 20])
   rig.voter.take_out("a")
   last = Reading { at: rig.now, value: 20, tolerance: 0.5 }
@@ -68,7 +68,7 @@ test "a reading is refused for the usual reasons while its sensor is out of serv
 }
 
 test "only a sensor that is in service can be taken out" {
-  var rig = thermometers()
+  var rig = Rig.new()
   expect rig.voter.take_out("z") fails :unknown_sensor
   rig.voter.take_out("a")
   expect rig.voter.take_out("a") fails :already_out_of_service

@@ -1,21 +1,21 @@
 import sensorvote { Camp, Health, LeftOut, Policy, Quantity, Range, Reading, Verdict, Voter }
-import ./rig { Rig, reason, thermometers, usual }
+import ./rig { Rig, all_three, reason, usual }
 
 test "two sensors outvote a third" {
-  var rig = Rig.new(3)
+  var rig = Rig.new()
   expect rig.round([20, 35, 20.5]) == Verdict {
-    outcome: :fused(20.25, Range { low: 19.5, high: 21 }),
+    outcome: :fused(20.25, Range { low: 20, high: 20.5 }),
     supporters: ["a", "c"],
     left_out: [LeftOut { sensor: "b", reason: :outvoted }],
   }
 }
 
 test "equal camps are a conflict, even if each has a quorum" {
-  var rig = Rig.new(4)
-  verdict = rig.round([30, 20, 30, 21])
+  var rig = Rig.new(sensors: 4)
+  verdict = rig.round([30, 20, 30, 20.5])
   expect verdict.outcome == :conflict([
-    Camp { range: Range { low: 20, high: 21 }, sensors: ["b", "d"] },
-    Camp { range: Range { low: 29, high: 31 }, sensors: ["a", "c"] },
+    Camp { range: Range { low: 20, high: 20.5 }, sensors: ["b", "d"] },
+    Camp { range: Range { low: 29.5, high: 30.5 }, sensors: ["a", "c"] },
   ])
 
   expect verdict.supporters == []
@@ -23,18 +23,18 @@ test "equal camps are a conflict, even if each has a quorum" {
 }
 
 test "a sensor that overlaps two rivals is in both camps" {
-  var rig = Rig.new(3)
-  :conflict(camps) = rig.round([18.5, 20, 21.5]).outcome else panic("expected a conflict")
+  var rig = Rig.new()
+  :conflict(camps) = rig.round([19.25, 20, 20.75]).outcome else panic("expected a conflict")
   expect camps.map(camp => camp.sensors.join("")) == ["ab", "bc"]
 }
 
 test "a tie below the quorum is a conflict too" {
-  var rig = Rig.new(2)
+  var rig = Rig.new(sensors: 2)
   expect rig.round([20, 30]).outcome is :conflict(_)
 }
 
 test "too few sensors give no value" {
-  var rig = Rig.new(3, Policy { ..usual, quorum: 3 })
+  var rig = Rig.new(quorum: 3)
   expect rig.round([]).outcome == :no_quorum
   verdict = rig.round([20, 20, none])
   expect verdict.outcome == :no_quorum and verdict.supporters == []
@@ -42,7 +42,7 @@ test "too few sensors give no value" {
 }
 
 test "a reading is fresh up to and including the greatest age" {
-  var rig = Rig.new(2)
+  var rig = Rig.new(sensors: 2, max_age: 500ms)
   _ = rig.round([20, 20])
   expect rig.voter.vote(rig.now + 500ms).supporters == ["a", "b"]
   expect rig.voter.vote(rig.now + 500ms + 1us).outcome == :no_quorum
@@ -55,7 +55,7 @@ test "a voter needs distinct names, and enough of them" {
 }
 
 test "bad readings are refused, and change nothing" {
-  var rig = Rig.new(2)
+  var rig = Rig.new(sensors: 2)
   before = rig.round([20, 20])
   now = rig.now + 1ms
   good = Reading { at: now, value: 50, tolerance: 1 }
@@ -71,7 +71,7 @@ test "bad readings are refused, and change nothing" {
 }
 
 test "a clock that is set back doesn't shut the sensors out" {
-  var rig = Rig.new(2)
+  var rig = Rig.new(sensors: 2)
   _ = rig.round([20, 20])
   rig.now -= 24h
   expect rig.round([30, 30]).outcome is :fused(30, _)
@@ -80,7 +80,7 @@ test "a clock that is set back doesn't shut the sensors out" {
 // Waits a second, records a value and a tolerance for each of a, b and c, and votes.
 fn round_with_tolerances(edit rig: Rig, readings: [(Quantity, Quantity)]) -> Verdict {
   rig.now += 1s
-  for at, name in ["a", "b", "c"] {
+  for at, name in all_three {
     (value, tolerance) = readings[at]
     rig.voter.record(name, Reading { at: rig.now, value, tolerance }, rig.now)
   }
@@ -89,10 +89,10 @@ fn round_with_tolerances(edit rig: Rig, readings: [(Quantity, Quantity)]) -> Ver
 }
 
 test "each of three unlike instruments votes with its own tolerance" {
-  var rig = thermometers()
+  var rig = Rig.new()
   first = round_with_tolerances(edit rig, [(20, 2), (20.4, 0.1), (20.45, 0.1)])
   expect first.outcome == :fused(20.425, Range { low: 20.35, high: 20.5 })
-  expect first.supporters == ["a", "b", "c"]
+  expect first.supporters == all_three
 
   second = round_with_tolerances(edit rig, [(20.1, 2), (20.4, 0.1), (20.7, 0.1)])
   expect second.outcome == :conflict([
@@ -102,23 +102,23 @@ test "each of three unlike instruments votes with its own tolerance" {
 
   third = round_with_tolerances(edit rig, [(20, 2), (20.5, 0), (20.6, 0.1)])
   expect third.outcome == :fused(20.5, Range { low: 20.5, high: 20.5 })
-  expect third.supporters == ["a", "b", "c"]
-  for name in ["a", "b", "c"] { expect rig.health(name) == Health {} }
+  expect third.supporters == all_three
+  for name in all_three { expect rig.health(name) == Health {} }
 }
 
 test "three sensors that are all apart are three camps, from the lowest up" {
-  var rig = thermometers()
+  var rig = Rig.new()
   expect rig.round([30, 10, 20]).outcome == :conflict([
     Camp { range: Range { low: 9.5, high: 10.5 }, sensors: ["b"] },
     Camp { range: Range { low: 19.5, high: 20.5 }, sensors: ["c"] },
     Camp { range: Range { low: 29.5, high: 30.5 }, sensors: ["a"] },
   ])
 
-  for name in ["a", "b", "c"] { expect rig.health(name).disagreements == 0 }
+  for name in all_three { expect rig.health(name).disagreements == 0 }
 }
 
 test "a reading with several things wrong is refused for the first of them" {
-  var rig = thermometers()
+  var rig = Rig.new()
   rig.read("a", 20)
   top = Quantity.units(Int.max_value())
   var reading = Reading { at: rig.now + 1s, value: top, tolerance: -0.5 }
@@ -150,7 +150,7 @@ test "a list of names with two things wrong is refused first for being too short
 }
 
 // Returns the message with which the names are refused, if they are.
-fn setup_refusal(names: [Text], quorum: Int = 2) -> Text? {
-  _ = Voter.new(names, Policy { ..usual, quorum }) catch problem { return "{problem}" }
+fn setup_refusal(sensors: [Text], quorum: Int = 2) -> Text? {
+  _ = Voter.new(sensors, Policy { ..usual, quorum }) catch problem { return "{problem}" }
   none
 }
