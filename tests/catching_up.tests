@@ -1,7 +1,7 @@
 // Coming nearer to a repeated value isn't movement.
 import random
 import sensorvote { Exclusion, Health, Quantity }
-import ./rig { Rig, all_three, gives, names, reason }
+import ./rig { Rig, all_three, gives, names, reason, with_a_nearly_stuck }
 
 fn frozen_counts(rig: Rig) -> List<Int> { all_three.map(name => Int(rig.health(name).frozen)) }
 
@@ -88,10 +88,7 @@ test "a sensor that is far ahead strays, and returns when the others arrive" {
 }
 
 test "a sensor that was called stuck stays so when the others come back to it" {
-  var rig = Rig.new()
-  _ = rig.round([20, 20, 20])
-  _ = rig.round([20, 20.3, 20.3])
-  _ = rig.round([20, 20.6, 20.6])
+  var rig = with_a_nearly_stuck()
   fourth = rig.round([20, 20.9, 20.9])
   expect gives(fourth, 20.9, ["b", "c"]) and reason(fourth, "a") == :set_aside(:stuck, 3)
   for _ in 0..3 {

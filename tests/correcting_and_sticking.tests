@@ -1,16 +1,11 @@
 // A correction changes what a reading says, but neither the instrument nor the quantity has moved.
 import sensorvote { Quantity }
-import ./rig { Rig, all_three, gives, reason }
-
-// Sensor a stays at 20, and the others give each of these values.
-fn as_others_read(values: [Quantity]) -> Rig {
-  var rig = Rig.new()
-  for others in values { _ = rig.round([20, others, others]) }
-  rig
+import ./rig {
+  Rig, all_three, gives, reason, with_a_at_20_while_others_read, with_a_nearly_stuck, with_a_stuck,
 }
 
 test "a stuck sensor that is corrected is still stuck, until what it reads changes" {
-  var rig = as_others_read([20, 20.3, 20.6, 20.9])
+  var rig = with_a_stuck()
   rig.voter.correct("a", 0.9)
   if each(false, true) { rig.take_out_and_put_back("a") }
   expect reason(rig.rounds(5, [20, 20.9, 20.9]), "a") == :set_aside(:stuck, 3)
@@ -18,20 +13,20 @@ test "a stuck sensor that is corrected is still stuck, until what it reads chang
 }
 
 test "a sensor that is corrected on its way to being stuck is found just as soon" {
-  var rig = as_others_read([20, 20.3, 20.6])
+  var rig = with_a_nearly_stuck()
   rig.voter.correct("a", each(Quantity(0.1), -0.1))
   expect reason(rig.round([20, 20.6, 20.6]), "a") == :set_aside(:stuck, 3)
 }
 
 test "a change of value isn't a repeat, even if a new correction cancels it" {
-  var rig = as_others_read([20, 20.3, 20.6])
+  var rig = with_a_nearly_stuck()
   rig.voter.correct("a", -0.5)
   expect gives(rig.round([20.5, 20.6, 20.6]), 20.3, all_three)
   expect rig.health("a").frozen == 2 and rig.health("a").frozen_run == 0
 }
 
 test "correcting the others doesn't get a steady sensor called stuck" {
-  var rig = as_others_read([20, 20])
+  var rig = with_a_at_20_while_others_read([20, 20])
   half = each(Quantity(0.2), -0.2)
   for name in ["b", "c"] { rig.voter.correct(name, half * 2) }
   expect gives(rig.rounds(5, [20, 20, 20]), 20 + half, all_three)
@@ -48,7 +43,7 @@ test "nor does a correction that falls between a reading and its vote" {
 }
 
 test "real movement is measured across corrections, however often they change" {
-  var rig = as_others_read([20])
+  var rig = with_a_at_20_while_others_read([20])
   for correction in [Quantity(-0.1), 0.1, 0] {
     for name in ["b", "c"] { rig.voter.correct(name, correction) }
     _ = rig.round([20, 20.3, 20.3])
@@ -58,7 +53,7 @@ test "real movement is measured across corrections, however often they change" {
 }
 
 test "others whose drift is corrected back to a steady sensor's value have come nearer" {
-  var rig = as_others_read([20, 20.3])
+  var rig = with_a_at_20_while_others_read([20, 20.3])
   for name in ["b", "c"] { rig.voter.correct(name, -0.3) }
   expect gives(rig.rounds(5, [20, 20.3, 20.3]), 20, all_three)
   expect rig.health("a").frozen == 1
@@ -84,14 +79,14 @@ test "coming nearer goes by the corrected values, whichever sensors are correcte
 }
 
 test "sensors that are corrected while they catch up are still only coming nearer" {
-  var rig = as_others_read([19.4, 19.5])
+  var rig = with_a_at_20_while_others_read([19.4, 19.5])
   for name in ["b", "c"] { rig.voter.correct(name, -0.4) }
   for slow in [Quantity(19.8), 20.1, 20.4, 20.4] { _ = rig.round([20, slow, slow]) }
   expect rig.health("a").frozen == 0
 }
 
 test "a sensor that is corrected while it holds a value has the others catch up with the new one" {
-  var rig = as_others_read([20.9])
+  var rig = with_a_at_20_while_others_read([20.9])
   rig.voter.correct("a", -0.9)
   for slow in [Quantity(20.6), 20, 19.7, 19.4, 19.1, 19.1] { _ = rig.round([20, slow, slow]) }
   expect rig.health("a").frozen == 0

@@ -1,6 +1,6 @@
 // The limits that README.md gives, and that the owner has accepted.
 import sensorvote { Quantity, Reading }
-import ./rig { Rig, all_three, gives, reason }
+import ./rig { Rig, all_three, gives, reason, with_a_nearly_stuck, with_c_strayed }
 
 test "a sensor that delivers batches doesn't return while the tank keeps rising" {
   var rig = Rig.new(max_age: 15s)
@@ -29,19 +29,17 @@ test "coming nearer is judged by the latest corrections, which can make it movem
 }
 
 test "a correction can hide a sensor that has nearly been found stuck" {
-  var rig = Rig.new()
-  for others in [Quantity(20), 20.3, 20.6] { _ = rig.round([20, others, others]) }
+  var rig = with_a_nearly_stuck()
   rig.voter.correct("a", 0.6)
   expect gives(rig.rounds(100, [20, 20.6, 20.6]), 20.6, all_three)
   expect rig.health("a").frozen == 2
 }
 
 test "a sensor that strayed can make up the quorum for one wrong sensor" {
-  var rig = Rig.new()
-  _ = rig.rounds(3, [20, 20, 29])
+  var rig = with_c_strayed()
   _ = rig.rounds(6, [])
-  expect gives(rig.rounds(3, [29, none, 29]), 29, ["a", "c"])
-  expect reason(rig.rounds(3, [29, 20, 29]), "b") == :set_aside(:strayed, 3)
+  expect gives(rig.rounds(3, [30, none, 30]), 30, ["a", "c"])
+  expect reason(rig.rounds(3, [30, 20, 30]), "b") == :set_aside(:strayed, 3)
 }
 
 test "a clock that steps back between the readings and the vote silences every sensor" {

@@ -1,5 +1,7 @@
-import sensorvote { Exclusion, Health, Quantity, Reading }
-import ./rig { Rig, all_three, gives, reason, under_a_round }
+import sensorvote { Exclusion, Health, Reading }
+import ./rig {
+  Rig, all_three, gives, reason, under_a_round, with_a_nearly_stuck, with_a_stuck, with_c_strayed,
+}
 
 test "a probe that is calibrated in a bath comes back untried, with a clean record" {
   var rig = Rig.new()
@@ -20,8 +22,7 @@ test "a probe that is calibrated in a bath comes back untried, with a clean reco
 }
 
 test "a stuck sensor is still stuck after going out and back" {
-  var rig = Rig.new()
-  for others in [Quantity(20), 20.3, 20.6, 20.9] { _ = rig.round([20, others, others]) }
+  var rig = with_a_stuck()
   rig.voter.take_out("a")
   _ = rig.round([0, 20, 20])
   rig.voter.put_back("a")
@@ -34,8 +35,7 @@ test "a stuck sensor is still stuck after going out and back" {
 }
 
 test "a sensor that was part way through its run keeps its cause, and starts the run again" {
-  var rig = Rig.new()
-  _ = rig.rounds(3, [20, 20, 29])
+  var rig = with_c_strayed()
   _ = rig.rounds(2, [20, 20, 20])
   rig.take_out_and_put_back("c")
   expect rig.health("c") == Health { exclusion: Exclusion { cause: :strayed }, disagreements: 3 }
@@ -70,8 +70,7 @@ test "a sensor that comes back repeating its value doesn't measure from readings
 }
 
 test "a sensor that comes back repeating its value keeps its frozen run, and can become stuck" {
-  var rig = Rig.new()
-  for others in [Quantity(20), 20.3, 20.6] { _ = rig.round([20, others, others]) }
+  var rig = with_a_nearly_stuck()
   rig.take_out_and_put_back("a")
   expect reason(rig.round([20, 20.3, 20.3]), "a") == :set_aside(:untried, 2)
   expect rig.health("a").frozen_run == 2

@@ -1,11 +1,10 @@
-import sensorvote { Exclusion, Health, Quantity }
-import ./rig { Rig, all_three, gives, reason }
+import sensorvote { Exclusion, Health }
+import ./rig { Rig, all_three, gives, reason, with_a_stuck, with_c_strayed }
 
 const untried = Health { exclusion: Exclusion { cause: :untried } }
 
 test "replacing a sensor that has strayed ends a conflict between the others" {
-  var rig = Rig.new()
-  _ = rig.rounds(3, [20, 20, 29])
+  var rig = with_c_strayed()
   _ = rig.rounds(4, [50, 20, 20])
   rig.voter.replace("c")
   for _ in 0..2 { expect rig.round([50, 20, 20]).outcome is :conflict(_) }
@@ -15,8 +14,7 @@ test "replacing a sensor that has strayed ends a conflict between the others" {
 }
 
 test "a stuck sensor that is replaced while out of service stays out, and returns in its place" {
-  var rig = Rig.new()
-  for others in [Quantity(20), 20.3, 20.6, 20.9] { _ = rig.round([20, others, others]) }
+  var rig = with_a_stuck()
   rig.voter.take_out("a")
   _ = rig.round([0, 20, 20])
   rig.voter.put_back("a")

@@ -26,6 +26,26 @@ pub fn Rig.new(
   Rig { voter: Voter.new(names[..sensors], policy), now: Moment.epoch(), tolerance }
 }
 
+// Plays a round for each of these values, in which b and c read it and a reads 20.
+pub fn with_a_at_20_while_others_read(values: [Quantity]) -> Rig {
+  var rig = Rig.new()
+  for others in values { _ = rig.round([20, others, others]) }
+  rig
+}
+
+// Sensor a has two frozen readings of 20, and the tank is at 20.6.
+pub fn with_a_nearly_stuck() -> Rig { with_a_at_20_while_others_read([20, 20.3, 20.6]) }
+
+// Sensor a is stuck at 20, and the tank is at 20.9.
+pub fn with_a_stuck() -> Rig { with_a_at_20_while_others_read([20, 20.3, 20.6, 20.9]) }
+
+// Sensor c has strayed to 30, and the tank is at 20.
+pub fn with_c_strayed(max_age: Duration = usual.max_age) -> Rig {
+  var rig = Rig.new(max_age: max_age)
+  _ = rig.rounds(3, [20, 20, 30])
+  rig
+}
+
 // Records a reading that is taken now, with the rig's tolerance.
 pub fn Rig.read(edit self, name: Str, value: Quantity) {
   @voter.record(name, Reading { at: @now, value, tolerance: @tolerance }, @now)

@@ -1,5 +1,5 @@
 import sensorvote { Quantity, Reading }
-import ./rig { Rig, all_three, reason, under_a_round, usual }
+import ./rig { Rig, all_three, reason, under_a_round, usual, with_c_strayed }
 
 test "a sensor that falls silent is set aside, and has to earn its return" {
   var rig = Rig.new(max_age: under_a_round)
@@ -22,8 +22,7 @@ test "a reading that is stale when it arrives has no say" {
 }
 
 test "silence starts a run again, and doesn't hide an earlier cause" {
-  var rig = Rig.new(max_age: under_a_round)
-  _ = rig.rounds(3, [20, 20, 30])
+  var rig = with_c_strayed(max_age: under_a_round)
   _ = rig.rounds(2, [20, 20, 20])
   expect reason(rig.round([20, 20, none]), "c") == :set_aside(:strayed, 3)
 }
@@ -58,8 +57,7 @@ test "a lone sensor can't confirm itself, unless one is a quorum" {
 }
 
 test "a repaired sensor returns by agreeing with the only trusted one" {
-  var rig = Rig.new(max_age: under_a_round)
-  _ = rig.rounds(3, [20, 20, 30])
+  var rig = with_c_strayed(max_age: under_a_round)
   expect rig.rounds(2, [20, none, 20]).outcome == :no_quorum
   expect rig.round([20, none, 20]).supporters == ["a", "c"]
 }
@@ -83,8 +81,7 @@ test "sensors that are read twice a round return while the tank fills" {
 }
 
 test "the only sensor that hasn't strayed can't bear out its own wild reading" {
-  var rig = Rig.new(max_age: under_a_round)
-  _ = rig.rounds(3, [20, 20, 30])
+  var rig = with_c_strayed(max_age: under_a_round)
   _ = rig.round([])
   _ = rig.rounds(2, [20, none, 20])
   rig.now += 1ms

@@ -1,11 +1,5 @@
-import sensorvote { Health, Quantity }
-import ./rig { Rig, reason, usual }
-
-fn with_a_stuck() -> Rig {
-  var rig = Rig.new()
-  for others in [Quantity(20), 20.3, 20.6, 20.9] { _ = rig.round([20, others, others]) }
-  rig
-}
+import sensorvote { Health }
+import ./rig { Rig, reason, usual, with_a_stuck }
 
 test "a sensor that is frozen while the others move is set aside, though it still overlaps" {
   var rig = with_a_stuck()

@@ -1,11 +1,5 @@
 import sensorvote { Health }
-import ./rig { Rig, reason }
-
-fn with_c_strayed() -> Rig {
-  var rig = Rig.new()
-  _ = rig.rounds(3, [20, 20, 30])
-  rig
-}
+import ./rig { Rig, reason, with_c_strayed }
 
 test "a sensor is set aside at its third disagreement in a row" {
   var rig = Rig.new()

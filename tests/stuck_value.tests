@@ -1,14 +1,7 @@
 // Until it's trusted again, a sensor can't begin a run with the value at which it was last found
 // stuck.
 import sensorvote { Quantity, Verdict }
-import ./rig { Rig, all_three, gives, reason }
-
-// Sensor a is stuck at 20, and the tank is at 20.9.
-fn with_a_stuck() -> Rig {
-  var rig = Rig.new()
-  for others in [Quantity(20), 20.3, 20.6, 20.9] { _ = rig.round([20, others, others]) }
-  rig
-}
+import ./rig { Rig, all_three, gives, reason, with_a_stuck }
 
 // Plays rounds in which the others hold still, and returns the last verdict.
 fn a_reads(edit rig: Rig, value: Quantity, times: Int = 1) -> Verdict {

@@ -1,5 +1,5 @@
 import sensorvote { Exclusion, Health, Quantity, Reading, Reason }
-import ./rig { Rig, gives, reason, under_a_round }
+import ./rig { Rig, gives, reason, under_a_round, with_c_strayed }
 
 test "a sensor that is out of service isn't blamed for what it reads, or for silence" {
   var rig = Rig.new()
@@ -43,8 +43,7 @@ test "out of service is given in place of any other reason, and the rest of the 
 }
 
 test "a sensor that is out of service can't confirm another, even with a fresh reading" {
-  var rig = Rig.new()
-  _ = rig.rounds(3, [20, 20, 29])
+  var rig = with_c_strayed()
   for name in ["a", "b"] { rig.voter.take_out(name) }
   verdict = rig.rounds(3, [20, 20, 20])
   expect verdict.outcome == :no_quorum and reason(verdict, "c") == :set_aside(:strayed, 3)
