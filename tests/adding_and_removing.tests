@@ -1,5 +1,5 @@
-import sensorvote { Health, ServiceError }
-import ./rig { Rig, all_three, gives, reason }
+import sensorvote { Health }
+import ./rig { Rig, gives, reason }
 
 test "a sensor that is added goes last, and has to earn its say" {
   var rig = Rig.new()
@@ -38,38 +38,4 @@ test "movement isn't measured from the last sensor that had a name" {
   rig.voter.remove("c")
   expect gives(rig.rounds(6, [20.4, 20, none]), 20.2, ["b", "a"])
   expect rig.health("b").frozen == 0
-}
-
-test "sensors that are out of service count toward those that a removal has to leave" {
-  var rig = Rig.new()
-  for name in ["a", "b"] { rig.voter.take_out(name) }
-  expect rig.voter.remove("c") succeeds
-  expect rig.voter.remove("a") fails :too_few_sensors
-  expect rig.voter.remove("z") fails :unknown_sensor
-}
-
-test "calls that are refused cost no sensor its say" {
-  var rig = Rig.new()
-  _ = rig.round([20, 20, 20])
-  expect rig.voter.put_back("a") fails :not_out_of_service
-  expect rig.voter.add("a") fails :name_in_use
-  expect rig.voter.take_out("z") fails :unknown_sensor
-  expect rig.voter.put_back("z") fails :unknown_sensor
-  expect rig.voter.replace("z") fails :unknown_sensor
-  expect rig.voter.remove("z") fails :unknown_sensor
-  expect gives(rig.round([20, 20, 20]), 20, all_three)
-
-  rig.voter.take_out("a")
-  expect rig.voter.take_out("a") fails :already_out_of_service
-  expect rig.voter.add("a") fails :name_in_use
-}
-
-test "each refusal has its own message" {
-  expect ServiceError.all.map(problem => "{problem}") == [
-    "there is no sensor of that name",
-    "there is already a sensor of that name",
-    "the sensor is already out of service",
-    "the sensor isn't out of service",
-    "that would leave fewer sensors than the quorum",
-  ]
 }

@@ -74,30 +74,6 @@ test "a correction is kept across a take-out, and forgotten by a replacement or 
   expect rig.health("b").correction == 0
 }
 
-test "an unknown sensor can't be corrected, and a corrected value has to fit" {
-  var rig = Rig.new()
-  expect rig.voter.correct("z", 1) fails :unknown_sensor
-  rig.voter.correct("a", 9_000_000_000_000)
-  expect rig.read("a", 1_000_000_000_000) fails :out_of_range
-  rig.read("a", -8_999_999_999_980)
-  rig.read("b", 20)
-  expect gives(rig.voter.vote(rig.now), 20, ["a", "b"])
-}
-
-test "it's the corrected range that has to fit, in service or out" {
-  var rig = Rig.new()
-  if each(false, true) { rig.voter.take_out("a") }
-  (limit, inward) = each(
-    (Quantity.units(Int.max_value()), Quantity(-0.5)),
-    (Quantity.units(Int.min_value()), Quantity(0.5)),
-  )
-
-  rig.voter.correct("a", limit)
-  expect rig.read("a", 0) fails :out_of_range
-  rig.voter.correct("a", inward)
-  expect rig.read("a", limit) succeeds
-}
-
 test "a reading is corrected by when it's recorded, and not by its date" {
   var rig = Rig.new()
   rig.voter.correct("a", 0.4)

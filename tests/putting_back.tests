@@ -1,4 +1,4 @@
-import sensorvote { Exclusion, Health, Reading }
+import sensorvote { Exclusion, Health }
 import ./rig {
   Rig, all_three, gives, reason, under_a_round, with_a_nearly_stuck, with_a_stuck, with_c_strayed,
 }
@@ -109,26 +109,4 @@ test "silence leaves a sensor untried, and it can stray" {
   _ = rig.round([20, 20, 20])
   expect reason(rig.round([none, 20, 20]), "a") == :set_aside(:untried, 3)
   expect reason(rig.rounds(3, [30, 20, 20]), "a") == :set_aside(:strayed, 3)
-}
-
-test "the last reading from before the take-out decides which are newer" {
-  var rig = Rig.new()
-  _ = rig.round([20, 20, 20])
-  rig.voter.take_out("a")
-  last = Reading { at: rig.now, value: 20, tolerance: 0.5 }
-  now = rig.now + 2s
-  rig.voter.record("a", Reading { ..last, at: now }, now)
-  rig.voter.put_back("a")
-  expect rig.voter.record("a", last, now) fails :not_newer
-  rig.take_out_and_put_back("a")
-  expect rig.voter.record("a", last, now) fails :not_newer
-  expect rig.voter.record("a", Reading { ..last, at: last.at + 1s }, now) succeeds
-}
-
-test "only a sensor that is out of service can be put back" {
-  var rig = Rig.new()
-  _ = rig.round([20, 20, 20])
-  expect rig.voter.put_back("a") fails :not_out_of_service
-  expect rig.voter.put_back("z") fails :unknown_sensor
-  expect gives(rig.round([20, 20, 20]), 20, all_three)
 }

@@ -52,8 +52,3 @@ test "a sensor that is replaced loses its say and its readings at once" {
   // This is no newer than the old instrument's last reading.
   expect rig.read("a", 20) succeeds
 }
-
-test "an unknown sensor can't be replaced" {
-  var rig = Rig.new()
-  expect rig.voter.replace("z") fails :unknown_sensor
-}

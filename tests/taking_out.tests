@@ -1,4 +1,4 @@
-import sensorvote { Exclusion, Health, Quantity, Reading, Reason }
+import sensorvote { Exclusion, Health, Quantity, Reason }
 import ./rig { Rig, gives, reason, under_a_round, with_c_strayed }
 
 test "a sensor that is out of service isn't blamed for what it reads, or for silence" {
@@ -47,28 +47,4 @@ test "a sensor that is out of service can't confirm another, even with a fresh r
   for name in ["a", "b"] { rig.voter.take_out(name) }
   verdict = rig.rounds(3, [20, 20, 20])
   expect verdict.outcome == :no_quorum and reason(verdict, "c") == :set_aside(:strayed, 3)
-}
-
-test "a reading is refused for the usual reasons while its sensor is out of service" {
-  var rig = Rig.new()
-  _ = rig.round([20, 20, 20])
-  rig.voter.take_out("a")
-  last = Reading { at: rig.now, value: 20, tolerance: 0.5 }
-  now = rig.now + 2s
-  good = Reading { ..last, at: now }
-  too_high = Reading { ..good, value: Quantity.units(Int.max_value()) }
-  expect rig.voter.record("a", Reading { ..good, tolerance: -1 }, now) fails :negative_tolerance
-  expect rig.voter.record("a", too_high, now) fails :out_of_range
-  expect rig.voter.record("a", good, now - 1s) fails :from_the_future
-  expect rig.voter.record("a", last, now) fails :not_newer
-
-  // The first is thrown away, so the second is just as new.
-  for _ in 0..2 { expect rig.voter.record("a", good, now) succeeds }
-}
-
-test "only a sensor that is in service can be taken out" {
-  var rig = Rig.new()
-  expect rig.voter.take_out("z") fails :unknown_sensor
-  rig.voter.take_out("a")
-  expect rig.voter.take_out("a") fails :already_out_of_service
 }

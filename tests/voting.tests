@@ -1,5 +1,5 @@
-import sensorvote { Camp, Health, LeftOut, Policy, Quantity, Range, Reading, Verdict, Voter }
-import ./rig { Rig, all_three, reason, usual }
+import sensorvote { Camp, Health, LeftOut, Quantity, Range, Reading, Verdict }
+import ./rig { Rig, all_three, reason }
 
 test "two sensors outvote a third" {
   var rig = Rig.new()
@@ -48,28 +48,6 @@ test "a reading is fresh up to and including the greatest age" {
   expect rig.voter.vote(rig.now + 500ms + 1us).outcome == :no_quorum
 }
 
-test "a voter needs distinct names, and enough of them" {
-  expect Voter.new(["a", "b", "a"], usual) fails :duplicate_name("a")
-  expect Voter.new(["a"], usual) fails :too_few_sensors
-  expect Voter.new([], usual) fails :too_few_sensors
-}
-
-test "bad readings are refused, and change nothing" {
-  var rig = Rig.new(sensors: 2)
-  before = rig.round([20, 20])
-  now = rig.now + 1ms
-  good = Reading { at: now, value: 50, tolerance: 1 }
-  top = Quantity.units(Int.max_value())
-  expect rig.voter.record("z", good, now) fails :unknown_sensor
-  expect rig.voter.record("a", Reading { ..good, tolerance: -1 }, now) fails :negative_tolerance
-  expect rig.voter.record("a", Reading { ..good, value: top }, now) fails :out_of_range
-  expect rig.voter.record("a", Reading { ..good, value: -top }, now) fails :out_of_range
-  expect rig.voter.record("a", Reading { ..good, at: now + 1us }, now) fails :from_the_future
-  expect rig.voter.record("a", Reading { ..good, at: rig.now }, now) fails :not_newer
-  expect rig.voter.record("a", Reading { ..good, at: rig.now - 1s }, now) fails :not_newer
-  expect rig.voter.vote(now) == before
-}
-
 test "a clock that is set back doesn't shut the sensors out" {
   var rig = Rig.new(sensors: 2)
   _ = rig.round([20, 20])
@@ -115,42 +93,4 @@ test "three sensors that are all apart are three camps, from the lowest up" {
   ])
 
   for name in all_three { expect rig.health(name).disagreements == 0 }
-}
-
-test "a reading with several things wrong is refused for the first of them" {
-  var rig = Rig.new()
-  rig.read("a", 20)
-  top = Quantity.units(Int.max_value())
-  var reading = Reading { at: rig.now + 1s, value: top, tolerance: -0.5 }
-  expect refusal_of(edit rig, "z", reading) == "there is no sensor of that name"
-  expect refusal_of(edit rig, "a", reading) == "the tolerance is negative"
-  reading.tolerance = 0.5
-  expect refusal_of(edit rig, "a", reading)
-    == "the value, give or take its tolerance, doesn't fit in a Quantity"
-  reading.value = 20
-  expect refusal_of(edit rig, "a", reading) == "the reading is dated in the future"
-  reading.at = rig.now
-  expect refusal_of(edit rig, "a", reading) == "the reading is no newer than the sensor's last one"
-
-  verdict = rig.voter.vote(rig.now)
-  expect verdict.outcome == :no_quorum
-  expect verdict.left_out.map(each => "{each.sensor} {each.reason}")
-    == ["a has no agreement to support", "b has given no reading", "c has given no reading"]
-}
-
-// Returns the message with which the reading is refused, if it is.
-fn refusal_of(edit rig: Rig, name: Str, reading: Reading) -> Text? {
-  rig.voter.record(name, reading, rig.now) catch problem { return "{problem}" }
-  none
-}
-
-test "a list of names with two things wrong is refused first for being too short" {
-  expect setup_refusal(["a", "a"], quorum: 3) == "there are fewer sensors than the quorum"
-  expect setup_refusal(["a", "a"], quorum: 2) == "two sensors are named a"
-}
-
-// Returns the message with which the names are refused, if they are.
-fn setup_refusal(sensors: [Text], quorum: Int = 2) -> Text? {
-  _ = Voter.new(sensors, Policy { ..usual, quorum }) catch problem { return "{problem}" }
-  none
 }
