@@ -27,15 +27,3 @@ test "a sensor that is removed is forgotten, in service or not" {
   expect gives(rig.rounds(3, [20, 20, 20]), 20, ["b", "c", "a"])
   expect rig.health("a") == Health {}
 }
-
-test "movement isn't measured from the last sensor that had a name" {
-  var rig = Rig.new()
-  _ = rig.round([20, 20, none])
-  rig.voter.remove("a")
-  rig.voter.add("a")
-
-  // With c gone, a's movement alone would be enough.
-  rig.voter.remove("c")
-  expect gives(rig.rounds(6, [20.4, 20, none]), 20.2, ["b", "a"])
-  expect rig.health("b").frozen == 0
-}

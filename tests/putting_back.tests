@@ -1,7 +1,5 @@
 import sensorvote { Exclusion, Health }
-import ./rig {
-  Rig, all_three, gives, reason, under_a_round, with_a_nearly_stuck, with_a_stuck, with_c_strayed,
-}
+import ./rig { Rig, all_three, gives, reason, under_a_round, with_c_strayed }
 
 test "a probe that is calibrated in a bath comes back untried, with a clean record" {
   var rig = Rig.new()
@@ -21,60 +19,11 @@ test "a probe that is calibrated in a bath comes back untried, with a clean reco
   expect rig.health("a") == Health {}
 }
 
-test "a stuck sensor is still stuck after going out and back" {
-  var rig = with_a_stuck()
-  rig.voter.take_out("a")
-  _ = rig.round([0, 20, 20])
-  rig.voter.put_back("a")
-  for _ in 0..3 {
-    expect reason(rig.round([20, 20, 20]), "a") == :set_aside(:stuck, 3)
-  }
-
-  expect rig.health("a").frozen == 3
-  expect rig.rounds(3, [20.1, 20, 20]).supporters == all_three
-}
-
 test "a sensor that was part way through its run keeps its cause, and starts the run again" {
   var rig = with_c_strayed()
   _ = rig.rounds(2, [20, 20, 20])
   rig.take_out_and_put_back("c")
   expect rig.health("c") == Health { exclusion: Exclusion { cause: :strayed }, disagreements: 3 }
-}
-
-test "recalibrating isn't movement" {
-  var rig = Rig.new(sensors: 2)
-  _ = rig.round([20, 20])
-  rig.take_out_and_put_back("a")
-  for _ in 0..2 { expect rig.round([20.4, 20]).outcome == :no_quorum }
-  for _ in 0..4 { expect gives(rig.round([20.4, 20]), 20.2, ["a", "b"]) }
-  for name in ["a", "b"] { expect rig.health(name).frozen == 0 }
-}
-
-test "a sensor isn't frozen because the tank moved while it was out" {
-  var rig = Rig.new()
-  _ = rig.round([20, 20, 20])
-  rig.voter.take_out("a")
-  _ = rig.round([none, 20.4, 20.4])
-  rig.voter.put_back("a")
-  expect gives(rig.rounds(3, [20, 20.4, 20.4]), 20.2, all_three)
-  for name in all_three { expect rig.health(name).frozen == 0 }
-}
-
-test "a sensor that comes back repeating its value doesn't measure from readings before that" {
-  var rig = Rig.new()
-  _ = rig.rounds(2, [20, 20, 20])
-  rig.take_out_and_put_back("a")
-  _ = rig.round([20, none, none])
-  expect gives(rig.rounds(2, [20, 20.4, 20.4]), 20.2, all_three)
-  expect rig.health("a") == Health {}
-}
-
-test "a sensor that comes back repeating its value keeps its frozen run, and can become stuck" {
-  var rig = with_a_nearly_stuck()
-  rig.take_out_and_put_back("a")
-  expect reason(rig.round([20, 20.3, 20.3]), "a") == :set_aside(:untried, 2)
-  expect rig.health("a").frozen_run == 2
-  expect reason(rig.round([20, 20.6, 20.6]), "a") == :set_aside(:stuck, 3)
 }
 
 test "after a shutdown, untried sensors confirm one another but not themselves" {

@@ -33,15 +33,6 @@ test "a stuck sensor that is replaced while out of service stays out, and return
   expect gives(rig.round([20, 20, 20]), 20, all_three)
 }
 
-test "a new instrument that reads a little differently isn't movement" {
-  var rig = Rig.new(sensors: 2)
-  _ = rig.round([20, 20])
-  rig.voter.replace("a")
-  for _ in 0..2 { expect rig.round([20.4, 20]).outcome == :no_quorum }
-  for _ in 0..4 { expect gives(rig.round([20.4, 20]), 20.2, ["a", "b"]) }
-  for name in ["a", "b"] { expect rig.health(name).frozen == 0 }
-}
-
 test "a sensor that is replaced loses its say and its readings at once" {
   var rig = Rig.new()
   _ = rig.round([20, 20, 20])

@@ -1,7 +1,66 @@
-// Until it's trusted again, a sensor can't begin a run with the value at which it was last found
-// stuck.
+// How a sensor that was found stuck returns. A frozen reading starts its run again, and until it's
+// trusted it can't begin one with the value at which it was last found stuck.
 import sensorvote { Quantity, Verdict }
-import ./rig { Rig, all_three, gives, reason, with_a_stuck }
+import ../rig { Rig, all_three, gives, reason, with_a_nearly_stuck, with_a_stuck }
+
+test "a stuck sensor has to change before it can return" {
+  var rig = with_a_stuck()
+  expect reason(rig.rounds(9, [20, 20, 20]), "a") == :set_aside(:stuck, 3)
+  expect reason(rig.rounds(2, [20.1, 20, 20]), "a") == :set_aside(:stuck, 1)
+  expect reason(rig.round([20.1, 20, 20]), "a") is none
+}
+
+test "a sensor that was called stuck stays so when the others come back to it" {
+  var rig = with_a_nearly_stuck()
+  fourth = rig.round([20, 20.9, 20.9])
+  expect gives(fourth, 20.9, ["b", "c"]) and reason(fourth, "a") == :set_aside(:stuck, 3)
+  for _ in 0..3 {
+    verdict = rig.round([20, 20, 20])
+    expect gives(verdict, 20, ["b", "c"]) and reason(verdict, "a") == :set_aside(:stuck, 3)
+  }
+
+  expect rig.health("a").frozen == 3
+}
+
+test "a stuck sensor is still stuck after going out and back" {
+  var rig = with_a_stuck()
+  rig.voter.take_out("a")
+  _ = rig.round([0, 20, 20])
+  rig.voter.put_back("a")
+  for _ in 0..3 {
+    expect reason(rig.round([20, 20, 20]), "a") == :set_aside(:stuck, 3)
+  }
+
+  expect rig.health("a").frozen == 3
+  expect rig.rounds(3, [20.1, 20, 20]).supporters == all_three
+}
+
+test "a stuck sensor that is corrected is still stuck, until what it reads changes" {
+  var rig = with_a_stuck()
+  rig.voter.correct("a", 0.9)
+  if each(false, true) { rig.take_out_and_put_back("a") }
+  expect reason(rig.rounds(5, [20, 20.9, 20.9]), "a") == :set_aside(:stuck, 3)
+  expect gives(rig.rounds(3, [20.2, 20.9, 20.9]), 21, all_three)
+}
+
+test "a frozen reading breaks a run" {
+  var rig = with_a_stuck()
+  _ = rig.rounds(2, [20.9, 20.9, 20.9])
+  expect reason(rig.round([20.9, 21.4, 21.4]), "a") == :set_aside(:stuck, 3)
+}
+
+test "a frozen reading can't complete a run just after the clock is set back" {
+  var rig = with_a_stuck()
+  _ = rig.rounds(2, [20.9, 20.9, 20.9])
+  rig.now -= 24h
+
+  // The others have moved, and are read just before a is.
+  rig.read("b", 21.4)
+  rig.read("c", 21.4)
+  rig.now += 1ms
+  rig.read("a", 20.9)
+  expect reason(rig.voter.vote(rig.now), "a") == :set_aside(:stuck, 3)
+}
 
 // Plays rounds in which the others hold still, and returns the last verdict.
 fn a_reads(edit rig: Rig, value: Quantity, times: Int = 1) -> Verdict {
@@ -71,6 +130,7 @@ test "a run that a wild reading between votes starts again can't begin with the 
   expect reason(a_reads(edit rig, 20), "a") == :set_aside(:stuck, 3)
 }
 
+// README.md gives this among its limits.
 test "only the value at which it was last found stuck is barred" {
   var rig = with_a_stuck()
   for others in [Quantity(20.9), 20.6, 20.3, 20] { _ = rig.round([21, others, others]) }

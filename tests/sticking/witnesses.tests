@@ -1,7 +1,50 @@
-// Two sensors can't show which of them is wrong, so one's movement doesn't freeze the other.
+// How many of the others have to move for a repeat to be frozen. It takes most of them, and since
+// two sensors can't show which of them is wrong, it usually takes at least two.
 import random
 import sensorvote { Exclusion, Health, Quantity, Verdict }
-import ./rig { Rig, all_three, gives, reason }
+import ../rig { Rig, all_three, gives, reason, usual }
+
+test "one drifting sensor doesn't make two steady ones stuck" {
+  // With a quorum of 1, it's only the lack of a majority that spares them. The tolerance is wide
+  // so that the drifting one is a supporter for long enough.
+  var rig = Rig.new(quorum: each(1, 2), tolerance: 1)
+  for n in 0..9 { _ = rig.round([20, 20, 20 + usual.movement * (2 * n)]) }
+  expect rig.health("a") == Health {} and rig.health("c").exclusion?.cause == :strayed
+}
+
+test "two drifting sensors don't make three steady ones stuck" {
+  var rig = Rig.new(sensors: 5, tolerance: 1)
+  for n in 0..9 {
+    drift = 20 + usual.movement * (2 * n)
+    _ = rig.round([20, 20, 20, drift, drift])
+  }
+
+  expect rig.health("a") == Health {} and rig.health("e").exclusion?.cause == :strayed
+}
+
+test "one of two that leaves isn't most, when the other comes nearer" {
+  // With a quorum of 1, it's only the lack of a majority that spares a.
+  var rig = Rig.new(quorum: each(1, 2))
+  _ = rig.round([21, 20.6, 21])
+  expect gives(rig.rounds(3, [21, 21, 21.3]), 21.15, all_three)
+  for name in all_three { expect rig.health(name).frozen == 0 }
+}
+
+// README.md gives this among its limits.
+test "two sensors that stick together outvote one that works" {
+  var rig = Rig.new()
+  expect gives(rig.round([20, 20, 20]), 20, all_three)
+  expect gives(rig.round([20, 20, 20.5]), 20.25, all_three)
+  expect gives(rig.round([20, 20, 21]), 20.5, all_three)
+  for tank in [Quantity(21.5), 22] {
+    verdict = rig.round([20, 20, tank])
+    expect gives(verdict, 20, ["a", "b"]) and reason(verdict, "c") == :outvoted
+  }
+
+  last = rig.round([20, 20, 22.5])
+  expect gives(last, 20, ["a", "b"]) and reason(last, "c") == :set_aside(:strayed, 3)
+  for name in all_three { expect rig.health(name).frozen == 0 }
+}
 
 // Sensor b leaves a behind, while c is out of service.
 fn after_b_moves_alone() -> Rig {

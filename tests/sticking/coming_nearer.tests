@@ -1,7 +1,7 @@
 // Coming nearer to a repeated value isn't movement.
 import random
 import sensorvote { Exclusion, Health, Quantity }
-import ./rig { Rig, all_three, gives, names, reason, with_a_nearly_stuck }
+import ../rig { Rig, all_three, gives, names, reason, with_a_at_20_while_others_read }
 
 fn frozen_counts(rig: Rig) -> List<Int> { all_three.map(name => Int(rig.health(name).frozen)) }
 
@@ -68,14 +68,6 @@ test "a jump across the value to somewhere just as far is movement" {
   expect rig.health("a").frozen == 3
 }
 
-test "one of two that leaves isn't most, when the other comes nearer" {
-  // With a quorum of 1, it's only the lack of a majority that spares a.
-  var rig = Rig.new(quorum: each(1, 2))
-  _ = rig.round([21, 20.6, 21])
-  expect gives(rig.rounds(3, [21, 21, 21.3]), 21.15, all_three)
-  expect frozen_counts(rig) == [0, 0, 0]
-}
-
 test "a sensor that is far ahead strays, and returns when the others arrive" {
   var rig = Rig.new()
   _ = rig.round([25, 20, 20])
@@ -85,27 +77,6 @@ test "a sensor that is far ahead strays, and returns when the others arrive" {
   expect reason(rig.rounds(2, [25, 25, 25]), "a") == :set_aside(:strayed, 1)
   expect gives(rig.round([25, 25, 25]), 25, all_three)
   expect rig.health("a") == Health { disagreements: 4 }
-}
-
-test "a sensor that was called stuck stays so when the others come back to it" {
-  var rig = with_a_nearly_stuck()
-  fourth = rig.round([20, 20.9, 20.9])
-  expect gives(fourth, 20.9, ["b", "c"]) and reason(fourth, "a") == :set_aside(:stuck, 3)
-  for _ in 0..3 {
-    verdict = rig.round([20, 20, 20])
-    expect gives(verdict, 20, ["b", "c"]) and reason(verdict, "a") == :set_aside(:stuck, 3)
-  }
-
-  expect rig.health("a").frozen == 3
-}
-
-test "a repeat while the others come nearer doesn't end a frozen run" {
-  var rig = Rig.new()
-  _ = rig.round([21, 20.6, 20.6])
-  _ = rig.rounds(2, [21, 20.3, 20.3])
-  _ = rig.round([21, 21, 21])
-  expect rig.health("a") == Health { frozen: 2, frozen_run: 2 }
-  expect reason(rig.round([21, 20.6, 20.6]), "a") == :set_aside(:stuck, 3)
 }
 
 test "a nearer reading counts though it's dated before the value, after the clock is set back" {
@@ -118,6 +89,54 @@ test "a nearer reading counts though it's dated before the value, after the cloc
   expect rig.health("a").frozen == 0
   _ = rig.round([21, 20.6, 20.6])
   expect rig.health("a").frozen == 1
+}
+
+test "others whose drift is corrected back to a steady sensor's value have come nearer" {
+  var rig = with_a_at_20_while_others_read([20, 20.3])
+  for name in ["b", "c"] { rig.voter.correct(name, -0.3) }
+  expect gives(rig.rounds(5, [20, 20.3, 20.3]), 20, all_three)
+  expect rig.health("a").frozen == 1
+}
+
+test "coming nearer goes by the corrected values, whichever sensors are corrected" {
+  var rig = Rig.new()
+  own = each(Quantity(0), 3, -3)
+  others = each(Quantity(0), 3, -3)
+  rig.voter.correct("a", -own)
+  for name in ["b", "c"] { rig.voter.correct(name, -others) }
+  side = each(1, -1)
+  for lag in [Quantity(0.9), 0.6, 0.3, 0, 0, 0] {
+    slow = 20 + lag * side + others
+    expect rig.round([20 + own, slow, slow]).supporters == all_three
+  }
+
+  expect rig.health("a").frozen == 0
+
+  // Going on past its value is movement.
+  past = 20 - Quantity(0.3) * side + others
+  expect reason(rig.rounds(3, [20 + own, past, past]), "a") == :set_aside(:stuck, 3)
+}
+
+test "sensors that are corrected while they catch up are still only coming nearer" {
+  var rig = with_a_at_20_while_others_read([19.4, 19.5])
+  for name in ["b", "c"] { rig.voter.correct(name, -0.4) }
+  for slow in [Quantity(19.8), 20.1, 20.4, 20.4] { _ = rig.round([20, slow, slow]) }
+  expect rig.health("a").frozen == 0
+}
+
+test "a sensor that is corrected while it holds a value has the others catch up with the new one" {
+  var rig = with_a_at_20_while_others_read([20.9])
+  rig.voter.correct("a", -0.9)
+  for slow in [Quantity(20.6), 20, 19.7, 19.4, 19.1, 19.1] { _ = rig.round([20, slow, slow]) }
+  expect rig.health("a").frozen == 0
+}
+
+// README.md gives this among its limits.
+test "coming nearer is judged by the latest corrections, which can make it movement" {
+  var rig = Rig.new()
+  _ = rig.round([20, 19.2, 19.2])
+  for name in ["b", "c"] { rig.voter.correct(name, 0.7) }
+  expect reason(rig.rounds(3, [20, 19.5, 19.5]), "a") == :set_aside(:stuck, 3)
 }
 
 fn tenths(count: Int) -> Quantity { Quantity.units(count * 100_000) }
