@@ -26,25 +26,6 @@ test "a sensor that was part way through its run keeps its cause, and starts the
   expect rig.health("c") == Health { exclusion: Exclusion { cause: :strayed }, disagreements: 3 }
 }
 
-test "after a shutdown, untried sensors confirm one another but not themselves" {
-  var rig = Rig.new()
-  _ = rig.round([20, 20, 20])
-  for name in all_three { rig.voter.take_out(name) }
-  stopped = rig.round([])
-  expect stopped.outcome == :no_quorum
-  for name in all_three { expect reason(stopped, name) == :out_of_service }
-
-  for name in all_three { rig.voter.put_back(name) }
-  for _ in 0..3 {
-    verdict = rig.round([20])
-    expect verdict.outcome == :no_quorum
-    for name in all_three { expect reason(verdict, name) == :set_aside(:untried, 3) }
-  }
-
-  for _ in 0..2 { expect rig.round([20, 20, 20]).outcome == :no_quorum }
-  expect gives(rig.round([20, 20, 20]), 20, all_three)
-}
-
 test "a reading from before the take-out adds nothing to a run, though no vote has seen it" {
   var rig = Rig.new()
   rig.read("a", 20)

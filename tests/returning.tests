@@ -1,7 +1,87 @@
-// Says when a sensor may return in terms of the true quantity, and not of the package's rules.
+// The run of agreeing readings that brings back a sensor that was set aside.
 import random
-import sensorvote { Quantity }
-import ./rig { Rig, all_three, names, under_a_round, usual }
+import sensorvote { Quantity, Reading }
+import ./rig { Rig, all_three, gives, names, reason, under_a_round, usual, with_c_strayed }
+
+test "a sensor has no say until the reading that completes its run" {
+  var rig = with_c_strayed()
+  verdict = rig.rounds(2, [20, 20, 20.4])
+  expect verdict.outcome is :fused(20, _) and reason(verdict, "c") == :set_aside(:strayed, 1)
+  expect rig.round([20, 20, 20.4]).outcome is :fused(20.2, _)
+}
+
+test "a sensor that is set aside can't break a tie" {
+  var rig = with_c_strayed()
+  expect rig.round([20, 30, 30]).outcome is :conflict(_)
+}
+
+test "a disagreement or a conflict starts the run again" {
+  var rig = with_c_strayed()
+  _ = rig.rounds(2, [20, 20, 20])
+  expect reason(rig.round([20, each(20, 40), 30]), "c") == :set_aside(:strayed, 3)
+}
+
+test "a bad reading between two votes starts the run again" {
+  var rig = with_c_strayed()
+  _ = rig.rounds(2, [20, 20, 20])
+  rig.now += 1ms
+  rig.read("c", each(10, 30))
+  expect reason(rig.round([20, 20, 20]), "c") == :set_aside(:strayed, 2)
+}
+
+test "a swing between two votes only keeps a run going if a quorum saw it" {
+  witnesses = each(0..=2)
+  var rig = with_c_strayed()
+  _ = rig.rounds(2, [20, 20, 20])
+  rig.now += 1ms
+  for name in ["c", "a", "b"][..1 + witnesses] { rig.read(name, 30) }
+  expect rig.round([20, 20, 20]).supporters.has("c") == (witnesses == 2)
+}
+
+test "two readings can't make a run of three by being fed in again" {
+  var rig = with_c_strayed()
+  _ = rig.rounds(2, [20, 20, 20])
+
+  // A log is being played with its own times as the clock, and its last two rounds come again.
+  rig.now -= 2s
+  expect reason(rig.round([20, 20, 20]), "c") == :set_aside(:strayed, 2)
+  expect reason(rig.round([20, 20, 20]), "c") == :set_aside(:strayed, 1)
+  expect reason(rig.round([20, 20, 20]), "c") is none
+}
+
+// README.md gives this among its limits.
+test "a sensor that delivers batches doesn't return while the tank keeps rising" {
+  var rig = Rig.new(max_age: 15s)
+  _ = rig.round([20, 20, 20])
+  rig.take_out_and_put_back("c")
+  var batch = List<Reading>()
+  for second in 1..=100 {
+    tank = 20 + Quantity(0.2) * second
+    rig.now += 1s
+    for name in ["a", "b"] { rig.read(name, tank) }
+    batch.push(Reading { at: rig.now, value: tank, tolerance: 0.5 })
+    if batch.size == 10 {
+      for reading in batch { rig.voter.record("c", reading, rig.now) }
+      batch.clear()
+    }
+
+    expect not rig.voter.vote(rig.now).supporters.has("c")
+  }
+}
+
+// README.md gives this among its limits.
+test "two sensors that return together can end the value" {
+  var rig = Rig.new(sensors: 4)
+  _ = rig.round([20, 20, 20, 20])
+  for name in ["c", "d"] { rig.take_out_and_put_back(name) }
+  expect gives(rig.rounds(2, [20, 20, 19.2, 20.8]), 20, ["a", "b"])
+  for _ in 0..9 {
+    expect rig.round([20, 20, 19.2, 20.8]).outcome is :conflict(_)
+  }
+}
+
+// The rest say when a sensor may return in terms of the true quantity, and not of the package's
+// rules.
 
 // Sets aside the last sensor, and any of the others. At least one hasn't strayed.
 fn after_trouble(edit rng: random.Rng, sensors: Size, quorum: Int, recovery_run: Int) -> Rig {

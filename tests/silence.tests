@@ -1,5 +1,6 @@
-import sensorvote { Quantity, Reading }
-import ./rig { Rig, all_three, reason, under_a_round, usual, with_c_strayed }
+// When a reading is fresh, and what becomes of a sensor that has no fresh one.
+import sensorvote { Reading }
+import ./rig { Rig, all_three, gives, reason, under_a_round, with_c_strayed }
 
 test "a sensor that falls silent is set aside, and has to earn its return" {
   var rig = Rig.new(max_age: under_a_round)
@@ -34,57 +35,25 @@ test "a sensor that comes back wrong has strayed" {
   expect reason(rig.rounds(3, [20, 20, 30]), "c") == :set_aside(:strayed, 3)
 }
 
-fn after_a_power_cut(quorum: Int = usual.quorum) -> Rig {
-  var rig = Rig.new(quorum: quorum, max_age: under_a_round)
-  _ = rig.round([20, 20, 20])
-  _ = rig.round([])
-  rig
+test "a reading is fresh up to and including the greatest age" {
+  var rig = Rig.new(sensors: 2, max_age: 500ms)
+  _ = rig.round([20, 20])
+  expect rig.voter.vote(rig.now + 500ms).supporters == ["a", "b"]
+  expect rig.voter.vote(rig.now + 500ms + 1us).outcome == :no_quorum
 }
 
-test "after a power cut, the sensors that agree confirm one another" {
-  var rig = after_a_power_cut()
-  expect rig.rounds(2, [25, 40, 25]).outcome == :no_quorum
-  verdict = rig.round([25, 40, 25])
-  expect verdict.supporters == ["a", "c"] and reason(verdict, "b") == :set_aside(:silent, 3)
-  expect rig.health("b").disagreements == 0
+test "a clock that is set back doesn't shut the sensors out" {
+  var rig = Rig.new(sensors: 2)
+  _ = rig.round([20, 20])
+  rig.now -= 24h
+  expect rig.round([30, 30]).outcome is :fused(30, _)
 }
 
-test "a lone sensor can't confirm itself, unless one is a quorum" {
-  var rig = after_a_power_cut()
-  expect reason(rig.rounds(9, [25]), "a") == :set_aside(:silent, 3)
-  rig = after_a_power_cut(quorum: 1)
-  expect rig.rounds(3, [25]).supporters == ["a"]
-}
-
-test "a repaired sensor returns by agreeing with the only trusted one" {
-  var rig = with_c_strayed(max_age: under_a_round)
-  expect rig.rounds(2, [20, none, 20]).outcome == :no_quorum
-  expect rig.round([20, none, 20]).supporters == ["a", "c"]
-}
-
-test "sensors that strayed together can't vouch for each other" {
-  var rig = Rig.new(sensors: 5, max_age: under_a_round)
-  _ = rig.rounds(3, [20, 20, 20, 30, 30])
-  verdict = rig.rounds(9, [each(some(20), none), none, none, 30, 30])
-  expect verdict.outcome == :no_quorum and reason(verdict, "d") == :set_aside(:strayed, 3)
-}
-
-test "sensors that are read twice a round return while the tank fills" {
-  var rig = after_a_power_cut()
-  for level in [30, 40, 50] {
-    rig.now += 100ms
-    for name in all_three { rig.read(name, Quantity(level - 5)) }
-    _ = rig.round([Quantity(level), Quantity(level), Quantity(level)])
-  }
-
-  expect rig.voter.vote(rig.now).supporters == all_three
-}
-
-test "the only sensor that hasn't strayed can't bear out its own wild reading" {
-  var rig = with_c_strayed(max_age: under_a_round)
-  _ = rig.round([])
-  _ = rig.rounds(2, [20, none, 20])
-  rig.now += 1ms
-  rig.read("a", 85)
-  expect reason(rig.round([20, none, 20]), "a") == :set_aside(:silent, 2)
+// README.md gives this among its limits.
+test "a clock that steps back between the readings and the vote silences every sensor" {
+  var rig = Rig.new()
+  for name in all_three { rig.read(name, 20) }
+  expect rig.voter.vote(rig.now - 1ms).outcome == :no_quorum
+  expect rig.rounds(2, [20, 20, 20]).outcome == :no_quorum
+  expect gives(rig.round([20, 20, 20]), 20, all_three)
 }

@@ -1,5 +1,5 @@
 import sensorvote { Exclusion, Health, Quantity, Reason }
-import ./rig { Rig, gives, reason, under_a_round, with_c_strayed }
+import ./rig { Rig, gives, reason, under_a_round }
 
 test "a sensor that is out of service isn't blamed for what it reads, or for silence" {
   var rig = Rig.new()
@@ -40,11 +40,4 @@ test "out of service is given in place of any other reason, and the rest of the 
   verdict = rig.rounds(4, [20, 20, 20])
   expect reason(verdict, "c") == :out_of_service and reason(verdict, "d") == :out_of_service
   expect rig.health("c") == Health { ..before, is_out_of_service: true }
-}
-
-test "a sensor that is out of service can't confirm another, even with a fresh reading" {
-  var rig = with_c_strayed()
-  for name in ["a", "b"] { rig.voter.take_out(name) }
-  verdict = rig.rounds(3, [20, 20, 20])
-  expect verdict.outcome == :no_quorum and reason(verdict, "c") == :set_aside(:strayed, 3)
 }

@@ -1,3 +1,4 @@
+// What one vote makes of the ranges: a value, a conflict or no quorum.
 import sensorvote { Camp, Health, LeftOut, Quantity, Range, Reading, Verdict }
 import ./rig { Rig, all_three, reason }
 
@@ -39,20 +40,6 @@ test "too few sensors give no value" {
   verdict = rig.round([20, 20, none])
   expect verdict.outcome == :no_quorum and verdict.supporters == []
   expect reason(verdict, "a") == :no_agreement and reason(verdict, "c") == :no_reading
-}
-
-test "a reading is fresh up to and including the greatest age" {
-  var rig = Rig.new(sensors: 2, max_age: 500ms)
-  _ = rig.round([20, 20])
-  expect rig.voter.vote(rig.now + 500ms).supporters == ["a", "b"]
-  expect rig.voter.vote(rig.now + 500ms + 1us).outcome == :no_quorum
-}
-
-test "a clock that is set back doesn't shut the sensors out" {
-  var rig = Rig.new(sensors: 2)
-  _ = rig.round([20, 20])
-  rig.now -= 24h
-  expect rig.round([30, 30]).outcome is :fused(30, _)
 }
 
 // Waits a second, records a value and a tolerance for each of a, b and c, and votes.
