@@ -1,10 +1,9 @@
-// Compares the voter with a slow model, which keeps every reading and finds overlaps by trying
-// both ends of every range. It takes only the public types from the package.
-import random
-import sensorvote { Camp, Cause, Exclusion, Health, LeftOut, Outcome, Policy, Quantity, Range }
-import sensorvote { Reading, ReadingError, Reason, ServiceError, Verdict, Voter }
+// A slow model of the voter, which keeps every reading and finds overlaps by trying both ends of
+// every range. It takes only the public types from the package, and mustn't share any of its code.
+import sensorvote { Camp, Exclusion, Health, LeftOut, Policy, Quantity, Range, Reading }
+import sensorvote { ReadingError, Reason, ServiceError, Verdict }
 
-data Track {
+pub data Track {
   name: Text,
   // The readings as they were corrected, and the values that they were given with.
   readings: List<Reading> = [],
@@ -22,9 +21,9 @@ data Track {
 
 // The target is what the supporter would have had to read to match the repeated value, once both
 // were corrected.
-data Sighting { name: Text, raw: i128, target: i128 }
+pub data Sighting { name: Text, raw: i128, target: i128 }
 
-data Model { policy: Policy, tracks: List<Track>, now: Moment = Moment.epoch() }
+pub data Model { policy: Policy, tracks: List<Track>, now: Moment = Moment.epoch() }
 
 // The model does its sums in 128 bits, where none of them can overflow.
 fn wide(amount: Quantity) -> i128 { i128(amount.units) }
@@ -55,7 +54,9 @@ fn Model.fresh(self) -> List<Track> {
   })
 }
 
-fn Model.track(self, name: Str) -> read Track? { @tracks.first_where(each => each.name == name) }
+pub fn Model.track(self, name: Str) -> read Track? {
+  @tracks.first_where(each => each.name == name)
+}
 
 fn Track.latest(self) -> Reading { @readings.last() else panic("it has a reading") }
 
@@ -206,7 +207,7 @@ fn Track.judge(
   }
 }
 
-fn Model.vote(edit self) -> Verdict {
+pub fn Model.vote(edit self) -> Verdict {
   fresh = @fresh().map(track => track.name)
   for edit track in @tracks {
     if track.health.is_out_of_service or track.readings.is_empty() { continue }
@@ -234,7 +235,7 @@ fn Model.vote(edit self) -> Verdict {
 }
 
 // Returns why the reading was refused, if it was.
-fn Model.record(edit self, name: Str, reading: Reading) -> ReadingError? {
+pub fn Model.record(edit self, name: Str, reading: Reading) -> ReadingError? {
   edit track = @tracks.first_where(each => each.name == name) else return :unknown_sensor
   if reading.tolerance < 0 { return :negative_tolerance }
   value = wide(reading.value) + wide(track.health.correction)
@@ -259,16 +260,16 @@ fn Model.record(edit self, name: Str, reading: Reading) -> ReadingError? {
 }
 
 // Returns why the call was refused, if it was.
-fn Model.correct(edit self, name: Str, correction: Quantity) -> ServiceError? {
+pub fn Model.correct(edit self, name: Str, correction: Quantity) -> ServiceError? {
   edit track = @tracks.first_where(each => each.name == name) else return :unknown_sensor
   track.health.correction = correction
   none
 }
 
-type Service = take_out | put_back | replace | add | remove
+pub type Service = take_out | put_back | replace | add | remove
 
 // Returns why the call was refused, if it was.
-fn Model.serve(edit self, service: Service, name: Str) -> ServiceError? {
+pub fn Model.serve(edit self, service: Service, name: Str) -> ServiceError? {
   untried = Track { name, health: Health { exclusion: Exclusion { cause: :untried } } }
   at = @tracks.find_where(track => track.name == name) else {
     if service != :add { return :unknown_sensor }
@@ -301,234 +302,4 @@ fn Track.put_back(edit self) {
   @readings_judged = @readings.size
   @readings_retired = @readings.size
   @sightings = []
-}
-
-// A run's values are up to six steps either side of a centre. Both are in millionths.
-table Scale          | centre: Int         | step: Int {
-  whole_numbers      | 6_000_000           | 1_000_000
-  around_zero        | 0                   | 1
-  negative_fractions | -273_150_000        | 333_333
-  at_the_top         | Int.max_value() - 6 | 1
-  at_the_bottom      | Int.min_value() + 6 | 1
-  end_to_end         | 0                   | Int.max_value() / 6
-}
-
-fn Scale.steps(self, count: Int) -> Quantity { Quantity.units(@step * count) }
-
-fn Scale.value(self, steps: Int) -> Quantity { Quantity.units(@centre) + @steps(steps) }
-
-type Fault = silent | stuck | strayed
-
-// What happened in a run, so that a test can see that it reached the cases that it's meant to.
-data Run {
-  verdicts: List<Verdict> = [],
-  refusals: List<ReadingError> = [],
-  services: List<(Service, ServiceError?)> = [],
-  corrections: List<ServiceError?> = [],
-}
-
-type Timing = steady | set_back_at_times
-
-// A short jump leaves some readings fresh, and the clock soon catches up with the rest.
-fn Timing.jump_back(self, edit rng: random.Rng) -> Duration {
-  if self == :steady or rng.below(12) != 0 { return 0s }
-  if rng.below(4) == 0 { 24h } else { 500ms * (1 + rng.below(12)) }
-}
-
-type Operator = absent | at_work
-
-// Most calls bring a sensor in, or there would seldom be a value.
-const services: List<Service> = [
-  :take_out,
-  :take_out,
-  :put_back,
-  :put_back,
-  :put_back,
-  :put_back,
-  :replace,
-  :add,
-  :add,
-  :remove,
-]
-
-// Now and then makes some calls, of both the voter and the model.
-fn Operator.visit(
-  self,
-  names: [Text],
-  edit voter: Voter,
-  edit model: Model,
-  edit run: Run,
-  edit rng: random.Rng,
-) {
-  if self == :absent or rng.below(4 * names.size) != 0 { return }
-  name = names[rng.below(names.size)]
-  for _ in 0..=rng.below(3) {
-    service = services[rng.below(services.size)]
-    var refusal: ServiceError? = none
-    serve(edit voter, service, name) catch problem { refusal = problem }
-    expect refusal == model.serve(service, name)
-    for each in names { expect voter.health(each) == model.track(each)?.health }
-    run.services.push((service, refusal))
-  }
-}
-
-fn serve(edit voter: Voter, service: Service, name: Str) {
-  match service {
-    :take_out => voter.take_out(name)
-    :put_back => voter.put_back(name)
-    :replace => voter.replace(name)
-    :add => voter.add(name)
-    :remove => voter.remove(name)
-  }
-}
-
-type Calibrator = absent | at_work
-
-// Now and then corrects a sensor, in both the voter and the model. Most corrections are small, or
-// there would seldom be a value.
-fn Calibrator.visit(
-  self,
-  names: [Text],
-  scale: Scale,
-  edit voter: Voter,
-  edit model: Model,
-  edit run: Run,
-  edit rng: random.Rng,
-) {
-  if self == :absent or rng.below(2 * names.size) != 0 { return }
-  name = names[rng.below(names.size)]
-  correction = scale.steps(if rng.below(8) == 0 { rng.below(13) - 6 } else { rng.below(3) - 1 })
-  var refusal: ServiceError? = none
-  voter.correct(name, correction) catch problem { refusal = problem }
-  expect refusal == model.correct(name, correction)
-  for each in names { expect voter.health(each) == model.track(each)?.health }
-  run.corrections.push(refusal)
-}
-
-// Plays rounds in which the quantity wanders, and sensors break and are mended at random.
-fn compare(
-  seed: Int,
-  rounds: Int,
-  scale: Scale,
-  timing: Timing,
-  operator: Operator = :absent,
-  calibrator: Calibrator = :absent,
-) -> Run {
-  var rng = random.new(seed)
-  names = List.filled_by(1 + rng.below(5), n => "s{n}")
-  policy = Policy {
-    quorum: 1 + rng.below(names.size),
-    max_age: 1s * rng.below(4),
-    movement: scale.steps(rng.below(2)),
-    stuck_limit: 1 + rng.below(3),
-    stray_limit: 1 + rng.below(3),
-    recovery_run: 1 + rng.below(3),
-  }
-
-  var voter = Voter.new(names, policy)
-  var model = Model { policy, tracks: names.map(name => Track { name }) }
-  var faults = List<Fault?>.filled(names.size, none), truth = 0, run = Run {}
-  for _ in 0..rounds {
-    model.now += 1s - timing.jump_back(edit rng)
-    truth = (truth + rng.below(3) - 1).clamp(-6, 6)
-    for at, name in names {
-      operator.visit(names, edit voter, edit model, edit run, edit rng)
-      calibrator.visit(names, scale, edit voter, edit model, edit run, edit rng)
-      if rng.below(5) == 0 { faults[at] = Fault.all.get(rng.below(7)) }
-      value = match faults[at] {
-        none => scale.value(truth)
-        some(:stuck) => model.track(name)?.raw_values.last() else scale.value(-6)
-        some(:strayed) => scale.value(rng.below(13) - 6)
-        some(:silent) => continue
-      }
-
-      delay = if rng.below(8) == 0 { 1s * (rng.below(5) - 1) } else { 0s }
-      tolerance = scale.steps(if rng.below(50) == 0 { -1 } else { rng.below(4) })
-      reading = Reading { at: model.now - delay, value, tolerance }
-      var refusal: ReadingError? = none
-      voter.record(name, reading, model.now) catch problem { refusal = problem }
-      expect refusal == model.record(name, reading)
-      if refusal is some(problem) { run.refusals.push(problem) }
-    }
-
-    for _ in 0..rng.below(3) {
-      operator.visit(names, edit voter, edit model, edit run, edit rng)
-      calibrator.visit(names, scale, edit voter, edit model, edit run, edit rng)
-      model.now -= timing.jump_back(edit rng)
-      verdict = voter.vote(model.now)
-      expect verdict == model.vote()
-      for track in model.tracks { expect voter.health(track.name) == track.health }
-      run.verdicts.push(verdict)
-    }
-  }
-
-  run
-}
-
-test "the voter agrees with the model" (seed: u32) {
-  _ = compare(seed, 30, each(Scale.all), each(Timing.all))
-}
-
-test "long runs agree with the model, and reach every outcome, cause and refusal" {
-  scale = each(Scale.all)
-  timing = each(Timing.all)
-  runs = List.filled_by(20, seed => compare(seed, 150, scale, timing))
-  verdicts = runs.flat_map(run => run.verdicts)
-  outcomes: List<Outcome> = verdicts.map(verdict => verdict.outcome)
-  expect outcomes.count(outcome => outcome is :fused(..)) > 100
-  expect outcomes.count(outcome => outcome is :conflict(_)) > 10
-  expect outcomes.count(outcome => outcome is :no_quorum) > 10
-  left_out = verdicts.flat_map(verdict => verdict.left_out)
-  for cause in [Cause.silent, :stuck, :strayed] {
-    expect left_out.count(each => each.reason == :set_aside(cause, 1)) > 10
-  }
-
-  refusals = runs.flat_map(run => run.refusals)
-  expect refusals.has(:negative_tolerance)
-  expect refusals.has(:from_the_future) and refusals.has(:not_newer)
-  expect refusals.has(:out_of_range) == (scale is :at_the_top | :at_the_bottom | :end_to_end)
-}
-
-test "the voter agrees with the model while sensors are serviced" (seed: u32) {
-  _ = compare(seed, 30, each(Scale.all), each(Timing.all), :at_work)
-}
-
-test "long runs with an operator agree with the model, and reach every call, refusal and cause" {
-  timing = each(Timing.all)
-  runs = List.filled_by(60, seed => compare(seed, 150, :whole_numbers, timing, :at_work))
-  calls = runs.flat_map(run => run.services)
-  for service in Service.all { expect calls.count(call => call == (service, none)) > 50 }
-  for problem in ServiceError.all { expect calls.count(call => call.1 == problem) > 50 }
-  verdicts = runs.flat_map(run => run.verdicts)
-  expect verdicts.count(verdict => verdict.outcome is :fused(..)) > 1000
-  left_out = verdicts.flat_map(verdict => verdict.left_out)
-  expect left_out.count(each => each.reason == :out_of_service) > 1000
-  for cause in Cause.all {
-    expect left_out.count(each => each.reason == :set_aside(cause, 1)) > 10
-  }
-}
-
-test "the voter agrees with the model while sensors are corrected" (seed: u32) {
-  _ = compare(seed, 30, each(Scale.all), :set_back_at_times, each(Operator.all), :at_work)
-}
-
-test "long runs with corrections agree with the model, and reach every cause and both refusals" {
-  scale = each(Scale.all)
-  timing = each(Timing.all)
-  runs = List.filled_by(30, seed => {
-    compare(seed, 150, scale, timing, Operator.all[seed % 2], :at_work)
-  })
-
-  corrections = runs.flat_map(run => run.corrections)
-  expect corrections.count(refusal => refusal is none) > 1000
-  expect corrections.count(refusal => refusal == :unknown_sensor) > 10
-  verdicts = runs.flat_map(run => run.verdicts)
-  expect verdicts.count(verdict => verdict.outcome is :fused(..)) > 500
-  left_out = verdicts.flat_map(verdict => verdict.left_out)
-  for cause in Cause.all {
-    expect left_out.count(each => each.reason == :set_aside(cause, 1)) > 10
-  }
-
-  refusals = runs.flat_map(run => run.refusals)
-  expect refusals.has(:out_of_range) == (scale is :at_the_top | :at_the_bottom | :end_to_end)
 }
