@@ -1,73 +1,72 @@
 // Compares the voter with the slow model, and checks that the long runs reach the cases that
 // matter.
-import sensorvote { Cause, Outcome, ServiceError }
-import ./driver { Operator, Scale, Timing, compare }
+import sensorvote { Cause, Reason, ServiceError }
+import ./driver { Operator, Scale, Timing, Transcript, compare }
 import ./model { Service }
 
 test "the voter agrees with the model" (seed: u32) {
-  _ = compare(seed, 30, each(Scale.all), each(Timing.all))
+  _ = compare(seed, 30, each(Scale.all), each(Timing.all), :absent)
+}
+
+test "the voter agrees with the model while sensors are serviced" (seed: u32) {
+  _ = compare(seed, 30, each(Scale.all), each(Timing.all), :servicing)
+}
+
+test "the voter agrees with the model while sensors are corrected" (seed: u32) {
+  operator = each(Operator.correcting, :servicing_and_correcting)
+  _ = compare(seed, 30, each(Scale.all), :set_back_at_times, operator)
+}
+
+// Returns all that happened in this many runs. The operators take the runs in turn.
+fn long_runs(count: Size, scale: Scale, timing: Timing, operators: [Operator]) -> Transcript {
+  runs = List.filled_by(count, seed => {
+    compare(seed, 150, scale, timing, operators[seed % operators.size])
+  })
+
+  Transcript {
+    verdicts: runs.flat_map(run => run.verdicts),
+    refusals: runs.flat_map(run => run.refusals),
+    operations: runs.flat_map(run => run.operations),
+  }
+}
+
+fn times_left_out(runs: Transcript, reason: Reason) -> Int {
+  runs.verdicts.sum(verdict => verdict.left_out.count(each => each.reason == reason))
+}
+
+// Expects more than `fused_values` values, sensors that are one reading from returning after each
+// of the causes, and readings that are out of range just where the scale allows them.
+fn expect_to_reach(runs: Transcript, scale: Scale, fused_values: Int, causes: [Cause]) {
+  expect runs.verdicts.count(verdict => verdict.outcome is :fused(..)) > fused_values
+  for cause in causes { expect times_left_out(runs, :set_aside(cause, 1)) > 10 }
+  expect runs.refusals.has(:out_of_range) == (scale is :at_the_top | :at_the_bottom | :end_to_end)
 }
 
 test "long runs agree with the model, and reach every outcome, cause and refusal" {
   scale = each(Scale.all)
-  timing = each(Timing.all)
-  runs = List.filled_by(20, seed => compare(seed, 150, scale, timing))
-  verdicts = runs.flat_map(run => run.verdicts)
-  outcomes: List<Outcome> = verdicts.map(verdict => verdict.outcome)
-  expect outcomes.count(outcome => outcome is :fused(..)) > 100
-  expect outcomes.count(outcome => outcome is :conflict(_)) > 10
-  expect outcomes.count(outcome => outcome is :no_quorum) > 10
-  left_out = verdicts.flat_map(verdict => verdict.left_out)
-  for cause in [Cause.silent, :stuck, :strayed] {
-    expect left_out.count(each => each.reason == :set_aside(cause, 1)) > 10
-  }
-
-  refusals = runs.flat_map(run => run.refusals)
-  expect refusals.has(:negative_tolerance)
-  expect refusals.has(:from_the_future) and refusals.has(:not_newer)
-  expect refusals.has(:out_of_range) == (scale is :at_the_top | :at_the_bottom | :end_to_end)
-}
-
-test "the voter agrees with the model while sensors are serviced" (seed: u32) {
-  _ = compare(seed, 30, each(Scale.all), each(Timing.all), :at_work)
+  runs = long_runs(20, scale, each(Timing.all), [:absent])
+  expect_to_reach(runs, scale, 100, [:silent, :stuck, :strayed])
+  expect runs.verdicts.count(verdict => verdict.outcome is :conflict(_)) > 10
+  expect runs.verdicts.count(verdict => verdict.outcome is :no_quorum) > 10
+  expect runs.refusals.has(:negative_tolerance)
+  expect runs.refusals.has(:from_the_future) and runs.refusals.has(:not_newer)
 }
 
 test "long runs with an operator agree with the model, and reach every call, refusal and cause" {
-  timing = each(Timing.all)
-  runs = List.filled_by(60, seed => compare(seed, 150, :whole_numbers, timing, :at_work))
-  calls = runs.flat_map(run => run.services)
-  for service in Service.all { expect calls.count(call => call == (service, none)) > 50 }
-  for problem in ServiceError.all { expect calls.count(call => call.1 == problem) > 50 }
-  verdicts = runs.flat_map(run => run.verdicts)
-  expect verdicts.count(verdict => verdict.outcome is :fused(..)) > 1000
-  left_out = verdicts.flat_map(verdict => verdict.left_out)
-  expect left_out.count(each => each.reason == :out_of_service) > 1000
-  for cause in Cause.all {
-    expect left_out.count(each => each.reason == :set_aside(cause, 1)) > 10
+  runs = long_runs(60, :whole_numbers, each(Timing.all), [:servicing])
+  expect_to_reach(runs, :whole_numbers, 1000, Cause.all)
+  for service in Service.all {
+    expect runs.operations.count(each => each == (:service(service), none)) > 50
   }
-}
 
-test "the voter agrees with the model while sensors are corrected" (seed: u32) {
-  _ = compare(seed, 30, each(Scale.all), :set_back_at_times, each(Operator.all), :at_work)
+  for problem in ServiceError.all { expect runs.operations.count(each => each.1 == problem) > 50 }
+  expect times_left_out(runs, :out_of_service) > 1000
 }
 
 test "long runs with corrections agree with the model, and reach every cause and both refusals" {
   scale = each(Scale.all)
-  timing = each(Timing.all)
-  runs = List.filled_by(30, seed => {
-    compare(seed, 150, scale, timing, Operator.all[seed % 2], :at_work)
-  })
-
-  corrections = runs.flat_map(run => run.corrections)
-  expect corrections.count(refusal => refusal is none) > 1000
-  expect corrections.count(refusal => refusal == :unknown_sensor) > 10
-  verdicts = runs.flat_map(run => run.verdicts)
-  expect verdicts.count(verdict => verdict.outcome is :fused(..)) > 500
-  left_out = verdicts.flat_map(verdict => verdict.left_out)
-  for cause in Cause.all {
-    expect left_out.count(each => each.reason == :set_aside(cause, 1)) > 10
-  }
-
-  refusals = runs.flat_map(run => run.refusals)
-  expect refusals.has(:out_of_range) == (scale is :at_the_top | :at_the_bottom | :end_to_end)
+  runs = long_runs(30, scale, each(Timing.all), [:correcting, :servicing_and_correcting])
+  expect_to_reach(runs, scale, 500, Cause.all)
+  expect runs.operations.count(each => each is (:correction(_), none)) > 1000
+  expect runs.operations.count(each => each is (:correction(_), some(:unknown_sensor))) > 10
 }

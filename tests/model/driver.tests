@@ -19,14 +19,6 @@ fn Scale.value(self, steps: Int) -> Quantity { Quantity.units(@centre) + @steps(
 
 type Fault = silent | stuck | strayed
 
-// What happened in a run, so that a test can see that it reached the cases that it's meant to.
-pub data Run {
-  verdicts: List<Verdict> = [],
-  refusals: List<ReadingError> = [],
-  services: List<(Service, ServiceError?)> = [],
-  corrections: List<ServiceError?> = [],
-}
-
 pub type Timing = steady | set_back_at_times
 
 // A short jump leaves some readings fresh, and the clock soon catches up with the rest.
@@ -35,7 +27,15 @@ fn Timing.jump_back(self, edit rng: random.Rng) -> Duration {
   if rng.below(4) == 0 { 24h } else { 500ms * (1 + rng.below(12)) }
 }
 
-pub type Operator = absent | at_work
+// What the operator does now and then.
+pub table Operator         | does_service: Bool | does_correct: Bool {
+  absent                   | false              | false
+  servicing                | true               | false
+  correcting               | false              | true
+  servicing_and_correcting | true               | true
+}
+
+pub type Operation = service(Service) | correction(Quantity)
 
 // Most calls bring a sensor in, or there would seldom be a value.
 const services: List<Service> = [
@@ -51,58 +51,78 @@ const services: List<Service> = [
   :remove,
 ]
 
-// Now and then makes some calls, of both the voter and the model.
+// What happened, so that a test can see that it reached the cases that it's meant to.
+pub data Transcript {
+  verdicts: List<Verdict> = [],
+  refusals: List<ReadingError> = [],
+  operations: List<(Operation, ServiceError?)> = [],
+}
+
+// A voter and a model that have been given the same calls. The names include any that were removed.
+data Pair { names: List<Text>, voter: Voter, model: Model }
+
+fn Pair.record(edit self, name: Str, reading: Reading, edit transcript: Transcript) {
+  var refusal: ReadingError? = none
+  @voter.record(name, reading, @model.now) catch problem { refusal = problem }
+  expect refusal == @model.record(name, reading)
+  if refusal is some(problem) { transcript.refusals.push(problem) }
+}
+
+fn Pair.vote(edit self, edit transcript: Transcript) {
+  verdict = @voter.vote(@model.now)
+  expect verdict == @model.vote()
+  @expect_same_health()
+  transcript.verdicts.push(verdict)
+}
+
+fn Pair.operate(edit self, name: Str, operation: Operation, edit transcript: Transcript) {
+  var refusal: ServiceError? = none
+  operate_voter(edit @voter, name, operation) catch problem { refusal = problem }
+  expect refusal == match operation {
+    :service(service) => @model.serve(service, name)
+    :correction(correction) => @model.correct(name, correction)
+  }
+
+  @expect_same_health()
+  transcript.operations.push((operation, refusal))
+}
+
+fn operate_voter(edit voter: Voter, name: Str, operation: Operation) {
+  match operation {
+    :service(:take_out) => voter.take_out(name)
+    :service(:put_back) => voter.put_back(name)
+    :service(:replace) => voter.replace(name)
+    :service(:add) => voter.add(name)
+    :service(:remove) => voter.remove(name)
+    :correction(correction) => voter.correct(name, correction)
+  }
+}
+
+fn Pair.expect_same_health(self) {
+  for name in @names { expect @voter.health(name) == @model.track(name)?.health }
+}
+
 fn Operator.visit(
   self,
-  names: [Text],
-  edit voter: Voter,
-  edit model: Model,
-  edit run: Run,
-  edit rng: random.Rng,
-) {
-  if self == :absent or rng.below(4 * names.size) != 0 { return }
-  name = names[rng.below(names.size)]
-  for _ in 0..=rng.below(3) {
-    service = services[rng.below(services.size)]
-    var refusal: ServiceError? = none
-    serve(edit voter, service, name) catch problem { refusal = problem }
-    expect refusal == model.serve(service, name)
-    for each in names { expect voter.health(each) == model.track(each)?.health }
-    run.services.push((service, refusal))
-  }
-}
-
-fn serve(edit voter: Voter, service: Service, name: Str) {
-  match service {
-    :take_out => voter.take_out(name)
-    :put_back => voter.put_back(name)
-    :replace => voter.replace(name)
-    :add => voter.add(name)
-    :remove => voter.remove(name)
-  }
-}
-
-pub type Calibrator = absent | at_work
-
-// Now and then corrects a sensor, in both the voter and the model. Most corrections are small, or
-// there would seldom be a value.
-fn Calibrator.visit(
-  self,
-  names: [Text],
   scale: Scale,
-  edit voter: Voter,
-  edit model: Model,
-  edit run: Run,
+  edit pair: Pair,
+  edit transcript: Transcript,
   edit rng: random.Rng,
 ) {
-  if self == :absent or rng.below(2 * names.size) != 0 { return }
-  name = names[rng.below(names.size)]
-  correction = scale.steps(if rng.below(8) == 0 { rng.below(13) - 6 } else { rng.below(3) - 1 })
-  var refusal: ServiceError? = none
-  voter.correct(name, correction) catch problem { refusal = problem }
-  expect refusal == model.correct(name, correction)
-  for each in names { expect voter.health(each) == model.track(each)?.health }
-  run.corrections.push(refusal)
+  sensors = pair.names.size
+  if @does_service and rng.below(4 * sensors) == 0 {
+    name = pair.names[rng.below(sensors)]
+    for _ in 0..=rng.below(3) {
+      pair.operate(name, :service(services[rng.below(services.size)]), edit transcript)
+    }
+  }
+
+  // Most corrections are small, or there would seldom be a value.
+  if @does_correct and rng.below(2 * sensors) == 0 {
+    name = pair.names[rng.below(sensors)]
+    steps = if rng.below(8) == 0 { rng.below(13) - 6 } else { rng.below(3) - 1 }
+    pair.operate(name, :correction(scale.steps(steps)), edit transcript)
+  }
 }
 
 // Plays rounds in which the quantity wanders, and sensors break and are mended at random.
@@ -111,9 +131,8 @@ pub fn compare(
   rounds: Int,
   scale: Scale,
   timing: Timing,
-  operator: Operator = :absent,
-  calibrator: Calibrator = :absent,
-) -> Run {
+  operator: Operator,
+) -> Transcript {
   var rng = random.new(seed)
   names = List.filled_by(1 + rng.below(5), n => "s{n}")
   policy = Policy {
@@ -125,42 +144,33 @@ pub fn compare(
     recovery_run: 1 + rng.below(3),
   }
 
-  var voter = Voter.new(names, policy)
-  var model = Model { policy, tracks: names.map(name => Track { name }) }
-  var faults = List<Fault?>.filled(names.size, none), truth = 0, run = Run {}
+  model = Model { policy, tracks: names.map(name => Track { name }) }
+  var pair = Pair { names, voter: Voter.new(names, policy), model }
+  var faults = List<Fault?>.filled(names.size, none), truth = 0, transcript = Transcript {}
   for _ in 0..rounds {
-    model.now += 1s - timing.jump_back(edit rng)
+    pair.model.now += 1s - timing.jump_back(edit rng)
     truth = (truth + rng.below(3) - 1).clamp(-6, 6)
     for at, name in names {
-      operator.visit(names, edit voter, edit model, edit run, edit rng)
-      calibrator.visit(names, scale, edit voter, edit model, edit run, edit rng)
+      operator.visit(scale, edit pair, edit transcript, edit rng)
       if rng.below(5) == 0 { faults[at] = Fault.all.get(rng.below(7)) }
       value = match faults[at] {
         none => scale.value(truth)
-        some(:stuck) => model.track(name)?.raw_values.last() else scale.value(-6)
+        some(:stuck) => pair.model.track(name)?.raw_values.last() else scale.value(-6)
         some(:strayed) => scale.value(rng.below(13) - 6)
         some(:silent) => continue
       }
 
       delay = if rng.below(8) == 0 { 1s * (rng.below(5) - 1) } else { 0s }
       tolerance = scale.steps(if rng.below(50) == 0 { -1 } else { rng.below(4) })
-      reading = Reading { at: model.now - delay, value, tolerance }
-      var refusal: ReadingError? = none
-      voter.record(name, reading, model.now) catch problem { refusal = problem }
-      expect refusal == model.record(name, reading)
-      if refusal is some(problem) { run.refusals.push(problem) }
+      pair.record(name, Reading { at: pair.model.now - delay, value, tolerance }, edit transcript)
     }
 
     for _ in 0..rng.below(3) {
-      operator.visit(names, edit voter, edit model, edit run, edit rng)
-      calibrator.visit(names, scale, edit voter, edit model, edit run, edit rng)
-      model.now -= timing.jump_back(edit rng)
-      verdict = voter.vote(model.now)
-      expect verdict == model.vote()
-      for track in model.tracks { expect voter.health(track.name) == track.health }
-      run.verdicts.push(verdict)
+      operator.visit(scale, edit pair, edit transcript, edit rng)
+      pair.model.now -= timing.jump_back(edit rng)
+      pair.vote(edit transcript)
     }
   }
 
-  run
+  transcript
 }
