@@ -13,11 +13,11 @@
    `stuck_limit` repeats at which most of the other supporters are more than `movement` from their
    nearest reading. With three or more sensors and a quorum above 1, at least two have to have
    moved. If the others have only held still or come nearer to its value since it first read that
-   value, none of its repeats is frozen. Coming nearer is judged by the latest corrections, which are
-   applied to the earlier reading too. Movement is never measured across a take-out, a replacement
-   or a removal. A correction is neither movement nor a change of value.
-6. A sensor that was found stuck, and isn't replaced or removed, doesn't return until a reading other
-   than its stuck value has agreed. Only the value at which it was last found stuck is barred.
+   value, none of its repeats is frozen. Coming nearer is judged by the latest corrections, which
+   are applied to the earlier reading too. Movement is never measured across a take-out, a
+   replacement or a removal. A correction is neither movement nor a change of value.
+6. A sensor that was found stuck, and isn't replaced or removed, doesn't return until a reading
+   other than its stuck value has agreed. Only the value at which it was last found stuck is barred.
 7. No reading counts twice, however often I vote.
 8. A call that is refused changes nothing.
 9. Nothing that a sensor reads while it's out of service changes any verdict, count or refusal, then
@@ -31,12 +31,12 @@
 
 ### Voting
 - Ranges include their ends, so two that only touch agree.
-- A tie below the quorum is a conflict too. So two sensors that disagree are a conflict, whatever the
-  quorum.
+- A tie below the quorum is a conflict too. So two sensors that disagree are a conflict, whatever
+  the quorum.
 - A verdict comes from the sensors that are trusted when the vote ends. So a sensor loses its say in
   the vote that sets it aside, and has it in the vote that completes its run.
-- A sensor that has never given a reading isn't silent. One that the voter began with is trusted from
-  its first, and an untried one is reported as set aside even before that.
+- A sensor that has never given a reading isn't silent. One that the voter began with is trusted
+  from its first, and an untried one is reported as set aside even before that.
 - Silence is only noticed by a vote. A gap that falls between two votes costs nothing, however long.
 - A sensor that is both stuck and straying is called stuck. One that is untried or silent can become
   either. Falling silent replaces no other cause.
@@ -71,9 +71,9 @@
 - If the clock is set back to before a sensor's latest reading, that reading isn't fresh, and an
   earlier-dated one may replace it. If none does, the reading is fresh again when the clock catches
   up, but isn't counted again.
-- While a sensor is out of service, its readings are refused for the usual reasons. They only have to
-  be newer than its last one from before it was taken out.
-- Any correction is accepted, however large. Only a reading's corrected range has to fit, so one that
-  wouldn't fit as it was given may be accepted.
-- Removing an unknown name is refused as that, however few sensors there are. A name that was removed
-  may be added again.
+- While a sensor is out of service, its readings are refused for the usual reasons. They only have
+  to be newer than its last one from before it was taken out.
+- Any correction is accepted, however large. Only a reading's corrected range has to fit, so one
+  that wouldn't fit as it was given may be accepted.
+- Removing an unknown name is refused as that, however few sensors there are. A name that was
+  removed may be added again.

@@ -13,9 +13,8 @@ expect_proof_and_release() {
   expect_release "$1" <"$work/main.stet"
 }
 
-readme_block stet 1 | expect_proof_and_release '20.2 from left, middle
-right: outvoted'
-readme_block stet 2 | expect_proof_and_release "$(readme_block text 1)"
+readme_block stet 1 | expect_proof_and_release "$(readme_block text 1)"
+readme_block stet 2 | expect_proof_and_release "$(readme_block text 2)"
 
 for choice in "$all_calls" '' $all_calls; do
   echo "With new $choice:"
