@@ -12,6 +12,11 @@ test "a steady tank makes nobody stuck" {
   expect rig.health("c") == Health {}
 }
 
+test "others that creep on in steps smaller than `movement` have still moved" {
+  rig = with_a_at_20_while_others_read([20, 20.3, 20.4, 20.5])
+  expect rig.health("a").exclusion?.cause == :stuck and rig.health("a").frozen == 3
+}
+
 test "the end of a wild reading isn't movement" {
   var rig = Rig.new(sensors: 2)
   _ = rig.round([20, 85])
