@@ -36,6 +36,7 @@ pub proof fn judging_does_no_harm(
     verdict.benchmark_holds_truth(benchmark, sensors, truth, policy, now)
   }
 
+  // So no right reading is blamed, and each can add to a run.
   prove spares_the_right(before, after, sensors, policy, now)
   prove lets_the_right_return(before, after, sensors, policy, now) by {
     verdict.course_is_of_fresh_trails(benchmark, sensors, before, policy, now)

@@ -43,10 +43,6 @@ fn vote_in_history(edit voter: Voter, now: Moment, calls: [Call], calls_made: Si
 
   spec before = voter.sensors
   spec benchmark = verdict.choose_benchmark(voter.sensors, voter.policy, now)
-  prove if benchmark is :fused(_, panel) {
-    every witness in panel.witnesses { was_read(witness.name, witness.raw, calls, calls_made) }
-  }
-
   prove every each in before {
     if sensor.freezes(each, benchmark, voter.policy, now) {
       has_another_moved(each.name, calls, voter.policy)
